@@ -1,0 +1,39 @@
+// These tests run the real server on a simulated network, disk and clock. Each starts on Monday
+// 2027-03-01, at 14:30 in India.
+import server/scenarios { Reply, TestClient, anonymous, as_user, kill, start }
+
+const planner_settings: List<Text> = ["PLANNER_NAME=meera", "PLANNER_PASSWORD=meera password"]
+
+fn with_server(scene: fn()) { scenarios.run(main, settings: planner_settings, scene) }
+
+fn enter(path: Str, name: Str) -> TestClient {
+  as_user(name).with_login(anonymous().post(path, "name={name}&password={name}+password", :form))
+}
+
+fn log_in_planner() -> TestClient { enter("/login", "meera") }
+
+// Adds a village whose market is on one day of the week.
+fn put_village(planner: TestClient, id: Str, day: Str, audience: Int, waiting_days: Int) -> Reply {
+  market = "\{\"day\":\"{day}\",\"audience\":{audience}}"
+  planner.put(
+    "/villages/{id}",
+    "\{\"name\":\"{id}\",\"waiting_days\":{waiting_days},\"markets\":[{market}]}",
+  )
+}
+
+test "a planner enters a village, and it outlasts a crash" with scenarios {
+  with_server(() => {
+    planner = log_in_planner()
+    expect put_village(planner, "rampur", "monday", 300, 13).status() == 200
+    expect put_village(enter("/join", "ann"), "rampur", "monday", 1, 13).status() == 403
+    expect put_village(planner, "Rampur", "monday", 300, 13).status() == 400
+    expect put_village(planner, "rampur", "monday", 0, 13).status() == 400
+    expect put_village(planner, "rampur", "monday", 300, -1).status() == 400
+
+    kill()
+    start([])
+    listed = planner.get("/villages")
+    expect listed.int_at("villages.size") == 1
+    expect listed.int_at("villages.0.markets.0.audience") == 300
+  })
+}

@@ -1,0 +1,33 @@
+// The stored data, and the rules that every change to it has to pass.
+import server/saved_state { Tx }
+import server/store
+import ./access
+import ./village { Village }
+
+pub type State { pub villages: store.Table<Text, Village> = store.Table() }
+pub State is store.Tables
+
+pub const database = saved_state.Database<State>.new()
+
+// The tour is planned inside a change, which this keeps short.
+pub const max_villages = 500
+
+pub State is saved_state.Stored {
+  keeps_members = true
+
+  fn rules(before: State, after: State, edit tx: Tx) {
+    // A new table won't compile until it's listed here.
+    State { villages } = after
+
+    is_planner = access.role_of(tx.role) is :planner
+    tx.guard_rule(
+      "only a planner changes villages",
+      villages.all_changes(before.villages, (_, _, _) => is_planner),
+    )
+    tx.guard_rule(
+      "there are at most 500 villages",
+      villages.size() <= max_villages,
+      message: "There can be at most 500 villages.",
+    )
+  }
+}

@@ -1,0 +1,49 @@
+// A village, its crowds and its waiting period.
+import json { Json }
+import time { Date }
+import ./calendar { Weekday }
+
+// The planner chooses a village's id, which is used in paths.
+pub type VillageId = Text where is_id(it), "must be 1 to 40 lower-case letters, digits or hyphens"
+
+fn is_id(text: Str) -> Bool {
+  1 <= text.size <= 40 and text.bytes.all(byte => byte is 'a'..='z' | '0'..='9' | '-')
+}
+
+pub type Name = Text where 1 <= it.char_count() <= 100
+pub type Audience = Int where 1 <= it <= 100_000_000
+pub type WaitingDays = Int where 0 <= it <= 3_660
+
+pub data Market is Json { day: Weekday, audience: Audience }
+pub data Fair is Json { date: Date, audience: Audience }
+
+pub type Markets = List<Market> where it.size <= 7
+pub type Fairs = List<Fair> where it.size <= 100
+
+pub data Village is Json {
+  name: Name,
+  waiting_days: WaitingDays,
+  markets: Markets = [],
+  fairs: Fairs = [],
+}
+
+// Returns 0 on a day with no market or fair. A fair on a market day draws the market's people too,
+// so the larger estimate counts, and not the sum.
+pub fn Village.audience_on(self, date: Date) -> Int {
+  weekday = calendar.weekday(date)
+  var largest = 0
+  for market in @markets {
+    if market.day == weekday { largest = max(largest, market.audience) }
+  }
+
+  for fair in @fairs {
+    if fair.date == date { largest = max(largest, fair.audience) }
+  }
+
+  largest
+}
+
+// Returns whether shows on these two dates, in either order, would break the waiting period.
+pub fn Village.is_too_soon(self, one: Date, other: Date) -> Bool {
+  time.days_between(one, other).abs() <= @waiting_days
+}
