@@ -1,5 +1,6 @@
 // These tests run the real server on a simulated network, disk and clock. Each starts on Monday
 // 2027-03-01, at 14:30 in India.
+import json
 import server/scenarios { Reply, TestClient, anonymous, as_user, kill, start }
 
 const planner_settings: List<Text> = ["PLANNER_NAME=meera", "PLANNER_PASSWORD=meera password"]
@@ -35,5 +36,34 @@ test "a planner enters a village, and it outlasts a crash" with scenarios {
     listed = planner.get("/villages")
     expect listed.int_at("villages.size") == 1
     expect listed.int_at("villages.0.markets.0.audience") == 300
+  })
+}
+
+fn give_role(planner: TestClient, name: Str, role: Str) -> Reply {
+  planner.put("/people/{name}/role", json.object().put("role", role).finish())
+}
+
+fn join_as(planner: TestClient, name: Str, role: Str) -> TestClient {
+  client = enter("/join", name)
+  expect give_role(planner, name, role).status() == 204
+  client
+}
+
+test "a newcomer sees nothing until a planner gives them a role" with scenarios {
+  with_server(() => {
+    planner = log_in_planner()
+    ann = enter("/join", "ann")
+    expect anonymous().get("/villages").status() == 401
+    expect ann.get("/villages").status() == 403
+    expect give_role(ann, "ann", "distributor").status() == 403
+    expect give_role(join_as(planner, "bo", "crew"), "ann", "distributor").status() == 403
+
+    expect give_role(planner, "ann", "distributor").status() == 204
+    expect ann.get("/villages").status() == 200
+    expect give_role(planner, "ann", "newcomer").status() == 204
+    expect ann.get("/villages").status() == 403
+
+    expect give_role(planner, "nobody", "crew").status() == 404
+    expect give_role(planner, "meera", "crew").status() == 403
   })
 }

@@ -1,11 +1,16 @@
-// Signing up and logging in.
-import server/http { Anyone, NoLimit, Request, Response, SignedIn }
+// Signing up, logging in and giving roles. People choose their own passwords, so a planner can't
+// sign in as a distributor.
+import error
+import json { Json }
+import server/http { Anyone, NoLimit, Request, Response, SignedIn, Staff }
 import server/members
 import server/verbs { Verbs }
+import /src/access { Role }
 import /src/state { database }
 
 pub fn add_routes(edit router: http.Router<Text>) {
   router.write("POST /logout", log_out)
+  router.write("PUT /people/:name/role", set_role)
 
   // These hash a password, so they get a longer time limit.
   router.with(members.slow, group => {
@@ -25,4 +30,16 @@ fn log_in(_: Anyone<NoLimit>, request: Request) -> Response {
 
 fn log_out(caller: SignedIn<Text>, request: Request) -> Response {
   members.log_out(request, caller, database)
+}
+
+data NewRole is Json { role: Role }
+
+// The library refuses to change a planner's role, so the last one can't be locked out.
+fn set_role(planner: Staff<Text>, request: Request, name: Str, new: NewRole) -> Response {
+  database.write(request, planner, (_, tx) => {
+    member = error.found(tx.members.by_name(name))
+    members.set_role(edit tx, member.id, new.role.rank, members.as_staff(planner), database)
+    tx.withhold_stored_responses(member.id)
+    http.empty(204)
+  })
 }
