@@ -15,4 +15,5 @@ pub fn role_of(rank: Int) -> Role {
 }
 
 pub type AnyRole = verbs.HasRole<Text, 1>
+pub type Crew = verbs.HasRole<Text, 2>  // A planner may do all that the crew may.
 pub type Planner = verbs.HasRole<Text, 3>

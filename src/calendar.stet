@@ -1,7 +1,35 @@
 // Days as the crew counts them.
+import json { Json }
 import time { Date }
 
 // The cases are in the order of `Date.weekday`.
 pub type Weekday = monday | tuesday | wednesday | thursday | friday | saturday | sunday
 
 pub fn weekday(date: Date) -> Weekday { Weekday.all[date.weekday() - 1] }
+
+// A day that comes every year, such as 07-01. The 29th of February is one.
+pub data DayOfYear { month: time.Month, day: time.Day } where day <= time.days_in_month(2000, month)
+
+pub DayOfYear is Shown {
+  fn text(self) -> Text { "{@month.zero_pad(2)}-{@day.zero_pad(2)}" }
+}
+
+pub DayOfYear is FromText {
+  misfit = "must be a month and a day, such as 07-01"
+
+  fn read(text: Str) -> DayOfYear? {
+    in_leap_year = try Date.parse("2000-{text}")
+    DayOfYear { month: in_leap_year.month, day: in_leap_year.day }
+  }
+}
+
+// The same days of every year, including both ends. It may run over the new year.
+pub data Season is Json { from: DayOfYear, through: DayOfYear }
+
+pub fn Season.covers(self, date: Date) -> Bool {
+  (first, last) = (position(@from.month, @from.day), position(@through.month, @through.day))
+  at = position(date.month, date.day)
+  if first <= last { first <= at <= last } else { at >= first or at <= last }
+}
+
+fn position(month: time.Month, day: time.Day) -> Int { Int(month) * 32 + day }

@@ -67,3 +67,25 @@ test "a newcomer sees nothing until a planner gives them a role" with scenarios 
     expect give_role(planner, "meera", "crew").status() == 403
   })
 }
+
+test "a road is the same from either end, and joins two known villages" with scenarios {
+  with_server(() => {
+    planner = log_in_planner()
+    for id in ["a", "b"] { _ = put_village(planner, id, "monday", 300, 13) }
+    expect planner.put("/roads/a/b", `{"minutes":60}`).status() == 200
+    monsoon = `{"minutes":90,"closed":[{"from":"07-01","through":"09-15"}]}`
+    expect planner.put("/roads/b/a", monsoon).status() == 200
+    expect planner.put("/roads/a/a", `{"minutes":60}`).status() == 400
+    expect planner.put("/roads/a/b", `{"minutes":0}`).status() == 400
+    expect planner.put("/roads/a/c", `{"minutes":60}`).status() == 404
+
+    kill()
+    start([])
+    listed = planner.get("/roads")
+    expect listed.int_at("roads.size") == 1 and listed.int_at("roads.0.minutes") == 90
+    expect listed.text_at("roads.0.closed.0.through") == "09-15"
+
+    expect planner.delete("/roads/b/a").status() == 204
+    expect planner.delete("/roads/a/b").status() == 404
+  })
+}

@@ -2,22 +2,28 @@
 import server/saved_state { Tx }
 import server/store
 import ./access
+import ./road { Road }
 import ./village { Village }
 
-pub type State { pub villages: store.Table<Text, Village> = store.Table() }
+pub type State {
+  pub villages: store.Table<Text, Village> = store.Table(),
+  pub roads: store.Table<(Text, Text), Road> = store.Table(),  // by `road.between`
+}
+
 pub State is store.Tables
 
 pub const database = saved_state.Database<State>.new()
 
-// The tour is planned inside a change, which this keeps short.
+// The tour is planned inside a change, which these keep short.
 pub const max_villages = 500
+pub const max_roads = 2_000
 
 pub State is saved_state.Stored {
   keeps_members = true
 
   fn rules(before: State, after: State, edit tx: Tx) {
     // A new table won't compile until it's listed here.
-    State { villages } = after
+    State { villages, roads } = after
 
     is_planner = access.role_of(tx.role) is :planner
     tx.guard_rule(
@@ -28,6 +34,15 @@ pub State is saved_state.Stored {
       "there are at most 500 villages",
       villages.size() <= max_villages,
       message: "There can be at most 500 villages.",
+    )
+    tx.guard_rule(
+      "only a planner changes roads",
+      roads.all_changes(before.roads, (_, _, _) => is_planner),
+    )
+    tx.guard_rule(
+      "there are at most 2,000 roads",
+      roads.size() <= max_roads,
+      message: "There can be at most 2,000 roads.",
     )
   }
 }
