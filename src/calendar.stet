@@ -2,6 +2,14 @@
 import json { Json }
 import time { Date }
 
+// India keeps this one offset from UTC all year.
+const india_offset = 330m
+
+pub fn today(now: Moment) -> Date { time.date(now + india_offset) }
+
+pub fn next_day(date: Date) -> Date { date.plus_days(1) else panic("it's before the year 9999") }
+pub fn previous_day(date: Date) -> Date { date.plus_days(-1) else panic("it's after the year 0") }
+
 // The cases are in the order of `Date.weekday`.
 pub type Weekday = monday | tuesday | wednesday | thursday | friday | saturday | sunday
 

@@ -21,3 +21,8 @@ test "a day that no year has is refused" {
 }
 
 test "a day of the year reads back" (day: DayOfYear) { expect DayOfYear.read("{day}") == day }
+
+test "the day changes at midnight in India" {
+  midnight = date("2027-03-01").start_of_day() + 18h + 30m
+  expect today(midnight - 1ms) == date("2027-03-01") and today(midnight) == date("2027-03-02")
+}

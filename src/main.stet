@@ -11,6 +11,7 @@ import server/members
 import server/saved_state
 import ./access { Role }
 import ./api/accounts
+import ./api/itinerary
 import ./api/roads
 import ./api/villages
 import ./state { database }
@@ -19,6 +20,7 @@ fn add_routes(edit router: http.Router<Text>) {
   accounts.add_routes(edit router)
   villages.add_routes(edit router)
   roads.add_routes(edit router)
+  itinerary.add_routes(edit router)
   router.health("/healthz", () => true)
 }
 

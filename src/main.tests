@@ -1,7 +1,8 @@
 // These tests run the real server on a simulated network, disk and clock. Each starts on Monday
 // 2027-03-01, at 14:30 in India.
 import json
-import server/scenarios { Reply, TestClient, anonymous, as_user, kill, start }
+import server/scenarios { Reply, TestClient, anonymous, as_user, day, kill, start, wait }
+import ./helpers { march }
 
 const planner_settings: List<Text> = ["PLANNER_NAME=meera", "PLANNER_PASSWORD=meera password"]
 
@@ -14,8 +15,14 @@ fn enter(path: Str, name: Str) -> TestClient {
 fn log_in_planner() -> TestClient { enter("/login", "meera") }
 
 // Adds a village whose market is on one day of the week.
-fn put_village(planner: TestClient, id: Str, day: Str, audience: Int, waiting_days: Int) -> Reply {
-  market = "\{\"day\":\"{day}\",\"audience\":{audience}}"
+fn put_village(
+  planner: TestClient,
+  id: Str,
+  weekday: Str,
+  audience: Int,
+  waiting_days: Int,
+) -> Reply {
+  market = "\{\"day\":\"{weekday}\",\"audience\":{audience}}"
   planner.put(
     "/villages/{id}",
     "\{\"name\":\"{id}\",\"waiting_days\":{waiting_days},\"markets\":[{market}]}",
@@ -87,5 +94,97 @@ test "a road is the same from either end, and joins two known villages" with sce
 
     expect planner.delete("/roads/b/a").status() == 204
     expect planner.delete("/roads/a/b").status() == 404
+  })
+}
+
+fn put_road(planner: TestClient, ends: Str, minutes: Int) -> Reply {
+  planner.put("/roads/{ends}", json.object().put("minutes", minutes).finish())
+}
+
+// The days are days of March.
+fn put_tour(planner: TestClient, base: Str, first: Int, last: Int, minutes: Int = 100) -> Reply {
+  days = json.object().put("first_day", march(first)).put("last_day", march(last))
+  planner.put("/tour", days.put("base", base).put("daily_minutes", minutes).finish())
+}
+
+// Four villages in a line, each a day's drive from the next, and a tour from Tuesday to Saturday.
+fn set_up_valley() -> TestClient {
+  planner = log_in_planner()
+  for (id, weekday) in [
+    ("a", "tuesday"),
+    ("b", "wednesday"),
+    ("c", "thursday"),
+    ("d", "saturday"),
+  ] {
+    expect put_village(planner, id, weekday, 300, 13).status() == 200
+  }
+
+  for ends in ["a/b", "b/c", "c/d"] { expect put_road(planner, ends, 60).status() == 200 }
+  expect put_tour(planner, "a", 2, 6).status() == 200
+  planner
+}
+
+// Returns every stop, with a * after a suggested show and a ! after a firm one.
+fn stops(client: TestClient) -> Text {
+  reply = client.get("/itinerary?from=2027-03-01")
+  var words = List<Text>()
+  for i in 0..reply.int_at("stops.size") {
+    words.push(
+      reply.text_at("stops.{i}.village") + match reply.text_at("stops.{i}.purpose") {
+        "suggested" => "*"
+        "firm" => "!"
+        else => ""
+      }
+    )
+  }
+
+  words.join(" ")
+}
+
+fn refusal(reply: Reply) -> Text { "{reply.status()} {reply.text_at("error")}" }
+
+test "the open days are filled with markets, and follow the planner's changes" with scenarios {
+  with_server(() => {
+    planner = set_up_valley()
+    expect stops(planner) == "a* b* c* c d*"
+    expect planner.get("/itinerary").json_at("stops.1")
+      == `{"date":"2027-03-03","village":"b","name":"b","purpose":"suggested","audience":300,"route":["a","b"],"minutes":60}`
+
+    _ = put_village(planner, "b", "friday", 900, 13)
+    expect stops(planner) == "a* b c* b* b"
+    _ = planner.put("/roads/b/c", `{"minutes":60,"closed":[{"from":"03-04","through":"03-05"}]}`)
+    expect stops(planner) == "a* a a b* b"
+    _ = planner.delete("/roads/a/b")
+    expect stops(planner) == "a* a a a a"
+  })
+}
+
+test "a planner's change leaves today's stop and earlier ones alone" with scenarios {
+  with_server(() => {
+    planner = set_up_valley()
+    wait(2 * day)
+    expect planner.get("/itinerary").text_at("stops.0.date") == "2027-03-03"
+    expect refusal(put_road(planner, "a/b", 101)) == "409 needed_today"
+    expect refusal(put_tour(planner, "b", 2, 6)) == "409 under_way"
+    expect refusal(put_tour(planner, "a", 2, 2)) == "409 under_way"
+
+    expect put_village(planner, "a", "wednesday", 900, 0).status() == 200
+    expect put_tour(planner, "a", 2, 4).status() == 200
+    expect stops(planner) == "a* b* c*"
+  })
+}
+
+test "a later tour starts from its own base, and remembers the waiting periods" with scenarios {
+  with_server(() => {
+    planner = set_up_valley()
+    wait(6 * day)
+    expect refusal(put_tour(planner, "a", 7, 10)) == "409 too_late"
+    expect put_tour(planner, "a", 9, 8).status() == 400
+    expect put_tour(planner, "a", 9, 9 + 366).status() == 400
+    expect put_tour(planner, "e", 9, 10).status() == 404
+    expect put_tour(planner, "a", 9, 9).status() == 200
+    expect stops(planner) == "a* b* c* c d* a"
+    expect put_tour(planner, "a", 16, 16).status() == 200
+    expect stops(planner) == "a* b* c* c d* a*"
   })
 }

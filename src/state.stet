@@ -1,16 +1,25 @@
 // The stored data, and the rules that every change to it has to pass.
+import time { Date }
 import server/saved_state { Tx }
 import server/store
 import ./access
 import ./road { Road }
+import ./tour { Stop, Tour }
 import ./village { Village }
 
 pub type State {
   pub villages: store.Table<Text, Village> = store.Table(),
   pub roads: store.Table<(Text, Text), Road> = store.Table(),  // by `road.between`
+  pub tour: Tour? = none,
+  pub stops: store.Table<Date, Stop> = store.Table(),  // of this tour and all earlier ones
 }
 
 pub State is store.Tables
+
+// Returns a village that another row refers to.
+pub fn State.village(self, id: Str) -> Village {
+  @villages.get(id) else panic("villages are never removed")
+}
 
 pub const database = saved_state.Database<State>.new()
 
@@ -23,7 +32,7 @@ pub State is saved_state.Stored {
 
   fn rules(before: State, after: State, edit tx: Tx) {
     // A new table won't compile until it's listed here.
-    State { villages, roads } = after
+    State { villages, roads, tour, stops: _ } = after
 
     is_planner = access.role_of(tx.role) is :planner
     tx.guard_rule(
@@ -44,5 +53,6 @@ pub State is saved_state.Stored {
       roads.size() <= max_roads,
       message: "There can be at most 2,000 roads.",
     )
+    tx.guard_rule("only a planner changes the tour", tour == before.tour or is_planner)
   }
 }

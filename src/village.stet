@@ -12,7 +12,9 @@ fn is_id(text: Str) -> Bool {
 
 pub type Name = Text where 1 <= it.char_count() <= 100
 pub type Audience = Int where 1 <= it <= 100_000_000
-pub type WaitingDays = Int where 0 <= it <= 3_660
+
+pub const max_waiting_days = 3_660
+pub type WaitingDays = Int where 0 <= it <= max_waiting_days
 
 pub data Market is Json { day: Weekday, audience: Audience }
 pub data Fair is Json { date: Date, audience: Audience }
@@ -46,4 +48,16 @@ pub fn Village.audience_on(self, date: Date) -> Int {
 // Returns whether shows on these two dates, in either order, would break the waiting period.
 pub fn Village.is_too_soon(self, one: Date, other: Date) -> Bool {
   time.days_between(one, other).abs() <= @waiting_days
+}
+
+// Returns whether any two of these shows are too close. Two that are both over no longer matter, as
+// the waiting period may have been shorter then.
+pub fn Village.has_clash(self, shows: [Date], today: Date) -> Bool {
+  for index, one in shows {
+    for other in shows[..index] {
+      if (one >= today or other >= today) and @is_too_soon(one, other) { return true }
+    }
+  }
+
+  false
 }

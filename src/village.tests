@@ -17,3 +17,10 @@ test "the whole waiting period has to pass between two shows" {
   expect village.is_too_soon(march(1), march(8)) and village.is_too_soon(march(8), march(1))
   expect not village.is_too_soon(march(1), march(9)) and not village.is_too_soon(march(9), march(1))
 }
+
+test "shows clash in any order, unless both are over" {
+  village = Village { name: "Rampur", waiting_days: 7 }
+  shows = [march(20), march(1), march(14)]
+  expect village.has_clash(shows, march(20)) and not village.has_clash(shows, march(21))
+  expect village.has_clash([march(5), march(5)], march(1)) and not village.has_clash([], march(1))
+}

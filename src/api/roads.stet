@@ -5,6 +5,7 @@ import server/http { Request, Response }
 import server/verbs { Verbs }
 import /src/access { Crew, Planner }
 import /src/calendar { Season }
+import /src/planning
 import /src/road { Minutes, Road, Seasons }
 import /src/state { database }
 
@@ -32,20 +33,22 @@ data NewRoad is Json { minutes: Minutes, closed: Seasons = [] }
 
 fn put(planner: Planner, request: Request, one: Str, other: Str, new: NewRoad) -> Response {
   error.check(one != other, "a road has to join two different villages")
-  database.write(request, planner.caller, (state, _) => {
+  database.write(request, planner.caller, (state, tx) => {
     if not state.villages.has(one) or not state.villages.has(other) { fail error.not_found() }
     ends = road.between(one, other)
     entered = Road { minutes: new.minutes, closed: new.closed }
     state.roads.put(ends, entered)
+    planning.replan(edit state, calendar.today(tx.now))
     http.json_of(200, view(ends, entered))
   })
 }
 
 fn delete(planner: Planner, request: Request, one: Str, other: Str) -> Response {
-  database.write(request, planner.caller, (state, _) => {
+  database.write(request, planner.caller, (state, tx) => {
     ends = road.between(one, other)
     if not state.roads.has(ends) { fail error.not_found() }
     state.roads.remove(ends)
+    planning.replan(edit state, calendar.today(tx.now))
     http.empty(204)
   })
 }

@@ -4,8 +4,11 @@ import json { Json }
 import server/http { Request, Response }
 import server/verbs { Verbs }
 import /src/access { AnyRole, Planner }
+import /src/calendar
+import /src/planning
 import /src/state { database }
 import /src/village { Fair, Market, Village, VillageId }
+import /src/waiting
 
 pub fn add_routes(edit router: http.Router<Text>) {
   router.read("GET /villages", list)
@@ -41,8 +44,11 @@ fn put(planner: Planner, request: Request, id: Str, village: Village) -> Respons
     VillageId.of(id),
     "must be 1 to 40 lower-case letters, digits or hyphens",
   )
-  database.write(request, planner.caller, (state, _) => {
+  database.write(request, planner.caller, (state, tx) => {
     state.villages.put(id, village)
+    today = calendar.today(tx.now)
+    waiting.check(state, id, today)
+    planning.replan(edit state, today)
     http.json_of(200, view(id, village))
   })
 }

@@ -1,0 +1,73 @@
+// The routes for the tour and its itinerary.
+import error
+import json { Json }
+import time { Date }
+import server/http { Request, Response }
+import server/verbs { Verbs }
+import /src/access { AnyRole, Crew, Planner }
+import /src/calendar
+import /src/planning
+import /src/road { Minutes }
+import /src/state { database, State }
+import /src/tour { max_days, Stop, Tour }
+
+pub fn add_routes(edit router: http.Router<Text>) {
+  router.read("GET /tour", show_tour)
+  router.write("PUT /tour", put_tour)
+  router.read("GET /itinerary", show_itinerary)
+}
+
+data TourBody is Json { base: Text, first_day: Date, last_day: Date, daily_minutes: Minutes }
+
+fn show_tour(_: AnyRole, request: Request) -> TourBody {
+  Tour { base, first_day, last_day, daily_minutes } =
+    database.read(request, state => error.found(state.tour))
+  TourBody { base, first_day, last_day, daily_minutes }
+}
+
+fn put_tour(planner: Planner, request: Request, body: TourBody) -> Response {
+  TourBody { base, first_day, last_day, daily_minutes } = body
+  database.write(request, planner.caller, (state, tx) => {
+    planning.set_tour(
+      edit state,
+      Tour { base, first_day, last_day, daily_minutes },
+      calendar.today(tx.now),
+    )
+    http.json_of(200, body)
+  })
+}
+
+data StopView is Json {
+  date: Date,
+  village: Text,
+  name: Text,
+  purpose: Text,
+  audience: Int,
+  route: List<Text>,
+  minutes: Int,
+}
+
+fn view_stop(state: State, date: Date, stop: Stop) -> StopView {
+  Stop { village, purpose, audience, route, minutes } = stop
+  StopView {
+    date,
+    village,
+    name: state.village(village).name,
+    purpose: purpose.name,
+    audience,
+    route,
+    minutes,
+  }
+}
+
+data Itinerary is Json { today: Date, stops: List<StopView> }
+data Since is http.Query { from: Date? }
+
+// One reply has room for today and all that's planned after it.
+fn show_itinerary(_: Crew, request: Request, since: Since) -> Itinerary {
+  today = calendar.today(Clock.now())
+  database.read(request, state => {
+    rows = state.stops.all().from(since.from else today).limit(max_days + 1)
+    Itinerary { today, stops: rows.map(row => view_stop(state, row.key(), row.value())) }
+  })
+}

@@ -1,0 +1,104 @@
+// Keeps the itinerary in step with the rest of the state. Every change that could affect it ends
+// with `replan`, and is refused if that fails.
+import error
+import time { Date }
+import ./atlas { Atlas }
+import ./calendar
+import ./search { Day, Problem }
+import ./state { State }
+import ./tour { max_days, Purpose, Tour }
+import ./waiting
+
+// Starts a tour, or changes the current one.
+pub fn set_tour(edit state: State, new: Tour, today: Date) {
+  if not state.villages.has(new.base) { fail error.not_found("the base isn't a known village") }
+  error.check(new.first_day <= new.last_day, "the tour can't end before it begins")
+  error.check(
+    min(time.days_between(today, new.last_day), time.days_between(new.first_day, new.last_day) + 1)
+      <= max_days,
+    "at most {max_days} days can be planned ahead",
+  )
+
+  if state.tour is some(current) and current.includes(today) {
+    if new.base != current.base or new.first_day != current.first_day or new.last_day < today {
+      fail error.conflict(
+        "a tour that's under way keeps its start, and lasts through today",
+        code: "under_way",
+      )
+    }
+  } else if new.first_day <= today {
+    fail error.conflict("a tour has to begin after today", code: "too_late")
+  }
+
+  state.tour = new
+  replan(edit state, today)
+}
+
+// Plans the days after today again. The van may already be at today's stop, so that stays.
+pub fn replan(edit state: State, today: Date) {
+  tour = state.tour else return
+  atlas = Atlas(state, tour)
+  if tour.includes(today) and not reroute(edit state, atlas, tour, today) {
+    fail error.conflict("the van couldn't then reach today's stop", code: "needed_today")
+  }
+
+  plan_from(edit state, atlas, tour, calendar.next_day(today))
+}
+
+// Finds a route to this day's stop on the roads as they now are. Returns false if there's none.
+fn reroute(edit state: State, atlas: Atlas, tour: Tour, date: Date) -> Bool {
+  stop = state.stops.get(date) else panic("each day of a tour has a stop")
+  from = atlas.number(start_of(state, tour, date))
+  state.stops.put(
+    date,
+    atlas.stop(date, from, atlas.number(stop.village), stop.purpose) else return false,
+  )
+  true
+}
+
+// Returns the village that the van sets out from on this day.
+fn start_of(state: State, tour: Tour, date: Date) -> Text {
+  if date == tour.first_day { return tour.base }
+  (state.stops.get(calendar.previous_day(date)) else panic("each day of a tour has a stop")).village
+}
+
+// Replaces the stops from `first` on.
+fn plan_from(edit state: State, atlas: Atlas, tour: Tour, first: Date) {
+  for date in state.stops.all().from(first).keys() { state.stops.remove(date) }
+
+  dates = tour.days_from(first)
+  var at = atlas.number(start_of(state, tour, dates.first() else return))
+  problem = Problem {
+    network: atlas.network,
+    waiting_days: atlas.villages.map(village => village.waiting_days),
+    start: at,
+    days: open_days(state, atlas, dates),
+  }
+
+  for index, choice in search.best_tour(problem) {
+    purpose: Purpose = if choice.purpose is :suggested { :suggested } else { :halt }
+    stop = atlas.stop(dates[index], at, choice.village, purpose)
+      else panic("the search only takes drives that fit in a day")
+    state.stops.put(dates[index], stop)
+    at = choice.village
+  }
+}
+
+// Returns each day's audiences, without those that are too close to a show that's already fixed.
+fn open_days(state: State, atlas: Atlas, dates: [Date]) -> List<Day> {
+  var days = dates.map(date => Day {
+    date,
+    audiences: atlas.villages.map(village => village.audience_on(date)),
+  })
+
+  for id, fixed_dates in waiting.fixed_shows(state, dates[0]) {
+    number = atlas.number(id)
+    for edit day in days {
+      if fixed_dates.any(fixed => atlas.villages[number].is_too_soon(fixed, day.date)) {
+        day.audiences[number] = 0
+      }
+    }
+  }
+
+  days
+}

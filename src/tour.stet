@@ -1,0 +1,25 @@
+// The van's tour, and its stop on each day.
+import time { Date }
+import ./road { Minutes }
+
+// The van sets out from `base` on the first day, and needn't come back to it.
+pub data Tour { base: Text, first_day: Date, last_day: Date, daily_minutes: Minutes }
+
+// The most days that can be planned ahead.
+pub const max_days = 366
+
+pub fn Tour.includes(self, date: Date) -> Bool { @first_day <= date <= @last_day }
+
+pub fn Tour.days_from(self, date: Date) -> List<Date> {
+  (if date < @first_day { @first_day } else { date }).through(@last_day)
+}
+
+// At a halt, the van spends the night without a show.
+pub type Purpose = suggested | halt
+
+// The van drives in the morning, gives its show if it has one, and stays for the night.
+// - `route` has the villages that it passes, including both ends.
+// - `audience` is the estimate, and is 0 at a halt.
+pub data Stop { village: Text, purpose: Purpose, audience: Int, route: List<Text>, minutes: Int }
+
+pub fn Stop.has_show(self) -> Bool { @purpose is not :halt }
