@@ -3,6 +3,8 @@ import time { Date }
 import server/saved_state { Tx }
 import server/store
 import ./access
+import ./audit
+import ./calendar
 import ./road { Road }
 import ./tour { Stop, Tour }
 import ./village { Village }
@@ -32,7 +34,7 @@ pub State is saved_state.Stored {
 
   fn rules(before: State, after: State, edit tx: Tx) {
     // A new table won't compile until it's listed here.
-    State { villages, roads, tour, stops: _ } = after
+    State { villages, roads, tour, stops } = after
 
     is_planner = access.role_of(tx.role) is :planner
     tx.guard_rule(
@@ -54,5 +56,26 @@ pub State is saved_state.Stored {
       message: "There can be at most 2,000 roads.",
     )
     tx.guard_rule("only a planner changes the tour", tour == before.tour or is_planner)
+
+    today = calendar.today(tx.now)
+    past_is_fixed = stops.all_changes(before.stops, (date, _, _) => date >= today)
+    tx.guard_rule("days that have passed never change", past_is_fixed)
+
+    // The rest read the whole itinerary, which a login has no need to wait for.
+    is_unchanged = tour == before.tour
+      and villages.all_old_rows(before.villages, _ => false)
+      and roads.all_old_rows(before.roads, _ => false)
+      and stops.all_changes(before.stops, (_, _, _) => false)
+    if is_unchanged { return }
+
+    tx.guard_rule("each day of the tour has one stop", audit.has_one_stop_a_day(after, today))
+    tx.guard_rule(
+      "each stop is within a day's drive on open roads",
+      audit.is_drivable(after, today),
+    )
+    tx.guard_rule(
+      "no village has two shows within its waiting period",
+      audit.keeps_waiting_periods(after, today),
+    )
   }
 }

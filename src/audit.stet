@@ -1,0 +1,64 @@
+// Checks the saved itinerary for `State.rules`. These use none of the planning code, so that a
+// mistake there can't be repeated here. Days that have passed aren't checked, since the roads and
+// the waiting periods may have changed since.
+import time { Date }
+import ./calendar
+import ./road
+import ./state { State }
+import ./tour { Stop }
+import ./village { max_waiting_days }
+
+// Each remaining day of the tour has a stop, and no other day after today has one.
+pub fn has_one_stop_a_day(state: State, today: Date) -> Bool {
+  tour = state.tour else return state.stops.size() == 0
+  tour.days_from(today).all(date => state.stops.has(date))
+    and state.stops.all().after(today).keys().all(date => tour.includes(date))
+}
+
+// Each remaining stop can be reached from the one before it, in a day and on open roads.
+pub fn is_drivable(state: State, today: Date) -> Bool {
+  tour = state.tour else return true
+  for date in tour.days_from(today) {
+    stop = state.stops.get(date) else return false
+    from = if date == tour.first_day {
+      tour.base
+    } else {
+      (state.stops.get(calendar.previous_day(date)) else return false).village
+    }
+
+    if not can_drive(state, date, from, stop, tour.daily_minutes) { return false }
+  }
+
+  true
+}
+
+fn can_drive(state: State, date: Date, from: Str, stop: Stop, daily_minutes: Int) -> Bool {
+  if stop.route.first() != from or stop.route.last() != stop.village { return false }
+
+  var minutes = 0
+  for hop in 1..stop.route.size {
+    taken = state.roads.get(road.between(stop.route[hop - 1], stop.route[hop])) else return false
+    if not taken.is_open(date) { return false }
+    minutes += taken.minutes
+  }
+
+  minutes == stop.minutes and minutes <= daily_minutes
+}
+
+// No remaining show is within the waiting period of the one before it in its village.
+pub fn keeps_waiting_periods(state: State, today: Date) -> Bool {
+  var latest = Map<Text, Date>()
+  earliest = today.plus_days(-max_waiting_days) else panic("it's after the year 10")
+  for row in state.stops.all().from(earliest) {
+    (date, stop) = (row.key(), row.value())
+    if not stop.has_show() { continue }
+    if date >= today and latest.get(stop.village) is some(previous) {
+      days_in_between = date.day_number() - previous.day_number() - 1
+      if days_in_between < state.village(stop.village).waiting_days { return false }
+    }
+
+    latest[stop.village] = date
+  }
+
+  true
+}

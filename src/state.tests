@@ -1,0 +1,102 @@
+// These tests break each rule in `State.rules` on purpose. The routes never do, so nothing else
+// would notice if a rule were weakened or removed.
+import ./access { Role }
+import ./calendar { DayOfYear, Season }
+import ./helpers { march }
+import ./planning
+import ./village { Market }
+
+// The van has shows in a on the 2nd, b on the 3rd and c on the 4th, and halts in c on the 5th.
+fn planned() -> State {
+  var state = State {}
+  for (id, day) in [("a", calendar.Weekday.tuesday), ("b", :wednesday), ("c", :thursday)] {
+    state.villages.put(id, Village {
+      name: id,
+      waiting_days: 2,
+      markets: [Market { day, audience: 300 }],
+    })
+  }
+
+  for ends in [("a", "b"), ("b", "c")] { state.roads.put(ends, Road { minutes: 60 }) }
+  tour = Tour { base: "a", first_day: march(2), last_day: march(5), daily_minutes: 120 }
+  planning.set_tour(edit state, tour, march(1))
+  state
+}
+
+// Returns the rule that this edit breaks on the 3rd of March, or "" if it's allowed.
+fn broken_by(role: Role, make_edit: fn(edit State)) -> Text {
+  before = planned()
+  var after = copy before
+  var tx = saved_state.fake_tx("ann", march(3).start_of_day(), role: role.rank)
+  make_edit(edit after)
+  saved_state.run_rules(before, after, edit tx)
+  tx.broken_rule?.text() else ""
+}
+
+fn State.edit_stop(edit self, day: Int, make_edit: fn(edit Stop)) {
+  expect @stops.update(march(day), stop => make_edit(edit stop))
+}
+
+test "only a planner changes the map and the tour, within their sizes" {
+  village = Village { name: "x", waiting_days: 0 }
+  role = each(Role.newcomer, :distributor, :crew)
+  expect broken_by(role, state => state.villages.put("x", village))
+    == "only a planner changes villages"
+  expect broken_by(role, state => state.roads.put(("a", "c"), Road { minutes: 1 }))
+    == "only a planner changes roads"
+  expect broken_by(role, state => state.tour = none) == "only a planner changes the tour"
+
+  expect broken_by(:planner, state => for i in 3..500 { state.villages.put("{i}", village) }) == ""
+  expect broken_by(:planner, state => for i in 3..501 { state.villages.put("{i}", village) })
+    == "There can be at most 500 villages."
+  expect broken_by(
+    :planner,
+    state => for i in 2..2_001 { state.roads.put(("a", "{i}"), Road { minutes: 1 }) },
+  ) == "There can be at most 2,000 roads."
+}
+
+test "the past is fixed, and each day has one stop" {
+  expect broken_by(:planner, state => state.edit_stop(2, stop => stop.audience = 1))
+    == "days that have passed never change"
+  rule = "each day of the tour has one stop"
+  expect broken_by(:planner, state => state.stops.remove(march(5))) == rule
+  halt = Stop { village: "c", purpose: :halt, audience: 0, route: ["c"], minutes: 0 }
+  expect broken_by(:planner, state => state.stops.put(march(6), halt)) == rule
+}
+
+test "a stop that can't be driven to is refused" {
+  rule = "each stop is within a day's drive on open roads"
+  fourth = DayOfYear { month: 3, day: 4 }
+  closed = Road { minutes: 60, closed: [Season { from: fourth, through: fourth }] }
+  expect broken_by(:planner, state => state.roads.put(("a", "b"), closed)) == ""
+  expect broken_by(:planner, state => state.roads.put(("b", "c"), closed)) == rule
+  expect broken_by(:planner, state => state.roads.remove(("a", "b"))) == rule
+  expect broken_by(:planner, state => state.edit_stop(4, stop => stop.route = ["c"])) == rule
+  expect broken_by(:planner, state => state.edit_stop(4, stop => stop.minutes = 1)) == rule
+  expect broken_by(:planner, state => state.edit_stop(5, stop => stop.village = "b")) == rule
+
+  far = Stop {
+    village: "b",
+    purpose: :halt,
+    audience: 0,
+    route: ["c", "b", "a", "b"],
+    minutes: 180,
+  }
+
+  expect broken_by(:planner, state => state.stops.put(march(5), far)) == rule
+}
+
+test "a show within a waiting period is refused" {
+  in_a = Stop {
+    village: "a",
+    purpose: :suggested,
+    audience: 1,
+    route: ["c", "b", "a"],
+    minutes: 120,
+  }
+
+  expect broken_by(:planner, state => state.stops.put(march(5), in_a)) == ""
+  in_b = Stop { ..in_a, village: "b", route: ["c", "b"], minutes: 60 }
+  expect broken_by(:planner, state => state.stops.put(march(5), in_b))
+    == "no village has two shows within its waiting period"
+}
