@@ -1,5 +1,8 @@
 // Who may do what. A handler's first parameter is one of the callers here.
+import error
 import server/verbs
+import ./state { State }
+import ./visit { Visit }
 
 // A role is saved with its member's account as a rank. A newcomer has joined, but hasn't been given
 // a role, and can see nothing.
@@ -17,3 +20,21 @@ pub fn role_of(rank: Int) -> Role {
 pub type AnyRole = verbs.HasRole<Text, 1>
 pub type Crew = verbs.HasRole<Text, 2>  // A planner may do all that the crew may.
 pub type Planner = verbs.HasRole<Text, 3>
+
+pub fn check_may_book(asker: AnyRole) {
+  if role_of(asker.caller.role) is not :distributor {
+    fail error.forbidden("only a distributor requests visits")
+  }
+}
+
+pub fn sees_every_visit(reader: AnyRole) -> Bool { role_of(reader.caller.role) is :crew | :planner }
+
+// Another distributor's visit gets 404, as if it didn't exist.
+pub fn visit_to_see(state: State, reader: AnyRole, id: Str) -> Visit {
+  found = error.found(state.visits.get(id))
+  if found.distributor != reader.caller.id and not sees_every_visit(reader) {
+    fail error.not_found()
+  }
+
+  found
+}

@@ -62,3 +62,20 @@ pub fn keeps_waiting_periods(state: State, today: Date) -> Bool {
 
   true
 }
+
+// Each remaining firm stop is in the village that its distributor asked for on that date.
+pub fn matches_visits(state: State, today: Date) -> Bool {
+  for row in state.stops.all().from(today) {
+    if row.value().purpose is :firm and state.visit_on(row.key())?.village != row.value().village {
+      return false
+    }
+  }
+
+  true
+}
+
+// Each firm stop is still there, unless its visit no longer has that date.
+pub fn keeps_firm_stops(before: State, after: State, today: Date) -> Bool {
+  dates = after.visits.all_by(it => it.date).from(today).map(row => row.value().date)
+  dates.all(date => after.is_firm_on(date) or not before.is_firm_on(date))
+}

@@ -14,6 +14,7 @@ import ./api/accounts
 import ./api/itinerary
 import ./api/roads
 import ./api/villages
+import ./api/visits
 import ./state { database }
 
 fn add_routes(edit router: http.Router<Text>) {
@@ -21,6 +22,7 @@ fn add_routes(edit router: http.Router<Text>) {
   villages.add_routes(edit router)
   roads.add_routes(edit router)
   itinerary.add_routes(edit router)
+  visits.add_routes(edit router)
   router.health("/healthz", () => true)
 }
 

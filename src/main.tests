@@ -1,6 +1,7 @@
 // These tests run the real server on a simulated network, disk and clock. Each starts on Monday
 // 2027-03-01, at 14:30 in India.
 import json
+import tasks
 import server/scenarios { Reply, TestClient, anonymous, as_user, day, kill, start, wait }
 import ./helpers { march }
 
@@ -186,5 +187,101 @@ test "a later tour starts from its own base, and remembers the waiting periods" 
     expect stops(planner) == "a* b* c* c d* a"
     expect put_tour(planner, "a", 16, 16).status() == 200
     expect stops(planner) == "a* b* c* c d* a*"
+  })
+}
+
+fn book(client: TestClient, village: Str, date: Int) -> Reply {
+  client.post("/visits", json.object().put("village", village).put("date", march(date)).finish())
+}
+
+fn status_of(client: TestClient, id: Str) -> Text { client.get("/visits/{id}").text_at("status") }
+
+test "suggested stops give way to a firm request" with scenarios {
+  with_server(() => {
+    planner = set_up_valley()
+    ann = join_as(planner, "ann", "distributor")
+    _ = planner.put(
+      "/villages/c",
+      `{"name":"c","waiting_days":13,"markets":[{"day":"thursday","audience":900}],"fairs":[{"date":"2027-03-06","audience":5}]}`,
+    )
+    expect stops(planner) == "a* b* c* c d*"
+
+    // It takes d's day, and c's own market is then within its waiting period.
+    booked = book(ann, "c", 6)
+    expect booked.status() == 201 and booked.text_at("status") == "confirmed"
+    expect stops(planner) == "a* b* b b c!"
+
+    wait(6 * day)
+    expect status_of(ann, booked.text_at("id")) == "done"
+    expect ann.get("/visits").int_at("visits.size") == 0
+    expect ann.get("/visits?from=2027-03-06").text_at("visits.0.distributor") == "ann"
+  })
+}
+
+test "a request that can't be met says why, and changes nothing" with scenarios {
+  with_server(() => {
+    planner = set_up_valley()
+    ann = join_as(planner, "ann", "distributor")
+    _ = put_village(planner, "e", "friday", 300, 0)
+    _ = put_village(planner, "f", "wednesday", 300, 0)
+    _ = put_road(planner, "a/e", 60)
+    _ = put_tour(planner, "a", 2, 14)
+    expect book(ann, "b", 3).status() == 201 and book(ann, "d", 6).status() == 201
+
+    before = stops(planner)
+    expect book(planner, "c", 4).status() == 403
+    expect book(ann, "z", 4).status() == 404
+    expect refusal(book(ann, "a", 1)) == "409 too_late"
+    expect refusal(book(ann, "a", 16)) == "409 outside_tour"
+    expect refusal(book(ann, "c", 5)) == "409 no_market"
+    expect refusal(book(ann, "f", 3)) == "409 date_taken"
+    expect refusal(book(ann, "b", 10)) == "409 too_soon"
+    expect refusal(book(ann, "f", 10)) == "409 unreachable"
+    expect refusal(book(ann, "e", 5)) == "409 unreachable"  // It could, but would then miss d.
+    expect stops(planner) == before and ann.get("/visits").int_at("visits.size") == 2
+  })
+}
+
+test "a planner's choices can't cost a firm visit, but a closed road blocks it" with scenarios {
+  with_server(() => {
+    planner = set_up_valley()
+    ann = join_as(planner, "ann", "distributor")
+    _ = put_tour(planner, "a", 2, 20)
+    id = book(ann, "d", 6).text_at("id")
+    expect book(ann, "d", 20).status() == 201
+    expect refusal(put_tour(planner, "a", 2, 19)) == "409 loses_visit"
+    expect refusal(put_tour(planner, "a", 2, 20, minutes: 59)) == "409 loses_visit"
+    expect refusal(put_village(planner, "d", "saturday", 300, 14)) == "409 too_soon"
+    expect put_village(planner, "d", "sunday", 300, 13).status() == 200
+    expect status_of(ann, id) == "confirmed"
+
+    _ = planner.put("/roads/c/d", `{"minutes":60,"closed":[{"from":"03-01","through":"03-06"}]}`)
+    expect status_of(ann, id) == "blocked"
+      and ann.get("/visits/{id}").text_at("date") == "2027-03-06"
+    _ = put_road(planner, "c/d", 60)
+    expect status_of(ann, id) == "confirmed"
+  })
+}
+
+test "a distributor sees only their own visits" with scenarios {
+  with_server(() => {
+    planner = set_up_valley()
+    (ann, bo) = (join_as(planner, "ann", "distributor"), join_as(planner, "bo", "distributor"))
+    (anns, bos) = (book(ann, "b", 3).text_at("id"), book(bo, "c", 4).text_at("id"))
+    expect bo.get("/visits/{anns}").status() == 404 and bo.get("/itinerary").status() == 403
+    expect not ann.get("/visits").contains(bos) and not bo.get("/visits").contains(anns)
+
+    first = planner.get("/visits?limit=1")
+    expect first.text_at("visits.0.id") == anns
+    expect planner.get("/visits?cursor={first.text_at("next")}").text_at("visits.0.id") == bos
+  })
+}
+
+test "of several requests at once for the same date, one is accepted" with scenarios {
+  with_server(() => {
+    planner = set_up_valley()
+    clients = ["ann", "bo", "cy"].map(name => join_as(planner, name, "distributor"))
+    statuses = simulate(only: [], () => tasks.map_index(3, i => book(clients[i], "c", 4).status()))
+    expect statuses.sorted() == [201, 409, 409]
   })
 }

@@ -4,9 +4,9 @@ import error
 import time { Date }
 import ./atlas { Atlas }
 import ./calendar
-import ./search { Day, Problem }
+import ./search { Day, Firm, Problem }
 import ./state { State }
-import ./tour { max_days, Purpose, Tour }
+import ./tour { max_days, Tour }
 import ./waiting
 
 // Starts a tour, or changes the current one.
@@ -31,18 +31,33 @@ pub fn set_tour(edit state: State, new: Tour, today: Date) {
   }
 
   state.tour = new
-  replan(edit state, today)
+  promised = promised_dates(state, today)
+  replan_keeping(edit state, today, promised)
+  if not promised.all(date => state.is_firm_on(date)) {
+    fail error.conflict("the van couldn't then make all of its firm visits", code: "loses_visit")
+  }
+}
+
+// Returns the dates of the visits after today that are on the itinerary.
+pub fn promised_dates(state: State, today: Date) -> List<Date> {
+  dates = state.visits.all_by(it => it.date).after(today).map(row => row.value().date)
+  dates.filter(date => state.is_firm_on(date))
 }
 
 // Plans the days after today again. The van may already be at today's stop, so that stays.
 pub fn replan(edit state: State, today: Date) {
+  replan_keeping(edit state, today, promised_dates(state, today))
+}
+
+// The same, but keeps as many as it can of the visits on these dates, before any others.
+pub fn replan_keeping(edit state: State, today: Date, promised: [Date]) {
   tour = state.tour else return
   atlas = Atlas(state, tour)
   if tour.includes(today) and not reroute(edit state, atlas, tour, today) {
     fail error.conflict("the van couldn't then reach today's stop", code: "needed_today")
   }
 
-  plan_from(edit state, atlas, tour, calendar.next_day(today))
+  plan_from(edit state, atlas, tour, today, calendar.next_day(today), promised)
 }
 
 // Finds a route to this day's stop on the roads as they now are. Returns false if there's none.
@@ -63,21 +78,34 @@ fn start_of(state: State, tour: Tour, date: Date) -> Text {
 }
 
 // Replaces the stops from `first` on.
-fn plan_from(edit state: State, atlas: Atlas, tour: Tour, first: Date) {
+fn plan_from(
+  edit state: State,
+  atlas: Atlas,
+  tour: Tour,
+  today: Date,
+  first: Date,
+  promised: [Date],
+) {
   for date in state.stops.all().from(first).keys() { state.stops.remove(date) }
 
   dates = tour.days_from(first)
   var at = atlas.number(start_of(state, tour, dates.first() else return))
+  var days = open_days(state, atlas, today, dates)
+  for edit day in days {
+    if day.date > today and state.visit_on(day.date) is some(visit) {
+      day.firm = Firm { village: atlas.number(visit.village), is_promised: promised.has(day.date) }
+    }
+  }
+
   problem = Problem {
     network: atlas.network,
     waiting_days: atlas.villages.map(village => village.waiting_days),
     start: at,
-    days: open_days(state, atlas, dates),
+    days,
   }
 
   for index, choice in search.best_tour(problem) {
-    purpose: Purpose = if choice.purpose is :suggested { :suggested } else { :halt }
-    stop = atlas.stop(dates[index], at, choice.village, purpose)
+    stop = atlas.stop(dates[index], at, choice.village, choice.purpose)
       else panic("the search only takes drives that fit in a day")
     state.stops.put(dates[index], stop)
     at = choice.village
@@ -85,13 +113,13 @@ fn plan_from(edit state: State, atlas: Atlas, tour: Tour, first: Date) {
 }
 
 // Returns each day's audiences, without those that are too close to a show that's already fixed.
-fn open_days(state: State, atlas: Atlas, dates: [Date]) -> List<Day> {
+fn open_days(state: State, atlas: Atlas, today: Date, dates: [Date]) -> List<Day> {
   var days = dates.map(date => Day {
     date,
     audiences: atlas.villages.map(village => village.audience_on(date)),
   })
 
-  for id, fixed_dates in waiting.fixed_shows(state, dates[0]) {
+  for id, fixed_dates in waiting.fixed_shows(state, today, dates[0]) {
     number = atlas.number(id)
     for edit day in days {
       if fixed_dates.any(fixed => atlas.villages[number].is_too_soon(fixed, day.date)) {

@@ -6,6 +6,7 @@
 // the largest possible, since a show does rule out later ones.
 import time { Date }
 import ./network { Network, OpenRoads }
+import ./tour { Purpose }
 import ./village { WaitingDays }
 
 // A promised visit is never given up for the sake of visits that aren't.
@@ -17,7 +18,6 @@ pub data Day { date: Date, audiences: List<Int>, firm: Firm? = none }
 // The van is in `start` on the night before the first day.
 pub data Problem { network: Network, waiting_days: List<WaitingDays>, start: Size, days: List<Day> }
 
-pub type Purpose = firm | suggested | halt
 pub data Choice { village: Size, purpose: Purpose }
 
 data Score { promised: Int = 0, unpromised: Int = 0, audience: Int = 0, minutes: Int = 0 }

@@ -8,12 +8,14 @@ import ./calendar
 import ./road { Road }
 import ./tour { Stop, Tour }
 import ./village { Village }
+import ./visit { Visit, VisitIndexes }
 
 pub type State {
   pub villages: store.Table<Text, Village> = store.Table(),
   pub roads: store.Table<(Text, Text), Road> = store.Table(),  // by `road.between`
   pub tour: Tour? = none,
   pub stops: store.Table<Date, Stop> = store.Table(),  // of this tour and all earlier ones
+  pub visits: store.Table<Text, Visit, store.InMemory, VisitIndexes> = store.Table(),
 }
 
 pub State is store.Tables
@@ -22,6 +24,11 @@ pub State is store.Tables
 pub fn State.village(self, id: Str) -> Village {
   @villages.get(id) else panic("villages are never removed")
 }
+
+pub fn State.visit_on(self, date: Date) -> Visit? { (try @visits.find(it => it.date, date)).1 }
+
+// Returns whether the itinerary has the firm visit on this date.
+pub fn State.is_firm_on(self, date: Date) -> Bool { @stops.get(date)?.purpose == :firm }
 
 pub const database = saved_state.Database<State>.new()
 
@@ -34,7 +41,7 @@ pub State is saved_state.Stored {
 
   fn rules(before: State, after: State, edit tx: Tx) {
     // A new table won't compile until it's listed here.
-    State { villages, roads, tour, stops } = after
+    State { villages, roads, tour, stops, visits } = after
 
     is_planner = access.role_of(tx.role) is :planner
     tx.guard_rule(
@@ -57,17 +64,34 @@ pub State is saved_state.Stored {
     )
     tx.guard_rule("only a planner changes the tour", tour == before.tour or is_planner)
 
+    only_own = visits.all_changes(before.visits, (_, was, now) => {
+      (was is none or was?.distributor == tx.user_id)
+        and (now is none or now?.distributor == tx.user_id)
+    })
+
+    tx.guard_rule("only its distributor books, moves or cancels a visit", only_own)
+
     today = calendar.today(tx.now)
     past_is_fixed = stops.all_changes(before.stops, (date, _, _) => date >= today)
     tx.guard_rule("days that have passed never change", past_is_fixed)
 
     // The rest read the whole itinerary, which a login has no need to wait for.
+    are_roads_unchanged = roads.all_old_rows(before.roads, _ => false)
     is_unchanged = tour == before.tour
       and villages.all_old_rows(before.villages, _ => false)
-      and roads.all_old_rows(before.roads, _ => false)
+      and are_roads_unchanged
       and stops.all_changes(before.stops, (_, _, _) => false)
+      and visits.all_old_rows(before.visits, _ => false)
     if is_unchanged { return }
 
+    tx.guard_rule(
+      "only a road can take a firm visit off the itinerary",
+      not are_roads_unchanged or audit.keeps_firm_stops(before, after, today),
+    )
+    tx.guard_rule(
+      "each firm stop is a visit that was asked for",
+      audit.matches_visits(after, today),
+    )
     tx.guard_rule("each day of the tour has one stop", audit.has_one_stop_a_day(after, today))
     tx.guard_rule(
       "each stop is within a day's drive on open roads",

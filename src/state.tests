@@ -1,12 +1,14 @@
 // These tests break each rule in `State.rules` on purpose. The routes never do, so nothing else
 // would notice if a rule were weakened or removed.
 import ./access { Role }
+import ./booking
 import ./calendar { DayOfYear, Season }
 import ./helpers { march }
 import ./planning
 import ./village { Market }
 
 // The van has shows in a on the 2nd, b on the 3rd and c on the 4th, and halts in c on the 5th.
+// The one in c is Ann's firm visit.
 fn planned() -> State {
   var state = State {}
   for (id, day) in [("a", calendar.Weekday.tuesday), ("b", :wednesday), ("c", :thursday)] {
@@ -20,14 +22,19 @@ fn planned() -> State {
   for ends in [("a", "b"), ("b", "c")] { state.roads.put(ends, Road { minutes: 60 }) }
   tour = Tour { base: "a", first_day: march(2), last_day: march(5), daily_minutes: 120 }
   planning.set_tour(edit state, tour, march(1))
+  booking.book(edit state, "v", anns_visit(), march(1))
   state
 }
 
+fn anns_visit() -> Visit {
+  Visit { distributor: "ann", distributor_name: "Ann", village: "c", date: march(4) }
+}
+
 // Returns the rule that this edit breaks on the 3rd of March, or "" if it's allowed.
-fn broken_by(role: Role, make_edit: fn(edit State)) -> Text {
+fn broken_by(role: Role, make_edit: fn(edit State), user_id: Str = "ann") -> Text {
   before = planned()
   var after = copy before
-  var tx = saved_state.fake_tx("ann", march(3).start_of_day(), role: role.rank)
+  var tx = saved_state.fake_tx(user_id, march(3).start_of_day(), role: role.rank)
   make_edit(edit after)
   saved_state.run_rules(before, after, edit tx)
   tx.broken_rule?.text() else ""
@@ -99,4 +106,37 @@ test "a show within a waiting period is refused" {
   in_b = Stop { ..in_a, village: "b", route: ["c", "b"], minutes: 60 }
   expect broken_by(:planner, state => state.stops.put(march(5), in_b))
     == "no village has two shows within its waiting period"
+}
+
+fn State.cancel_visit(edit self) {
+  @visits.remove("v")
+  @edit_stop(4, stop => stop.purpose = :halt)
+}
+
+test "nobody else changes a distributor's visit" {
+  rule = "only its distributor books, moves or cancels a visit"
+  expect broken_by(:distributor, state => state.cancel_visit()) == ""
+
+  role = each(Role.distributor, :planner)
+  expect broken_by(role, state => state.cancel_visit(), "bo") == rule
+  for changed in [
+    Visit { ..anns_visit(), date: march(5) },
+    Visit { ..anns_visit(), village: "b" },
+    Visit { ..anns_visit(), distributor: "bo" },
+  ] {
+    expect broken_by(role, state => state.visits.put("v", changed), "bo") == rule
+  }
+
+  expect broken_by(
+    role,
+    state => state.visits.put("w", Visit { ..anns_visit(), date: march(5) }),
+    "bo",
+  ) == rule
+}
+
+test "the firm stops are the firm visits" {
+  expect broken_by(:planner, state => state.edit_stop(4, stop => stop.purpose = :suggested))
+    == "only a road can take a firm visit off the itinerary"
+  expect broken_by(:planner, state => state.edit_stop(3, stop => stop.purpose = :firm))
+    == "each firm stop is a visit that was asked for"
 }

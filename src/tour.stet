@@ -15,7 +15,7 @@ pub fn Tour.days_from(self, date: Date) -> List<Date> {
 }
 
 // At a halt, the van spends the night without a show.
-pub type Purpose = suggested | halt
+pub type Purpose = firm | suggested | halt
 
 // The van drives in the morning, gives its show if it has one, and stays for the night.
 // - `route` has the villages that it passes, including both ends.

@@ -5,11 +5,16 @@ import ./calendar
 import ./state { State }
 import ./village { max_waiting_days }
 
-// Returns the dates of each village's shows before `first_open`.
-pub fn fixed_shows(state: State, first_open: Date) -> Map<Text, List<Date>> {
+// Returns the dates of each village's shows before `first_open`, and of its firm visits after
+// today. That includes blocked visits, so that they're free to come back.
+pub fn fixed_shows(state: State, today: Date, first_open: Date) -> Map<Text, List<Date>> {
   var shows = Map<Text, List<Date>>()
   for row in state.stops.all().before(first_open).reversed().limit(max_waiting_days + 1) {
     if row.value().has_show() { shows.get_or_insert(row.value().village, []).push(row.key()) }
+  }
+
+  for row in state.visits.all_by(it => it.date).after(today) {
+    shows.get_or_insert(row.value().village, []).push(row.value().date)
   }
 
   shows
@@ -17,7 +22,7 @@ pub fn fixed_shows(state: State, first_open: Date) -> Map<Text, List<Date>> {
 
 // Fails if one of this village's fixed shows, from today on, is too soon after another.
 pub fn check(state: State, id: Str, today: Date) {
-  dates = fixed_shows(state, calendar.next_day(today)).get(id) else return
+  dates = fixed_shows(state, today, calendar.next_day(today)).get(id) else return
   if state.village(id).has_clash(dates, today) {
     fail error.conflict(
       "two of that village's shows would be within its waiting period",
