@@ -1,5 +1,6 @@
 // Who may do what. A handler's first parameter is one of the callers here.
 import error
+import server/saved_state { Tx }
 import server/verbs
 import ./state { State }
 import ./visit { Visit }
@@ -27,7 +28,9 @@ pub fn check_may_book(asker: AnyRole) {
   }
 }
 
-pub fn sees_every_visit(reader: AnyRole) -> Bool { role_of(reader.caller.role) is :crew | :planner }
+fn Role.sees_every_visit(self) -> Bool { self is :crew | :planner }
+
+pub fn sees_every_visit(reader: AnyRole) -> Bool { role_of(reader.caller.role).sees_every_visit() }
 
 // Another distributor's visit gets 404, as if it didn't exist.
 pub fn visit_to_see(state: State, reader: AnyRole, id: Str) -> Visit {
@@ -37,4 +40,19 @@ pub fn visit_to_see(state: State, reader: AnyRole, id: Str) -> Visit {
   }
 
   found
+}
+
+// Returns a visit that this change may move or cancel.
+pub fn own_visit(state: State, tx: Tx, id: Str) -> Visit {
+  found = error.found(state.visits.get(id))
+  if found.distributor == tx.user_id { return found }
+  if role_of(tx.role).sees_every_visit() {
+    fail error.forbidden("only its distributor can do that")
+  }
+
+  fail error.not_found()
+}
+
+pub fn check_may_drop_proposal(state: State, tx: Tx, id: Str) {
+  if role_of(tx.role) is not :planner { _ = own_visit(state, tx, id) }
 }

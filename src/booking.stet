@@ -39,3 +39,33 @@ pub fn book(edit state: State, id: Str, wanted: Visit, today: Date) {
     )
   }
 }
+
+// The new date has to pass the same tests as a new request. A missed visit may be moved too.
+pub fn move(edit state: State, id: Str, current: Visit, date: Date, today: Date) {
+  check_not_begun(state, current, today)
+  book(edit state, id, Visit { ..current, date }, today)
+  state.proposals.remove(id)
+}
+
+pub fn cancel(edit state: State, id: Str, current: Visit, today: Date) {
+  check_not_begun(state, current, today)
+  state.visits.remove(id)
+  state.proposals.remove(id)
+  planning.replan(edit state, today)
+}
+
+// Offers the distributor a date that would work now. It isn't held for them.
+pub fn propose(edit state: State, id: Str, current: Visit, date: Date, today: Date) {
+  error.check(date != current.date, "the visit already has that date")
+  var if_agreed = copy state
+
+  // allow(lost-edit): this only finds out whether the move would be refused.
+  move(edit if_agreed, id, current, date, today)
+  state.proposals.put(id, date)
+}
+
+fn check_not_begun(state: State, current: Visit, today: Date) {
+  if current.date <= today and state.is_firm_on(current.date) {
+    fail error.conflict("the van has already set out for that visit", code: "begun")
+  }
+}

@@ -285,3 +285,47 @@ test "of several requests at once for the same date, one is accepted" with scena
     expect statuses.sorted() == [201, 409, 409]
   })
 }
+
+fn put_date(client: TestClient, path: Str, date: Int) -> Reply {
+  client.put(path, json.object().put("date", march(date)).finish())
+}
+
+test "a planner can propose a new date, but only the distributor moves the visit" with scenarios {
+  with_server(() => {
+    planner = set_up_valley()
+    (ann, bo) = (join_as(planner, "ann", "distributor"), join_as(planner, "bo", "distributor"))
+    _ = put_tour(planner, "a", 2, 20)
+    visit = "/visits/{book(ann, "b", 3).text_at("id")}"
+    expect put_date(planner, "{visit}/date", 10).status() == 403
+      and planner.delete(visit).status() == 403
+    expect put_date(bo, "{visit}/date", 10).status() == 404 and bo.delete(visit).status() == 404
+
+    before = stops(planner)
+    expect refusal(put_date(planner, "{visit}/proposal", 11)) == "409 no_market"
+    expect put_date(planner, "{visit}/proposal", 17).status() == 200
+    expect bo.delete("{visit}/proposal").status() == 404
+    expect ann.delete("{visit}/proposal").status() == 204
+    expect put_date(planner, "{visit}/proposal", 10).status() == 200
+    expect ann.get(visit).text_at("proposed_date") == "2027-03-10"
+    expect ann.get(visit).text_at("date") == "2027-03-03" and stops(planner) == before
+
+    // A visit's old date doesn't count against its new one.
+    expect refusal(put_date(ann, "{visit}/date", 11)) == "409 no_market"
+    moved = put_date(ann, "{visit}/date", 10)
+    expect moved.text_at("status") == "confirmed" and not moved.contains("proposed_date")
+    expect stops(planner).split(' ').list().find("b!") == 8
+  })
+}
+
+test "a distributor can cancel a visit until its day" with scenarios {
+  with_server(() => {
+    planner = set_up_valley()
+    ann = join_as(planner, "ann", "distributor")
+    (first, second) = (book(ann, "a", 2).text_at("id"), book(ann, "b", 3).text_at("id"))
+    wait(day)
+    expect refusal(ann.delete("/visits/{first}")) == "409 begun"
+    expect refusal(put_date(ann, "/visits/{first}/date", 4)) == "409 begun"
+    expect ann.delete("/visits/{second}").status() == 204
+    expect stops(planner) == "a! b* c* c d*" and ann.get("/visits/{second}").status() == 404
+  })
+}

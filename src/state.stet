@@ -16,6 +16,7 @@ pub type State {
   pub tour: Tour? = none,
   pub stops: store.Table<Date, Stop> = store.Table(),  // of this tour and all earlier ones
   pub visits: store.Table<Text, Visit, store.InMemory, VisitIndexes> = store.Table(),
+  pub proposals: store.Table<Text, Date> = store.Table(),  // a planner's new date, by visit
 }
 
 pub State is store.Tables
@@ -41,7 +42,7 @@ pub State is saved_state.Stored {
 
   fn rules(before: State, after: State, edit tx: Tx) {
     // A new table won't compile until it's listed here.
-    State { villages, roads, tour, stops, visits } = after
+    State { villages, roads, tour, stops, visits, proposals } = after
 
     is_planner = access.role_of(tx.role) is :planner
     tx.guard_rule(
@@ -70,6 +71,10 @@ pub State is saved_state.Stored {
     })
 
     tx.guard_rule("only its distributor books, moves or cancels a visit", only_own)
+    tx.guard_rule(
+      "only a planner proposes a date",
+      proposals.all_changes(before.proposals, (_, _, date) => date is none or is_planner),
+    )
 
     today = calendar.today(tx.now)
     past_is_fixed = stops.all_changes(before.stops, (date, _, _) => date >= today)

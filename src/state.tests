@@ -140,3 +140,9 @@ test "the firm stops are the firm visits" {
   expect broken_by(:planner, state => state.edit_stop(3, stop => stop.purpose = :firm))
     == "each firm stop is a visit that was asked for"
 }
+
+test "only a planner proposes a date" {
+  expect broken_by(:planner, state => state.proposals.put("v", march(5))) == ""
+  expect broken_by(:distributor, state => state.proposals.put("v", march(5)))
+    == "only a planner proposes a date"
+}

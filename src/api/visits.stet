@@ -4,7 +4,7 @@ import json { Json }
 import time { Date }
 import server/http { Request, Response }
 import server/verbs { Verbs }
-import /src/access { AnyRole }
+import /src/access { AnyRole, Planner }
 import /src/booking
 import /src/calendar
 import /src/state { database, State }
@@ -14,6 +14,10 @@ pub fn add_routes(edit router: http.Router<Text>) {
   router.read("GET /visits", list)
   router.read("GET /visits/:id", show)
   router.write("POST /visits", book)
+  router.write("PUT /visits/:id/date", move)
+  router.write("DELETE /visits/:id", cancel)
+  router.write("PUT /visits/:id/proposal", propose)
+  router.write("DELETE /visits/:id/proposal", drop_proposal)
 }
 
 pub data VisitView is Json {
@@ -22,6 +26,7 @@ pub data VisitView is Json {
   village: Text,
   date: Date,
   status: Status,
+  proposed_date: Date?,
 }
 
 fn view(state: State, id: Str, stored: Visit, today: Date) -> VisitView {
@@ -32,6 +37,7 @@ fn view(state: State, id: Str, stored: Visit, today: Date) -> VisitView {
     village: stored.village,
     date: stored.date,
     status,
+    proposed_date: state.proposals.get(id),
   }
 }
 
@@ -82,5 +88,42 @@ fn book(asker: AnyRole, request: Request, new: NewVisit) -> Response {
 
     booking.book(edit state, id, wanted, today)
     http.json_of(201, view(state, id, wanted, today))
+  })
+}
+
+data NewDate is Json { date: Date }
+
+// This is also how a distributor agrees to a proposal. They name the date, so a proposal that has
+// just been changed can't take them somewhere else.
+fn move(asker: AnyRole, request: Request, id: Str, new: NewDate) -> Response {
+  database.write(request, asker.caller, (state, tx) => {
+    (current, today) = (access.own_visit(state, tx, id), calendar.today(tx.now))
+    booking.move(edit state, id, current, new.date, today)
+    http.json_of(200, view(state, id, Visit { ..current, date: new.date }, today))
+  })
+}
+
+fn cancel(asker: AnyRole, request: Request, id: Str) -> Response {
+  database.write(request, asker.caller, (state, tx) => {
+    booking.cancel(edit state, id, access.own_visit(state, tx, id), calendar.today(tx.now))
+    http.empty(204)
+  })
+}
+
+fn propose(planner: Planner, request: Request, id: Str, new: NewDate) -> Response {
+  database.write(request, planner.caller, (state, tx) => {
+    (current, today) = (error.found(state.visits.get(id)), calendar.today(tx.now))
+    booking.propose(edit state, id, current, new.date, today)
+    http.json_of(200, view(state, id, current, today))
+  })
+}
+
+// The distributor declines a proposal, or a planner withdraws it.
+fn drop_proposal(asker: AnyRole, request: Request, id: Str) -> Response {
+  database.write(request, asker.caller, (state, tx) => {
+    access.check_may_drop_proposal(state, tx, id)
+    if not state.proposals.has(id) { fail error.not_found() }
+    state.proposals.remove(id)
+    http.empty(204)
   })
 }
