@@ -93,7 +93,7 @@ test "a road is the same from either end, and joins two known villages" with sce
     expect listed.int_at("roads.size") == 1 and listed.int_at("roads.0.minutes") == 90
     expect listed.text_at("roads.0.closed.0.through") == "09-15"
 
-    expect planner.delete("/roads/b/a").status() == 204
+    expect planner.delete("/roads/b/a").status() == 200
     expect planner.delete("/roads/a/b").status() == 404
   })
 }
@@ -327,5 +327,71 @@ test "a distributor can cancel a visit until its day" with scenarios {
     expect refusal(put_date(ann, "/visits/{first}/date", 4)) == "409 begun"
     expect ann.delete("/visits/{second}").status() == 204
     expect stops(planner) == "a! b* c* c d*" and ann.get("/visits/{second}").status() == 404
+  })
+}
+
+test "a washout has the rest planned again, and a visit that's cut off keeps its date"
+    with scenarios {
+  with_server(() => {
+    planner = set_up_valley()
+    (ann, crew) = (join_as(planner, "ann", "distributor"), join_as(planner, "raj", "crew"))
+    id = book(ann, "d", 6).text_at("id")
+    wait(2 * day)
+    expect ann.put("/roads/b/c/washout", "\{}").status() == 403
+    expect crew.put("/roads/a/c/washout", "\{}").status() == 404
+    expect crew.put("/roads/b/c/washout", `{"through":"2027-03-02"}`).status() == 400
+
+    expect crew.put("/roads/c/b/washout", `{"through":"2027-03-04"}`).int_at("blocked_visits.size")
+      == 0
+    expect stops(crew) == "a* b* b c d!"
+    expect crew.put("/roads/c/b/washout", "\{}").text_at("blocked_visits.0.id") == id
+    expect stops(crew) == "a* b* b b b" and status_of(ann, id) == "blocked"
+    expect crew.get("/itinerary").text_at("blocked_visits.0.date") == "2027-03-06"
+
+    // A new driving time doesn't mend the road.
+    expect put_road(planner, "b/c", 70).int_at("blocked_visits.size") == 1
+    expect crew.delete("/roads/b/c/washout").int_at("blocked_visits.size") == 0
+    expect stops(crew) == "a* b* c* c d!" and status_of(ann, id) == "confirmed"
+  })
+}
+
+test "a washout on today's route leads to a detour, or else to another stop" with scenarios {
+  with_server(() => {
+    planner = set_up_valley()
+    ann = join_as(planner, "ann", "distributor")
+    _ = put_village(planner, "e", "wednesday", 10, 13)
+    for ends in ["a/e", "e/b"] { _ = put_road(planner, ends, 50) }
+    _ = put_tour(planner, "a", 2, 10)
+    id = book(ann, "b", 3).text_at("id")
+    wait(2 * day)
+
+    _ = planner.put("/roads/a/b/washout", `{"through":"2027-03-03"}`)
+    expect planner.get("/itinerary").json_at("stops.0.route") == `["a","e","b"]`
+    _ = planner.put("/roads/e/b/washout", `{"through":"2027-03-03"}`)
+    expect stops(planner).starts_with("a* e* ") and status_of(ann, id) == "blocked"
+
+    // The show was never given, so no waiting period stands in the way of another date.
+    wait(day)
+    expect status_of(ann, id) == "missed"
+    expect put_date(ann, "/visits/{id}/date", 10).text_at("status") == "confirmed"
+  })
+}
+
+test "the crew can say that they got across, or where they've had to halt" with scenarios {
+  with_server(() => {
+    planner = set_up_valley()
+    crew = join_as(planner, "raj", "crew")
+    expect refusal(crew.put("/roads/a/b/washout", `{"halt_at":"a"}`)) == "409 outside_tour"
+    wait(2 * day)
+    for body in [`{"already_crossed":true}`, `{"through":"2027-03-09"}`, `{"halt_at":"b"}`] {
+      expect crew.put("/roads/a/b/washout", body).text_at("road.washout.from") == "2027-03-04"
+      expect stops(crew) == "a* b* c* c d*"
+    }
+
+    wait(day)
+    expect crew.put("/roads/c/d/washout", `{"halt_at":"z"}`).status() == 404
+    expect refusal(crew.put("/roads/c/d/washout", `{"halt_at":"a"}`)) == "409 unreachable"
+    expect crew.put("/roads/c/d/washout", `{"through":"2027-03-04","halt_at":"b"}`).status() == 200
+    expect stops(crew) == "a* b* b c d*"
   })
 }

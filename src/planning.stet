@@ -54,10 +54,44 @@ pub fn replan_keeping(edit state: State, today: Date, promised: [Date]) {
   tour = state.tour else return
   atlas = Atlas(state, tour)
   if tour.includes(today) and not reroute(edit state, atlas, tour, today) {
-    fail error.conflict("the van couldn't then reach today's stop", code: "needed_today")
+    fail error.conflict(
+      "today's stop would be out of reach, so wait a day or report a washout",
+      code: "needed_today",
+    )
   }
 
   plan_from(edit state, atlas, tour, today, calendar.next_day(today), promised)
+}
+
+// Like `replan`, but if today's stop is now out of reach, today is planned again too.
+pub fn replan_with_today(edit state: State, today: Date) {
+  tour = state.tour else return
+  atlas = Atlas(state, tour)
+  promised = promised_dates(state, today)
+  is_cut_off = tour.includes(today) and not reroute(edit state, atlas, tour, today)
+  first = if is_cut_off { today } else { calendar.next_day(today) }
+  plan_from(edit state, atlas, tour, today, first, promised)
+}
+
+// Ends today in this village, and plans the rest from there. Today's show is kept if it's there.
+pub fn halt_today(edit state: State, village: Str, today: Date) {
+  if not state.villages.has(village) { fail error.not_found("that isn't a known village") }
+  tour = state.tour else fail not_on_tour()
+  if not tour.includes(today) { fail not_on_tour() }
+
+  planned = state.stops.get(today) else panic("each day of a tour has a stop")
+  purpose = if planned.village == village { planned.purpose } else { :halt }
+  atlas = Atlas(state, tour)
+  from = atlas.number(start_of(state, tour, today))
+  stop = atlas.stop(today, from, atlas.number(village), purpose)
+    else fail error.conflict("that's more than a day from last night's stop", code: "unreachable")
+
+  state.stops.put(today, stop)
+  plan_from(edit state, atlas, tour, today, calendar.next_day(today), promised_dates(state, today))
+}
+
+fn not_on_tour() -> error.Error {
+  error.conflict("the van isn't on tour today", code: "outside_tour")
 }
 
 // Finds a route to this day's stop on the roads as they now are. Returns false if there's none.

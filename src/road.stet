@@ -7,9 +7,21 @@ pub type Minutes = Int where 1 <= it <= 1_440
 
 pub type Seasons = List<Season> where it.size <= 12
 
-pub data Road { minutes: Minutes, closed: Seasons = [] }
+// `through` is none if nobody knows how long it will last. `report_id` makes each report a change
+// to its road, even if the dates are the same, which is how `State.rules` knows that there was one.
+pub data Washout { from: Date, through: Date?, report_id: Text }
 
-pub fn Road.is_open(self, date: Date) -> Bool { not @closed.any(season => season.covers(date)) }
+pub fn Washout.is_over(self, date: Date) -> Bool { @through is some(last) and last < date }
+
+pub data Road { minutes: Minutes, closed: Seasons = [], washout: Washout? = none }
+
+pub fn Road.is_open(self, date: Date) -> Bool {
+  if @washout is some(washout) and washout.from <= date and not washout.is_over(date) {
+    return false
+  }
+
+  not @closed.any(season => season.covers(date))
+}
 
 // Returns the key of the road between two villages, which is the same from either end.
 pub fn between(one: Str, other: Str) -> (Text, Text) {

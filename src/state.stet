@@ -37,6 +37,12 @@ pub const database = saved_state.Database<State>.new()
 pub const max_villages = 500
 pub const max_roads = 2_000
 
+fn differs_only_in_washout(was: Road?, now: Road?) -> Bool {
+  was is some(earlier)
+    and now is some(later)
+    and later == Road { ..earlier, washout: later.washout }
+}
+
 pub State is saved_state.Stored {
   keeps_members = true
 
@@ -45,6 +51,7 @@ pub State is saved_state.Stored {
     State { villages, roads, tour, stops, visits, proposals } = after
 
     is_planner = access.role_of(tx.role) is :planner
+    is_crew = access.role_of(tx.role) is :crew
     tx.guard_rule(
       "only a planner changes villages",
       villages.all_changes(before.villages, (_, _, _) => is_planner),
@@ -55,8 +62,11 @@ pub State is saved_state.Stored {
       message: "There can be at most 500 villages.",
     )
     tx.guard_rule(
-      "only a planner changes roads",
-      roads.all_changes(before.roads, (_, _, _) => is_planner),
+      "only a planner changes roads, apart from the crew's washouts",
+      roads.all_changes(
+        before.roads,
+        (_, was, now) => is_planner or (is_crew and differs_only_in_washout(was, now)),
+      ),
     )
     tx.guard_rule(
       "there are at most 2,000 roads",
@@ -79,6 +89,17 @@ pub State is saved_state.Stored {
     today = calendar.today(tx.now)
     past_is_fixed = stops.all_changes(before.stops, (date, _, _) => date >= today)
     tx.guard_rule("days that have passed never change", past_is_fixed)
+
+    (planned, current) = (before.stops.get(today), stops.get(today))
+    has_no_report = roads.all_changes(
+      before.roads,
+      (_, was, now) => now?.washout is none or now?.washout == was?.washout,
+    )
+    tx.guard_rule(
+      "only a washout changes today's stop",
+      not has_no_report
+        or (planned?.village == current?.village and planned?.purpose == current?.purpose),
+    )
 
     // The rest read the whole itinerary, which a login has no need to wait for.
     are_roads_unchanged = roads.all_old_rows(before.roads, _ => false)

@@ -5,6 +5,7 @@ import ./booking
 import ./calendar { DayOfYear, Season }
 import ./helpers { march }
 import ./planning
+import ./road { Washout }
 import ./village { Market }
 
 // The van has shows in a on the 2nd, b on the 3rd and c on the 4th, and halts in c on the 5th.
@@ -50,7 +51,7 @@ test "only a planner changes the map and the tour, within their sizes" {
   expect broken_by(role, state => state.villages.put("x", village))
     == "only a planner changes villages"
   expect broken_by(role, state => state.roads.put(("a", "c"), Road { minutes: 1 }))
-    == "only a planner changes roads"
+    == "only a planner changes roads, apart from the crew's washouts"
   expect broken_by(role, state => state.tour = none) == "only a planner changes the tour"
 
   expect broken_by(:planner, state => for i in 3..500 { state.villages.put("{i}", village) }) == ""
@@ -137,7 +138,7 @@ test "nobody else changes a distributor's visit" {
 test "the firm stops are the firm visits" {
   expect broken_by(:planner, state => state.edit_stop(4, stop => stop.purpose = :suggested))
     == "only a road can take a firm visit off the itinerary"
-  expect broken_by(:planner, state => state.edit_stop(3, stop => stop.purpose = :firm))
+  expect broken_by(:planner, state => state.edit_stop(5, stop => stop.purpose = :firm))
     == "each firm stop is a visit that was asked for"
 }
 
@@ -145,4 +146,23 @@ test "only a planner proposes a date" {
   expect broken_by(:planner, state => state.proposals.put("v", march(5))) == ""
   expect broken_by(:distributor, state => state.proposals.put("v", march(5)))
     == "only a planner proposes a date"
+}
+
+fn State.wash_out(edit self, ends: (Text, Text), day: Int) {
+  washout = Washout { from: march(day), through: none, report_id: "r" }
+  expect @roads.update(ends, stored => stored.washout = washout)
+}
+
+test "only a washout changes today's stop, and only the crew or a planner reports one" {
+  expect broken_by(:planner, state => state.edit_stop(3, stop => stop.purpose = :halt))
+    == "only a washout changes today's stop"
+  expect broken_by(:crew, state => {
+    state.wash_out(("a", "b"), 4)
+    state.edit_stop(3, stop => stop.purpose = :halt)
+  }) == ""
+
+  expect broken_by(:crew, state => state.wash_out(("a", "b"), 3))
+    == "each stop is within a day's drive on open roads"
+  expect broken_by(:distributor, state => state.wash_out(("a", "b"), 4))
+    == "only a planner changes roads, apart from the crew's washouts"
 }

@@ -10,6 +10,7 @@ import /src/planning
 import /src/road { Minutes }
 import /src/state { database, State }
 import /src/tour { max_days, Stop, Tour }
+import ./visits { VisitView }
 
 pub fn add_routes(edit router: http.Router<Text>) {
   router.read("GET /tour", show_tour)
@@ -60,7 +61,7 @@ fn view_stop(state: State, date: Date, stop: Stop) -> StopView {
   }
 }
 
-data Itinerary is Json { today: Date, stops: List<StopView> }
+data Itinerary is Json { today: Date, stops: List<StopView>, blocked_visits: List<VisitView> }
 data Since is http.Query { from: Date? }
 
 // One reply has room for today and all that's planned after it.
@@ -68,6 +69,10 @@ fn show_itinerary(_: Crew, request: Request, since: Since) -> Itinerary {
   today = calendar.today(Clock.now())
   database.read(request, state => {
     rows = state.stops.all().from(since.from else today).limit(max_days + 1)
-    Itinerary { today, stops: rows.map(row => view_stop(state, row.key(), row.value())) }
+    Itinerary {
+      today,
+      stops: rows.map(row => view_stop(state, row.key(), row.value())),
+      blocked_visits: visits.blocked(state, today),
+    }
   })
 }

@@ -41,6 +41,14 @@ fn view(state: State, id: Str, stored: Visit, today: Date) -> VisitView {
   }
 }
 
+pub fn blocked(state: State, today: Date) -> List<VisitView> {
+  coming = state.visits
+    .all_by(it => it.date)
+    .from(today)
+    .map(row => view(state, row.key(), row.value(), today))
+  coming.filter(shown => shown.status is :blocked)
+}
+
 data VisitList is Json { visits: List<VisitView>, next: Text? }
 
 type PageSize = Int where 1 <= it <= 500
