@@ -19,10 +19,15 @@ import ./state { database }
 
 fn add_routes(edit router: http.Router<Text>) {
   accounts.add_routes(edit router)
-  villages.add_routes(edit router)
-  roads.add_routes(edit router)
-  itinerary.add_routes(edit router)
-  visits.add_routes(edit router)
+
+  // These plan the tour again, which takes most of a second on the largest map.
+  router.with(http.Options { cpu: 10s }, group => {
+    villages.add_routes(edit group)
+    roads.add_routes(edit group)
+    itinerary.add_routes(edit group)
+    visits.add_routes(edit group)
+  })
+
   router.health("/healthz", () => true)
 }
 

@@ -1,0 +1,140 @@
+#!/usr/bin/env python3
+"""Runs the built server at its limits: 500 villages, 2,000 roads and a tour of 366 days.
+
+It checks each itinerary against the map that it sent, and prints how long the slowest calls took.
+"""
+import datetime
+import http.client
+import json
+import os
+import random
+import subprocess
+import time
+
+VILLAGES, ROADS, DAYS = 500, 2000, 366
+WEEKDAYS = "monday tuesday wednesday thursday friday saturday sunday".split()
+INDIA = datetime.timezone(datetime.timedelta(hours=5, minutes=30))
+
+# The tour starts in two days, so that midnight may pass during the test.
+FIRST = datetime.datetime.now(INDIA).date() + datetime.timedelta(days=2)
+DATES = [FIRST + datetime.timedelta(days=n) for n in range(DAYS)]
+
+rng = random.Random(1)
+slowest = {}
+
+
+def start():
+    settings = dict(os.environ, PLANNER_NAME="meera", PLANNER_PASSWORD="a long password")
+    server = subprocess.Popen([os.environ["PROGRAM"]], env=settings, stdout=subprocess.PIPE)
+    assert server.stdout.readline(), "the server didn't start"
+    return server
+
+
+def call(token, method, path, body=None, expect=200):
+    connection = http.client.HTTPConnection("127.0.0.1", int(os.environ["PORT"]), timeout=60)
+    headers = {"content-type": "application/json"}
+    if token:
+        headers["authorization"] = f"Bearer {token}"
+    began = time.monotonic()
+    connection.request(method, path, None if body is None else json.dumps(body), headers)
+    response = connection.getresponse()
+    text = response.read()
+    connection.close()
+    kind = f"{method} /{path.split('/')[1].split('?')[0]}"
+    slowest[kind] = max(slowest.get(kind, 0), time.monotonic() - began)
+    assert response.status == expect, (method, path, response.status, text[:300])
+    return json.loads(text) if text else None
+
+
+def new_village():
+    return {
+        "name": "गाँव" * 25,
+        "waiting_days": rng.choice([6, 27, 90, 3660]),
+        "markets": [{"day": day, "audience": rng.randint(50, 900)} for day in WEEKDAYS],
+        "fairs": [{"date": str(date), "audience": rng.randint(500, 5000)} for date in rng.sample(DATES, 100)],
+    }
+
+
+def new_road():
+    days = [date.strftime("%m-%d") for date in rng.sample(DATES, 12)]
+    return {"minutes": rng.randint(10, 60), "closed": [{"from": day, "through": day} for day in days]}
+
+
+def check_itinerary(planner, villages, roads, daily_minutes):
+    stops = call(planner, "GET", "/itinerary")["stops"]
+    assert [stop["date"] for stop in stops] == [str(date) for date in DATES]
+    at, last_show = "v0", {}
+    for index, stop in enumerate(stops):
+        route = stop["route"]
+        assert route[0] == at and route[-1] == stop["village"]
+        taken = [roads[frozenset(ends)] for ends in zip(route, route[1:])]
+        assert sum(road["minutes"] for road in taken) == stop["minutes"] <= daily_minutes
+        assert all(season["from"] != stop["date"][5:] for road in taken for season in road["closed"])
+        at = stop["village"]
+        if stop["purpose"] != "halt":
+            assert at not in last_show or index - last_show[at] > villages[at]["waiting_days"]
+            last_show[at] = index
+    shows = sum(stop["purpose"] != "halt" for stop in stops)
+    print(f"{daily_minutes} minutes a day: {shows} shows, {sum(s['audience'] for s in stops)} people")
+    assert shows >= DAYS * 0.9
+    return stops
+
+
+def enter_map(planner):
+    villages = {f"v{n}": new_village() for n in range(VILLAGES)}
+    roads = {frozenset((f"v{n - 1}", f"v{n}")): new_road() for n in range(1, VILLAGES)}
+    while len(roads) < ROADS:
+        one = rng.randrange(VILLAGES)
+        roads[frozenset((f"v{one}", f"v{(one + rng.randint(2, 25)) % VILLAGES}"))] = new_road()
+    for name, village in villages.items():
+        call(planner, "PUT", f"/villages/{name}", village)
+    for ends, road in roads.items():
+        call(planner, "PUT", "/roads/" + "/".join(ends), road)
+    call(planner, "PUT", "/villages/one-more", new_village(), expect=409)
+    call(planner, "PUT", "/roads/v0/v250", new_road(), expect=409)
+    assert len(call(planner, "GET", "/villages")["villages"]) == VILLAGES
+    assert len(call(planner, "GET", "/roads")["roads"]) == ROADS
+    return villages, roads
+
+
+def main():
+    server = start()
+    try:
+        planner = call(None, "POST", "/login", {"name": "meera", "password": "a long password"})["token"]
+        ann = call(None, "POST", "/join", {"name": "ann", "password": "her own password"})["token"]
+        call(planner, "PUT", "/people/ann/role", {"role": "distributor"}, 204)
+        villages, roads = enter_map(planner)
+
+        for minutes in [60, 240, 1440]:
+            tour = {"base": "v0", "first_day": str(DATES[0]), "last_day": str(DATES[-1])}
+            call(planner, "PUT", "/tour", dict(tour, daily_minutes=minutes))
+            stops = check_itinerary(planner, villages, roads, minutes)
+
+        # Any suggested stop can be made firm.
+        wanted = [stop for stop in stops if stop["purpose"] == "suggested"][::60]
+        for stop in wanted:
+            visit = call(ann, "POST", "/visits", {"village": stop["village"], "date": stop["date"]}, 201)
+        call(planner, "PUT", f"/visits/{visit['id']}/proposal", {"date": str(DATES[-2])})
+        call(ann, "PUT", f"/visits/{visit['id']}/date", {"date": str(DATES[-2])})
+        call(ann, "DELETE", f"/visits/{visit['id']}", expect=204)
+        call(planner, "PUT", "/villages/v7", villages["v7"])
+
+        ends = next(stop["route"][:2] for stop in stops if len(stop["route"]) > 1)
+        assert call(planner, "PUT", "/roads/" + "/".join(ends) + "/washout", {})["blocked_visits"] == []
+        del roads[frozenset(ends)]
+        stops = check_itinerary(planner, villages, roads, 1440)
+        assert sum(stop["purpose"] == "firm" for stop in stops) == len(wanted) - 1
+
+        # It's all really on the disk.
+        server.kill()
+        server.wait()
+        server = start()
+        assert call(planner, "GET", "/itinerary")["stops"] == stops
+        server.terminate()
+        assert server.wait(20) == 0
+    finally:
+        server.kill()
+        print(", ".join(f"{kind} {seconds * 1000:.0f} ms" for kind, seconds in slowest.items()))
+
+
+main()
