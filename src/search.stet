@@ -5,7 +5,7 @@
 // where it can go next doesn't depend on its earlier shows. The audience is good, but may not be
 // the largest possible, since a show does rule out later ones.
 import time { Date }
-import ./network { Network, OpenRoads }
+import ./network { Drive, Network }
 import ./tour { Purpose }
 import ./village { WaitingDays }
 
@@ -27,39 +27,52 @@ fn Score.firm_visits(self) -> (Int, Int) { (@promised, @unpromised) }
 // The best score has the lowest rank.
 fn Score.rank(self) -> (Int, Int, Int, Int) { (-@promised, -@unpromised, -@audience, @minutes) }
 
-// The last day of a tour, with the score of all its days.
-data Step { from: Size, choice: Choice, score: Score }
+// The last day of a tour, with the score of all its days. A show may displace the village's
+// previous one, whose day then becomes a halt. That's how a market gives way to a larger fair.
+data Step { from: Size, choice: Choice, displaces: Int?, score: Score }
 
-// `free_from` is the first day on which each village may have another show. It's copied for each
-// village on each day, so its items are small.
-data Trial { score: Score, free_from: List<u16> }
+// `last_show` has the day of each village's latest suggested show. It's copied for each village on
+// each day, so its items are small.
+data Trial { score: Score, last_show: List<u16?> }
 
 // Returns one choice for each day.
 pub fn best_tour(problem: Problem) -> List<Choice> {
   village_count = problem.waiting_days.size
   var trials = List<Trial?>.filled(village_count, none), history = List<List<Step?>>()
-  trials[problem.start] = Trial { score: Score {}, free_from: List.filled(village_count, u16(0)) }
-  for index, day in problem.days {
-    steps = best_steps(trials, problem.network.on(day.date), day, index)
-    trials = steps.map(step => step.map(found => problem.extend(trials, found, index)))
+  trials[problem.start] = Trial {
+    score: Score {},
+    last_show: List<u16?>.filled(village_count, none),
+  }
+
+  for index in 0..problem.days.size {
+    steps = problem.best_steps(trials, index)
+    trials = steps.map(step => step.map(found => extend(trials, found, index)))
     history.push(steps)
   }
 
-  var choices = List<Choice>(), at = best_first(trials)[0]
-  for _, steps in reverse history {
+  var choices = trace_back(history, best_first(trials)[0])
+  problem.fill_halts(edit choices)
+  choices
+}
+
+fn trace_back(history: [List<Step?>], end: Size) -> List<Choice> {
+  var choices = List<Choice>(), displaced = Set<Int>(), at = end
+  for index, steps in reverse history {
     step = steps[at] else panic("a tour has a step for each of its days")
-    choices.push(step.choice)
+    choices.push(
+      if displaced.has(index) { Choice { village: at, purpose: :halt } } else { step.choice }
+    )
+    if step.displaces is some(earlier) { displaced.add(earlier) }
     at = step.from
   }
 
   choices.reversed()
 }
 
-fn Problem.extend(self, trials: [Trial?], step: Step, index: Int) -> Trial {
-  var free_from = copy trial_at(trials, step.from).free_from
-  Choice { village, purpose } = step.choice
-  if purpose is :suggested { free_from[village] = u16(index + @waiting_days[village] + 1) }
-  Trial { score: step.score, free_from }
+fn extend(trials: [Trial?], step: Step, index: Int) -> Trial {
+  var last_show = copy trial_at(trials, step.from).last_show
+  if step.choice.purpose is :suggested { last_show[step.choice.village] = u16(index) }
+  Trial { score: step.score, last_show }
 }
 
 fn trial_at(trials: [Trial?], village: Size) -> read Trial {
@@ -67,31 +80,88 @@ fn trial_at(trials: [Trial?], village: Size) -> read Trial {
 }
 
 // Returns the best way to end this day in each village, or none if the van can't be there.
-fn best_steps(trials: [Trial?], open: OpenRoads, day: Day, index: Int) -> List<Step?> {
+fn Problem.best_steps(self, trials: [Trial?], index: Int) -> List<Step?> {
+  open = @network.on(@days[index].date)
   var best = List<Step?>.filled(trials.size, none)
   for band in bands(trials) {
     for drive in open.drives_from(band) {
-      trial = trial_at(trials, drive.from)
-      var score = trial.score, purpose = Purpose.halt
-      score.minutes += drive.minutes
-      if day.firm is some(firm) and firm.village == drive.to {
-        purpose = :firm
-        if firm.is_promised { score.promised += 1 } else { score.unpromised += 1 }
-      } else if day.audiences[drive.to] > 0 and index >= trial.free_from[drive.to] {
-        purpose = :suggested
-        score.audience += day.audiences[drive.to]
-      }
-
-      if best[drive.to] is some(rival) and rival.score.rank() <= score.rank() { continue }
-      best[drive.to] = Step {
-        from: drive.from,
-        choice: Choice { village: drive.to, purpose },
-        score,
-      }
+      step = @step(trial_at(trials, drive.from), drive, index)
+      if best[drive.to] is some(rival) and rival.score.rank() <= step.score.rank() { continue }
+      best[drive.to] = step
     }
   }
 
   best
+}
+
+// Returns what this drive adds to a tour.
+fn Problem.step(self, trial: Trial, drive: Drive, index: Int) -> Step {
+  village = drive.to
+  var step = Step {
+    from: drive.from,
+    choice: Choice { village, purpose: :halt },
+    displaces: none,
+    score: trial.score,
+  }
+
+  step.score.minutes += drive.minutes
+  if @days[index].firm is some(firm) and firm.village == village {
+    step.choice.purpose = :firm
+    if firm.is_promised { step.score.promised += 1 } else { step.score.unpromised += 1 }
+    return step
+  }
+
+  var gain = @days[index].audiences[village], displaces: Int? = none
+  if trial.last_show[village] is some(earlier) and @is_too_soon(village, earlier, index) {
+    gain -= @days[earlier].audiences[village]
+    displaces = Int(earlier)
+  }
+
+  if gain > 0 {
+    step.choice.purpose = :suggested
+    step.displaces = displaces
+    step.score.audience += gain
+  }
+
+  step
+}
+
+fn Problem.is_too_soon(self, village: Size, one: Int, other: Int) -> Bool {
+  (one - other).abs() <= @waiting_days[village]
+}
+
+// Replaces each halt with the largest show that fits between the stops on either side, if any does.
+fn Problem.fill_halts(self, edit choices: List<Choice>) {
+  var shows = List.filled(@waiting_days.size, List<Int>())
+  for index, choice in choices {
+    if choice.purpose is :suggested { shows[choice.village].push(index) }
+  }
+
+  for index, day in @days {
+    if choices[index].purpose is not :halt { continue }
+    fitting = @on_the_way(choices, index).filter(village => {
+      day.audiences[village] > 0
+        and not shows[village].any(other => @is_too_soon(village, other, index))
+    })
+
+    village = fitting.max_by(village => day.audiences[village]) else continue
+    choices[index] = Choice { village, purpose: :suggested }
+    shows[village].push(index)
+  }
+}
+
+// Returns the villages where this day could end without changing any other day's stop.
+fn Problem.on_the_way(self, choices: [Choice], index: Int) -> List<Size> {
+  ahead = @within_a_day(if index == 0 { @start } else { choices[index - 1].village }, index)
+  next = choices.get(index + 1) else return ahead
+
+  // A road is the same in both directions.
+  before_next = Set.of(@within_a_day(next.village, index + 1))
+  ahead.filter(village => before_next.has(village))
+}
+
+fn Problem.within_a_day(self, village: Size, index: Int) -> List<Size> {
+  @network.on(@days[index].date).drives_from([village]).map(drive => drive.to)
 }
 
 // Searching the roads from every village on every day would be too slow. So the tours are put in

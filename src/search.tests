@@ -25,6 +25,15 @@ test "the van doesn't go back within the waiting period, or drive for nothing" {
   expect shown(problem) == "1 suggested, 1 halt, 1 halt, 1 suggested"
 }
 
+test "a market gives way to a larger fair within its waiting period" {
+  expect shown(in_line([[50], [0], [900]], 9)) == "0 halt, 0 halt, 0 suggested"
+  expect shown(in_line([[50], [60], [900]], 1)) == "0 suggested, 0 halt, 0 suggested"
+}
+
+test "the day that a market gives up goes to another village" {
+  expect shown(in_line([[50, 10], [0, 0], [900, 0]], 9)) == "1 suggested, 0 halt, 0 suggested"
+}
+
 test "a firm visit comes before any crowd" {
   var problem = in_line([[900, 0, 0], [900, 0, 0]], 0)
   problem.days[1].firm = Firm { village: 2, is_promised: false }
