@@ -2,6 +2,8 @@
 // 2027-03-01, at 14:30 in India.
 import json
 import tasks
+import server/access_test { Customer }
+import server/request_search
 import server/scenarios { Reply, TestClient, anonymous, as_user, day, kill, start, wait }
 import ./helpers { march }
 
@@ -394,4 +396,87 @@ test "the crew can say that they got across, or where they've had to halt" with 
     expect crew.put("/roads/c/d/washout", `{"through":"2027-03-04","halt_at":"b"}`).status() == 200
     expect stops(crew) == "a* b* b c d*"
   })
+}
+
+fn book_once(client: TestClient, i: Int) -> Reply {
+  book(client.with_header("idempotency-key", "key-{i}"), ["b", "c"][i], 3 + i)
+}
+
+test "whatever fails, an accepted visit is kept and a retry gets the same answer" with scenarios {
+  set_time_limit(5m)
+  with_server(() => {
+    planner = set_up_valley()
+    ann = join_as(planner, "ann", "distributor")
+    replies = simulate(() => tasks.map_index(2, i => book_once(ann, i)))
+    for reply in replies {
+      if reply.end is :status(201) { expect status_of(ann, reply.text_at("id")) == "confirmed" }
+    }
+
+    expect tasks.map_index(2, i => book_once(ann, i).status()) == [201, 201]
+    expect ann.get("/visits").int_at("visits.size") == 2 and stops(planner) == "a* b! c! c d*"
+  })
+}
+
+test "a request that races with a washout is refused or blocked, and never driven" with scenarios {
+  with_server(() => {
+    planner = set_up_valley()
+    (ann, crew) = (join_as(planner, "ann", "distributor"), join_as(planner, "raj", "crew"))
+    replies = simulate(only: [], () => tasks.map_index(2, i => {
+      if i == 0 { book(ann, "d", 6) } else { crew.put("/roads/c/d/washout", "\{}") }
+    }))
+
+    is_booked = replies[0].status() == 201
+    expect is_booked or refusal(replies[0]) == "409 unreachable"
+    expect replies[1].int_at("blocked_visits.size") == if is_booked { 1 } else { 0 }
+    expect stops(crew) == "a* b* c* c c"
+  })
+}
+
+fn with_valley(scene: fn()) {
+  with_server(() => {
+    planner = set_up_valley()
+    _ = put_tour(planner, "a", 2, 31)
+    _ = join_as(planner, "raj", "crew")
+    wait(day)
+    scene()
+  })
+}
+
+// Each distributor is a customer, with a visit in a village of their own.
+fn set_up_customer(name: Str) -> Customer {
+  (planner, crew) = (log_in_planner(), enter("/login", "raj"))
+  distributor = join_as(planner, name, "distributor")
+  (village, date) = if name == access_test.names[0] { ("b", 3) } else { ("c", 4) }
+  visit = "/visits/{book(distributor, village, date).text_at("id")}"
+  _ = put_date(distributor, "{visit}/date", date + 7)
+  _ = put_date(planner, "{visit}/proposal", date + 14)
+  _ = distributor.delete("/visits/{book(distributor, "d", 13).text_at("id")}")
+  _ = planner.put("/roads/c/d", `{"minutes":60,"closed":[{"from":"03-20","through":"03-21"}]}`)
+  _ = crew.put("/roads/c/d/washout", `{"through":"2027-03-04","halt_at":"a"}`)
+
+  spare = enter("/login", name)
+  Customer {
+    people: [distributor],
+    staff: [planner, crew],
+    staff_only: [
+      "/people/*",
+      "/roads/*",
+      "/itinerary",
+      "PUT /villages/:id",
+      "PUT /tour",
+      "PUT /visits/:id/proposal",
+    ],
+    leavers: [(spare, spare.new_request("POST", "/logout", ""))],
+  }
+}
+
+test "each route keeps distributors apart" with scenarios {
+  set_time_limit(5m)
+  access_test.run(with_valley, set_up_customer, [:shared_table("stops"), :shared("GET /villages")])
+}
+
+// This fails if a generated request breaks a rule in state.stet, causes a panic or gets a 500.
+test "no sequence of requests breaks a rule" (seed: request_search.Seed) with scenarios {
+  set_time_limit(5m)
+  request_search.run(with_valley, seed, set_up_customer)
 }
