@@ -34,6 +34,10 @@ pub fn sees_every_visit(reader: AnyRole) -> Bool { role_of(reader.caller.role).s
 
 // Another distributor's visit gets 404, as if it didn't exist.
 pub fn visit_to_see(state: State, reader: AnyRole, id: Str) -> Visit {
+  claim if succeeds and reader.caller.role < Role.crew.rank {
+    result.distributor == reader.caller.id
+  }
+
   found = error.found(state.visits.get(id))
   if found.distributor != reader.caller.id and not sees_every_visit(reader) {
     fail error.not_found()

@@ -3,7 +3,7 @@
 // the waiting periods may have changed since.
 import time { Date }
 import ./calendar
-import ./road
+import ./road { Road }
 import ./state { State }
 import ./tour { Stop }
 import ./village { max_waiting_days }
@@ -32,11 +32,37 @@ pub fn is_drivable(state: State, today: Date) -> Bool {
   true
 }
 
+spec fn road_into(state: State, route: [Text], hop: Int) -> Road? {
+  if 1 <= hop < route.size {
+    state.roads.row(road.between(route[hop - 1], route[hop]))
+  } else {
+    none
+  }
+}
+
 fn can_drive(state: State, date: Date, from: Str, stop: Stop, daily_minutes: Int) -> Bool {
+  claim if result {
+    stop.route.first() == from and stop.route.last() == stop.village
+  }
+
+  claim if result {
+    every hop in 1..stop.route.size {
+      road_into(state, stop.route, hop) is some(taken) and not road.is_closed(taken, date)
+    }
+  }
+
+  claim if result {
+    range_list(1, stop.route.size).sum(hop => road_into(state, stop.route, hop)?.minutes else 0)
+      <= daily_minutes
+  }
+
   if stop.route.first() != from or stop.route.last() != stop.village { return false }
 
   var minutes = 0
   for hop in 1..stop.route.size {
+    invariant minutes
+      == range_list(1, hop).sum(done => road_into(state, stop.route, done)?.minutes else 0)
+
     taken = state.roads.get(road.between(stop.route[hop - 1], stop.route[hop])) else return false
     if not taken.is_open(date) { return false }
     minutes += taken.minutes

@@ -6,7 +6,7 @@ import ./state { State }
 import ./visit { Visit }
 import ./waiting
 
-// Saves a visit under this id and puts it on the itinerary, without losing any that's already
+// Saves a new visit and puts it on the itinerary, without losing any that's already
 // there.
 pub fn book(edit state: State, id: Str, wanted: Visit, today: Date) {
   village =
@@ -27,7 +27,7 @@ pub fn book(edit state: State, id: Str, wanted: Visit, today: Date) {
     fail error.conflict("another firm visit has that date", code: "date_taken")
   }
 
-  state.visits.put(id, wanted)
+  state.visits.insert(id, wanted)
   waiting.check(state, wanted.village, today)
 
   promised = planning.promised_dates(state, today) + [wanted.date]
@@ -43,6 +43,7 @@ pub fn book(edit state: State, id: Str, wanted: Visit, today: Date) {
 // The new date has to pass the same tests as a new request. A missed visit may be moved too.
 pub fn move(edit state: State, id: Str, current: Visit, date: Date, today: Date) {
   check_not_begun(state, current, today)
+  state.visits.remove(id)
   book(edit state, id, Visit { ..current, date }, today)
   state.proposals.remove(id)
 }

@@ -7,7 +7,12 @@ const india_offset = 330m
 
 pub fn today(now: Moment) -> Date { time.date(now + india_offset) }
 
-pub fn next_day(date: Date) -> Date { date.plus_days(1) else panic("it's before the year 9999") }
+pub fn next_day(date: Date) -> Date {
+  claim result > date
+
+  date.plus_days(1) else panic("it's before the year 9999")
+}
+
 pub fn previous_day(date: Date) -> Date { date.plus_days(-1) else panic("it's after the year 0") }
 
 // The cases are in the order of `Date.weekday`.
@@ -35,9 +40,26 @@ pub DayOfYear is FromText {
 pub data Season is Json { from: DayOfYear, through: DayOfYear }
 
 pub fn Season.covers(self, date: Date) -> Bool {
+  claim result == is_in_season(self, date)
+
   (first, last) = (position(@from.month, @from.day), position(@through.month, @through.day))
   at = position(date.month, date.day)
   if first <= last { first <= at <= last } else { at >= first or at <= last }
+}
+
+// A season that runs over the new year has every day but those between its end and its start.
+pub spec fn is_in_season(season: Season, date: Date) -> Bool {
+  is_before_start = is_earlier(date.month, date.day, season.from.month, season.from.day)
+  is_after_end = is_earlier(season.through.month, season.through.day, date.month, date.day)
+  if is_earlier(season.through.month, season.through.day, season.from.month, season.from.day) {
+    not (is_after_end and is_before_start)
+  } else {
+    not is_before_start and not is_after_end
+  }
+}
+
+spec fn is_earlier(month: Int, day: Int, other_month: Int, other_day: Int) -> Bool {
+  month < other_month or (month == other_month and day < other_day)
 }
 
 fn position(month: time.Month, day: time.Day) -> Int { Int(month) * 32 + day }

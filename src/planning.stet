@@ -6,7 +6,7 @@ import ./atlas { Atlas }
 import ./calendar
 import ./search { Day, Firm, Problem }
 import ./state { State }
-import ./tour { max_days, Tour }
+import ./tour { max_days, Stop, Tour }
 import ./waiting
 
 // Starts a tour, or changes the current one.
@@ -120,10 +120,39 @@ fn plan_from(
   first: Date,
   promised: [Date],
 ) {
-  for date in state.stops.all().from(first).keys() { state.stops.remove(date) }
+  claim agree_before(state, old state, first)
 
   dates = tour.days_from(first)
-  var at = atlas.number(start_of(state, tour, dates.first() else return))
+  planned = choose_stops(state, atlas, tour, today, dates, promised)
+  for date in state.stops.all().keys().filter(date => date >= first) {
+    invariant agree_before(state, old state, first)
+
+    state.stops.remove(date)
+  }
+
+  for index, date in dates {
+    invariant agree_before(state, old state, first)
+
+    state.stops.put(date, planned[index])
+  }
+}
+
+spec fn agree_before(one: State, other: State, first: Date) -> Bool {
+  every date: Date {
+    date >= first or identical(one.stops.row(date), other.stops.row(date))
+  }
+}
+
+// Returns a stop for each of these dates, which are the rest of the tour.
+fn choose_stops(
+  state: State,
+  atlas: Atlas,
+  tour: Tour,
+  today: Date,
+  dates: [Date],
+  promised: [Date],
+) -> List<Stop> {
+  var at = atlas.number(start_of(state, tour, dates.first() else return []))
   var days = open_days(state, atlas, today, dates)
   for edit day in days {
     if day.date > today and state.visit_on(day.date) is some(visit) {
@@ -138,12 +167,15 @@ fn plan_from(
     days,
   }
 
+  var stops = List<Stop>()
   for index, choice in search.best_tour(problem) {
     stop = atlas.stop(dates[index], at, choice.village, choice.purpose)
       else panic("the search only takes drives that fit in a day")
-    state.stops.put(dates[index], stop)
+    stops.push(stop)
     at = choice.village
   }
+
+  stops
 }
 
 // Returns each day's audiences, without those that are too close to a show that's already fixed.

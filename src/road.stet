@@ -15,7 +15,15 @@ pub fn Washout.is_over(self, date: Date) -> Bool { @through is some(last) and la
 
 pub data Road { minutes: Minutes, closed: Seasons = [], washout: Washout? = none }
 
+pub spec fn is_closed(way: Road, date: Date) -> Bool {
+  is_washed_out =
+    way.washout is some(washout) and washout.from <= date <= (washout.through else date)
+  is_washed_out or any season in way.closed { calendar.is_in_season(season, date) }
+}
+
 pub fn Road.is_open(self, date: Date) -> Bool {
+  claim result == not is_closed(self, date)
+
   if @washout is some(washout) and washout.from <= date and not washout.is_over(date) {
     return false
   }

@@ -80,7 +80,8 @@ pub State is saved_state.Stored {
         and (now is none or now?.distributor == tx.user_id)
     })
 
-    tx.guard_rule("only its distributor books, moves or cancels a visit", only_own)
+    kept_only_own = tx.keeps_rule("only its distributor books, moves or cancels a visit", only_own)
+    proved require kept_only_own
     tx.guard_rule(
       "only a planner proposes a date",
       proposals.all_changes(before.proposals, (_, _, date) => date is none or is_planner),
@@ -88,7 +89,8 @@ pub State is saved_state.Stored {
 
     today = calendar.today(tx.now)
     past_is_fixed = stops.all_changes(before.stops, (date, _, _) => date >= today)
-    tx.guard_rule("days that have passed never change", past_is_fixed)
+    kept_past_is_fixed = tx.keeps_rule("days that have passed never change", past_is_fixed)
+    proved require kept_past_is_fixed
 
     (planned, current) = (before.stops.get(today), stops.get(today))
     has_no_report = roads.all_changes(

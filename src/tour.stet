@@ -11,6 +11,8 @@ pub const max_days = 366
 pub fn Tour.includes(self, date: Date) -> Bool { @first_day <= date <= @last_day }
 
 pub fn Tour.days_from(self, date: Date) -> List<Date> {
+  claim every day in result { day >= date }
+
   (if date < @first_day { @first_day } else { date }).through(@last_day)
 }
 

@@ -32,6 +32,10 @@ pub data Village is Json {
 // Returns 0 on a day with no market or fair. A fair on a market day draws the market's people too,
 // so the larger estimate counts, and not the sum.
 pub fn Village.audience_on(self, date: Date) -> Int {
+  claim (result > 0)
+    == (@markets.any(market => market.day == calendar.weekday(date))
+      or @fairs.any(fair => fair.date == date))
+
   weekday = calendar.weekday(date)
   var largest = 0
   for market in @markets {
@@ -45,14 +49,27 @@ pub fn Village.audience_on(self, date: Date) -> Int {
   largest
 }
 
+// Fewer than `days` whole days lie between the two dates.
+pub spec fn is_within(days: Int, one: Date, other: Date) -> Bool {
+  max(one.day_number(), other.day_number()) - min(one.day_number(), other.day_number()) - 1 < days
+}
+
 // Returns whether shows on these two dates, in either order, would break the waiting period.
 pub fn Village.is_too_soon(self, one: Date, other: Date) -> Bool {
+  claim result == is_within(@waiting_days, one, other)
+
   time.days_between(one, other).abs() <= @waiting_days
 }
 
 // Returns whether any two of these shows are too close. Two that are both over no longer matter, as
 // the waiting period may have been shorter then.
 pub fn Village.has_clash(self, shows: [Date], today: Date) -> Bool {
+  claim result == any i in 0..shows.size {
+    any j in 0..i {
+      (shows[i] >= today or shows[j] >= today) and is_within(@waiting_days, shows[i], shows[j])
+    }
+  }
+
   for index, one in shows {
     for other in shows[..index] {
       if (one >= today or other >= today) and @is_too_soon(one, other) { return true }
