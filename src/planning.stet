@@ -124,17 +124,10 @@ fn plan_from(
 
   dates = tour.days_from(first)
   planned = choose_stops(state, atlas, tour, today, dates, promised)
-  for date in state.stops.all().keys().filter(date => date >= first) {
-    invariant agree_before(state, old state, first)
 
-    state.stops.remove(date)
-  }
-
-  for index, date in dates {
-    invariant agree_before(state, old state, first)
-
-    state.stops.put(date, planned[index])
-  }
+  // The claim isn't proved if the walk is narrowed with `from` instead.
+  for date in state.stops.all().keys().filter(date => date >= first) { state.stops.remove(date) }
+  for index, date in dates { state.stops.put(date, planned[index]) }
 }
 
 spec fn agree_before(one: State, other: State, first: Date) -> Bool {

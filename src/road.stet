@@ -33,5 +33,7 @@ pub fn Road.is_open(self, date: Date) -> Bool {
 
 // Returns the key of the road between two villages, which is the same from either end.
 pub fn between(one: Str, other: Str) -> (Text, Text) {
+  claim (result.0 == one and result.1 == other) or (result.0 == other and result.1 == one)
+
   if one <= other { (one, other) } else { (other, one) }
 }
