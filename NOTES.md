@@ -9,6 +9,8 @@
   the van could be trapped for weeks in a valley that has one way out.
 - **Does a waiting period of 7 days allow next week's market?** We say no: seven whole days have to
   pass between two shows. A planner who wants every fourth market enters 27.
+- **Who can clear the visits of a distributor who has left?** Nobody, as the spec allows no
+  exception. They stand until their dates pass, or their distributor cancels them, which needs a role.
 
 ## Rules that must always hold
 1. The crew is never sent farther in a day than they may drive, or along a closed road.
@@ -18,3 +20,30 @@
    of another firm visit.
 5. The van has one stop for each day of the tour, and the days that have passed never change.
 6. A distributor never sees another distributor's visits.
+
+## Other rules
+- There's one van. Days are counted in Indian time.
+- The van drives in the morning of each stop, by the quickest open route, and stays the night.
+  Passing through a village isn't a visit. A road is the same in both directions.
+- A show needs a market or a fair. If a day has both, the larger estimate counts.
+- A firm visit stands even if the planner later removes its market.
+- Suggested stops after today can change with any booking or edit.
+- Today's stop is fixed, since the van may be there already. So a request has to be for tomorrow or
+  later, today's show counts toward its village's waiting period even if it was only suggested, and
+  a visit can't be moved or canceled once the van has set out for it (`begun`).
+- A planner's edit that would put today's stop out of reach is refused (`needed_today`).
+- A washout on today's route leads to a detour if one fits, and otherwise to another stop. Both are
+  measured from last night's village, so a crew that has already driven far should give `halt_at`.
+  Reopening the road doesn't bring today's old stop back.
+- A road has one washout. A second report replaces its end, and keeps its start.
+- A change to a road is accepted even if it blocks visits. A change to the tour that would block one
+  is refused (`loses_visit`). So is a longer waiting period that a firm visit or today's show would
+  break (`too_soon`).
+- A blocked visit holds its date and its waiting period against other requests until its day comes,
+  and never displaces a confirmed one. A missed visit holds nothing, and can still be moved.
+- A proposed date has to be possible when it's proposed, but isn't held.
+- A tour has to begin after today. While it's under way its base and first day are fixed
+  (`under_way`), and its last day can move. The next tour may start from any base, and the drive
+  there isn't planned. Waiting periods carry over.
+- Villages can't be removed. One with no markets or fairs gets no suggested shows.
+- A planner's role can't be taken away, and a password can't be changed or reset.
