@@ -357,6 +357,21 @@ test "a washout has the rest planned again, and a visit that's cut off keeps its
   })
 }
 
+test "blocked visits don't come back at the cost of one that's confirmed" with scenarios {
+  with_server(() => {
+    planner = set_up_valley()
+    ann = join_as(planner, "ann", "distributor")
+    _ = put_village(planner, "e", "friday", 10, 13)
+    _ = put_road(planner, "a/e", 60)
+    expect book(ann, "c", 4).status() == 201 and book(ann, "d", 6).status() == 201
+    expect planner.put("/roads/b/c/washout", "\{}").int_at("blocked_visits.size") == 2
+
+    id = book(ann, "e", 5).text_at("id")
+    expect planner.delete("/roads/b/c/washout").int_at("blocked_visits.size") == 2
+    expect status_of(ann, id) == "confirmed"
+  })
+}
+
 test "a washout on today's route leads to a detour, or else to another stop" with scenarios {
   with_server(() => {
     planner = set_up_valley()
