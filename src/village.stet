@@ -35,6 +35,7 @@ pub fn Village.audience_on(self, date: Date) -> Int {
   claim (result > 0)
     == (@markets.any(market => market.day == calendar.weekday(date))
       or @fairs.any(fair => fair.date == date))
+  claim is_largest_estimate(self, date, result)
 
   weekday = calendar.weekday(date)
   var largest = 0
@@ -47,6 +48,17 @@ pub fn Village.audience_on(self, date: Date) -> Int {
   }
 
   largest
+}
+
+// No market or fair on this date has a larger estimate, and unless it's 0, one of them has this
+// one.
+pub spec fn is_largest_estimate(village: Village, date: Date, audience: Int) -> Bool {
+  weekday = calendar.weekday(date)
+  (every market in village.markets { market.day != weekday or market.audience <= audience })
+    and (every fair in village.fairs { fair.date != date or fair.audience <= audience })
+    and (audience == 0
+      or (any market in village.markets { market.day == weekday and market.audience == audience })
+      or (any fair in village.fairs { fair.date == date and fair.audience == audience }))
 }
 
 // Fewer than `days` whole days lie between the two dates.
