@@ -1,67 +1,52 @@
 // Checks the saved itinerary for `State.rules`. These use none of the planning code, so that a
 // mistake there can't be repeated here. Days that have passed aren't checked, since the roads and
 // the waiting periods may have changed since.
+//
+// The walks here skip dates by hand, as the claims aren't proved if one is narrowed with `from`.
 import time { Date }
 import ./calendar
-import ./road { Road }
+import ./promises
+import ./road
 import ./state { State }
-import ./tour { Stop }
+import ./tour { Stop, Tour }
 import ./village { max_waiting_days }
 
-// Each remaining day of the tour has a stop, and no other day after today has one.
 pub fn has_one_stop_a_day(state: State, today: Date) -> Bool {
+  claim result == promises.one_stop_a_day(state, today)
+
   tour = state.tour else return state.stops.size() == 0
   tour.days_from(today).all(date => state.stops.has(date))
-    and state.stops.all().after(today).keys().all(date => tour.includes(date))
+    and state.stops.all().keys().all(date => date <= today or tour.includes(date))
 }
 
-// Each remaining stop can be reached from the one before it, in a day and on open roads.
 pub fn is_drivable(state: State, today: Date) -> Bool {
+  claim result == promises.drivable(state, today)
+
   tour = state.tour else return true
-  for date in tour.days_from(today) {
-    stop = state.stops.get(date) else return false
-    from = if date == tour.first_day {
-      tour.base
-    } else {
-      (state.stops.get(calendar.previous_day(date)) else return false).village
-    }
-
-    if not can_drive(state, date, from, stop, tour.daily_minutes) { return false }
-  }
-
-  true
+  tour.days_from(today).all(date => is_day_drivable(state, tour, date))
 }
 
-spec fn road_into(state: State, route: [Text], hop: Int) -> Road? {
-  if 1 <= hop < route.size {
-    state.roads.row(road.between(route[hop - 1], route[hop]))
+fn is_day_drivable(state: State, tour: Tour, date: Date) -> Bool {
+  claim result == promises.day_is_drivable(state, tour, date)
+
+  stop = state.stops.get(date) else return false
+  from = if date == tour.first_day {
+    tour.base
   } else {
-    none
+    (state.stops.get(calendar.previous_day(date)) else return false).village
   }
+
+  can_drive(state, date, from, stop, tour.daily_minutes)
 }
 
 fn can_drive(state: State, date: Date, from: Str, stop: Stop, daily_minutes: Int) -> Bool {
-  claim if result {
-    stop.route.first() == from and stop.route.last() == stop.village
-  }
-
-  claim if result {
-    every hop in 1..stop.route.size {
-      road_into(state, stop.route, hop) is some(taken) and not road.is_closed(taken, date)
-    }
-  }
-
-  claim if result {
-    range_list(1, stop.route.size).sum(hop => road_into(state, stop.route, hop)?.minutes else 0)
-      <= daily_minutes
-  }
+  claim result == promises.is_days_drive(state, date, from, stop, daily_minutes)
 
   if stop.route.first() != from or stop.route.last() != stop.village { return false }
 
   var minutes = 0
   for hop in 1..stop.route.size {
-    invariant minutes
-      == range_list(1, hop).sum(done => road_into(state, stop.route, done)?.minutes else 0)
+    invariant minutes == promises.minutes_before(state, stop.route, hop)
 
     taken = state.roads.get(road.between(stop.route[hop - 1], stop.route[hop])) else return false
     if not taken.is_open(date) { return false }

@@ -12,6 +12,9 @@ pub fn Tour.includes(self, date: Date) -> Bool { @first_day <= date <= @last_day
 
 pub fn Tour.days_from(self, date: Date) -> List<Date> {
   claim every day in result { day >= date }
+  claim every day: Date {
+    result.has(day) == (day >= date and @first_day <= day <= @last_day)
+  }
 
   (if date < @first_day { @first_day } else { date }).through(@last_day)
 }

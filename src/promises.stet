@@ -1,0 +1,63 @@
+// What an itinerary promises for the days from `today` on, said as plainly as we can. None of this
+// runs: each check in audit.stet is proved to pass exactly when its promise here is kept.
+import time { Date }
+import ./road { Road }
+import ./state { State }
+import ./tour { Stop, Tour }
+
+// Each remaining day of the tour has a stop, and no other day after today has one.
+pub spec fn one_stop_a_day(state: State, today: Date) -> Bool {
+  tour = state.tour else return every date: Date { state.stops.row(date) is none }
+  every date: Date {
+    if is_on_tour(tour, date) {
+      date < today or state.stops.row(date) is not none
+    } else {
+      date <= today or state.stops.row(date) is none
+    }
+  }
+}
+
+pub spec fn is_on_tour(tour: Tour, date: Date) -> Bool { tour.first_day <= date <= tour.last_day }
+
+// Each remaining day is one day's drive, from where the van spent the night before.
+pub spec fn drivable(state: State, today: Date) -> Bool {
+  tour = state.tour else return true
+  every date: Date {
+    if date >= today and is_on_tour(tour, date) { day_is_drivable(state, tour, date) }
+  }
+}
+
+pub spec fn day_is_drivable(state: State, tour: Tour, date: Date) -> Bool {
+  state.stops.row(date) is some(stop)
+    and night_before(state, tour, date) is some(from)
+    and is_days_drive(state, date, from, stop, tour.daily_minutes)
+}
+
+pub spec fn night_before(state: State, tour: Tour, date: Date) -> Text? {
+  if date == tour.first_day { return tour.base }
+  state.stops.row(try date.plus_days(-1))?.village
+}
+
+// The stop's route leads to it from `from`, over roads that are open on this date. Their times add
+// up to the minutes that the crew is told, which are within the daily limit.
+pub spec fn is_days_drive(state: State, date: Date, from: Str, stop: Stop, limit: Int) -> Bool {
+  stop.route.first() == from
+    and stop.route.last() == stop.village
+    and (every hop in 1..stop.route.size {
+      road_into(state, stop.route, hop) is some(taken) and not road.is_closed(taken, date)
+    })
+    and stop.minutes == minutes_before(state, stop.route, stop.route.size)
+    and stop.minutes <= limit
+}
+
+pub spec fn road_into(state: State, route: [Text], hop: Int) -> Road? {
+  if 1 <= hop < route.size {
+    state.roads.row(road.between(route[hop - 1], route[hop]))
+  } else {
+    none
+  }
+}
+
+pub spec fn minutes_before(state: State, route: [Text], end: Int) -> Int {
+  range_list(1, end).sum(hop => road_into(state, route, hop)?.minutes else 0)
+}
