@@ -9,7 +9,6 @@ import ./promises
 import ./road
 import ./state { State }
 import ./tour { Stop, Tour }
-import ./village { max_waiting_days }
 
 pub fn has_one_stop_a_day(state: State, today: Date) -> Bool {
   claim result == promises.one_stop_a_day(state, today)
@@ -56,16 +55,37 @@ fn can_drive(state: State, date: Date, from: Str, stop: Stop, daily_minutes: Int
   minutes == stop.minutes and minutes <= daily_minutes
 }
 
-// No remaining show is within the waiting period of the one before it in its village.
+// It's enough to compare each show with its village's latest one before it.
 pub fn keeps_waiting_periods(state: State, today: Date) -> Bool {
+  claim result == promises.waiting_periods_kept(state, today)
+
   var latest = Map<Text, Date>()
-  earliest = today.plus_days(-max_waiting_days) else panic("it's after the year 10")
-  for row in state.stops.all().from(earliest) {
-    (date, stop) = (row.key(), row.value())
+  dates = state.stops.all().keys()
+  for done, date in dates {
+    invariant every id, shown in latest {
+      promises.show_on(state, shown) == id and dates[..done].has(shown)
+    }
+
+    invariant every i in 0..done {
+      if promises.show_on(state, dates[i]) is some(id) {
+        latest.get(id) is some(shown) and dates[i] <= shown
+      }
+    }
+
+    invariant every i in 0..done {
+      every j in 0..i {
+        dates[i] < today or not promises.are_too_close(state, dates[j], dates[i])
+      }
+    }
+
+    stop = state.stops.get(date) else panic("that key came from the table")
     if not stop.has_show() { continue }
     if date >= today and latest.get(stop.village) is some(previous) {
       days_in_between = date.day_number() - previous.day_number() - 1
-      if days_in_between < state.village(stop.village).waiting_days { return false }
+      if days_in_between < state.village(stop.village).waiting_days {
+        prove promises.are_too_close(state, previous, date)
+        return false
+      }
     }
 
     latest[stop.village] = date

@@ -4,6 +4,7 @@ import time { Date }
 import ./road { Road }
 import ./state { State }
 import ./tour { Stop, Tour }
+import ./village
 
 // Each remaining day of the tour has a stop, and no other day after today has one.
 pub spec fn one_stop_a_day(state: State, today: Date) -> Bool {
@@ -60,4 +61,27 @@ pub spec fn road_into(state: State, route: [Text], hop: Int) -> Road? {
 
 pub spec fn minutes_before(state: State, route: [Text], end: Int) -> Int {
   range_list(1, end).sum(hop => road_into(state, route, hop)?.minutes else 0)
+}
+
+// No remaining show comes within its village's waiting period of any earlier show there, whether
+// that was on this tour or another.
+pub spec fn waiting_periods_kept(state: State, today: Date) -> Bool {
+  every later: Date {
+    every earlier: Date {
+      if earlier < later and later >= today { not are_too_close(state, earlier, later) }
+    }
+  }
+}
+
+pub spec fn are_too_close(state: State, earlier: Date, later: Date) -> Bool {
+  show_on(state, later) is some(id)
+    and show_on(state, earlier) == id
+    and state.villages.row(id) is some(place)
+    and village.is_within(place.waiting_days, earlier, later)
+}
+
+// The village that has a show on this date.
+pub spec fn show_on(state: State, date: Date) -> Text? {
+  stop = try state.stops.row(date)
+  if stop.purpose is :firm | :suggested { stop.village } else { none }
 }
