@@ -94,19 +94,27 @@ pub fn keeps_waiting_periods(state: State, today: Date) -> Bool {
   true
 }
 
-// Each remaining firm stop is in the village that its distributor asked for on that date.
 pub fn matches_visits(state: State, today: Date) -> Bool {
-  for row in state.stops.all().from(today) {
-    if row.value().purpose is :firm and state.visit_on(row.key())?.village != row.value().village {
-      return false
-    }
-  }
+  claim result == promises.firm_stops_were_asked_for(state, today)
 
-  true
+  state.stops.all().keys().all(date => date < today or matches_visit(state, date))
 }
 
-// Each firm stop is still there, unless its visit no longer has that date.
+fn matches_visit(state: State, date: Date) -> Bool {
+  claim result == promises.is_asked_for_if_firm(state, date)
+
+  stop = state.stops.get(date) else return true
+  stop.purpose is not :firm or state.visit_on(date)?.village == stop.village
+}
+
 pub fn keeps_firm_stops(before: State, after: State, today: Date) -> Bool {
-  dates = after.visits.all_by(it => it.date).from(today).map(row => row.value().date)
-  dates.all(date => after.is_firm_on(date) or not before.is_firm_on(date))
+  claim result == promises.firm_stops_kept(before, after, today)
+
+  before.stops.all().keys().all(date => date < today or not is_dropped(before, after, date))
+}
+
+fn is_dropped(before: State, after: State, date: Date) -> Bool {
+  claim result == promises.is_dropped(before, after, date)
+
+  before.is_firm_on(date) and not after.is_firm_on(date) and after.visit_on(date) is not none
 }

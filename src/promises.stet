@@ -85,3 +85,28 @@ pub spec fn show_on(state: State, date: Date) -> Text? {
   stop = try state.stops.row(date)
   if stop.purpose is :firm | :suggested { stop.village } else { none }
 }
+
+// Each remaining firm stop is in the village that a distributor asked for on that date.
+pub spec fn firm_stops_were_asked_for(state: State, today: Date) -> Bool {
+  every date: Date { date < today or is_asked_for_if_firm(state, date) }
+}
+
+pub spec fn is_asked_for_if_firm(state: State, date: Date) -> Bool {
+  stop = state.stops.row(date) else return true
+  stop.purpose is not :firm or any id: Text {
+    state.visits.row(id) is some(visit) and visit.date == date and visit.village == stop.village
+  }
+}
+
+// Each remaining visit that was on the itinerary still is, unless it no longer has that date.
+pub spec fn firm_stops_kept(before: State, after: State, today: Date) -> Bool {
+  every date: Date { date < today or not is_dropped(before, after, date) }
+}
+
+pub spec fn is_dropped(before: State, after: State, date: Date) -> Bool {
+  is_firm(before, date)
+    and not is_firm(after, date)
+    and any id: Text { after.visits.row(id)?.date == date }
+}
+
+pub spec fn is_firm(state: State, date: Date) -> Bool { state.stops.row(date)?.purpose == :firm }
