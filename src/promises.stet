@@ -6,6 +6,23 @@ import ./state { State }
 import ./tour { Stop, Tour }
 import ./village
 
+// `State.rules` is proved to refuse a change to the plan that leaves any of these broken.
+pub spec fn are_kept(state: State, today: Date) -> Bool {
+  one_stop_a_day(state, today)
+    and drivable(state, today)
+    and waiting_periods_kept(state, today)
+    and firm_stops_were_asked_for(state, today)
+}
+
+pub proof fn kept_by_new_server(today: Date) { claim are_kept(State {}, today) }
+
+// Nothing is checked as the days pass, and nothing has to be.
+pub proof fn kept_as_days_pass(state: State, today: Date, later: Date) {
+  require are_kept(state, today), today <= later
+
+  claim are_kept(state, later)
+}
+
 // Each remaining day of the tour has a stop, and no other day after today has one.
 pub spec fn one_stop_a_day(state: State, today: Date) -> Bool {
   tour = state.tour else return every date: Date { state.stops.row(date) is none }

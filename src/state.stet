@@ -5,6 +5,7 @@ import server/store
 import ./access
 import ./audit
 import ./calendar
+import ./promises
 import ./road { Road }
 import ./tour { Stop, Tour }
 import ./village { Village }
@@ -43,10 +44,23 @@ fn differs_only_in_washout(was: Road?, now: Road?) -> Bool {
     and later == Road { ..earlier, washout: later.washout }
 }
 
+// Returns whether anything that the itinerary depends on was added, edited or removed.
+fn changes_plan(before: State, after: State) -> Bool {
+  after.tour != before.tour
+    or not after.villages.all_changes(before.villages, (_, _, _) => false)
+    or not after.roads.all_changes(before.roads, (_, _, _) => false)
+    or not after.stops.all_changes(before.stops, (_, _, _) => false)
+    or not after.visits.all_changes(before.visits, (_, _, _) => false)
+}
+
 pub State is saved_state.Stored {
   keeps_members = true
 
   fn rules(before: State, after: State, edit tx: Tx) {
+    claim if tx.broken_rule is none and changes_plan(before, after) {
+      promises.are_kept(after, calendar.today(old tx.now))
+    }
+
     // A new table won't compile until it's listed here.
     State { villages, roads, tour, stops, visits, proposals } = after
 
@@ -104,14 +118,9 @@ pub State is saved_state.Stored {
     )
 
     // The rest read the whole itinerary, which a login has no need to wait for.
-    are_roads_unchanged = roads.all_old_rows(before.roads, _ => false)
-    is_unchanged = tour == before.tour
-      and villages.all_old_rows(before.villages, _ => false)
-      and are_roads_unchanged
-      and stops.all_changes(before.stops, (_, _, _) => false)
-      and visits.all_old_rows(before.visits, _ => false)
-    if is_unchanged { return }
+    if not changes_plan(before, after) { return }
 
+    are_roads_unchanged = roads.all_old_rows(before.roads, _ => false)
     tx.guard_rule(
       "only a road can take a firm visit off the itinerary",
       not are_roads_unchanged or audit.keeps_firm_stops(before, after, today),

@@ -33,7 +33,10 @@ fn anns_visit() -> Visit {
 
 // Returns the rule that this edit breaks on the 3rd of March, or "" if it's allowed.
 fn broken_by(role: Role, make_edit: fn(edit State), user_id: Str = "ann") -> Text {
-  before = planned()
+  broken_from(planned(), role, make_edit, user_id)
+}
+
+fn broken_from(before: State, role: Role, make_edit: fn(edit State), user_id: Str = "ann") -> Text {
   var after = copy before
   var tx = saved_state.fake_tx(user_id, march(3).start_of_day(), role: role.rank)
   make_edit(edit after)
@@ -94,17 +97,17 @@ test "a stop that can't be driven to is refused" {
   expect broken_by(:planner, state => state.stops.put(march(5), far)) == rule
 }
 
-test "a show within a waiting period is refused" {
-  in_a = Stop {
-    village: "a",
-    purpose: :suggested,
-    audience: 1,
-    route: ["c", "b", "a"],
-    minutes: 120,
-  }
+const back_in_a = Stop {
+  village: "a",
+  purpose: :suggested,
+  audience: 1,
+  route: ["c", "b", "a"],
+  minutes: 120,
+}
 
-  expect broken_by(:planner, state => state.stops.put(march(5), in_a)) == ""
-  in_b = Stop { ..in_a, village: "b", route: ["c", "b"], minutes: 60 }
+test "a show within a waiting period is refused" {
+  expect broken_by(:planner, state => state.stops.put(march(5), back_in_a)) == ""
+  in_b = Stop { ..back_in_a, village: "b", route: ["c", "b"], minutes: 60 }
   expect broken_by(:planner, state => state.stops.put(march(5), in_b))
     == "no village has two shows within its waiting period"
 }
@@ -165,4 +168,24 @@ test "only a washout changes today's stop, and only the crew or a planner report
     == "each stop is within a day's drive on open roads"
   expect broken_by(:distributor, state => state.wash_out(("a", "b"), 4))
     == "only a planner changes roads, apart from the crew's washouts"
+}
+
+test "the itinerary is checked whichever part of the plan a change touches" {
+  expect broken_by(:planner, state => {
+    state.tour = Tour { base: "a", first_day: march(2), last_day: march(5), daily_minutes: 59 }
+  }) == "each stop is within a day's drive on open roads"
+
+  expect broken_by(:planner, state => state.roads.put(("b", "c"), Road { minutes: 121 }))
+    == "each stop is within a day's drive on open roads"
+  expect broken_by(:planner, state => state.stops.remove(march(5)))
+    == "each day of the tour has one stop"
+  expect broken_by(:distributor, state => state.visits.remove("v"))
+    == "each firm stop is a visit that was asked for"
+
+  // The van goes back to a on the 5th, which is as soon as it may.
+  var before = planned()
+  before.stops.put(march(5), back_in_a)
+  expect broken_from(before, :planner, state => {
+    expect state.villages.update("a", village => village.waiting_days = 3)
+  }) == "no village has two shows within its waiting period"
 }
