@@ -3,7 +3,7 @@
 import server/saved_state
 import ./calendar { Weekday }
 import ./helpers { march }
-import ./road { Road }
+import ./map_edits
 import ./tour { Tour }
 import ./village { Market, Village }
 import ./washouts { Report }
@@ -162,11 +162,11 @@ fn Model.act(edit self, edit state: State, action: Action, id: Str) {
       )
     }
     :set_waiting(place, days) => {
-      is_accepted = change(edit state, @today, it => {
-        it.villages.put("{place}", new_village(place, days))
-        waiting.check(it, "{place}", today)
-        planning.replan(edit it, today)
-      })
+      is_accepted = change(
+        edit state,
+        @today,
+        it => map_edits.put_village(edit it, "{place}", new_village(place, days), today),
+      )
 
       expect is_accepted or days > @waiting[place]
       if is_accepted { @waiting[place] = days }
@@ -181,10 +181,11 @@ fn Model.set_road(edit self, edit state: State, one: Int, other: Int, minutes: I
   changed.roads.get_or_insert((one, other), ModelRoad { minutes }).minutes = minutes
   expected = changed.can_drive(place_on(state, @today - 1), place_on(state, @today), @today)
   ends: (Text, Text) = ("{one}", "{other}")
-  expect change(edit state, @today, it => {
-    it.roads.put(ends, Road { minutes, washout: it.roads.get(ends)?.washout })
-    planning.replan(edit it, march(@today))
-  }) == expected
+  expect change(
+    edit state,
+    @today,
+    it => map_edits.put_road(edit it, ends, minutes, [], march(@today)),
+  ) == expected
 
   if expected { self = changed }
 }

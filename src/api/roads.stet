@@ -6,7 +6,7 @@ import server/http { Request, Response }
 import server/verbs { Verbs }
 import /src/access { Crew, Planner }
 import /src/calendar { Season }
-import /src/planning
+import /src/map_edits
 import /src/road { Minutes, Road, Seasons }
 import /src/state { database, State }
 import /src/washouts { Report }
@@ -55,11 +55,8 @@ data NewRoad is Json { minutes: Minutes, closed: Seasons = [] }
 fn put(planner: Planner, request: Request, one: Str, other: Str, new: NewRoad) -> Response {
   error.check(one != other, "a road has to join two different villages")
   database.write(request, planner.caller, (state, tx) => {
-    if not state.villages.has(one) or not state.villages.has(other) { fail error.not_found() }
     (ends, today) = (road.between(one, other), calendar.today(tx.now))
-    washout = state.roads.get(ends)?.washout
-    state.roads.put(ends, Road { minutes: new.minutes, closed: new.closed, washout })
-    planning.replan(edit state, today)
+    map_edits.put_road(edit state, ends, new.minutes, new.closed, today)
     changed(state, ends, today)
   })
 }
@@ -67,9 +64,7 @@ fn put(planner: Planner, request: Request, one: Str, other: Str, new: NewRoad) -
 fn delete(planner: Planner, request: Request, one: Str, other: Str) -> Response {
   database.write(request, planner.caller, (state, tx) => {
     (ends, today) = (road.between(one, other), calendar.today(tx.now))
-    if not state.roads.has(ends) { fail error.not_found() }
-    state.roads.remove(ends)
-    planning.replan(edit state, today)
+    map_edits.remove_road(edit state, ends, today)
     changed(state, ends, today)
   })
 }

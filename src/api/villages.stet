@@ -5,10 +5,9 @@ import server/http { Request, Response }
 import server/verbs { Verbs }
 import /src/access { AnyRole, Planner }
 import /src/calendar
-import /src/planning
+import /src/map_edits
 import /src/state { database }
 import /src/village { Fair, Market, Village, VillageId }
-import /src/waiting
 
 pub fn add_routes(edit router: http.Router<Text>) {
   router.read("GET /villages", list)
@@ -45,10 +44,7 @@ fn put(planner: Planner, request: Request, id: Str, village: Village) -> Respons
     "must be 1 to 40 lower-case letters, digits or hyphens",
   )
   database.write(request, planner.caller, (state, tx) => {
-    state.villages.put(id, village)
-    today = calendar.today(tx.now)
-    waiting.check(state, id, today)
-    planning.replan(edit state, today)
+    map_edits.put_village(edit state, id, village, calendar.today(tx.now))
     http.json_of(200, view(id, village))
   })
 }

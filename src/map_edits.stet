@@ -1,0 +1,33 @@
+// A planner's changes to villages and roads. Each plans the rest of the tour again.
+import error
+import time { Date }
+import ./planning
+import ./road { Minutes, Road, Seasons }
+import ./state { State }
+import ./village { Village }
+import ./waiting
+
+pub fn put_village(edit state: State, id: Str, village: Village, today: Date) {
+  state.villages.put(id, village)
+  waiting.check(state, id, today)
+  planning.replan(edit state, today)
+}
+
+// A road that's washed out stays so.
+pub fn put_road(
+  edit state: State,
+  ends: (Text, Text),
+  minutes: Minutes,
+  closed: Seasons,
+  today: Date,
+) {
+  if not state.villages.has(ends.0) or not state.villages.has(ends.1) { fail error.not_found() }
+  state.roads.put(ends, Road { minutes, closed, washout: state.roads.get(ends)?.washout })
+  planning.replan(edit state, today)
+}
+
+pub fn remove_road(edit state: State, ends: (Text, Text), today: Date) {
+  if not state.roads.has(ends) { fail error.not_found() }
+  state.roads.remove(ends)
+  planning.replan(edit state, today)
+}
