@@ -1,10 +1,11 @@
 // Runs generated histories against a plain model of the spec, which calls none of the planning
-// code. Its days are days of March, and its tour runs from the 2nd to the 9th.
+// code. Its days are days of March, and its first tour runs from the 2nd to the 9th.
 import server/saved_state
-import ./calendar { Weekday }
+import ./access { Role }
+import ./calendar { DayOfYear, Season, Weekday }
 import ./helpers { march }
 import ./map_edits
-import ./tour { Tour }
+import ./tour { Stop, Tour }
 import ./village { Market, Village }
 import ./washouts { Report }
 
@@ -16,17 +17,28 @@ type Place = Size where it < places
 type Day = Int where 1 <= it <= last_day + 1
 type Small = Int where 0 <= it <= 3
 
+// The first three are the roads that a history starts with.
+const all_ends = [(0, 1), (1, 2), (2, 3), (0, 2), (1, 3), (0, 3)]
+type Way = Size where it < 6
+
+// `days` is how many more days the road is closed after today.
+data DrawnReport { days: Small?, already_crossed: Bool, halt_at: Place? }
+
 type Action =
   | book(Place, Day)
   | move(Small, Day)
   | cancel(Small)
-  | set_road(Place, Place, Small)
-  | wash_out(Place, Place, Small)
+  | set_road(Way, Small, (Day, Day)?)
+  | remove_road(Way)
+  | wash_out(Way, DrawnReport)
+  | reopen(Way)
   | set_waiting(Place, Small)
   | sleep
 
 data Booked { id: Text, place: Int, day: Int }
-data ModelRoad { minutes: Int, open_from: Int = 0 }
+
+// A season and a washout are each a first and a last day.
+data ModelRoad { minutes: Int, season: (Int, Int)?, washout: (Int, Int)? }
 
 data Model {
   today: Int = 1,
@@ -47,161 +59,305 @@ fn new_village(place: Int, waiting_days: Int) -> Village {
   Village { name: "{place}", waiting_days, markets }
 }
 
+fn ModelRoad.is_open(self, day: Int) -> Bool {
+  if @washout is some((first, last)) and first <= day <= last { return false }
+  (first, last) = @season else return true
+  if first <= last { day < first or day > last } else { last < day < first }
+}
+
 fn Model.can_drive(self, from: Int, to: Int, day: Int, minutes: Int = daily_minutes) -> Bool {
   from == to or @roads.any(((one, other), way) => {
     (one == from or other == from)
-      and way.open_from <= day
+      and way.is_open(day)
       and way.minutes <= minutes
       and @can_drive(one + other - from, to, day, minutes - way.minutes)
   })
 }
 
+fn stop_on(state: State, day: Int) -> Stop {
+  state.stops.get(march(day)) else panic("that day has no stop")
+}
+
 fn place_on(state: State, day: Int) -> Int {
-  if day < 2 { return 0 }
-  (state.stops.get(march(day))?.village else "").to_int() else panic("that day has no stop")
+  stop_on(state, day).village.to_int() else panic("a village's id is its place")
+}
+
+// Where the van sets out from on this day.
+fn Model.start_of(self, state: State, day: Int) -> Int {
+  if day == 2 { 0 } else { place_on(state, day - 1) }
+}
+
+fn Model.is_on_tour(self, day: Int) -> Bool { 2 <= day <= last_day }
+
+fn Model.can_reach_todays_stop(self, state: State) -> Bool {
+  not @is_on_tour(@today) or @can_drive(@start_of(state, @today), place_on(state, @today), @today)
 }
 
 // The days on which the itinerary has a show in this village.
 fn shows_in(state: State, place: Int) -> List<Int> {
-  var days = List<Int>()
-  for day in 2..=last_day {
-    if place_on(state, day) == place and state.stops.get(march(day))?.purpose != :halt {
-      days.push(day)
-    }
-  }
+  rows = state.stops.all().to_list()
+  shows = rows.filter(((_, stop)) => stop.village == "{place}" and stop.purpose != :halt)
+  shows.map(((date, _)) => Int(date.day))
+}
 
-  days
+// The days of this village's shows through today, and of its visits after that.
+fn Model.fixed_shows(self, state: State, place: Int) -> List<Int> {
+  coming = @visits.filter(booked => booked.place == place and booked.day > @today)
+  shows_in(state, place).filter(day => day <= @today) + coming.map(booked => booked.day)
 }
 
 fn Model.confirmed(self, state: State) -> List<Booked> {
   @visits.filter(booked => booked.day > @today and state.is_firm_on(march(booked.day)))
 }
 
-// Returns whether the van could make all of these visits, from where it is tonight.
-fn Model.can_make(self, state: State, visits: [Booked]) -> Bool {
-  var possible: List<Int> = [place_on(state, @today)]
-  for day in @today + 1..=last_day {
-    possible = [0, 1, 2, 3].filter(to => {
-      possible.any(from => @can_drive(from, to, day))
-        and visits.all(booked => booked.day != day or booked.place == to)
+// Returns how many of these visits the van could make, if it were free to go anywhere from `first`.
+fn Model.most_of(self, state: State, visits: [Booked], first: Int) -> Int {
+  if first > last_day { return 0 }
+  var best: List<(Int, Int)> = [(@start_of(state, first), 0)]
+  for day in first..=last_day {
+    best = [0, 1, 2, 3].filter_map(to => {
+      counts = best.filter(((from, _)) => @can_drive(from, to, day)).map(((_, count)) => count)
+      some((to, (try counts.max()) + visits.count(it => it.day == day and it.place == to)))
     })
   }
 
-  not possible.is_empty()
+  best.map(((_, count)) => count).max() else panic("the van can always stay where it is")
 }
 
-// Suggested stops after today play no part in this.
-fn Model.accepts(self, state: State, new: Booked) -> Bool {
-  others = @visits.filter(booked => booked.id != new.id and booked.day > @today)
-  given = shows_in(state, new.place).filter(day => day <= @today)
-  coming = others.filter(booked => booked.place == new.place).map(booked => booked.day)
-  @today < new.day <= last_day
-    and has_market(new.place, new.day)
-    and others.all(booked => booked.day != new.day)
-    and (given + coming).all(day => (day - new.day).abs() > @waiting[new.place])
-    and @can_make(state, @confirmed(state).filter(booked => booked.id != new.id) + [new])
+// Returns whether the van could make all of these visits, from where it is tonight.
+fn Model.can_make(self, state: State, visits: [Booked]) -> Bool {
+  @most_of(state, visits, @today + 1) == visits.size
+}
+
+// Returns the refusal, or "" if it's accepted. Suggested stops after today play no part in this.
+fn Model.answer(self, state: State, new: Booked) -> Text {
+  others = Model { ..self, visits: @visits.filter(booked => booked.id != new.id) }
+  if new.day <= @today { return "too_late" }
+  if not @is_on_tour(new.day) { return "outside_tour" }
+  if not has_market(new.place, new.day) { return "no_market" }
+  if others.visits.any(booked => booked.day == new.day) { return "date_taken" }
+  if others.fixed_shows(state, new.place).any(day => (day - new.day).abs() <= @waiting[new.place]) {
+    return "too_soon"
+  }
+
+  if @can_make(state, others.confirmed(state) + [new]) { "" } else { "unreachable" }
 }
 
 fn Model.has_begun(self, state: State, booked: Booked) -> Bool {
   booked.day <= @today and state.is_firm_on(march(booked.day))
 }
 
-// Makes a change as the store would, and returns whether it was accepted.
-fn change(edit state: State, today: Int, make_edit: fn(edit State) fails error.Error) -> Bool {
-  var after = copy state, tx = saved_state.fake_tx("ann", march(today).start_of_day(), role: 3)
-  make_edit(edit after) catch _ { return false }
+// Makes a change as the store would. Returns the refusal's code or status, or "" if it's accepted.
+fn Model.change(
+  self,
+  edit state: State,
+  by: Role,
+  make_edit: fn(edit State) fails error.Error,
+) -> Text {
+  var after = copy state, tx = saved_state.fake_tx("ann", march(@today).start_of_day(), by.rank)
+  make_edit(edit after) catch refusal {
+    return if refusal.status == 409 { refusal.client_code() } else { "{refusal.status}" }
+  }
+
   saved_state.run_rules(state, after, edit tx)
-  expect tx.broken_rule is none
+  expect (tx.broken_rule?.text() else "") == ""
   state = after
-  true
+  ""
 }
 
 fn Booked.visit(self) -> Visit {
   Visit { distributor: "ann", distributor_name: "Ann", village: "{@place}", date: march(@day) }
 }
 
-fn Model.act(edit self, edit state: State, action: Action, id: Str) {
-  today = march(@today)
-  match action {
-    :book(place, day) => {
-      new = Booked { id, place, day }
-      expected = @accepts(state, new)
-      expect change(edit state, @today, it => book(edit it, id, new.visit(), today)) == expected
-      if expected { @visits.push(new) }
-    }
-    :move(index, day) => {
-      current = copy (@visits.get(index) else return)
-      moved = Booked { ..current, day }
-      expected = not @has_begun(state, current) and @accepts(state, moved)
-      expect change(
-        edit state,
-        @today,
-        it => move(edit it, current.id, current.visit(), march(day), today),
-      ) == expected
-      if expected { @visits[index] = moved }
-    }
-    :cancel(index) => {
-      current = copy (@visits.get(index) else return)
-      expected = not @has_begun(state, current)
-      expect change(edit state, @today, it => cancel(edit it, current.id, current.visit(), today))
-        == expected
-      if expected { _ = @visits.remove(index) }
-    }
-    :set_road(one, other, length) => if one != other {
-      @set_road(edit state, min(one, other), max(one, other), length + 2)
-    }
-    :wash_out(one, other, days) => {
-      ends = (Int(min(one, other)), Int(max(one, other)))
-      edit way = @roads.get(ends) else return
-      way.open_from = @today + days + 1
-      report = Report { through: march(@today + days), halt_at: none }
-      expect change(
-        edit state,
-        @today,
-        it => washouts.report(edit it, ("{ends.0}", "{ends.1}"), report, id, today),
-      )
-    }
-    :set_waiting(place, days) => {
-      is_accepted = change(
-        edit state,
-        @today,
-        it => map_edits.put_village(edit it, "{place}", new_village(place, days), today),
-      )
+fn key_of(way: Way) -> (Text, Text) { ("{all_ends[way].0}", "{all_ends[way].1}") }
 
-      expect is_accepted or days > @waiting[place]
-      if is_accepted { @waiting[place] = days }
+fn Model.book(edit self, edit state: State, new: Booked) {
+  expected = @answer(state, new)
+  expect @change(edit state, :distributor, it => book(edit it, new.id, new.visit(), march(@today)))
+    == expected
+  if expected == "" { @visits.push(new) }
+}
+
+fn Model.move(edit self, edit state: State, index: Int, day: Int) {
+  current = copy (@visits.get(index) else return)
+  moved = Booked { ..current, day }
+  expected = if @has_begun(state, current) { "begun" } else { @answer(state, moved) }
+  expect @change(edit state, :distributor, it => {
+    move(edit it, current.id, current.visit(), march(day), march(@today))
+  }) == expected
+
+  if expected == "" { @visits[index] = moved }
+}
+
+fn Model.cancel(edit self, edit state: State, index: Int) {
+  current = copy (@visits.get(index) else return)
+  expected = if @has_begun(state, current) { "begun" } else { "" }
+  expect @change(edit state, :distributor, it => {
+    cancel(edit it, current.id, current.visit(), march(@today))
+  }) == expected
+
+  if expected == "" { _ = @visits.remove(index) }
+}
+
+// A planner's edit to a road is refused only if the van couldn't then have got to today's stop.
+fn Model.edit_road(
+  edit self,
+  edit state: State,
+  changed: Model,
+  make_edit: fn(edit State) fails error.Error,
+) {
+  expected = if changed.can_reach_todays_stop(state) { "" } else { "needed_today" }
+  expect @change(edit state, :planner, make_edit) == expected
+  if expected == "" { self = changed }
+}
+
+fn in_march(day: Int) -> DayOfYear { DayOfYear { month: 3, day: march(day).day } }
+
+fn Model.set_road(edit self, edit state: State, way: Way, minutes: Int, season: (Int, Int)?) {
+  var changed = copy self, closed = List<Season>()
+  changed.roads[all_ends[way]] = ModelRoad {
+    minutes,
+    season,
+    washout: @roads.get(all_ends[way])?.washout,
+  }
+
+  if season is some((first, last)) {
+    closed.push(Season { from: in_march(first), through: in_march(last) })
+  }
+
+  @edit_road(edit state, changed, it => {
+    map_edits.put_road(edit it, key_of(way), minutes, closed, march(changed.today))
+  })
+}
+
+fn Model.remove_road(edit self, edit state: State, way: Way) {
+  var changed = copy self
+  if changed.roads.swap_remove(all_ends[way]) is none { return }
+  @edit_road(
+    edit state,
+    changed,
+    it => map_edits.remove_road(edit it, key_of(way), march(changed.today)),
+  )
+}
+
+// Returns the first day that's planned again.
+fn Model.wash_out(edit self, edit state: State, way: Way, drawn: DrawnReport, id: Str) -> Int {
+  var changed = copy self
+  edit washed_out = changed.roads.get(all_ends[way]) else return @today + 1
+  var first = if drawn.already_crossed { @today + 1 } else { @today }
+  if washed_out.washout is some((began, ends)) and ends >= @today { first = began }
+  last = @today + (drawn.days else 99)
+  washed_out.washout = (first, last)
+
+  var expected = if last < first { "400" } else { "" }
+  if expected == "" and drawn.halt_at is some(place) {
+    if not @is_on_tour(@today) {
+      expected = "outside_tour"
+    } else if not changed.can_drive(@start_of(state, @today), place, @today) {
+      expected = "unreachable"
     }
+  }
+
+  before = copy state
+  report = Report {
+    through: drawn.days.map(_ => march(last)),
+    already_crossed: drawn.already_crossed,
+    halt_at: drawn.halt_at.map(place => "{place}"),
+  }
+
+  expect @change(
+    edit state,
+    :crew,
+    it => washouts.report(edit it, key_of(way), report, id, march(@today)),
+  ) == expected
+  if expected != "" { return @today + 1 }
+  self = changed
+  if drawn.halt_at is some(place) and place != place_on(before, @today) {
+    expect place_on(state, @today) == place and stop_on(state, @today).purpose == :halt
+    return @today + 1
+  }
+
+  if not @can_reach_todays_stop(before) { return @today }
+  @check_todays_stop_kept(before, state)
+  @today + 1
+}
+
+fn Model.reopen(edit self, edit state: State, way: Way) {
+  expected = if @roads.get(all_ends[way])?.washout is none { "404" } else { "" }
+  expect @change(edit state, :crew, it => washouts.reopen(edit it, key_of(way), march(@today)))
+    == expected
+  if edit @roads.get(all_ends[way]) is some(repaired) { repaired.washout = none }
+}
+
+fn Model.set_waiting(edit self, edit state: State, place: Int, days: Int) {
+  shows = @fixed_shows(state, place)
+  has_clash = shows.any(one => one >= @today and shows.any(other => 0 < one - other <= days))
+  expect @change(edit state, :planner, it => {
+    map_edits.put_village(edit it, "{place}", new_village(place, days), march(@today))
+  }) == if has_clash { "too_soon" } else { "" }
+
+  if not has_clash { @waiting[place] = days }
+}
+
+fn Model.act(edit self, edit state: State, action: Action, id: Str) {
+  (before, was_confirmed) = (copy state, @confirmed(state))
+  var first_open = @today + 1
+  match action {
+    :book(place, day) => @book(edit state, Booked { id, place, day })
+    :move(index, day) => @move(edit state, index, day)
+    :cancel(index) => @cancel(edit state, index)
+    :set_road(way, length, season) =>
+      @set_road(edit state, way, length + 2, season.map(days => (Int(days.0), Int(days.1))))
+    :remove_road(way) => @remove_road(edit state, way)
+    :wash_out(way, drawn) => first_open = @wash_out(edit state, way, drawn, id)
+    :reopen(way) => @reopen(edit state, way)
+    :set_waiting(place, days) => @set_waiting(edit state, place, days)
     :sleep => @today = min(@today + 1, last_day)
   }
+
+  if action is not :wash_out(_, _) { @check_todays_stop_kept(before, state) }
+  for day in 1..@today {
+    expect state.stops.get(march(day)) == before.stops.get(march(day))
+  }
+
+  @check_stops(state)
+  @check_visits(state)
+
+  // As few confirmed visits are blocked as can be.
+  still_wanted = was_confirmed.filter(booked => @visits.has(booked))
+  expect still_wanted.count(booked => state.is_firm_on(march(booked.day)))
+    == @most_of(state, still_wanted, first_open)
 }
 
-// It's refused only if the van couldn't then have got to today's stop.
-fn Model.set_road(edit self, edit state: State, one: Int, other: Int, minutes: Int) {
-  var changed = copy self
-  changed.roads.get_or_insert((one, other), ModelRoad { minutes }).minutes = minutes
-  expected = changed.can_drive(place_on(state, @today - 1), place_on(state, @today), @today)
-  ends: (Text, Text) = ("{one}", "{other}")
-  expect change(
-    edit state,
-    @today,
-    it => map_edits.put_road(edit it, ends, minutes, [], march(@today)),
-  ) == expected
-
-  if expected { self = changed }
+fn Model.check_todays_stop_kept(self, before: State, after: State) {
+  (planned, current) = (before.stops.get(march(@today)), after.stops.get(march(@today)))
+  expect planned?.village == current?.village and planned?.purpose == current?.purpose
 }
 
-fn Model.check(self, state: State, was_confirmed: [Booked]) {
-  for day in max(@today, 2)..=last_day {
-    place = place_on(state, day)
-    expect @can_drive(place_on(state, day - 1), place, day)
+fn Model.check_stops(self, state: State) {
+  for day in @today..=last_day {
+    expect state.stops.has(march(day)) == @is_on_tour(day)
+    if not @is_on_tour(day) { continue }
+
+    // It takes the quickest way.
+    (from, place, minutes) =
+      (@start_of(state, day), place_on(state, day), stop_on(state, day).minutes)
+    expect minutes <= daily_minutes and @can_drive(from, place, day, minutes)
+    expect minutes == 0 or not @can_drive(from, place, day, minutes - 1)
+
+    // A blocked visit keeps its waiting period too.
     shows = shows_in(state, place)
     if shows.has(day) {
       expect has_market(place, day)
-      expect shows.all(other => other >= day or day - other > @waiting[place])
+      expect (shows + @fixed_shows(state, place)).all(
+        other => other == day or (day - other).abs() > @waiting[place]
+      )
     }
   }
+}
 
-  // Visits stay as they were booked, and one is blocked only if the van can't make it.
+// Visits stay as they were booked, and one is blocked only if the van can't make it.
+fn Model.check_visits(self, state: State) {
   expect state.visits.size() == @visits.size
   confirmed = @confirmed(state)
   for booked in @visits {
@@ -212,21 +368,22 @@ fn Model.check(self, state: State, was_confirmed: [Booked]) {
       expect not @can_make(state, confirmed + [booked])
     }
   }
-
-  still_wanted = was_confirmed.filter(booked => @visits.has(booked) and booked.day > @today)
-  if @can_make(state, still_wanted) { expect still_wanted.all(booked => confirmed.has(booked)) }
 }
 
-test "bookings and itineraries agree with a plain model" (actions: [Action; 30]) {
+fn run_history(actions: [Action]) {
   var state = State {}, model = Model {}
   for place in 0..places { state.villages.put("{place}", new_village(place, 2)) }
   tour = Tour { base: "0", first_day: march(2), last_day: march(last_day), daily_minutes }
   planning.set_tour(edit state, tour, march(1))
-  for place in 1..places { model.set_road(edit state, place - 1, place, 3) }
+  for way in 0..3 { model.set_road(edit state, way, 3, none) }
+  for index, action in actions { model.act(edit state, action, "{index}") }
+}
 
-  for index, action in actions {
-    was_confirmed = model.confirmed(state)
-    model.act(edit state, action, "{index}")
-    model.check(state, was_confirmed)
-  }
+test "bookings and itineraries agree with a plain model" (actions: [Action; 30]) {
+  run_history(actions)
+}
+
+// Few requests in a random history are accepted, so these start with as many as fit.
+test "so do those that start with a busy tour" (wanted: [Place; 8], actions: [Action; 20]) {
+  run_history(List.filled_by(8, i => Action.book(wanted[i], i + 2)) + actions.map(it => it))
 }
