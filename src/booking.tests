@@ -10,11 +10,10 @@ import ./village { Market, Village }
 import ./washouts { Report }
 
 const places = 4
-const last_day = 9
-const daily_minutes = 4
+const last_day = 12  // No tour goes on after this.
 
 type Place = Size where it < places
-type Day = Int where 1 <= it <= last_day + 1
+type Day = Int where 1 <= it <= last_day
 type Small = Int where 0 <= it <= 3
 
 // The first three are the roads that a history starts with.
@@ -28,6 +27,10 @@ type Action =
   | book(Place, Day)
   | move(Small, Day)
   | cancel(Small)
+  | propose(Small, Day)
+  | agree(Small)
+  | new_tour(Place, Day, Day)
+  | change_tour(Day, Small)
   | set_road(Way, Small, (Day, Day)?)
   | remove_road(Way)
   | wash_out(Way, DrawnReport)
@@ -35,13 +38,15 @@ type Action =
   | set_waiting(Place, Small)
   | sleep
 
-data Booked { id: Text, place: Int, day: Int }
+data Booked { id: Text, place: Int, day: Int, proposed: Int? = none }
+data ModelTour { base: Int, first: Int, last: Int, minutes: Int }
 
 // A season and a washout are each a first and a last day.
 data ModelRoad { minutes: Int, season: (Int, Int)?, washout: (Int, Int)? }
 
 data Model {
   today: Int = 1,
+  tour: ModelTour,
   roads: Map<(Int, Int), ModelRoad> = Map(),  // The lower place is first.
   waiting: List<Int> = List.filled(places, 2),
   visits: List<Booked> = [],
@@ -65,12 +70,16 @@ fn ModelRoad.is_open(self, day: Int) -> Bool {
   if first <= last { day < first or day > last } else { last < day < first }
 }
 
-fn Model.can_drive(self, from: Int, to: Int, day: Int, minutes: Int = daily_minutes) -> Bool {
+fn Model.can_drive(self, from: Int, to: Int, day: Int) -> Bool {
+  @can_drive_in(from, to, day, @tour.minutes)
+}
+
+fn Model.can_drive_in(self, from: Int, to: Int, day: Int, minutes: Int) -> Bool {
   from == to or @roads.any(((one, other), way) => {
     (one == from or other == from)
       and way.is_open(day)
       and way.minutes <= minutes
-      and @can_drive(one + other - from, to, day, minutes - way.minutes)
+      and @can_drive_in(one + other - from, to, day, minutes - way.minutes)
   })
 }
 
@@ -84,10 +93,10 @@ fn place_on(state: State, day: Int) -> Int {
 
 // Where the van sets out from on this day.
 fn Model.start_of(self, state: State, day: Int) -> Int {
-  if day == 2 { 0 } else { place_on(state, day - 1) }
+  if day == @tour.first { @tour.base } else { place_on(state, day - 1) }
 }
 
-fn Model.is_on_tour(self, day: Int) -> Bool { 2 <= day <= last_day }
+fn Model.is_on_tour(self, day: Int) -> Bool { @tour.first <= day <= @tour.last }
 
 fn Model.can_reach_todays_stop(self, state: State) -> Bool {
   not @is_on_tour(@today) or @can_drive(@start_of(state, @today), place_on(state, @today), @today)
@@ -110,11 +119,12 @@ fn Model.confirmed(self, state: State) -> List<Booked> {
   @visits.filter(booked => booked.day > @today and state.is_firm_on(march(booked.day)))
 }
 
-// Returns how many of these visits the van could make, if it were free to go anywhere from `first`.
-fn Model.most_of(self, state: State, visits: [Booked], first: Int) -> Int {
-  if first > last_day { return 0 }
+// Returns how many of these visits the van could make, if it were free from `from_day` on.
+fn Model.most_of(self, state: State, visits: [Booked], from_day: Int) -> Int {
+  first = max(from_day, @tour.first)
+  if first > @tour.last { return 0 }
   var best: List<(Int, Int)> = [(@start_of(state, first), 0)]
-  for day in first..=last_day {
+  for day in first..=@tour.last {
     best = [0, 1, 2, 3].filter_map(to => {
       counts = best.filter(((from, _)) => @can_drive(from, to, day)).map(((_, count)) => count)
       some((to, (try counts.max()) + visits.count(it => it.day == day and it.place == to)))
@@ -145,6 +155,10 @@ fn Model.answer(self, state: State, new: Booked) -> Text {
 
 fn Model.has_begun(self, state: State, booked: Booked) -> Bool {
   booked.day <= @today and state.is_firm_on(march(booked.day))
+}
+
+fn Model.answer_to_move(self, state: State, current: Booked, day: Int) -> Text {
+  if @has_begun(state, current) { "begun" } else { @answer(state, Booked { ..current, day }) }
 }
 
 // Makes a change as the store would. Returns the refusal's code or status, or "" if it's accepted.
@@ -180,13 +194,25 @@ fn Model.book(edit self, edit state: State, new: Booked) {
 
 fn Model.move(edit self, edit state: State, index: Int, day: Int) {
   current = copy (@visits.get(index) else return)
-  moved = Booked { ..current, day }
-  expected = if @has_begun(state, current) { "begun" } else { @answer(state, moved) }
+  expected = @answer_to_move(state, current, day)
   expect @change(edit state, :distributor, it => {
     move(edit it, current.id, current.visit(), march(day), march(@today))
   }) == expected
 
-  if expected == "" { @visits[index] = moved }
+  if expected == "" { @visits[index] = Booked { ..current, day, proposed: none } }
+}
+
+// A proposal gets the answer that the move would, and changes no stop.
+fn Model.propose(edit self, edit state: State, index: Int, day: Int) {
+  current = copy (@visits.get(index) else return)
+  expected = if day == current.day { "400" } else { @answer_to_move(state, current, day) }
+  stops = state.stops.all().to_list()
+  expect @change(edit state, :planner, it => {
+    propose(edit it, current.id, current.visit(), march(day), march(@today))
+  }) == expected
+
+  expect state.stops.all().to_list() == stops
+  if expected == "" { @visits[index].proposed = day }
 }
 
 fn Model.cancel(edit self, edit state: State, index: Int) {
@@ -197,6 +223,33 @@ fn Model.cancel(edit self, edit state: State, index: Int) {
   }) == expected
 
   if expected == "" { _ = @visits.remove(index) }
+}
+
+fn Model.answer_to_tour(self, state: State, new: ModelTour) -> Text {
+  if new.first > new.last { return "400" }
+  if not @is_on_tour(@today) {
+    if new.first <= @today { return "too_late" }
+  } else if new.base != @tour.base or new.first != @tour.first or new.last < @today {
+    return "under_way"
+  }
+
+  changed = Model { ..self, tour: new }
+  if not changed.can_reach_todays_stop(state) { return "needed_today" }
+  if changed.can_make(state, @confirmed(state)) { "" } else { "loses_visit" }
+}
+
+fn Model.set_tour(edit self, edit state: State, new: ModelTour) {
+  expected = @answer_to_tour(state, new)
+  tour = Tour {
+    base: "{new.base}",
+    first_day: march(new.first),
+    last_day: march(new.last),
+    daily_minutes: new.minutes,
+  }
+
+  expect @change(edit state, :planner, it => planning.set_tour(edit it, tour, march(@today)))
+    == expected
+  if expected == "" { @tour = new }
 }
 
 // A planner's edit to a road is refused only if the van couldn't then have got to today's stop.
@@ -306,6 +359,11 @@ fn Model.act(edit self, edit state: State, action: Action, id: Str) {
     :book(place, day) => @book(edit state, Booked { id, place, day })
     :move(index, day) => @move(edit state, index, day)
     :cancel(index) => @cancel(edit state, index)
+    :propose(index, day) => @propose(edit state, index, day)
+    :agree(index) => if @visits.get(index)?.proposed is some(day) { @move(edit state, index, day) }
+    :new_tour(base, first, last) => @set_tour(edit state, ModelTour { ..@tour, base, first, last })
+    :change_tour(last, extra) =>
+      @set_tour(edit state, ModelTour { ..@tour, last, minutes: 3 + extra })
     :set_road(way, length, season) =>
       @set_road(edit state, way, length + 2, season.map(days => (Int(days.0), Int(days.1))))
     :remove_road(way) => @remove_road(edit state, way)
@@ -324,7 +382,10 @@ fn Model.act(edit self, edit state: State, action: Action, id: Str) {
   @check_visits(state)
 
   // As few confirmed visits are blocked as can be.
-  still_wanted = was_confirmed.filter(booked => @visits.has(booked))
+  still_wanted = was_confirmed.filter(was => {
+    was.day > @today and @visits.any(booked => booked.id == was.id and booked.day == was.day)
+  })
+
   expect still_wanted.count(booked => state.is_firm_on(march(booked.day)))
     == @most_of(state, still_wanted, first_open)
 }
@@ -342,8 +403,8 @@ fn Model.check_stops(self, state: State) {
     // It takes the quickest way.
     (from, place, minutes) =
       (@start_of(state, day), place_on(state, day), stop_on(state, day).minutes)
-    expect minutes <= daily_minutes and @can_drive(from, place, day, minutes)
-    expect minutes == 0 or not @can_drive(from, place, day, minutes - 1)
+    expect minutes <= @tour.minutes and @can_drive_in(from, place, day, minutes)
+    expect minutes == 0 or not @can_drive_in(from, place, day, minutes - 1)
 
     // A blocked visit keeps its waiting period too.
     shows = shows_in(state, place)
@@ -359,9 +420,11 @@ fn Model.check_stops(self, state: State) {
 // Visits stay as they were booked, and one is blocked only if the van can't make it.
 fn Model.check_visits(self, state: State) {
   expect state.visits.size() == @visits.size
+  expect state.proposals.size() == @visits.count(booked => booked.proposed is not none)
   confirmed = @confirmed(state)
   for booked in @visits {
     expect state.visits.get(booked.id) == booked.visit()
+    expect state.proposals.get(booked.id) == booked.proposed.map(day => march(day))
     if confirmed.has(booked) {
       expect place_on(state, booked.day) == booked.place
     } else if booked.day > @today {
@@ -371,19 +434,29 @@ fn Model.check_visits(self, state: State) {
 }
 
 fn run_history(actions: [Action]) {
-  var state = State {}, model = Model {}
+  tour = ModelTour { base: 0, first: 2, last: 9, minutes: 4 }
+  var state = State {}, model = Model { tour }
   for place in 0..places { state.villages.put("{place}", new_village(place, 2)) }
-  tour = Tour { base: "0", first_day: march(2), last_day: march(last_day), daily_minutes }
-  planning.set_tour(edit state, tour, march(1))
+  model.set_tour(edit state, tour)
   for way in 0..3 { model.set_road(edit state, way, 3, none) }
   for index, action in actions { model.act(edit state, action, "{index}") }
 }
 
-test "bookings and itineraries agree with a plain model" (actions: [Action; 30]) {
+test "bookings and itineraries agree with a plain model" (actions: [Action; 40]) {
   run_history(actions)
 }
 
 // Few requests in a random history are accepted, so these start with as many as fit.
 test "so do those that start with a busy tour" (wanted: [Place; 8], actions: [Action; 20]) {
   run_history(List.filled_by(8, i => Action.book(wanted[i], i + 2)) + actions.map(it => it))
+}
+
+test "and those that go on to a second tour" (
+  base: Place,
+  wanted: [Place; 7],
+  actions: [Action; 20],
+) {
+  first_tour: List<Action> = [:change_tour(3, 1), :book(1, 2), :sleep, :sleep, :sleep]
+  bookings = List.filled_by(7, i => Action.book(wanted[i], i + 5))
+  run_history(first_tour + [:new_tour(base, 5, last_day)] + bookings + actions.map(it => it))
 }
