@@ -20,6 +20,8 @@
    of another firm visit.
 5. The van has one stop for each day of the tour, and the days that have passed never change.
 6. A distributor never sees another distributor's visits.
+7. A confirmed visit is blocked only by a change to a road or a washout report, and only if the van
+   can no longer make it along with the confirmed visits that stay.
 
 ## Other rules
 - There's one van. Days are counted in Indian time.

@@ -42,3 +42,9 @@ pub fn Atlas.stop(self, date: Date, from: Size, to: Size, purpose: Purpose) -> S
     minutes: route.minutes,
   }
 }
+
+// Returns the quickest drive to each village that's within a day of any of `starts`.
+pub fn Atlas.minutes_from(self, starts: Set<Text>, date: Date) -> Map<Text, Int> {
+  drives = @network.on(date).drives_from(starts.map(id => @number(id)))
+  Map.of(drives, drive => (@ids[drive.to], drive.minutes))
+}

@@ -29,13 +29,15 @@ fn is_day_drivable(state: State, tour: Tour, date: Date) -> Bool {
   claim result == promises.day_is_drivable(state, tour, date)
 
   stop = state.stops.get(date) else return false
-  from = if date == tour.first_day {
-    tour.base
-  } else {
-    (state.stops.get(calendar.previous_day(date)) else return false).village
-  }
-
+  from = night_before(state, tour, date) else return false
   can_drive(state, date, from, stop, tour.daily_minutes)
+}
+
+pub fn night_before(state: State, tour: Tour, date: Date) -> Text? {
+  claim result == promises.night_before(state, tour, date)
+
+  if date == tour.first_day { return tour.base }
+  state.stops.get(calendar.previous_day(date))?.village
 }
 
 fn can_drive(state: State, date: Date, from: Str, stop: Stop, daily_minutes: Int) -> Bool {
@@ -113,7 +115,7 @@ pub fn keeps_firm_stops(before: State, after: State, today: Date) -> Bool {
   before.stops.all().keys().all(date => date < today or not is_dropped(before, after, date))
 }
 
-fn is_dropped(before: State, after: State, date: Date) -> Bool {
+pub fn is_dropped(before: State, after: State, date: Date) -> Bool {
   claim result == promises.is_dropped(before, after, date)
 
   before.is_firm_on(date) and not after.is_firm_on(date) and after.visit_on(date) is not none

@@ -127,3 +127,58 @@ pub spec fn is_dropped(before: State, after: State, date: Date) -> Bool {
 }
 
 pub spec fn is_firm(state: State, date: Date) -> Bool { state.stops.row(date)?.purpose == :firm }
+
+// From tonight's stop, there's no way to make all of the visits that were kept and also one that
+// was dropped.
+pub spec fn only_unreachable_dropped(before: State, after: State, today: Date) -> Bool {
+  tour = after.tour else return false
+  tomorrow = today.plus_days(1) else return false
+  first = max(tomorrow, tour.first_day)
+  start = night_before(after, tour, first) else return false
+  dates = first.through(tour.last_day)
+  every plan: List<Stop> {
+    not is_alternative(before, after, tour, dates, start, plan, dates.size)
+      or not makes_dropped_visit(before, after, dates, plan, dates.size)
+  }
+}
+
+// `plan` has a stop for each date. Its first `days` can be driven, and make the visits that were
+// kept.
+pub spec fn is_alternative(
+  before: State,
+  after: State,
+  tour: Tour,
+  dates: [Date],
+  start: Str,
+  plan: [Stop],
+  days: Int,
+) -> Bool {
+  days <= plan.size == dates.size and every i in 0..days {
+    is_days_drive(after, dates[i], place_after(start, plan, i), plan[i], tour.daily_minutes)
+      and makes_kept_on(before, after, dates[i], plan[i])
+  }
+}
+
+pub spec fn makes_kept_on(before: State, after: State, date: Date, stop: Stop) -> Bool {
+  is_kept = is_firm(before, date) and is_firm(after, date)
+  not is_kept or before.stops.row(date)?.village == stop.village
+}
+
+pub spec fn makes_dropped_on(before: State, after: State, date: Date, stop: Stop) -> Bool {
+  is_dropped(before, after, date) and before.stops.row(date)?.village == stop.village
+}
+
+pub spec fn makes_dropped_visit(
+  before: State,
+  after: State,
+  dates: [Date],
+  plan: [Stop],
+  days: Int,
+) -> Bool {
+  days <= plan.size == dates.size
+    and any i in 0..days { makes_dropped_on(before, after, dates[i], plan[i]) }
+}
+
+pub spec fn place_after(start: Str, plan: [Stop], days: Int) -> Text {
+  plan.get(days - 1)?.village else start
+}

@@ -6,6 +6,7 @@ import ./access
 import ./audit
 import ./calendar
 import ./promises
+import ./reach
 import ./road { Road }
 import ./tour { Stop, Tour }
 import ./village { Village }
@@ -59,6 +60,8 @@ pub State is saved_state.Stored {
   fn rules(before: State, after: State, edit tx: Tx) {
     claim if tx.broken_rule is none and changes_plan(before, after) {
       promises.are_kept(after, calendar.today(old tx.now))
+        and (promises.firm_stops_kept(before, after, calendar.today(old tx.now))
+          or promises.only_unreachable_dropped(before, after, calendar.today(old tx.now)))
     }
 
     // A new table won't compile until it's listed here.
@@ -121,9 +124,10 @@ pub State is saved_state.Stored {
     if not changes_plan(before, after) { return }
 
     are_roads_unchanged = roads.all_old_rows(before.roads, _ => false)
+    keeps_firm_stops = audit.keeps_firm_stops(before, after, today)
     tx.guard_rule(
       "only a road can take a firm visit off the itinerary",
-      not are_roads_unchanged or audit.keeps_firm_stops(before, after, today),
+      keeps_firm_stops or (not are_roads_unchanged and tour == before.tour),
     )
     tx.guard_rule(
       "each firm stop is a visit that was asked for",
@@ -137,6 +141,10 @@ pub State is saved_state.Stored {
     tx.guard_rule(
       "no village has two shows within its waiting period",
       audit.keeps_waiting_periods(after, today),
+    )
+    tx.guard_rule(
+      "a visit is blocked only if the van can't make it",
+      keeps_firm_stops or reach.blocks_only_unreachable(before, after, today),
     )
   }
 }

@@ -189,3 +189,61 @@ test "the itinerary is checked whichever part of the plan a change touches" {
     expect state.villages.update("a", village => village.waiting_days = 3)
   }) == "no village has two shows within its waiting period"
 }
+
+// Leaves the van in b from the 4th on, so that it misses Ann's visit.
+fn State.stay_in_b(edit self) {
+  halt = Stop { village: "b", purpose: :halt, audience: 0, route: ["b"], minutes: 0 }
+  for day in [4, 5] { @stops.put(march(day), halt) }
+}
+
+test "a road blocks only a visit that it cuts off" {
+  rule = "a visit is blocked only if the van can't make it"
+  for (ends, expected) in [(("b", "c"), ""), (("a", "b"), rule)] {
+    expect broken_by(:crew, state => {
+      state.wash_out(ends, 4)
+      state.stay_in_b()
+    }) == expected
+  }
+
+  for (minutes, expected) in [(121, ""), (120, rule)] {
+    expect broken_by(:planner, state => {
+      state.roads.put(("b", "c"), Road { minutes })
+      state.stay_in_b()
+    }) == expected
+  }
+
+  // The way round by a takes the whole day.
+  expect broken_by(:planner, state => {
+    state.roads.remove(("b", "c"))
+    state.roads.put(("a", "c"), Road { minutes: 60 })
+    state.stay_in_b()
+  }) == rule
+}
+
+test "a visit that the van can reach is blocked if it would then miss another" {
+  var before = planned()
+  expect before.villages.update("a", village => village.markets = [
+    Market { day: :friday, audience: 1 },
+  ])
+  booking.book(edit before, "w", Visit { ..anns_visit(), village: "a", date: march(5) }, march(3))
+  for (minutes, expected) in [(61, ""), (59, "a visit is blocked only if the van can't make it")] {
+    expect broken_from(before, :planner, state => {
+      state.roads.put(("b", "c"), Road { minutes })
+      state.stay_in_b()
+      state.stops.put(march(5), Stop {
+        ..back_in_a,
+        purpose: :firm,
+        route: ["b", "a"],
+        minutes: 60,
+      })
+    }) == expected
+  }
+}
+
+test "a change to a road doesn't let a shorter tour lose a visit" {
+  expect broken_by(:planner, state => {
+    state.wash_out(("a", "b"), 4)
+    state.tour = Tour { base: "a", first_day: march(2), last_day: march(3), daily_minutes: 120 }
+    for day in [4, 5] { state.stops.remove(march(day)) }
+  }) == "only a road can take a firm visit off the itinerary"
+}

@@ -97,6 +97,18 @@ def enter_map(planner):
     return villages, roads
 
 
+def cut_off_last_show(planner, ann, villages, roads):
+    """Blocks a visit at the end of the tour, so that the server has to check a whole year for a way to it."""
+    stops = check_itinerary(planner, villages, roads, 1440)
+    last = [stop for stop in stops if stop["purpose"] == "suggested" and stop["village"] != "v0"][-1]
+    visit = call(ann, "POST", "/visits", {"village": last["village"], "date": last["date"]}, 201)
+    for ends in [ends for ends in roads if last["village"] in ends]:
+        blocked = call(planner, "DELETE", "/roads/" + "/".join(ends))["blocked_visits"]
+        del roads[ends]
+    assert visit["id"] in [each["id"] for each in blocked]
+    return check_itinerary(planner, villages, roads, 1440)
+
+
 def main():
     server = start()
     try:
@@ -124,6 +136,8 @@ def main():
         del roads[frozenset(ends)]
         stops = check_itinerary(planner, villages, roads, 1440)
         assert sum(stop["purpose"] == "firm" for stop in stops) == len(wanted) - 1
+
+        stops = cut_off_last_show(planner, ann, villages, roads)
 
         # It's all really on the disk.
         server.kill()
