@@ -128,6 +128,17 @@ pub spec fn is_dropped(before: State, after: State, date: Date) -> Bool {
 
 pub spec fn is_firm(state: State, date: Date) -> Bool { state.stops.row(date)?.purpose == :firm }
 
+// No day's drive now leads from the night before to the stop that was planned for this date.
+pub spec fn is_cut_off(before: State, after: State, date: Date) -> Bool {
+  tour = after.tour else return false
+  planned = before.stops.row(date) else return false
+  start = night_before(after, tour, date) else return false
+  every stop: Stop {
+    stop.village != planned.village
+      or not is_days_drive(after, date, start, stop, tour.daily_minutes)
+  }
+}
+
 // From tonight's stop, there's no way to make all of the visits that were kept and also one that
 // was dropped.
 pub spec fn only_unreachable_dropped(before: State, after: State, today: Date) -> Bool {

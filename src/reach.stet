@@ -1,4 +1,4 @@
-// Checks for `State.rules` that a visit which left the itinerary really is out of the van's reach.
+// Checks for `State.rules` that a stop which left the itinerary really is out of the van's reach.
 // The planner's road search proposes where a day's drive can end, and that's checked here against
 // the stored roads, so a mistake in it can't excuse a lost visit.
 import time { Date }
@@ -9,6 +9,16 @@ import ./promises
 import ./road { Minutes, Road }
 import ./state { State }
 import ./tour { Stop, Tour }
+
+pub fn is_todays_stop_cut_off(before: State, after: State, today: Date) -> Bool {
+  claim if result { promises.is_cut_off(before, after, today) }
+
+  tour = after.tour else return false
+  planned = before.stops.get(today) else return false
+  start = audit.night_before(after, tour, today) else return false
+  starts = Set.of([copy start])
+  not within_a_day(after, tour, RoadMap(after, tour), today, starts).has(planned.village)
+}
 
 // Follows every way that the van could go from tonight's stop, making the visits that were kept.
 pub fn blocks_only_unreachable(before: State, after: State, today: Date) -> Bool {

@@ -9,7 +9,8 @@ pub type Seasons = List<Season> where it.size <= 12
 
 // `through` is none if nobody knows how long it will last. `report_id` makes each report a change
 // to its road, even if the dates are the same, which is how `State.rules` knows that there was one.
-pub data Washout { from: Date, through: Date?, report_id: Text }
+// `halt_at` is where that report said the crew would stay, which lets it change today's stop.
+pub data Washout { from: Date, through: Date?, report_id: Text, halt_at: Text? = none }
 
 pub fn Washout.is_over(self, date: Date) -> Bool { @through is some(last) and last < date }
 

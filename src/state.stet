@@ -7,7 +7,7 @@ import ./audit
 import ./calendar
 import ./promises
 import ./reach
-import ./road { Road }
+import ./road { Road, Washout }
 import ./tour { Stop, Tour }
 import ./village { Village }
 import ./visit { Visit, VisitIndexes }
@@ -43,6 +43,12 @@ fn differs_only_in_washout(was: Road?, now: Road?) -> Bool {
   was is some(earlier)
     and now is some(later)
     and later == Road { ..earlier, washout: later.washout }
+}
+
+fn has_new_report(before: State, after: State, matches: fn(Washout) -> Bool) -> Bool {
+  not after.roads.all_changes(before.roads, (_, was, now) => {
+    not (now?.washout is some(washout) and washout != was?.washout and matches(washout))
+  })
 }
 
 // Returns whether anything that the itinerary depends on was added, edited or removed.
@@ -110,14 +116,18 @@ pub State is saved_state.Stored {
     proved require kept_past_is_fixed
 
     (planned, current) = (before.stops.get(today), stops.get(today))
-    has_no_report = roads.all_changes(
-      before.roads,
-      (_, was, now) => now?.washout is none or now?.washout == was?.washout,
-    )
+    keeps_todays_stop =
+      planned?.village == current?.village and planned?.purpose == current?.purpose
     tx.guard_rule(
       "only a washout changes today's stop",
-      not has_no_report
-        or (planned?.village == current?.village and planned?.purpose == current?.purpose),
+      keeps_todays_stop or has_new_report(before, after, _ => true),
+    )
+    is_crews_halt = current?.purpose == :halt
+      and current?.village != planned?.village
+      and has_new_report(before, after, washout => washout.halt_at == current?.village)
+    tx.guard_rule(
+      "today's stop gives way only if it's out of reach, or the crew halts elsewhere",
+      keeps_todays_stop or is_crews_halt or reach.is_todays_stop_cut_off(before, after, today),
     )
 
     // The rest read the whole itinerary, which a login has no need to wait for.

@@ -151,8 +151,8 @@ test "only a planner proposes a date" {
     == "only a planner proposes a date"
 }
 
-fn State.wash_out(edit self, ends: (Text, Text), day: Int) {
-  washout = Washout { from: march(day), through: none, report_id: "r" }
+fn State.wash_out(edit self, ends: (Text, Text), day: Int, halt_at: Text? = none) {
+  washout = Washout { from: march(day), through: none, report_id: "r", halt_at }
   expect @roads.update(ends, stored => stored.washout = washout)
 }
 
@@ -160,8 +160,8 @@ test "only a washout changes today's stop, and only the crew or a planner report
   expect broken_by(:planner, state => state.edit_stop(3, stop => stop.purpose = :halt))
     == "only a washout changes today's stop"
   expect broken_by(:crew, state => {
-    state.wash_out(("a", "b"), 4)
-    state.edit_stop(3, stop => stop.purpose = :halt)
+    state.wash_out(("a", "b"), 3)
+    state.stay_in("a", from: 3)
   }) == ""
 
   expect broken_by(:crew, state => state.wash_out(("a", "b"), 3))
@@ -190,10 +190,27 @@ test "the itinerary is checked whichever part of the plan a change touches" {
   }) == "no village has two shows within its waiting period"
 }
 
-// Leaves the van in b from the 4th on, so that it misses Ann's visit.
-fn State.stay_in_b(edit self) {
-  halt = Stop { village: "b", purpose: :halt, audience: 0, route: ["b"], minutes: 0 }
-  for day in [4, 5] { @stops.put(march(day), halt) }
+// Leaves the van where it was the night before, so that it misses Ann's visit.
+fn State.stay_in(edit self, village: Text, from: Int) {
+  halt = Stop { village, purpose: :halt, audience: 0, route: [village], minutes: 0 }
+  for day in from..=5 { @stops.put(march(day), halt) }
+}
+
+test "a washout elsewhere changes today's stop only to the halt that the crew names" {
+  rule = "today's stop gives way only if it's out of reach, or the crew halts elsewhere"
+  halts: List<(Text?, Text)> = [("a", ""), ("c", rule), (none, rule)]
+  for (halt_at, expected) in halts {
+    expect broken_by(:crew, state => {
+      state.wash_out(("b", "c"), 3, halt_at)
+      state.stay_in("a", from: 3)
+    }) == expected
+  }
+
+  // If they stay where they were going, the show goes on.
+  expect broken_by(:crew, state => {
+    state.wash_out(("a", "b"), 4, halt_at: each(some("b"), none))
+    state.edit_stop(3, stop => stop.purpose = :halt)
+  }) == rule
 }
 
 test "a road blocks only a visit that it cuts off" {
@@ -201,14 +218,14 @@ test "a road blocks only a visit that it cuts off" {
   for (ends, expected) in [(("b", "c"), ""), (("a", "b"), rule)] {
     expect broken_by(:crew, state => {
       state.wash_out(ends, 4)
-      state.stay_in_b()
+      state.stay_in("b", from: 4)
     }) == expected
   }
 
   for (minutes, expected) in [(121, ""), (120, rule)] {
     expect broken_by(:planner, state => {
       state.roads.put(("b", "c"), Road { minutes })
-      state.stay_in_b()
+      state.stay_in("b", from: 4)
     }) == expected
   }
 
@@ -216,7 +233,7 @@ test "a road blocks only a visit that it cuts off" {
   expect broken_by(:planner, state => {
     state.roads.remove(("b", "c"))
     state.roads.put(("a", "c"), Road { minutes: 60 })
-    state.stay_in_b()
+    state.stay_in("b", from: 4)
   }) == rule
 }
 
@@ -229,7 +246,7 @@ test "a visit that the van can reach is blocked if it would then miss another" {
   for (minutes, expected) in [(61, ""), (59, "a visit is blocked only if the van can't make it")] {
     expect broken_from(before, :planner, state => {
       state.roads.put(("b", "c"), Road { minutes })
-      state.stay_in_b()
+      state.stay_in("b", from: 4)
       state.stops.put(march(5), Stop {
         ..back_in_a,
         purpose: :firm,

@@ -28,7 +28,7 @@ pub fn report(edit state: State, ends: (Text, Text), new: Report, report_id: Str
     error.check(through >= from and through >= today, "the washout would already be over")
   }
 
-  washed_out.washout = Washout { from, through: new.through, report_id }
+  washed_out.washout = Washout { from, through: new.through, report_id, halt_at: new.halt_at }
   state.roads.put(ends, washed_out)
   if new.halt_at is some(village) {
     planning.halt_today(edit state, village, today)
