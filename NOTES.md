@@ -23,6 +23,7 @@
 7. A confirmed visit is blocked only by a change to a road or a washout report, and only if the van
    can no longer make it along with the confirmed visits that stay.
 8. Today's stop changes only by a washout report that puts it out of reach, or names another halt.
+9. An accepted request is on the itinerary, and a visit never changes once the van has set out for it.
 
 ## Other rules
 - There's one van. Days are counted in Indian time.

@@ -115,6 +115,21 @@ pub State is saved_state.Stored {
     kept_past_is_fixed = tx.keeps_rule("days that have passed never change", past_is_fixed)
     proved require kept_past_is_fixed
 
+    begun_stay =
+      visits.all_old_rows(before.visits, was => was.date > today or not before.is_firm_on(was.date))
+    kept_begun_stay =
+      tx.keeps_rule("a visit that the van has set out for never changes", begun_stay)
+    proved require kept_begun_stay
+
+    are_confirmed = visits.all_changes(before.visits, (_, _, now) => {
+      wanted = now else return true
+      wanted.date > today and after.is_firm_on(wanted.date)
+    })
+
+    kept_are_confirmed =
+      tx.keeps_rule("a visit is accepted only onto the itinerary, after today", are_confirmed)
+    proved require kept_are_confirmed
+
     (planned, current) = (before.stops.get(today), stops.get(today))
     keeps_todays_stop =
       planned?.village == current?.village and planned?.purpose == current?.purpose

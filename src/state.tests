@@ -145,6 +145,23 @@ test "the firm stops are the firm visits" {
     == "each firm stop is a visit that was asked for"
 }
 
+test "an accepted visit is on the itinerary, and stays once the van has set out" {
+  in_b = Visit { ..anns_visit(), village: "b", date: march(3) }
+  rule = "a visit is accepted only onto the itinerary, after today"
+  expect broken_by(:distributor, state => state.visits.put("w", Visit { ..in_b, date: march(5) }))
+    == rule
+  expect broken_by(:distributor, state => {
+    state.visits.put("w", in_b)
+    state.edit_stop(3, stop => stop.purpose = :firm)
+  }) == rule
+
+  var before = planned()
+  begun = each(in_b, Visit { ..in_b, village: "a", date: march(2) })
+  booking.book(edit before, "w", begun, march(1))
+  expect broken_from(before, :distributor, state => state.visits.remove("w"))
+    == "a visit that the van has set out for never changes"
+}
+
 test "only a planner proposes a date" {
   expect broken_by(:planner, state => state.proposals.put("v", march(5))) == ""
   expect broken_by(:distributor, state => state.proposals.put("v", march(5)))
