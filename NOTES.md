@@ -11,6 +11,10 @@
   pass between two shows. A planner who wants every fourth market enters 27.
 - **Who can clear the visits of a distributor who has left?** Nobody, as the spec allows no
   exception. They stand until their dates pass, or their distributor cancels them, which needs a role.
+- **How much may a distributor learn from being refused?** A request can't be refused without showing
+  that something is in the way, so we allow what rule 6 lists. Someone who asks for many dates and
+  villages can still work out where and when the van is booked, though not for whom. Nothing limits
+  such asking. One code for all three refusals would slow that down, but wouldn't stop it.
 
 ## Rules that must always hold
 1. The crew is never sent farther in a day than they may drive, or along a closed road.
@@ -19,7 +23,11 @@
 4. A firm request is never refused for the sake of a suggested stop, and never accepted at the cost
    of another firm visit.
 5. The van has one stop for each day of the tour, and the days that have passed never change.
-6. A distributor never sees another distributor's visits.
+6. A distributor never sees another distributor's visits. These show in only two ways:
+   - A refusal says in fixed words that the date is held (`date_taken`), that the village has a show
+     too near it (`too_soon`), or that the van can't fit it in (`unreachable`). It says nothing else
+     about the visit that's in the way, such as whose it is.
+   - They may decide whether the distributor's own visit is `blocked`.
 7. A confirmed visit is blocked only by a change to a road or a washout report, and only if the van
    can no longer make it along with the confirmed visits that stay.
 8. Today's stop changes only by a washout report that puts it out of reach, or names another halt.

@@ -2,46 +2,56 @@
 import error
 import time { Date }
 import ./planning
+import ./refusal { Refusal }
 import ./state { State }
+import ./tour { Tour }
+import ./village { Village }
 import ./visit { Visit }
 import ./waiting
 
 // Saves a new visit and puts it on the itinerary, without losing any that's already
 // there.
 pub fn book(edit state: State, id: Str, wanted: Visit, today: Date) {
-  village =
-    state.villages.get(wanted.village) else fail error.not_found("that isn't a known village")
-  if wanted.date <= today {
-    fail error.conflict("a visit has to be after today", code: "too_late")
+  claim if fails error.Error(failure) { refusal.is_fixed(failure) }
+
+  // A request for a date that's taken learns nothing else about the visit that has it.
+  spec by_map =
+    refusal_by_map((old state).villages.row(wanted.village), (old state).tour, wanted.date, today)
+  claim if is_taken(old state, wanted.date) {
+    fails error.Error(failure) and identical(failure, (by_map else :date_taken).error())
   }
 
-  if not (state.tour is some(tour) and tour.includes(wanted.date)) {
-    fail error.conflict("the van isn't on tour on that date", code: "outside_tour")
+  if refusal_by_map(state.villages.get(wanted.village), state.tour, wanted.date, today)
+      is some(why) {
+    fail why.error()
   }
 
-  if village.audience_on(wanted.date) == 0 {
-    fail error.conflict("that village has no market or fair on that date", code: "no_market")
-  }
-
-  if state.visits.has_conflict(id, wanted) {
-    fail error.conflict("another firm visit has that date", code: "date_taken")
-  }
+  if state.visit_on(wanted.date) is not none { fail Refusal.date_taken.error() }
 
   state.visits.insert(id, wanted)
   waiting.check(state, wanted.village, today)
 
   promised = planning.promised_dates(state, today) + [wanted.date]
   planning.replan_keeping(edit state, today, promised)
-  if not promised.all(date => state.is_firm_on(date)) {
-    fail error.conflict(
-      "the van can't get there on that date and keep its other firm visits",
-      code: "unreachable",
-    )
-  }
+  if not promised.all(date => state.is_firm_on(date)) { fail Refusal.unreachable.error() }
+}
+
+// These refusals come first, and depend only on what every distributor may read.
+fn refusal_by_map(found: Village?, tour: Tour?, date: Date, today: Date) -> Refusal? {
+  village = found else return :unknown_village
+  if date <= today { return :too_late }
+  if tour?.includes(date) != true { return :outside_tour }
+  if village.audience_on(date) == 0 { :no_market } else { none }
+}
+
+spec fn is_taken(state: State, date: Date) -> Bool {
+  any id: Text { state.visits.row(id)?.date == date }
 }
 
 // The new date has to pass the same tests as a new request. A missed visit may be moved too.
 pub fn move(edit state: State, id: Str, current: Visit, date: Date, today: Date) {
+  claim if fails error.Error(failure) { refusal.is_fixed(failure) }
+
   check_not_begun(state, current, today)
   state.visits.remove(id)
   book(edit state, id, Visit { ..current, date }, today)
@@ -66,7 +76,5 @@ pub fn propose(edit state: State, id: Str, current: Visit, date: Date, today: Da
 }
 
 fn check_not_begun(state: State, current: Visit, today: Date) {
-  if current.date <= today and state.is_firm_on(current.date) {
-    fail error.conflict("the van has already set out for that visit", code: "begun")
-  }
+  if current.date <= today and state.is_firm_on(current.date) { fail Refusal.begun.error() }
 }

@@ -4,6 +4,7 @@ import error
 import time { Date }
 import ./atlas { Atlas }
 import ./calendar
+import ./refusal { Refusal }
 import ./search { Day, Firm, Problem }
 import ./state { State }
 import ./tour { max_days, Stop, Tour }
@@ -54,10 +55,7 @@ pub fn replan_keeping(edit state: State, today: Date, promised: [Date]) {
   tour = state.tour else return
   atlas = Atlas(state, tour)
   if tour.includes(today) and not reroute(edit state, atlas, tour, today) {
-    fail error.conflict(
-      "today's stop would be out of reach, so wait a day or report a washout",
-      code: "needed_today",
-    )
+    fail Refusal.needed_today.error()
   }
 
   plan_from(edit state, atlas, tour, today, calendar.next_day(today), promised)

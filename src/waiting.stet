@@ -1,7 +1,7 @@
 // Waiting periods, between the shows that planning can't move.
-import error
 import time { Date }
 import ./calendar
+import ./refusal { Refusal }
 import ./state { State }
 import ./village { max_waiting_days }
 
@@ -23,10 +23,5 @@ pub fn fixed_shows(state: State, today: Date, first_open: Date) -> Map<Text, Lis
 // Fails if one of this village's fixed shows, from today on, is too soon after another.
 pub fn check(state: State, id: Str, today: Date) {
   dates = fixed_shows(state, today, calendar.next_day(today)).get(id) else return
-  if state.village(id).has_clash(dates, today) {
-    fail error.conflict(
-      "two of that village's shows would be within its waiting period",
-      code: "too_soon",
-    )
-  }
+  if state.village(id).has_clash(dates, today) { fail Refusal.too_soon.error() }
 }

@@ -1,4 +1,5 @@
 // The routes for firm visits.
+import codec
 import error
 import json { Json }
 import time { Date }
@@ -85,7 +86,8 @@ data NewVisit is Json { village: Text, date: Date }
 fn book(asker: AnyRole, request: Request, new: NewVisit) -> Response {
   access.check_may_book(asker)
   database.write(request, asker.caller, (state, tx) => {
-    (id, today) = (tx.new_id(), calendar.today(tx.now))
+    // An id from `tx.new_id()` could show how many others were made just before it.
+    (id, today) = (codec.hex(Random.bytes(16)), calendar.today(tx.now))
     distributor_name = error.found(tx.members.get(tx.user_id)).name
     wanted = Visit {
       distributor: tx.user_id,
