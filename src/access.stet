@@ -32,6 +32,10 @@ fn Role.sees_every_visit(self) -> Bool { self is :crew | :planner }
 
 pub fn sees_every_visit(reader: AnyRole) -> Bool { role_of(reader.caller.role).sees_every_visit() }
 
+pub fn may_see(reader: AnyRole, visit: Visit) -> Bool {
+  visit.distributor == reader.caller.id or sees_every_visit(reader)
+}
+
 // Another distributor's visit gets 404, as if it didn't exist.
 pub fn visit_to_see(state: State, reader: AnyRole, id: Str) -> Visit {
   claim if succeeds and reader.caller.role < Role.crew.rank {
@@ -39,10 +43,7 @@ pub fn visit_to_see(state: State, reader: AnyRole, id: Str) -> Visit {
   }
 
   found = error.found(state.visits.get(id))
-  if found.distributor != reader.caller.id and not sees_every_visit(reader) {
-    fail error.not_found()
-  }
-
+  if not may_see(reader, found) { fail error.not_found() }
   found
 }
 

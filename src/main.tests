@@ -279,6 +279,8 @@ test "a distributor sees only their own visits" with scenarios {
     first = planner.get("/visits?limit=1")
     expect first.text_at("visits.0.id") == anns
     expect planner.get("/visits?cursor={first.text_at("next")}").text_at("visits.0.id") == bos
+    expect not ann.get("/visits?cursor={first.text_at("next")}").contains(bos)
+    expect ann.get("/visits").text_at("visits.0.id") == anns
   })
 }
 

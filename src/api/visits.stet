@@ -5,7 +5,7 @@ import json { Json }
 import time { Date }
 import server/http { Request, Response }
 import server/verbs { Verbs }
-import /src/access { AnyRole, Planner }
+import /src/access { AnyRole, Planner, Role }
 import /src/booking
 import /src/calendar
 import /src/state { database, State }
@@ -57,23 +57,32 @@ data Wanted is http.Query { from: Date?, cursor: Text = "", limit: PageSize = 10
 
 fn list(reader: AnyRole, request: Request, wanted: Wanted) -> VisitList {
   today = calendar.today(Clock.now())
-  database.read(request, state => {
-    (id, first) = (reader.caller.id, wanted.from else today)
-    page = if access.sees_every_visit(reader) {
-      state.visits
-        .all_by(it => it.date)
-        .from(first)
-        .page(wanted.cursor, wanted.limit, (key, stored) => view(state, key, stored, today))
-    } else {
-      state.visits
-        .all_by(it => it.distributor)
-        .under(id)
-        .from((id, first))
-        .page(wanted.cursor, wanted.limit, (key, stored) => view(state, key, stored, today))
-    }
+  database.read(request, state => page_for(state, reader, wanted, today))
+}
 
-    VisitList { visits: page.items, next: page.next }
-  })
+fn page_for(state: State, reader: AnyRole, wanted: Wanted, today: Date) -> VisitList {
+  claim if reader.caller.role < Role.crew.rank {
+    every shown in result.visits { state.visits.row(shown.id)?.distributor == reader.caller.id }
+  }
+
+  (id, first) = (reader.caller.id, wanted.from else today)
+  page = if access.sees_every_visit(reader) {
+    state.visits
+      .all_by(it => it.date)
+      .from(first)
+      .page(wanted.cursor, wanted.limit, (key, stored) => view(state, key, stored, today))
+  } else {
+    state.visits
+      .all_by(it => it.distributor)
+      .under(id)
+      .from((id, first))
+      .page(wanted.cursor, wanted.limit, (key, stored) => {
+        // The index only finds their own, but the claim shouldn't rest on how it's narrowed.
+        if access.may_see(reader, stored) { some(view(state, key, stored, today)) } else { none }
+      })
+  }
+
+  VisitList { visits: page.items, next: page.next }
 }
 
 fn show(reader: AnyRole, request: Request, id: Str) -> VisitView {
