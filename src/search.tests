@@ -1,3 +1,4 @@
+import random
 import ./calendar { DayOfYear, Season }
 import ./helpers { march }
 import ./road { Road }
@@ -105,4 +106,111 @@ test "no tour keeps more firm visits" (roads: [DrawnRoad; 8], drawn_days: DrawnD
   }
 
   expect counts == most_visits(problem, 0, 0)
+}
+
+// Eight days among villages in a line with some shortcuts. About half of them have a crowd on any
+// day, and a few of those are fairs.
+fn random_problem(seed: u64, count: Size, longest_wait: Small) -> Problem {
+  var rng = random.new(seed), network = Network(count, 4), days = List<Day>()
+  for village in 1..count {
+    closed_on = DayOfYear { month: 3, day: march(1 + rng.below(20)).day }
+    closed: List<Season> = [Season { from: closed_on, through: closed_on }]
+    network.add_road(village - 1, village, Road { minutes: 2 + rng.below(3), closed })
+    if rng.chance(0.3) {
+      network.add_road(rng.below(village), village, Road { minutes: 4 })
+    }
+  }
+
+  for index in 0..8 {
+    audiences = List.filled_by(count, _ => {
+      if rng.chance(0.5) { 0 } else if rng.chance(0.9) { rng.between(50, 500) } else { 3_000 }
+    })
+
+    firm = if rng.chance(0.1) {
+      some(Firm { village: rng.below(count), is_promised: true })
+    } else {
+      none
+    }
+
+    days.push(Day { date: march(index + 1), audiences, firm })
+  }
+
+  waiting_days = List.filled_by(count, _ => WaitingDays(rng.below(longest_wait + 1)))
+  Problem { network, waiting_days, start: 0, days }
+}
+
+// The firm visits and the crowd of a tour, or none if it can't be driven or breaks a waiting
+// period.
+fn total(problem: Problem, choices: [Choice]) -> (Int, Int)? {
+  var at = problem.start, visits = 0, crowd = 0
+  for index, choice in choices {
+    _ = try problem.network.on(problem.days[index].date).route(at, choice.village)
+    at = choice.village
+    if choice.purpose is :firm { visits += 1 }
+    if choice.purpose is :suggested {
+      if choices[..index].last_items(problem.waiting_days[at]).has(choice) { return none }
+      crowd += problem.days[index].audiences[at]
+    }
+  }
+
+  (visits, crowd)
+}
+
+// The best total of any tour. All that matters to a tour's future is where it is, and the shows of
+// its last three days.
+fn best_total(problem: Problem) -> (Int, Int) {
+  var best = Map<(Size, List<Int>), (Int, Int)>()
+  best[(problem.start, [-1, -1, -1])] = (0, 0)
+  for day in problem.days {
+    var next = Map<(Size, List<Int>), (Int, Int)>()
+    ends = List.filled_by(
+      problem.waiting_days.size,
+      from => problem.network.on(day.date).drives_from([from]),
+    )
+    for (from, recent), (visits, crowd) in best {
+      for drive in ends[from] {
+        to = drive.to
+        var options: List<(Int, (Int, Int))> = [(-1, (visits, crowd))]
+        if day.firm?.village == to { options.push((-1, (visits + 1, crowd))) }
+        if day.audiences[to] > 0 and not recent.last_items(problem.waiting_days[to]).has(to) {
+          options.push((to, (visits, crowd + day.audiences[to])))
+        }
+
+        for (show, score) in options {
+          edit kept = next.get_or_insert((to, [recent[1], recent[2], show]), score)
+          if score > kept { kept = score }
+        }
+      }
+    }
+
+    best = next
+  }
+
+  best.values().sorted().last() else panic("the van can always stay where it is")
+}
+
+fn found_total(problem: Problem) -> (Int, Int) {
+  total(problem, best_tour(problem)) else panic("the search broke a rule")
+}
+
+// Up to four villages each get a road search of their own, so nothing is left to chance.
+test "among four villages with no waiting periods, the crowd is the largest possible" (seed: u64) {
+  problem = random_problem(seed, 4, 0)
+  expect found_total(problem) == best_total(problem)
+}
+
+// One map may do far worse than these totals, if the way to a fair starts from a poor tour.
+test "over many maps, the crowds are close to the largest possible" {
+  set_time_limit(2m)
+  (count, longest_wait, percent) = each((4, 3, 99), (7, 3, 99), (12, 0, 96), (12, 3, 96))
+  var drawn = 0, possible = 0
+  for seed in 0..300 {
+    problem = random_problem(u64(seed), count, longest_wait)
+    (found, best) = (found_total(problem), best_total(problem))
+    expect found.0 == best.0 and found.1 <= best.1
+    drawn += found.1
+    possible += best.1
+  }
+
+  expect drawn * 100 >= possible * percent
 }
