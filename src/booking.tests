@@ -55,10 +55,16 @@ data Model {
 // Each village lacks a market on one day of the week.
 fn has_market(place: Int, day: Int) -> Bool { (day - 1) % 7 != place + 1 }
 
+fn crowd(place: Int, day: Int) -> Int {
+  if has_market(place, day) { 10 + (day - 1) % 7 * place } else { 0 }
+}
+
 fn new_village(place: Int, waiting_days: Int) -> Village {
   var markets = List<Market>()
   for index, day in Weekday.all {
-    if has_market(place, index + 1) { markets.push(Market { day, audience: 10 + index * place }) }
+    if has_market(place, index + 1) {
+      markets.push(Market { day, audience: crowd(place, index + 1) })
+    }
   }
 
   Village { name: "{place}", waiting_days, markets }
@@ -379,6 +385,7 @@ fn Model.act(edit self, edit state: State, action: Action, id: Str) {
   }
 
   @check_stops(state)
+  @check_crowds(state)
   @check_visits(state)
 
   // As few confirmed visits are blocked as can be.
@@ -413,6 +420,23 @@ fn Model.check_stops(self, state: State) {
       expect (shows + @fixed_shows(state, place)).all(
         other => other == day or (day - other).abs() > @waiting[place]
       )
+    }
+  }
+}
+
+// Each show has its day's crowd, and the van halts only if no show would fit on that day.
+fn Model.check_crowds(self, state: State) {
+  for day in max(@today + 1, @tour.first)..=@tour.last {
+    stop = stop_on(state, day)
+    expect stop.audience == if stop.purpose is :halt { 0 } else { crowd(place_on(state, day), day) }
+    if stop.purpose is not :halt { continue }
+    for place in 0..places {
+      held = shows_in(state, place) + @visits.filter(it => it.place == place).map(it => it.day)
+      fits = has_market(place, day)
+        and held.all(other => (day - other).abs() > @waiting[place])
+        and @can_drive(@start_of(state, day), place, day)
+        and (day == @tour.last or @can_drive(place, place_on(state, day + 1), day + 1))
+      expect not fits
     }
   }
 }

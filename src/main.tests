@@ -195,6 +195,14 @@ test "a later tour starts from its own base, and remembers the waiting periods" 
   })
 }
 
+test "a tour that's put off doesn't wait on the shows that it no longer gives" with scenarios {
+  with_server(() => {
+    planner = set_up_valley()
+    expect put_tour(planner, "a", 9, 13).status() == 200
+    expect stops(planner) == "a* b* c* c d*"
+  })
+}
+
 fn book(client: TestClient, village: Str, date: Int) -> Reply {
   client.post("/visits", json.object().put("village", village).put("date", march(date)).finish())
 }

@@ -121,7 +121,7 @@ fn plan_from(
   claim agree_before(state, old state, first)
 
   dates = tour.days_from(first)
-  planned = choose_stops(state, atlas, tour, today, dates, promised)
+  planned = choose_stops(state, atlas, tour, today, first, promised)
 
   // The claim isn't proved if the walk is narrowed with `from` instead.
   for date in state.stops.all().keys().filter(date => date >= first) { state.stops.remove(date) }
@@ -134,17 +134,20 @@ spec fn agree_before(one: State, other: State, first: Date) -> Bool {
   }
 }
 
-// Returns a stop for each of these dates, which are the rest of the tour.
+// Returns a stop for each day of the tour from `first` on.
 fn choose_stops(
   state: State,
   atlas: Atlas,
   tour: Tour,
   today: Date,
-  dates: [Date],
+  first: Date,
   promised: [Date],
 ) -> List<Stop> {
+  dates = tour.days_from(first)
   var at = atlas.number(start_of(state, tour, dates.first() else return []))
-  var days = open_days(state, atlas, today, dates)
+
+  // If the tour has been put off, the old stops between `first` and its start don't count.
+  var days = open_days(atlas, dates, waiting.fixed_shows(state, today, first))
   for edit day in days {
     if day.date > today and state.visit_on(day.date) is some(visit) {
       day.firm = Firm { village: atlas.number(visit.village), is_promised: promised.has(day.date) }
@@ -170,13 +173,13 @@ fn choose_stops(
 }
 
 // Returns each day's audiences, without those that are too close to a show that's already fixed.
-fn open_days(state: State, atlas: Atlas, today: Date, dates: [Date]) -> List<Day> {
+fn open_days(atlas: Atlas, dates: [Date], fixed_shows: Map<Text, List<Date>>) -> List<Day> {
   var days = dates.map(date => Day {
     date,
     audiences: atlas.villages.map(village => village.audience_on(date)),
   })
 
-  for id, fixed_dates in waiting.fixed_shows(state, today, dates[0]) {
+  for id, fixed_dates in fixed_shows {
     number = atlas.number(id)
     for edit day in days {
       if fixed_dates.any(fixed => atlas.villages[number].is_too_soon(fixed, day.date)) {

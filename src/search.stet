@@ -137,16 +137,20 @@ fn Problem.fill_halts(self, edit choices: List<Choice>) {
     if choice.purpose is :suggested { shows[choice.village].push(index) }
   }
 
-  for index, day in @days {
-    if choices[index].purpose is not :halt { continue }
-    fitting = @on_the_way(choices, index).filter(village => {
-      day.audiences[village] > 0
-        and not shows[village].any(other => @is_too_soon(village, other, index))
-    })
+  // A new show moves the van, which may make room for one on the day before.
+  for latest in 0..@days.size {
+    for index in reverse 0..=latest {
+      if choices[index].purpose is not :halt { break }
+      audiences = @days[index].audiences
+      fitting = @on_the_way(choices, index).filter(village => {
+        audiences[village] > 0
+          and not shows[village].any(other => @is_too_soon(village, other, index))
+      })
 
-    village = fitting.max_by(village => day.audiences[village]) else continue
-    choices[index] = Choice { village, purpose: :suggested }
-    shows[village].push(index)
+      village = fitting.max_by(village => audiences[village]) else break
+      choices[index] = Choice { village, purpose: :suggested }
+      shows[village].push(index)
+    }
   }
 }
 

@@ -214,3 +214,23 @@ test "over many maps, the crowds are close to the largest possible" {
 
   expect drawn * 100 >= possible * percent
 }
+
+fn expect_no_idle_halt(problem: Problem) {
+  choices = best_tour(problem)
+  for index, choice in choices {
+    if choice.purpose is not :halt { continue }
+    for village, audience in problem.days[index].audiences {
+      var with_show = copy choices
+      with_show[index] = Choice { village, purpose: :suggested }
+      expect audience == 0 or total(problem, with_show) is none
+    }
+  }
+}
+
+test "the van never halts on a day when a show would fit" (seed: u64, longest_wait: Small) {
+  expect_no_idle_halt(random_problem(seed, 12, longest_wait))
+}
+
+test "filling one halt may make room for a show on the day before" {
+  for seed in 0..300 { expect_no_idle_halt(random_problem(u64(seed), 12, 3)) }
+}
