@@ -32,12 +32,14 @@
    can no longer make it along with the confirmed visits that stay.
 8. Today's stop changes only by a washout report that puts it out of reach, or names another halt.
 9. An accepted request is on the itinerary, and a visit never changes once the van has set out for it.
+10. A show is suggested only on a market or fair day, and gives that day's largest estimate.
 
 ## Other rules
 - There's one van. Days are counted in Indian time.
 - The van drives in the morning of each stop, by the quickest open route, and stays the night.
   Passing through a village isn't a visit. A road is the same in both directions.
-- A show needs a market or a fair. If a day has both, the larger estimate counts.
+- A firm request needs a market or a fair too. The van halts only on a day when no show would fit
+  between the stops on either side.
 - A firm visit stands even if the planner later removes its market.
 - Suggested stops after today can change with any booking or edit.
 - Today's stop is fixed, since the van may be there already. So a request has to be for tomorrow or

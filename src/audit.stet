@@ -109,6 +109,21 @@ fn matches_visit(state: State, date: Date) -> Bool {
   stop.purpose is not :firm or state.visit_on(date)?.village == stop.village
 }
 
+pub fn has_right_crowds(state: State, today: Date) -> Bool {
+  claim result == promises.crowds_are_estimates(state, today)
+
+  state.stops.all().keys().all(date => date < today or has_right_crowd(state, date, today))
+}
+
+fn has_right_crowd(state: State, date: Date, today: Date) -> Bool {
+  claim result == promises.crowd_is_estimate(state, date, today)
+
+  stop = state.stops.get(date) else return true
+  if not stop.has_show() { return stop.audience == 0 }
+  estimate = (state.villages.get(stop.village) else return false).audience_on(date)
+  stop.audience == estimate and (estimate > 0 or stop.purpose is :firm or date == today)
+}
+
 pub fn keeps_firm_stops(before: State, after: State, today: Date) -> Bool {
   claim result == promises.firm_stops_kept(before, after, today)
 

@@ -12,6 +12,7 @@ pub spec fn are_kept(state: State, today: Date) -> Bool {
     and drivable(state, today)
     and waiting_periods_kept(state, today)
     and firm_stops_were_asked_for(state, today)
+    and crowds_are_estimates(state, today)
 }
 
 pub proof fn kept_by_new_server(today: Date) { claim are_kept(State {}, today) }
@@ -113,6 +114,20 @@ pub spec fn is_asked_for_if_firm(state: State, date: Date) -> Bool {
   stop.purpose is not :firm or any id: Text {
     state.visits.row(id) is some(visit) and visit.date == date and visit.village == stop.village
   }
+}
+
+// Each remaining show gives its day's largest estimate, and a halt gives 0. After today, a show is
+// suggested only where there's a crowd.
+pub spec fn crowds_are_estimates(state: State, today: Date) -> Bool {
+  every date: Date { date < today or crowd_is_estimate(state, date, today) }
+}
+
+pub spec fn crowd_is_estimate(state: State, date: Date, today: Date) -> Bool {
+  stop = state.stops.row(date) else return true
+  if stop.purpose is :halt { return stop.audience == 0 }
+  state.villages.row(stop.village) is some(place)
+    and village.is_largest_estimate(place, date, stop.audience)
+    and (stop.audience > 0 or stop.purpose is :firm or date == today)
 }
 
 // Each remaining visit that was on the itinerary still is, unless it no longer has that date.

@@ -167,6 +167,7 @@ pub State is saved_state.Stored {
       "no village has two shows within its waiting period",
       audit.keeps_waiting_periods(after, today),
     )
+    tx.guard_rule("each show has its day's crowd", audit.has_right_crowds(after, today))
     tx.guard_rule(
       "a visit is blocked only if the van can't make it",
       keeps_firm_stops or reach.blocks_only_unreachable(before, after, today),

@@ -4,9 +4,10 @@ import ./access { Role }
 import ./booking
 import ./calendar { DayOfYear, Season }
 import ./helpers { march }
+import ./map_edits
 import ./planning
 import ./road { Washout }
-import ./village { Market }
+import ./village { Audience, Fair, Market }
 
 // The van has shows in a on the 2nd, b on the 3rd and c on the 4th, and halts in c on the 5th.
 // The one in c is Ann's firm visit.
@@ -105,8 +106,35 @@ const back_in_a = Stop {
   minutes: 120,
 }
 
+fn State.add_fair_in_a(edit self, audience: Audience) {
+  expect @villages.update("a", village => village.fairs = [Fair { date: march(5), audience }])
+}
+
+test "a show has to give its day's crowd, and a suggested one has to have one" {
+  rule = "each show has its day's crowd"
+  expect broken_by(:planner, state => state.edit_stop(4, stop => stop.audience = 299)) == rule
+  expect broken_by(:planner, state => state.edit_stop(5, stop => stop.audience = 1)) == rule
+  expect broken_by(:planner, state => state.stops.put(march(5), Stop { ..back_in_a, audience: 0 }))
+    == rule
+  expect broken_by(:planner, state => {
+    state.add_fair_in_a(2)
+    state.stops.put(march(5), back_in_a)
+  }) == rule
+
+  // Today's show and a firm one go ahead without their markets.
+  for id in ["b", "c"] {
+    expect broken_by(:planner, state => {
+      map_edits.put_village(edit state, id, Village { name: id, waiting_days: 2 }, march(3))
+    }) == ""
+  }
+}
+
 test "a show within a waiting period is refused" {
-  expect broken_by(:planner, state => state.stops.put(march(5), back_in_a)) == ""
+  expect broken_by(:planner, state => {
+    state.add_fair_in_a(1)
+    state.stops.put(march(5), back_in_a)
+  }) == ""
+
   in_b = Stop { ..back_in_a, village: "b", route: ["c", "b"], minutes: 60 }
   expect broken_by(:planner, state => state.stops.put(march(5), in_b))
     == "no village has two shows within its waiting period"
@@ -114,7 +142,7 @@ test "a show within a waiting period is refused" {
 
 fn State.cancel_visit(edit self) {
   @visits.remove("v")
-  @edit_stop(4, stop => stop.purpose = :halt)
+  @edit_stop(4, stop => stop.purpose = :suggested)
 }
 
 test "nobody else changes a distributor's visit" {
