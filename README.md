@@ -67,24 +67,51 @@ There's room for 500 villages (each with 100 fairs), 2,000 roads (each with 12 s
 days ahead. At those sizes a change takes under a second, and other changes wait for it.
 
 ## How sure it is
-**Proved**
-- No route lets anyone but its distributor book, move or cancel a visit.
-- No route changes the stop of a day that has passed, by the server's clock.
-- A road counts as closed exactly in its seasons and during its washout.
-- Two of a village's shows count as too close exactly when fewer whole days lie between them than
-  its waiting period. Gathering the shows to compare is only tested.
-- A route that passes the driving check joins its two stops, uses only open roads and fits in the
-  daily limit. That every remaining day is given to that check is only tested.
-- Asking for one visit by its id gives a distributor only their own. The list is only tested.
+**Proved for every route**
+- Nobody but its distributor books, moves or cancels a visit.
+- An accepted visit's day is a firm stop after today, and a visit never changes once the van has set
+  out for it.
+- The stop of a day that has passed never changes, by the server's clock.
 
-**Checked on every change,** which isn't saved if a check fails. The planning code itself isn't proved.
-- Each remaining day has one stop, within a day's drive of the last one on open roads.
-- No remaining show is within its village's waiting period.
-- Each remaining firm stop is a visit that was asked for, and only a change to a road can block one.
-- Only a washout report changes today's stop, and only a planner changes the map or the tour.
+**Checked on every change, by checks that are proved.** The planning code isn't proved, so a change
+is saved only if its itinerary passes. Whatever passes keeps these promises, which src/promises.stet
+spells out, and goes on keeping the first five as the days go by.
+- Each remaining day of the tour has one stop, and no other day after today has any.
+- Each of those stops has a route from the night before, which fits in the daily limit and uses no
+  road in its closed seasons or during its washout.
+- No remaining show is within its village's waiting period of any earlier one, on any tour.
+- Each remaining firm stop is in the village that a distributor asked for on that date.
+- Each remaining show gives its day's largest estimate, and after today none is suggested without a
+  crowd.
+- A visit after today leaves the itinerary only if no drivable tour from tonight's stop makes it
+  along with the confirmed visits that stay.
+
+The first five checks are also proved to pass every itinerary that keeps their promises. These parts
+are only tested: that the planning code always finds such an itinerary, that the last check doesn't
+refuse a fair change, which day and weekday it is in India, and noticing that a change touched the
+tour, the map, a stop or a visit. A change that touches none of those, such as a login, skips them.
+
+**Checked on every change, by checks that are only tested**
+- Only a change to a road can block a visit.
+- Only a washout report changes today's stop, and only if the crew names another halt or the stop
+  is out of reach. It's proved that a stop that's judged out of reach really is.
+- Only a planner changes the map or the tour, or proposes a date.
+
+**Proved about what a distributor is sent.** That each route passes on the real caller, and sends
+nothing more, is only tested.
+- A visit that's asked for by its id is their own, and so is each one in their list.
+- When the booking rules refuse a request or a move, it's with one of the fixed messages in
+  src/refusal.stet.
+- A new request for a date that's taken gets the same refusal whoever has that date, and wherever.
 
 **Only tested**
-- A request is accepted exactly when the rules allow it, whatever stops were suggested, and a closed
-  road blocks as few confirmed visits as it can. Both are compared with plain models.
-- Suggested stops draw good crowds. The search doesn't always find the largest total.
+- A request, a move, a proposal, a planner's edit or a washout report is accepted exactly when the
+  rules allow it, whatever stops were suggested, and gets the right refusal if not. A closed road
+  blocks as few confirmed visits as it can, and they come back when they can. Generated histories
+  compare all of that with a plain model, on four villages.
+- Other distributors' visits show no more than rule 6 in NOTES.md allows. Some scenes are played
+  twice, with only a rival's visit changed, and every reply is compared. Timing isn't.
+- The van halts only when no show would fit, and draws good crowds. Over hundreds of eight-day tours,
+  it drew 99% of the largest possible total among 7 villages, and 96% among 12. One tour can do far
+  worse, and the worst drew 8%. Larger maps haven't been compared.
 - Who may read what, requests at the same time, crashes, and the largest sizes.
