@@ -113,5 +113,5 @@ nothing more, is only tested.
   twice, with only a rival's visit changed, and every reply is compared. Timing isn't.
 - The van halts only when no show would fit, and draws good crowds. Over hundreds of eight-day tours,
   it drew 99% of the largest possible total among 7 villages, and 96% among 12. One tour can do far
-  worse, and the worst drew 8%. Larger maps haven't been compared.
+  worse, and the worst drew 13%. Larger maps haven't been compared.
 - Who may read what, requests at the same time, crashes, and the largest sizes.
