@@ -511,6 +511,26 @@ test "the crew can say that they got across, or where they've had to halt" with 
   })
 }
 
+test "today's blocked visit comes back if the van goes to its village after all" with scenarios {
+  with_server(() => {
+    planner = set_up_valley()
+    ann = join_as(planner, "ann", "distributor")
+    _ = put_village(planner, "e", "wednesday", 10, 13)
+    _ = put_road(planner, "a/e", 60)
+    id = book(ann, "b", 3).text_at("id")
+    wait(2 * day)
+
+    // The first report names the wrong road.
+    _ = planner.put("/roads/a/b/washout", "\{}")
+    _ = planner.delete("/roads/a/b/washout")
+    expect stops(planner).starts_with("a* e* ") and status_of(ann, id) == "blocked"
+
+    expect planner.put("/roads/a/e/washout", each("\{}", `{"halt_at":"b"}`)).status() == 200
+    expect stops(planner) == "a* b! c* c d*"
+    expect status_of(ann, id) == "confirmed"
+  })
+}
+
 fn book_once(client: TestClient, i: Int) -> Reply {
   book(client.with_header("idempotency-key", "key-{i}"), ["b", "c"][i], 3 + i)
 }
