@@ -159,6 +159,13 @@ fn Model.answer(self, state: State, new: Booked) -> Text {
   if @can_make(state, others.confirmed(state) + [new]) { "" } else { "unreachable" }
 }
 
+// Returns the visit that's booked for today, unless its show would now be too soon.
+fn Model.todays_visit(self, state: State) -> Booked? {
+  booked = try @visits.first_where(it => it.day == @today)
+  others = @fixed_shows(state, booked.place).filter(day => day != @today)
+  if others.any(day => (day - @today).abs() <= @waiting[booked.place]) { none } else { booked }
+}
+
 fn Model.has_begun(self, state: State, booked: Booked) -> Bool {
   booked.day <= @today and state.is_firm_on(march(booked.day))
 }
@@ -332,7 +339,8 @@ fn Model.wash_out(edit self, edit state: State, way: Way, drawn: DrawnReport, id
   if expected != "" { return @today + 1 }
   self = changed
   if drawn.halt_at is some(place) and place != place_on(before, @today) {
-    expect place_on(state, @today) == place and stop_on(state, @today).purpose == :halt
+    purpose = if @todays_visit(state)?.place == place { tour.Purpose.firm } else { :halt }
+    expect place_on(state, @today) == place and stop_on(state, @today).purpose == purpose
     return @today + 1
   }
 
@@ -395,6 +403,13 @@ fn Model.act(edit self, edit state: State, action: Action, id: Str) {
 
   expect still_wanted.count(booked => state.is_firm_on(march(booked.day)))
     == @most_of(state, still_wanted, first_open)
+
+  // If today was planned again, its visit is left out only if the van can't make it.
+  if first_open == @today and @todays_visit(state) is some(booked) {
+    with_todays = @confirmed(state) + [booked]
+    expect state.is_firm_on(march(@today))
+      == (@most_of(state, with_todays, @today) == with_todays.size)
+  }
 }
 
 fn Model.check_todays_stop_kept(self, before: State, after: State) {
@@ -483,4 +498,21 @@ test "and those that go on to a second tour" (
   first_tour: List<Action> = [:change_tour(3, 1), :book(1, 2), :sleep, :sleep, :sleep]
   bookings = List.filled_by(7, i => Action.book(wanted[i], i + 5))
   run_history(first_tour + [:new_tour(base, 5, last_day)] + bookings + actions.map(it => it))
+}
+
+// Few random actions touch today's route, so these have every road, and stay on one day. A road
+// with no report is reopened.
+test "and those with many reports on one day" (
+  lengths: [Small; 6],
+  wanted: [Place; 4],
+  reports: [(Way, DrawnReport?); 16],
+) {
+  roads = List.filled_by(6, way => Action.set_road(way, lengths[way], none))
+  bookings = List.filled_by(4, i => Action.book(wanted[i], i + 3))
+  day = List.filled_by(16, i => match reports[i] {
+    (way, some(drawn)) => Action.wash_out(way, drawn)
+    (way, none) => :reopen(way)
+  })
+
+  run_history([Action.change_tour(6, 3)] + roads + bookings + [:sleep, :sleep] + day)
 }
