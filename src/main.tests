@@ -531,6 +531,23 @@ test "today's blocked visit comes back if the van goes to its village after all"
   })
 }
 
+test "today's blocked visit stays blocked if a later one has taken its waiting period"
+    with scenarios {
+  with_server(() => {
+    planner = set_up_valley()
+    ann = join_as(planner, "ann", "distributor")
+    _ = put_tour(planner, "a", 2, 10)
+    id = book(ann, "b", 3).text_at("id")
+    wait(2 * day)
+    _ = planner.put("/roads/a/b/washout", "\{}")
+    _ = planner.delete("/roads/a/b/washout")
+    expect book(ann, "b", 10).status() == 201
+
+    expect planner.put("/roads/c/d/washout", `{"halt_at":"b"}`).status() == 200
+    expect stops(planner).starts_with("a* b ") and status_of(ann, id) == "blocked"
+  })
+}
+
 fn book_once(client: TestClient, i: Int) -> Reply {
   book(client.with_header("idempotency-key", "key-{i}"), ["b", "c"][i], 3 + i)
 }

@@ -71,14 +71,22 @@ pub fn replan_with_today(edit state: State, today: Date) {
   plan_from(edit state, atlas, tour, today, first, promised)
 }
 
-// Ends today in this village, and plans the rest from there. Today's show is kept if it's there.
+// Ends today in this village, and plans the rest from there. If today's show or today's blocked
+// visit is there, it goes ahead.
 pub fn halt_today(edit state: State, village: Str, today: Date) {
   if not state.villages.has(village) { fail error.not_found("that isn't a known village") }
   tour = state.tour else fail not_on_tour()
   if not tour.includes(today) { fail not_on_tour() }
 
   planned = state.stops.get(today) else panic("each day of a tour has a stop")
-  purpose = if planned.village == village { planned.purpose } else { :halt }
+  purpose = if planned.village == village {
+    planned.purpose
+  } else if waiting.todays_visit(state, today) == village {
+    :firm
+  } else {
+    :halt
+  }
+
   atlas = Atlas(state, tour)
   from = atlas.number(start_of(state, tour, today))
   stop = atlas.stop(today, from, atlas.number(village), purpose)
@@ -147,9 +155,21 @@ fn choose_stops(
   var at = atlas.number(start_of(state, tour, dates.first() else return []))
 
   // If the tour has been put off, the old stops between `first` and its start don't count.
-  var days = open_days(atlas, dates, waiting.fixed_shows(state, today, first))
+  var fixed_shows = waiting.fixed_shows(state, today, first), todays_firm: Firm? = none
+
+  // A visit that's out of reach today mustn't keep later shows from its village.
+  if first == today
+      and waiting.todays_visit(state, today) is some(id)
+      and atlas.stop(today, at, atlas.number(id), :firm) is not none {
+    fixed_shows.get_or_insert(id, []).push(today)
+    todays_firm = Firm { village: atlas.number(id), is_promised: false }
+  }
+
+  var days = open_days(atlas, dates, fixed_shows)
   for edit day in days {
-    if day.date > today and state.visit_on(day.date) is some(visit) {
+    if day.date == today {
+      day.firm = todays_firm
+    } else if state.visit_on(day.date) is some(visit) {
       day.firm = Firm { village: atlas.number(visit.village), is_promised: promised.has(day.date) }
     }
   }

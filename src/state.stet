@@ -137,7 +137,7 @@ pub State is saved_state.Stored {
       "only a washout changes today's stop",
       keeps_todays_stop or has_new_report(before, after, _ => true),
     )
-    is_crews_halt = current?.purpose == :halt
+    is_crews_halt = current?.purpose is some(:halt | :firm)
       and current?.village != planned?.village
       and has_new_report(before, after, washout => washout.halt_at == current?.village)
     tx.guard_rule(

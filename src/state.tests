@@ -251,6 +251,13 @@ test "a washout elsewhere changes today's stop only to the halt that the crew na
     }) == expected
   }
 
+  // Their halt is no place for a suggested show.
+  expect broken_by(:crew, state => {
+    state.wash_out(("b", "c"), 3, halt_at: "a")
+    state.stay_in("a", from: 3)
+    state.edit_stop(3, stop => stop.purpose = :suggested)
+  }) == rule
+
   // If they stay where they were going, the show goes on.
   expect broken_by(:crew, state => {
     state.wash_out(("a", "b"), 4, halt_at: each(some("b"), none))

@@ -25,3 +25,11 @@ pub fn check(state: State, id: Str, today: Date) {
   dates = fixed_shows(state, today, calendar.next_day(today)).get(id) else return
   if state.village(id).has_clash(dates, today) { fail Refusal.too_soon.error() }
 }
+
+// Returns the village of the visit that's booked for today, unless its show would be too soon. It
+// may be, as a blocked visit stops holding its waiting period when its day comes.
+pub fn todays_visit(state: State, today: Date) -> Text? {
+  id = (try state.visit_on(today)).village
+  others = fixed_shows(state, today, today).get(id) else return id
+  if others.any(other => state.village(id).is_too_soon(other, today)) { none } else { id }
+}
