@@ -548,6 +548,52 @@ test "today's blocked visit stays blocked if a later one has taken its waiting p
   })
 }
 
+// On Tuesday the van drives from a to c by way of b. There's a slower way round by e.
+fn set_up_crossing() -> TestClient {
+  planner = log_in_planner()
+  for (id, audience) in [("a", 20), ("b", 10), ("c", 300), ("e", 10)] {
+    expect put_village(planner, id, "tuesday", audience, 13).status() == 200
+  }
+
+  for (ends, minutes) in [("a/b", 40), ("b/c", 40), ("a/e", 45), ("e/c", 45)] {
+    expect put_road(planner, ends, minutes).status() == 200
+  }
+
+  expect put_tour(planner, "a", 2, 3).status() == 200
+  wait(day)
+  expect todays_route(planner) == `["a","b","c"]`
+  planner
+}
+
+fn todays_route(client: TestClient) -> Text { client.get("/itinerary").json_at("stops.0.route") }
+
+test "the van isn't sent back over a road that has washed out behind it" with scenarios {
+  with_server(() => {
+    planner = set_up_crossing()
+    expect planner.put("/roads/a/b/washout", `{"already_crossed":true}`).status() == 200
+
+    // The way by e is now quicker, but starts on the other side of the washout.
+    expect put_road(planner, "a/e", 10).status() == 200
+    expect todays_route(planner) == `["a","b","c"]`
+    expect refusal(put_road(planner, "b/c", 61)) == "409 needed_today"
+    expect put_road(planner, "b/c", 60).status() == 200
+    expect planner.get("/itinerary").int_at("stops.0.minutes") == 100
+  })
+}
+
+test "a crew that's caught between two washouts is asked where they'll halt" with scenarios {
+  with_server(() => {
+    planner = set_up_crossing()
+    expect planner.put("/roads/a/b/washout", `{"already_crossed":true}`).status() == 200
+    second = planner.put("/roads/b/c/washout", "\{}")
+    expect todays_route(planner) == `["a","b","c"]`
+    expect refusal(second) == "409 halt_needed"
+
+    expect planner.put("/roads/b/c/washout", `{"halt_at":"b"}`).status() == 200
+    expect stops(planner) == "b b"
+  })
+}
+
 fn book_once(client: TestClient, i: Int) -> Reply {
   book(client.with_header("idempotency-key", "key-{i}"), ["b", "c"][i], 3 + i)
 }
