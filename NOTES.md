@@ -33,6 +33,7 @@
 8. Today's stop changes only by a washout report that puts it out of reach, or names another halt.
 9. An accepted request is on the itinerary, and a visit never changes once the van has set out for it.
 10. A show is suggested only on a market or fair day, and gives that day's largest estimate.
+11. Once a road has washed out behind the van, today's route changes only if the crew names a halt.
 
 ## Other rules
 - There's one van. Days are counted in Indian time.

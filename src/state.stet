@@ -33,6 +33,11 @@ pub fn State.visit_on(self, date: Date) -> Visit? { (try @visits.find(it => it.d
 // Returns whether the itinerary has the firm visit on this date.
 pub fn State.is_firm_on(self, date: Date) -> Bool { @stops.get(date)?.purpose == :firm }
 
+// Returns whether a road has washed out since the van got over it today, and so closes tomorrow.
+pub fn State.has_washout_behind(self, today: Date) -> Bool {
+  @roads.all().values().any(way => way.washout is some(washout) and washout.from > today)
+}
+
 pub const database = saved_state.Database<State>.new()
 
 // The tour is planned inside a change, which these keep short.
@@ -137,12 +142,17 @@ pub State is saved_state.Stored {
       "only a washout changes today's stop",
       keeps_todays_stop or has_new_report(before, after, _ => true),
     )
-    is_crews_halt = current?.purpose is some(:halt | :firm)
+    crew_named_it = has_new_report(before, after, washout => washout.halt_at == current?.village)
+    is_crews_halt = crew_named_it
+      and current?.purpose is some(:halt | :firm)
       and current?.village != planned?.village
-      and has_new_report(before, after, washout => washout.halt_at == current?.village)
     tx.guard_rule(
       "today's stop gives way only if it's out of reach, or the crew halts elsewhere",
       keeps_todays_stop or is_crews_halt or reach.is_todays_stop_cut_off(before, after, today),
+    )
+    tx.guard_rule(
+      "with a washout behind the van, only the crew changes today's route",
+      planned?.route == current?.route or crew_named_it or not after.has_washout_behind(today),
     )
 
     // The rest read the whole itinerary, which a login has no need to wait for.

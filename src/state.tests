@@ -265,6 +265,19 @@ test "a washout elsewhere changes today's stop only to the halt that the crew na
   }) == rule
 }
 
+test "with a washout behind the van, today's route changes only if the crew names a halt" {
+  var before = planned()
+  before.roads.put(("a", "c"), Road { minutes: 60 })
+  rule = "with a washout behind the van, only the crew changes today's route"
+  reports: List<(Int, Text?, Text)> = [(3, none, ""), (4, none, rule), (4, "b", "")]
+  for (closed_from, halt_at, expected) in reports {
+    expect broken_from(before, :crew, state => {
+      state.wash_out(("a", "b"), closed_from, halt_at)
+      state.edit_stop(3, stop => stop = Stop { ..stop, route: ["a", "c", "b"], minutes: 120 })
+    }) == expected
+  }
+}
+
 test "a road blocks only a visit that it cuts off" {
   rule = "a visit is blocked only if the van can't make it"
   for (ends, expected) in [(("b", "c"), ""), (("a", "b"), rule)] {
