@@ -50,6 +50,8 @@
 - A washout on today's route leads to a detour if one fits, and otherwise to another stop. Both are
   measured from last night's village, so a crew that has already driven far should give `halt_at`.
   Reopening the road doesn't bring today's old stop back.
+- With a washout behind the van, today's route stays as it is, even if a quicker one opens. A
+  planner's edit that breaks that route gets `needed_today`.
 - A visit that's blocked for today comes back only if today's stop is chosen again, or the crew halts
   in its village, and only if its show wouldn't be too soon.
 - A road has one washout. A second report replaces its end, and keeps its start.

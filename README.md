@@ -56,7 +56,8 @@ Bodies are JSON. A planner may do all that the crew may.
 
 A washout closes the road from today. Its report may give `through` (the last day that it's closed),
 `halt_at` (where the crew is stuck for the night) and `already_crossed`. Send that last one as true
-if the van got over the road today, or today's stop may be replaced.
+if the van got over the road today, or today's stop may be replaced. If a road ahead then washes out
+too, the service can't tell where the van is, so that report gets 409 `halt_needed` without `halt_at`.
 
 A stop is `firm`, `suggested`, or a `halt` with no show. A visit is `confirmed` or `blocked`, and
 later `done` or `missed`. A refused request gets 409, and its `error` is `too_late`, `outside_tour`,
@@ -95,6 +96,7 @@ tour, the map, a stop or a visit. A change that touches none of those, such as a
 - Only a change to a road can block a visit.
 - Only a washout report changes today's stop, and only if the crew names another halt or the stop
   is out of reach. It's proved that a stop that's judged out of reach really is.
+- With a washout behind the van, today's route changes only if the crew names a halt.
 - Only a planner changes the map or the tour, or proposes a date.
 
 **Proved about what a distributor is sent.** That each route passes on the real caller, and sends

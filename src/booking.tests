@@ -93,9 +93,9 @@ fn stop_on(state: State, day: Int) -> Stop {
   state.stops.get(march(day)) else panic("that day has no stop")
 }
 
-fn place_on(state: State, day: Int) -> Int {
-  stop_on(state, day).village.to_int() else panic("a village's id is its place")
-}
+fn place_of(id: Str) -> Int { id.to_int() else panic("a village's id is its place") }
+
+fn place_on(state: State, day: Int) -> Int { place_of(stop_on(state, day).village) }
 
 // Where the van sets out from on this day.
 fn Model.start_of(self, state: State, day: Int) -> Int {
@@ -104,8 +104,26 @@ fn Model.start_of(self, state: State, day: Int) -> Int {
 
 fn Model.is_on_tour(self, day: Int) -> Bool { @tour.first <= day <= @tour.last }
 
+fn Model.has_washout_behind(self) -> Bool {
+  @roads.any((_, way) => way.washout is some((first, _)) and first == @today + 1)
+}
+
+// The roads of today's route, as they're keyed in the model.
+fn Model.todays_roads(self, state: State) -> List<(Int, Int)> {
+  route = stop_on(state, @today).route.map(id => place_of(id))
+  List.filled_by(route.size - 1, i => (min(route[i], route[i + 1]), max(route[i], route[i + 1])))
+}
+
+// With a washout behind it, the van has to keep to its route.
 fn Model.can_reach_todays_stop(self, state: State) -> Bool {
-  not @is_on_tour(@today) or @can_drive(@start_of(state, @today), place_on(state, @today), @today)
+  if not @is_on_tour(@today) { return true }
+  if not @has_washout_behind() {
+    return @can_drive(@start_of(state, @today), place_on(state, @today), @today)
+  }
+
+  taken = @todays_roads(state)
+  taken.all(ends => @roads.get(ends)?.is_open(@today) == true)
+    and taken.sum(ends => @roads.get(ends)?.minutes else 0) <= @tour.minutes
 }
 
 // The days on which the itinerary has a show in this village.
@@ -322,6 +340,8 @@ fn Model.wash_out(edit self, edit state: State, way: Way, drawn: DrawnReport, id
     } else if not changed.can_drive(@start_of(state, @today), place, @today) {
       expected = "unreachable"
     }
+  } else if expected == "" and changed.has_washout_behind() {
+    if not changed.can_reach_todays_stop(state) { expected = "halt_needed" }
   }
 
   before = copy state
@@ -344,7 +364,7 @@ fn Model.wash_out(edit self, edit state: State, way: Way, drawn: DrawnReport, id
     return @today + 1
   }
 
-  if not @can_reach_todays_stop(before) { return @today }
+  if drawn.halt_at is none and not @can_reach_todays_stop(before) { return @today }
   @check_todays_stop_kept(before, state)
   @today + 1
 }
@@ -422,11 +442,13 @@ fn Model.check_stops(self, state: State) {
     expect state.stops.has(march(day)) == @is_on_tour(day)
     if not @is_on_tour(day) { continue }
 
-    // It takes the quickest way.
+    // It takes the quickest way, unless it has to keep to its route.
     (from, place, minutes) =
       (@start_of(state, day), place_on(state, day), stop_on(state, day).minutes)
     expect minutes <= @tour.minutes and @can_drive_in(from, place, day, minutes)
-    expect minutes == 0 or not @can_drive_in(from, place, day, minutes - 1)
+    if day > @today or not @has_washout_behind() {
+      expect minutes == 0 or not @can_drive_in(from, place, day, minutes - 1)
+    }
 
     // A blocked visit keeps its waiting period too.
     shows = shows_in(state, place)

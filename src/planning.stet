@@ -5,6 +5,7 @@ import time { Date }
 import ./atlas { Atlas }
 import ./calendar
 import ./refusal { Refusal }
+import ./road
 import ./search { Day, Firm, Problem }
 import ./state { State }
 import ./tour { max_days, Stop, Tour }
@@ -67,6 +68,7 @@ pub fn replan_with_today(edit state: State, today: Date) {
   atlas = Atlas(state, tour)
   promised = promised_dates(state, today)
   is_cut_off = tour.includes(today) and not reroute(edit state, atlas, tour, today)
+  if is_cut_off and state.has_washout_behind(today) { fail halt_needed() }
   first = if is_cut_off { today } else { calendar.next_day(today) }
   plan_from(edit state, atlas, tour, today, first, promised)
 }
@@ -96,19 +98,44 @@ pub fn halt_today(edit state: State, village: Str, today: Date) {
   plan_from(edit state, atlas, tour, today, calendar.next_day(today), promised_dates(state, today))
 }
 
+fn halt_needed() -> error.Error {
+  error.conflict(
+    "the van has crossed a road that's now washed out, so send this again with halt_at",
+    code: "halt_needed",
+  )
+}
+
 fn not_on_tour() -> error.Error {
   error.conflict("the van isn't on tour today", code: "outside_tour")
 }
 
-// Finds a route to this day's stop on the roads as they now are. Returns false if there's none.
-fn reroute(edit state: State, atlas: Atlas, tour: Tour, date: Date) -> Bool {
-  stop = state.stops.get(date) else panic("each day of a tour has a stop")
-  from = atlas.number(start_of(state, tour, date))
-  state.stops.put(
-    date,
-    atlas.stop(date, from, atlas.number(stop.village), stop.purpose) else return false,
-  )
+// Finds a route to today's stop on the roads as they now are. Returns false if there's none.
+fn reroute(edit state: State, atlas: Atlas, tour: Tour, today: Date) -> Bool {
+  stop = state.stops.get(today) else panic("each day of a tour has a stop")
+
+  // Another route would start from last night's village, which the van may not get back to.
+  rerouted = if state.has_washout_behind(today) {
+    by_same_route(state, tour, today, stop)
+  } else {
+    from = atlas.number(start_of(state, tour, today))
+    atlas.stop(today, from, atlas.number(stop.village), stop.purpose)
+  }
+
+  state.stops.put(today, rerouted else return false)
   true
+}
+
+// Brings a stop's driving time and crowd up to date. Returns none if its route no longer fits.
+fn by_same_route(state: State, tour: Tour, date: Date, stop: Stop) -> Stop? {
+  var minutes = 0
+  for hop in 1..stop.route.size {
+    taken = try state.roads.get(road.between(stop.route[hop - 1], stop.route[hop]))
+    minutes += taken.minutes
+    if not taken.is_open(date) or minutes > tour.daily_minutes { return none }
+  }
+
+  audience = if stop.has_show() { state.village(stop.village).audience_on(date) } else { 0 }
+  Stop { ..stop, minutes, audience }
 }
 
 // Returns the village that the van sets out from on this day.
