@@ -594,6 +594,33 @@ test "a crew that's caught between two washouts is asked where they'll halt" wit
   })
 }
 
+test "the crew can correct a report that left the van on the wrong side" with scenarios {
+  with_server(() => {
+    planner = set_up_valley()
+    (ann, crew) = (join_as(planner, "ann", "distributor"), join_as(planner, "raj", "crew"))
+    id = book(ann, "b", 3).text_at("id")
+    wait(2 * day)
+    _ = crew.put("/roads/a/b/washout", "\{}")
+    if each(false, true) { expect crew.delete("/roads/a/b/washout").status() == 200 }
+    expect stops(crew).starts_with("a* a ")
+
+    across = crew.put("/roads/a/b/washout", `{"already_crossed":true}`)
+    expect across.status() == 409 and refusal(across) == "409 halt_needed"
+    expect crew.put("/roads/a/b/washout", `{"already_crossed":true,"halt_at":"b"}`).status() == 200
+    expect stops(crew) == "a* b! c* c d*" and status_of(ann, id) == "confirmed"
+  })
+}
+
+test "the crew can say that they didn't get across after all" with scenarios {
+  with_server(() => {
+    planner = set_up_valley()
+    wait(2 * day)
+    _ = planner.put("/roads/a/b/washout", `{"already_crossed":true}`)
+    expect planner.put("/roads/a/b/washout", `{"already_crossed":false}`).status() == 200
+    expect stops(planner) == "a* a a a a"
+  })
+}
+
 fn book_once(client: TestClient, i: Int) -> Reply {
   book(client.with_header("idempotency-key", "key-{i}"), ["b", "c"][i], 3 + i)
 }
