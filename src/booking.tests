@@ -21,7 +21,7 @@ const all_ends = [(0, 1), (1, 2), (2, 3), (0, 2), (1, 3), (0, 3)]
 type Way = Size where it < 6
 
 // `days` is how many more days the road is closed after today.
-data DrawnReport { days: Small?, already_crossed: Bool, halt_at: Place? }
+data DrawnReport { days: Small?, already_crossed: Bool?, halt_at: Place? }
 
 type Action =
   | book(Place, Day)
@@ -328,7 +328,7 @@ fn Model.remove_road(edit self, edit state: State, way: Way) {
 fn Model.wash_out(edit self, edit state: State, way: Way, drawn: DrawnReport, id: Str) -> Int {
   var changed = copy self
   edit washed_out = changed.roads.get(all_ends[way]) else return @today + 1
-  var first = if drawn.already_crossed { @today + 1 } else { @today }
+  var first = if drawn.already_crossed == true { @today + 1 } else { @today }
   if washed_out.washout is some((began, ends)) and ends >= @today { first = began }
   last = @today + (drawn.days else 99)
   washed_out.washout = (first, last)
@@ -347,7 +347,7 @@ fn Model.wash_out(edit self, edit state: State, way: Way, drawn: DrawnReport, id
   before = copy state
   report = Report {
     through: drawn.days.map(_ => march(last)),
-    already_crossed: drawn.already_crossed,
+    already_crossed: drawn.already_crossed else false,
     halt_at: drawn.halt_at.map(place => "{place}"),
   }
 
@@ -358,6 +358,14 @@ fn Model.wash_out(edit self, edit state: State, way: Way, drawn: DrawnReport, id
   ) == expected
   if expected != "" { return @today + 1 }
   self = changed
+
+  // Today's route agrees with what the crew said, unless they're across and have named a halt.
+  if @is_on_tour(@today) and drawn.already_crossed is some(is_across) {
+    if not is_across or drawn.halt_at is none {
+      expect @todays_roads(state).has(all_ends[way]) == is_across
+    }
+  }
+
   if drawn.halt_at is some(place) and place != place_on(before, @today) {
     purpose = if @todays_visit(state)?.place == place { tour.Purpose.firm } else { :halt }
     expect place_on(state, @today) == place and stop_on(state, @today).purpose == purpose
