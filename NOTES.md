@@ -54,7 +54,8 @@
   planner's edit that breaks that route gets `needed_today`.
 - A visit that's blocked for today comes back only if today's stop is chosen again, or the crew halts
   in its village, and only if its show wouldn't be too soon.
-- A road has one washout. A second report replaces its end, and keeps its start.
+- A road has one washout. A second report replaces its end, and keeps its start unless it gives
+  `already_crossed`.
 - A change to a road is accepted even if it blocks visits. A change to the tour that would block one
   is refused (`loses_visit`). So is a longer waiting period that a firm visit or today's show would
   break (`too_soon`).

@@ -56,8 +56,10 @@ Bodies are JSON. A planner may do all that the crew may.
 
 A washout closes the road from today. Its report may give `through` (the last day that it's closed),
 `halt_at` (where the crew is stuck for the night) and `already_crossed`. Send that last one as true
-if the van got over the road today, or today's stop may be replaced. If a road ahead then washes out
-too, the service can't tell where the van is, so that report gets 409 `halt_needed` without `halt_at`.
+if the van got over the road today, or today's stop may be replaced. A second report can correct it.
+Where the service can't tell where the van is, a report without `halt_at` gets 409 `halt_needed`.
+That's when the van has crossed a road that isn't on today's route, or has a washout both behind it
+and ahead of it.
 
 A stop is `firm`, `suggested`, or a `halt` with no show. A visit is `confirmed` or `blocked`, and
 later `done` or `missed`. A refused request gets 409, and its `error` is `too_late`, `outside_tour`,

@@ -328,8 +328,10 @@ fn Model.remove_road(edit self, edit state: State, way: Way) {
 fn Model.wash_out(edit self, edit state: State, way: Way, drawn: DrawnReport, id: Str) -> Int {
   var changed = copy self
   edit washed_out = changed.roads.get(all_ends[way]) else return @today + 1
-  var first = if drawn.already_crossed == true { @today + 1 } else { @today }
+  var first = @today
   if washed_out.washout is some((began, ends)) and ends >= @today { first = began }
+  if drawn.already_crossed == true { first = @today + 1 }
+  if drawn.already_crossed == false and first > @today { first = @today }
   last = @today + (drawn.days else 99)
   washed_out.washout = (first, last)
 
@@ -340,14 +342,15 @@ fn Model.wash_out(edit self, edit state: State, way: Way, drawn: DrawnReport, id
     } else if not changed.can_drive(@start_of(state, @today), place, @today) {
       expected = "unreachable"
     }
-  } else if expected == "" and changed.has_washout_behind() {
-    if not changed.can_reach_todays_stop(state) { expected = "halt_needed" }
+  } else if expected == "" and @is_on_tour(@today) and changed.has_washout_behind() {
+    is_off_route = drawn.already_crossed == true and not @todays_roads(state).has(all_ends[way])
+    if is_off_route or not changed.can_reach_todays_stop(state) { expected = "halt_needed" }
   }
 
   before = copy state
   report = Report {
     through: drawn.days.map(_ => march(last)),
-    already_crossed: drawn.already_crossed else false,
+    already_crossed: drawn.already_crossed,
     halt_at: drawn.halt_at.map(place => "{place}"),
   }
 

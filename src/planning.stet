@@ -98,7 +98,7 @@ pub fn halt_today(edit state: State, village: Str, today: Date) {
   plan_from(edit state, atlas, tour, today, calendar.next_day(today), promised_dates(state, today))
 }
 
-fn halt_needed() -> error.Error {
+pub fn halt_needed() -> error.Error {
   error.conflict(
     "the van has crossed a road that's now washed out, so send this again with halt_at",
     code: "halt_needed",

@@ -28,3 +28,12 @@ pub type Purpose = firm | suggested | halt
 pub data Stop { village: Text, purpose: Purpose, audience: Int, route: List<Text>, minutes: Int }
 
 pub fn Stop.has_show(self) -> Bool { @purpose is not :halt }
+
+// Returns whether its route has the road with this key.
+pub fn Stop.takes(self, ends: (Text, Text)) -> Bool {
+  for hop in 1..@route.size {
+    if road.between(@route[hop - 1], @route[hop]) == ends { return true }
+  }
+
+  false
+}

@@ -9,19 +9,23 @@ import ./state { State }
 
 // - `through` is the last day that the road is closed. Without it, it's closed until it's reopened.
 // - `already_crossed` says that the van got over it today, so it's only closed from tomorrow.
+//   Without it, a second report keeps what the first one said.
 // - `halt_at` is where the crew will spend the night, if they can't go on.
-pub data Report is Json { through: Date?, already_crossed: Bool = false, halt_at: Text? }
+pub data Report is Json { through: Date?, already_crossed: Bool?, halt_at: Text? }
 
 pub fn report(edit state: State, ends: (Text, Text), new: Report, report_id: Str, today: Date) {
   var washed_out = error.found(state.roads.get(ends))
 
-  // A second report revises the first one's estimate, and doesn't change when it began.
-  from = if washed_out.washout is some(earlier) and not earlier.is_over(today) {
+  began = if washed_out.washout is some(earlier) and not earlier.is_over(today) {
     earlier.from
-  } else if new.already_crossed {
-    calendar.next_day(today)
   } else {
     today
+  }
+
+  from = match new.already_crossed {
+    some(true) => calendar.next_day(today)
+    some(false) => min(began, today)
+    none => began
   }
 
   if new.through is some(through) {
@@ -32,6 +36,8 @@ pub fn report(edit state: State, ends: (Text, Text), new: Report, report_id: Str
   state.roads.put(ends, washed_out)
   if new.halt_at is some(village) {
     planning.halt_today(edit state, village, today)
+  } else if new.already_crossed == true and state.stops.get(today)?.takes(ends) == false {
+    fail planning.halt_needed()  // The van has left its route.
   } else {
     planning.replan_with_today(edit state, today)
   }
