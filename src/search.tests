@@ -41,6 +41,23 @@ test "a firm visit comes before any crowd" {
   expect shown(problem) == "1 halt, 2 firm"
 }
 
+test "a fair on the way to a firm visit isn't lost to a small market that's nearer to it" {
+  var network = Network(8, 60)
+  for village in 1..=6 { network.add_road(0, village, Road { minutes: 60 }) }
+  network.add_road(5, 7, Road { minutes: 60 })
+  network.add_road(6, 7, Road { minutes: 30 })
+
+  // The four larger fairs are too far from the visit.
+  firm = Firm { village: 7, is_promised: true }
+  days: List<Day> = [
+    Day { date: march(1), audiences: [0, 3_000, 3_000, 3_000, 3_000, 2_900, 10, 0] },
+    Day { date: march(2), audiences: List.filled(8, 0), firm },
+  ]
+
+  problem = Problem { network, waiting_days: List.filled(8, WaitingDays(0)), start: 0, days }
+  expect shown(problem) == "5 suggested, 7 firm"
+}
+
 const places = 7
 type Place = Size where it < places
 type Small = Int where 0 <= it <= 3
