@@ -210,21 +210,22 @@ fn found_total(problem: Problem) -> (Int, Int) {
   total(problem, best_tour(problem)) else panic("the search broke a rule")
 }
 
-// Up to four villages each get a road search of their own, so nothing is left to chance.
-test "among four villages with no waiting periods, the crowd is the largest possible" (seed: u64) {
-  problem = random_problem(seed, 4, 0)
+type Count = Size where 1 <= it <= 20
+
+test "with no waiting periods, the crowd is the largest possible" (seed: u64, count: Count) {
+  problem = random_problem(seed, count, 0)
   expect found_total(problem) == best_total(problem)
 }
 
-// One map may do far worse than these totals, if the way to a fair starts from a poor tour.
-test "over many maps, the crowds are close to the largest possible" {
+test "on each of many maps, the crowd is close to the largest possible" {
   set_time_limit(2m)
-  (count, longest_wait, percent) = each((4, 3, 99), (7, 3, 99), (12, 0, 96), (12, 3, 96))
+  (count, longest_wait, percent) = each((4, 3, 99), (7, 3, 99), (12, 0, 100), (12, 3, 99))
   var drawn = 0, possible = 0
   for seed in 0..300 {
     problem = random_problem(u64(seed), count, longest_wait)
     (found, best) = (found_total(problem), best_total(problem))
     expect found.0 == best.0 and found.1 <= best.1
+    expect found.1 * 100 >= best.1 * 85
     drawn += found.1
     possible += best.1
   }
