@@ -67,7 +67,8 @@ later `done` or `missed`. A refused request gets 409, and its `error` is `too_la
 header isn't done twice.
 
 There's room for 500 villages (each with 100 fairs), 2,000 roads (each with 12 seasons) and 366
-days ahead. At those sizes a change takes under a second, and other changes wait for it.
+days of a tour still to come. At those sizes a change takes under a second, or a few on a map
+that's built to be slow, and other changes wait for it.
 
 ## How sure it is
 **Proved for every route**
@@ -115,7 +116,8 @@ nothing more, is only tested.
   compare all of that with a plain model, on four villages.
 - Other distributors' visits show no more than rule 6 in NOTES.md allows. Some scenes are played
   twice, with only a rival's visit changed, and every reply is compared. Timing isn't.
-- The van halts only when no show would fit, and draws good crowds. Over hundreds of eight-day tours,
-  it drew 99% of the largest possible total among 7 villages, and 96% among 12. One tour can do far
-  worse, and the worst drew 13%. Larger maps haven't been compared.
+- The van halts only when no show would fit, and draws good crowds. On eight-day tours of up to 20
+  villages with no waiting periods, it draws the largest possible crowd. With waiting periods of up
+  to 3 days and up to 12 villages, it drew 99% of that over hundreds of tours, and at least 85% on
+  each. Longer tours and waiting periods haven't been compared.
 - Who may read what, requests at the same time, crashes, and the largest sizes.

@@ -20,8 +20,8 @@ import ./state { database }
 fn add_routes(edit router: http.Router<Text>) {
   accounts.add_routes(edit router)
 
-  // These plan the tour again, which takes most of a second on the largest map.
-  router.with(http.Options { cpu: 10s }, group => {
+  // These plan the tour again, which takes a few seconds on the slowest map.
+  router.with(http.Options { cpu: 30s }, group => {
     villages.add_routes(edit group)
     roads.add_routes(edit group)
     itinerary.add_routes(edit group)

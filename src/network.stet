@@ -30,8 +30,19 @@ fn is_quicker(one: Drive, other: Drive) -> Bool { one.minutes < other.minutes }
 
 // Returns one drive for each village that's within a day of any of `starts`, from the nearest of
 // them. The quickest come first, and staying put is a drive of no minutes.
-pub fn OpenRoads.drives_from(self, starts: [Size]) -> List<Drive> {
+pub fn OpenRoads.drives_from(self, starts: [Size]) -> List<Drive> { @drives_in_turn([copy starts]) }
+
+// Returns each group's drives in turn, apart from those that an earlier group makes as quickly. So
+// a village always has a drive from the first group that can reach it.
+pub fn OpenRoads.drives_in_turn(self, groups: [List<Size>]) -> List<Drive> {
   var quickest = List.filled(@network.links.size, @network.daily_minutes + 1)
+  var drives = List<Drive>()
+  for starts in groups { drives.append(@quicker_drives(starts, edit quickest)) }
+  drives
+}
+
+// Returns the drives that beat the minutes in `quickest`, and lowers those to match.
+fn OpenRoads.quicker_drives(self, starts: [Size], edit quickest: List<Int>) -> List<Drive> {
   var waiting = Heap<Drive>(), drives = List<Drive>()
   for start in starts {
     quickest[start] = 0

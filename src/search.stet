@@ -5,7 +5,7 @@
 // where it can go next doesn't depend on its earlier shows. The audience is good, but may not be
 // the largest possible, since a show does rule out later ones.
 import time { Date }
-import ./network { Drive, Network }
+import ./network { Drive, Network, OpenRoads }
 import ./tour { Purpose }
 import ./village { WaitingDays }
 
@@ -22,7 +22,7 @@ pub data Choice { village: Size, purpose: Purpose }
 
 data Score { promised: Int = 0, unpromised: Int = 0, audience: Int = 0, minutes: Int = 0 }
 
-fn Score.firm_visits(self) -> (Int, Int) { (@promised, @unpromised) }
+fn Score.gains(self) -> (Int, Int, Int) { (@promised, @unpromised, @audience) }
 
 // The best score has the lowest rank.
 fn Score.rank(self) -> (Int, Int, Int, Int) { (-@promised, -@unpromised, -@audience, @minutes) }
@@ -83,12 +83,10 @@ fn trial_at(trials: [Trial?], village: Size) -> read Trial {
 fn Problem.best_steps(self, trials: [Trial?], index: Int) -> List<Step?> {
   open = @network.on(@days[index].date)
   var best = List<Step?>.filled(trials.size, none)
-  for band in bands(trials) {
-    for drive in open.drives_from(band) {
-      step = @step(trial_at(trials, drive.from), drive, index)
-      if best[drive.to] is some(rival) and rival.score.rank() <= step.score.rank() { continue }
-      best[drive.to] = step
-    }
+  for drive in drives_to_try(open, trials) {
+    step = @step(trial_at(trials, drive.from), drive, index)
+    if best[drive.to] is some(rival) and rival.score.rank() <= step.score.rank() { continue }
+    best[drive.to] = step
   }
 
   best
@@ -168,23 +166,15 @@ fn Problem.within_a_day(self, village: Size, index: Int) -> List<Size> {
   @network.on(@days[index].date).drives_from([village]).map(drive => drive.to)
 }
 
-// Searching the roads from every village on every day would be too slow. So the tours are put in
-// bands that grow as they get worse, and each band has one search, in which the nearest tour wins.
-// A band's tours must all have the same count of firm visits, or a nearer one could lose a visit.
-fn bands(trials: [Trial?]) -> List<List<Size>> {
-  var found = List<List<Size>>(), placed = 0
-  for equals in best_first(trials)
-      .chunks_by(village => trial_at(trials, village).score.firm_visits()) {
-    var at = 0
-    while at < equals.size {
-      band = equals[at..].first_items(if placed < 4 { 1 } else { placed * 2 })
-      found.push(band)
-      at += band.size
-      placed += band.size
-    }
-  }
-
-  found
+// Trying every drive from every village on every day would be too slow. So a tour isn't taken to a
+// village that a better one reaches as quickly, which still tries the best tour that can get there.
+// That one may have had its show there too lately, so the few best tours try every drive.
+fn drives_to_try(open: OpenRoads, trials: [Trial?]) -> List<Drive> {
+  ranked = best_first(trials)
+  leaders = ranked.first_items(4)
+  equals = ranked[leaders.size..].chunks_by(village => trial_at(trials, village).score.gains())
+  leaders.flat_map(village => open.drives_from([village]))
+    + open.drives_in_turn(equals.map(villages => copy villages))
 }
 
 // Returns the villages that the van can be in, in the order of their tours' scores.

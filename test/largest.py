@@ -9,6 +9,7 @@ import json
 import os
 import random
 import subprocess
+import tempfile
 import time
 
 VILLAGES, ROADS, DAYS = 500, 2000, 366
@@ -23,8 +24,8 @@ rng = random.Random(1)
 slowest = {}
 
 
-def start():
-    settings = dict(os.environ, PLANNER_NAME="meera", PLANNER_PASSWORD="a long password")
+def start(**more_settings):
+    settings = dict(os.environ, PLANNER_NAME="meera", PLANNER_PASSWORD="a long password", **more_settings)
     server = subprocess.Popen([os.environ["PROGRAM"]], env=settings, stdout=subprocess.PIPE)
     assert server.stdout.readline(), "the server didn't start"
     return server
@@ -109,6 +110,29 @@ def cut_off_last_show(planner, ann, villages, roads):
     return check_itinerary(planner, villages, roads, 1440)
 
 
+def plan_slowest_map():
+    """The crowds shrink along a line, so each tour is the nearest yet to all the villages after it."""
+    with tempfile.TemporaryDirectory() as folder:
+        server = start(DATA=f"{folder}/data")
+        try:
+            planner = call(None, "POST", "/login", {"name": "meera", "password": "a long password"})["token"]
+            villages, roads = {}, {}
+            for n in range(VILLAGES):
+                markets = [{"day": day, "audience": 1000 - n} for day in WEEKDAYS]
+                villages[f"v{n}"] = {"name": "x", "waiting_days": 0, "markets": markets}
+                call(planner, "PUT", f"/villages/v{n}", villages[f"v{n}"])
+                for back, minutes in [(1, 2), (2, 4), (3, 7), (4, 9)][:n]:
+                    road = roads[frozenset((f"v{n - back}", f"v{n}"))] = {"minutes": minutes, "closed": []}
+                    call(planner, "PUT", f"/roads/v{n - back}/v{n}", road)
+            tour = {"base": "v0", "first_day": str(DATES[0]), "last_day": str(DATES[-1]), "daily_minutes": 1440}
+            call(planner, "PUT", "/tour", tour)
+            assert all(stop["audience"] == 1000 for stop in check_itinerary(planner, villages, roads, 1440))
+            print(f"the slowest map: {slowest['PUT /tour'] * 1000:.0f} ms")
+        finally:
+            server.kill()
+            server.wait()
+
+
 def main():
     server = start()
     try:
@@ -152,3 +176,4 @@ def main():
 
 
 main()
+plan_slowest_map()
