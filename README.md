@@ -111,9 +111,10 @@ nothing more, is only tested.
 
 **Only tested**
 - A request, a move, a proposal, a planner's edit or a washout report is accepted exactly when the
-  rules allow it, whatever stops were suggested, and gets the right refusal if not. A closed road
-  blocks as few confirmed visits as it can, and they come back when they can. Today's route agrees
-  with what the crew says they've crossed. Generated histories compare all of that with a plain model, on four villages.
+  rules allow it, whatever stops were suggested after today, and gets the right refusal if not. A
+  closed road blocks as few confirmed visits as it can, and they come back when NOTES.md says. Unless
+  the crew names a halt, today's route agrees with what they say they've crossed. Generated histories
+  compare all of that with a plain model, on four villages.
 - Other distributors' visits show no more than rule 6 in NOTES.md allows. Some scenes are played
   twice, with only a rival's visit changed, and every reply is compared. Timing isn't.
 - The van halts only when no show would fit, and draws good crowds. On eight-day tours of up to 20
