@@ -1,37 +1,7 @@
 # Notes
 
 ## Open questions about the spec
-- **What if a washout cuts off a firm visit?** The van can't use a closed road, and the visit can't
-  move. So it keeps its date and village, leaves the itinerary, and shows as `blocked`. It comes
-  back by itself if the van can reach it again, and only its distributor can move or cancel it.
-- **Is stopping without a show a visit?** We say no. On a day with no crowd in reach, or on the way
-  to a far village, the van makes a `halt`, and halts don't count toward waiting periods. Otherwise
-  the van could be trapped for weeks in a valley that has one way out.
-- **Does a waiting period of 7 days allow next week's market?** We say no: seven whole days have to
-  pass between two shows. A planner who wants every fourth market enters 27.
-- **Who can clear the visits of a distributor who has left?** Nobody, as the spec allows no
-  exception. They stand until their dates pass, or their distributor cancels them, which needs a role.
-  Nothing limits how many dates one distributor holds, so that could be the whole tour.
-- **How much may a distributor learn from being refused?** A request can't be refused without showing
-  that something is in the way, so we allow what rule 6 lists. Someone who asks for many dates and
-  villages can still work out where and when the van is booked, though not for whom. Nothing limits
-  such asking. One code for all three refusals would slow that down, but wouldn't stop it.
-- **Does today's suggested stop give way to a firm request?** We say no, from midnight on, as the van
-  may be there already. So it can be why a request is `unreachable` or `too_soon`, or why a reopened
-  road doesn't bring a visit back. The crew could instead report when they set out.
-- **Can the crew correct what happened?** Only on the same day, and only with a washout report. After
-  midnight the van is taken to be at its planned stop, and the show to have been given. And if a
-  report replaces a suggested show that was in fact given, naming its village only makes a halt, so
-  the village may get another within its waiting period. A route for the crew's own log would mend both.
-- **May a planner end the tour before a blocked visit?** We allow it, though not before a confirmed
-  one. The visit then stays blocked when its road reopens. Refusing would let a visit that may never
-  be made keep the tour from being shortened.
-- **Should the past outlast a wrong clock?** We trust the server's. If it's set back by days, the next
-  change plans those days again, and a visit that was done can be canceled. Storing the latest day
-  seen would stop that, but then a clock that once ran ahead would freeze the tour.
-- **How is a planner or a stolen password shut out?** A planner's role can't be taken away, and a
-  password can't be changed or reset. Anyone else can be made a `newcomer`. Letting planners remove
-  each other, or reset passwords, would also let one take over.
+None.
 
 ## Rules that must always hold
 1. The crew is never sent farther in a day than they may drive, or along a closed road.
@@ -45,6 +15,9 @@
      too near it (`too_soon`), or that the van can't fit it in (`unreachable`). It says nothing else
      about the visit that's in the way, such as whose it is.
    - They may decide whether the distributor's own visit is `blocked`.
+
+   So someone who asks for many dates may work out where and when the van is booked, but never for
+   whom.
 7. A confirmed visit is blocked only by a change to a road or a washout report, and only if the van
    can no longer make it along with the confirmed visits that stay, or the crew halts elsewhere on
    its day.
@@ -52,9 +25,17 @@
 9. An accepted request is on the itinerary, and a visit never changes once the van has set out for it.
 10. A show is suggested only on a market or fair day, and gives that day's largest estimate.
 11. Once a road has washed out behind the van, today's route changes only if the crew names a halt.
+12. No change to the tour's dates takes a visit after today out of the tour, even a blocked one.
 
 ## Other rules
-- There's one van. Days are counted in Indian time.
+- There's one van. Days are counted in Indian time, by the server's clock, which is trusted. If it's
+  set back by days, the next change plans those days again.
+- A halt isn't a visit, and doesn't count toward waiting periods.
+- A waiting period of 7 means seven whole days between shows, so it rules out next week's market.
+- A visit that's cut off keeps its date and village, leaves the itinerary, and shows as `blocked`. It
+  comes back by itself if the van can reach it again.
+- Only its distributor clears a visit, even if they've left, and there's no limit on how many one
+  holds.
 - The van drives in the morning of each stop, by the quickest open route, and stays the night.
   Passing through a village isn't a visit. A road is the same in both directions.
 - A firm request needs a market or a fair too. The van halts only on a day when no show would fit
@@ -64,6 +45,8 @@
 - Today's stop is fixed, since the van may be there already. So a request has to be for tomorrow or
   later, today's show counts toward its village's waiting period even if it was only suggested, and
   a visit can't be moved or canceled once the van has set out for it (`begun`).
+- Today's suggested stop doesn't give way to a request. So it can be why one is `unreachable` or
+  `too_soon`, or why a reopened road doesn't bring a visit back.
 - A planner's edit that would put today's stop out of reach is refused (`needed_today`).
 - A washout on today's route leads to a detour if one fits, and otherwise to another stop. Both are
   measured from last night's village, so a crew that has already driven far should give `halt_at`.
@@ -78,6 +61,8 @@
 - A change to a road is accepted even if it blocks visits. A change to the tour that would block one
   is refused (`loses_visit`). So is a longer waiting period that a firm visit or today's show would
   break (`too_soon`).
+- A change that would break rule 12 gets `loses_visit` too. A visit that's already outside the tour,
+  in saved data, doesn't stand in its way.
 - A blocked visit holds its date and its waiting period against other requests until its day comes,
   and never displaces a confirmed one. A missed visit holds nothing, and can still be moved.
 - A proposed date has to be possible when it's proposed, but isn't held.

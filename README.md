@@ -3,7 +3,7 @@
 An HTTP service that books a demonstration van into villages on their market days, and fills the
 dates between firm visits with a tour that the van can drive. A planner enters the map, distributors
 request firm visits, and the crew reads the itinerary and reports washouts. Every change plans the
-rest of the tour again. NOTES.md has the open questions and the finer rules.
+rest of the tour again. NOTES.md has the finer rules.
 
 ## Running it
 
@@ -33,6 +33,9 @@ call $raj GET /itinerary
 call $raj PUT /roads/rampur/sonpur/washout '{}'                    # Ann's visit is now blocked
 ```
 
+**A planner's role can't be taken away, and no password can be changed or reset.** So choose planners
+with care, and guard their passwords. Anyone else can be shut out by making them a `newcomer`.
+
 ## Routes
 Bodies are JSON. A planner may do all that the crew may.
 
@@ -57,6 +60,7 @@ Bodies are JSON. A planner may do all that the crew may.
 A washout closes the road from today. Its report may give `through` (the last day that it's closed),
 `halt_at` (where the crew is stuck for the night) and `already_crossed`. Send that last one as true
 if the van got over the road today, or today's stop may be replaced. A second report can correct it.
+A day can be corrected only until midnight in India, after which its stop is taken to have happened.
 Where the service can't tell where the van is, a report without `halt_at` gets 409 `halt_needed`.
 That's when the van has crossed a road that isn't on today's route, or has a washout both behind it
 and ahead of it.
