@@ -266,6 +266,10 @@ fn Model.answer_to_tour(self, state: State, new: ModelTour) -> Text {
 
   changed = Model { ..self, tour: new }
   if not changed.can_reach_todays_stop(state) { return "needed_today" }
+  if @visits.any(booked => booked.day > @today and not changed.is_on_tour(booked.day)) {
+    return "loses_visit"
+  }
+
   if changed.can_make(state, @confirmed(state)) { "" } else { "loses_visit" }
 }
 

@@ -621,6 +621,46 @@ test "the crew can say that they didn't get across after all" with scenarios {
   })
 }
 
+// Each fair is a day of March and its audience.
+fn put_fairs(planner: TestClient, id: Str, fairs: [(Int, Int)], waiting_days: Int = 13) -> Reply {
+  listed = fairs.map(((date, audience)) => "\{\"date\":\"{march(date)}\",\"audience\":{audience}}")
+  planner.put(
+    "/villages/{id}",
+    "\{\"name\":\"{id}\",\"waiting_days\":{waiting_days},\"fairs\":[{listed.join(",")}]}",
+  )
+}
+
+// One road joins the base a to b, and the tour is from the 2nd to the 11th. Returns the planner, a
+// distributor and the crew.
+fn set_up_fairs(
+  in_b: [(Int, Int)],
+  in_a: [(Int, Int)] = [],
+) -> (TestClient, TestClient, TestClient) {
+  planner = log_in_planner()
+  expect put_fairs(planner, "a", in_a).status() == 200
+  expect put_fairs(planner, "b", in_b).status() == 200
+  expect put_road(planner, "a/b", 60).status() == 200
+  expect put_tour(planner, "a", 2, 11, minutes: 120).status() == 200
+  (planner, join_as(planner, "ann", "distributor"), join_as(planner, "raj", "crew"))
+}
+
+test "the tour's dates can't leave out a blocked visit" with scenarios {
+  with_server(() => {
+    (planner, ann, crew) = set_up_fairs([(10, 300)])
+    id = booked(ann, "b", 10).text_at("id")
+    expect crew.put("/roads/a/b/washout", "\{}").text_at("blocked_visits.0.id") == id
+
+    before = (planner.get("/tour").body, stops(planner))
+    expect refusal(put_tour(planner, "a", 2, 9, minutes: 120)) == "409 loses_visit"
+    expect refusal(put_tour(planner, "a", 11, 11, minutes: 120)) == "409 loses_visit"
+    expect (planner.get("/tour").body, stops(planner)) == before
+
+    expect put_tour(planner, "a", 2, 10, minutes: 120).status() == 200
+    expect ann.delete("/visits/{id}").status() == 204
+    expect put_tour(planner, "a", 2, 9, minutes: 120).status() == 200
+  })
+}
+
 fn book_once(client: TestClient, i: Int) -> Reply {
   book(client.with_header("idempotency-key", "key-{i}"), ["b", "c"][i], 3 + i)
 }

@@ -32,10 +32,11 @@ pub fn set_tour(edit state: State, new: Tour, today: Date) {
     fail error.conflict("a tour has to begin after today", code: "too_late")
   }
 
+  strands_visit = state.would_strand_visit(new, today)
   state.tour = new
   promised = promised_dates(state, today)
   replan_keeping(edit state, today, promised)
-  if not promised.all(date => state.is_firm_on(date)) {
+  if strands_visit or not promised.all(date => state.is_firm_on(date)) {
     fail error.conflict("the van couldn't then make all of its firm visits", code: "loses_visit")
   }
 }

@@ -143,6 +143,16 @@ pub spec fn is_dropped(before: State, after: State, date: Date) -> Bool {
 
 pub spec fn is_firm(state: State, date: Date) -> Bool { state.stops.row(date)?.purpose == :firm }
 
+// A visit after today was on the tour, and isn't on the new one.
+pub spec fn strands_visit(before: State, new: Tour?, today: Date) -> Bool {
+  any id: Text {
+    before.visits.row(id) is some(visit)
+      and visit.date > today
+      and (before.tour is some(was) and is_on_tour(was, visit.date))
+      and not (new is some(now) and is_on_tour(now, visit.date))
+  }
+}
+
 // No day's drive now leads from the night before to the stop that was planned for this date.
 pub spec fn is_cut_off(before: State, after: State, date: Date) -> Bool {
   tour = after.tour else return false

@@ -38,6 +38,17 @@ pub fn State.has_washout_behind(self, today: Date) -> Bool {
   @roads.all().values().any(way => way.washout is some(washout) and washout.from > today)
 }
 
+// Returns whether a visit after today, confirmed or not, is on the current tour but not on this
+// one.
+pub fn State.would_strand_visit(self, new: Tour?, today: Date) -> Bool {
+  claim result == promises.strands_visit(self, new, today)
+
+  current = @tour else return false
+  @visits.all().values().any(booked => {
+    booked.date > today and current.includes(booked.date) and new?.includes(booked.date) != true
+  })
+}
+
 pub const database = saved_state.Database<State>.new()
 
 // The tour is planned inside a change, which these keep short.
@@ -73,6 +84,7 @@ pub State is saved_state.Stored {
       promises.are_kept(after, calendar.today(old tx.now))
         and (promises.firm_stops_kept(before, after, calendar.today(old tx.now))
           or promises.only_unreachable_dropped(before, after, calendar.today(old tx.now)))
+        and not promises.strands_visit(before, after.tour, calendar.today(old tx.now))
     }
 
     // A new table won't compile until it's listed here.
@@ -163,6 +175,10 @@ pub State is saved_state.Stored {
     tx.guard_rule(
       "only a road can take a firm visit off the itinerary",
       keeps_firm_stops or (not are_roads_unchanged and tour == before.tour),
+    )
+    tx.guard_rule(
+      "no visit after today is left outside the tour",
+      not before.would_strand_visit(tour, today),
     )
     tx.guard_rule(
       "each firm stop is a visit that was asked for",

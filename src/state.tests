@@ -329,3 +329,29 @@ test "a change to a road doesn't let a shorter tour lose a visit" {
     for day in [4, 5] { state.stops.remove(march(day)) }
   }) == "only a road can take a firm visit off the itinerary"
 }
+
+// Ann's visit on the 4th is blocked.
+fn cut_off() -> State {
+  var state = planned()
+  state.wash_out(("b", "c"), 3)
+  planning.replan(edit state, march(3))
+  state
+}
+
+fn State.end_tour_on(edit self, last: Int) {
+  @tour = Tour { base: "a", first_day: march(2), last_day: march(last), daily_minutes: 120 }
+  planning.replan(edit self, march(3))
+}
+
+test "a shorter tour can't leave out a blocked visit" {
+  expect broken_from(cut_off(), :planner, state => state.end_tour_on(4)) == ""
+  expect broken_from(cut_off(), :planner, state => state.end_tour_on(3))
+    == "no visit after today is left outside the tour"
+}
+
+test "a visit that was saved outside the tour doesn't stand in the way of a change to it" {
+  var before = cut_off()
+  before.end_tour_on(3)
+  tour = Tour { base: "a", first_day: march(2), last_day: march(each(3, 4)), daily_minutes: 100 }
+  expect broken_from(before, :planner, state => planning.set_tour(edit state, tour, march(3))) == ""
+}
