@@ -661,6 +661,94 @@ test "the tour's dates can't leave out a blocked visit" with scenarios {
   })
 }
 
+fn report(crew: TestClient, body: Str) {
+  expect crew.put("/roads/a/b/washout", body).status() == 200
+}
+
+const across_in_b = `{"already_crossed":true,"halt_at":"b"}`
+
+test "a corrected report brings back the show that the crew gave" with scenarios {
+  with_server(() => {
+    (_, _, crew) = set_up_fairs([(2, 500), (5, 300)])
+    wait(day)
+    expect stops(crew).starts_with("b* ")
+    report(crew, "\{}")
+    expect stops(crew).starts_with("a ")
+    if each(false, true) {
+      kill()
+      start([])
+    }
+
+    report(crew, across_in_b)
+    expect stops(crew) == "b* b b b b b b b b b"
+    expect crew.get("/itinerary").json_at("stops.0")
+      == `{"date":"2027-03-02","village":"b","name":"b","purpose":"suggested","audience":500,"route":["a","b"],"minutes":60}`
+  })
+}
+
+test "a show that's brought back frees the village whose show had replaced it" with scenarios {
+  with_server(() => {
+    (_, _, crew) = set_up_fairs([(2, 500), (5, 300)], in_a: [(2, 100), (6, 80)])
+    wait(day)
+    report(crew, "\{}")
+    expect stops(crew).starts_with("a* ")
+    report(crew, across_in_b)
+    expect crew.delete("/roads/a/b/washout").status() == 200
+    expect stops(crew) == "b* b b b a* a a a a a"
+
+    // That one was taken off by a report too.
+    report(crew, `{"halt_at":"a"}`)
+    expect stops(crew) == "a* a a a a a a a a a"
+    report(crew, across_in_b)
+    expect stops(crew) == "b* b b b b b b b b b"
+  })
+}
+
+test "a show isn't brought back while a visit that was booked since is too near" with scenarios {
+  with_server(() => {
+    (_, ann, crew) = set_up_fairs([(2, 500), (5, 300)])
+    wait(day)
+    report(crew, `{"through":"2027-03-03"}`)
+    id = booked(ann, "b", 5).text_at("id")
+    correction = `{"through":"2027-03-03","already_crossed":true,"halt_at":"b"}`
+    report(crew, correction)
+    expect stops(crew) == "b b b b! b b b b b b" and status_of(ann, id) == "confirmed"
+
+    expect ann.delete("/visits/{id}").status() == 204
+    report(crew, correction)
+    expect stops(crew) == "b* b b b b b b b b b"
+  })
+}
+
+test "a show that's brought back has the crowd as it now is, and needs one" with scenarios {
+  with_server(() => {
+    (planner, _, crew) = set_up_fairs([(2, 500)])
+    wait(day)
+    report(crew, "\{}")
+    (fair_day, purpose, audience) = each((2, "suggested", 700), (3, "halt", 0))
+    expect put_fairs(planner, "b", [(fair_day, 700)]).status() == 200
+    report(crew, across_in_b)
+    shown = crew.get("/itinerary")
+    expect shown.text_at("stops.0.village") == "b" and shown.text_at("stops.0.purpose") == purpose
+    expect shown.int_at("stops.0.audience") == audience
+  })
+}
+
+test "the crew's halt has no show if none was taken off there today" with scenarios {
+  with_server(() => {
+    (_, _, crew) = set_up_fairs([(2, 500), (3, 9), (5, 300)], in_a: [(2, 100), (6, 80)])
+    wait(day)
+    report(crew, `{"halt_at":"a"}`)
+    expect stops(crew).starts_with("a ")
+
+    // The show in b was yesterday's.
+    wait(day)
+    expect crew.delete("/roads/a/b/washout").status() == 200
+    report(crew, across_in_b)
+    expect stops(crew).starts_with("a b ")
+  })
+}
+
 fn book_once(client: TestClient, i: Int) -> Reply {
   book(client.with_header("idempotency-key", "key-{i}"), ["b", "c"][i], 3 + i)
 }
