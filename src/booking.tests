@@ -50,6 +50,10 @@ data Model {
   roads: Map<(Int, Int), ModelRoad> = Map(),  // The lower place is first.
   waiting: List<Int> = List.filled(places, 2),
   visits: List<Booked> = [],
+
+  // The crew may have given any suggested show that was the stop on its own day. Each is a day and
+  // a place.
+  maybe_given: Set<(Int, Int)> = Set(),
 }
 
 // Each village lacks a market on one day of the week.
@@ -180,8 +184,24 @@ fn Model.answer(self, state: State, new: Booked) -> Text {
 // Returns the visit that's booked for today, unless its show would now be too soon.
 fn Model.todays_visit(self, state: State) -> Booked? {
   booked = try @visits.first_where(it => it.day == @today)
-  others = @fixed_shows(state, booked.place).filter(day => day != @today)
-  if others.any(day => (day - @today).abs() <= @waiting[booked.place]) { none } else { booked }
+  if @is_too_soon_today(state, booked.place) { none } else { booked }
+}
+
+fn Model.is_too_soon_today(self, state: State, place: Int) -> Bool {
+  @fixed_shows(state, place).any(day => 0 < (day - @today).abs() <= @waiting[place])
+}
+
+// Returns what today's stop has to be once the crew says that they're in this place.
+fn Model.purpose_of_halt(self, before: State, place: Int) -> tour.Purpose {
+  is_unmoved = place == place_on(before, @today)
+  may_be_given = @maybe_given.has((@today, place))
+  if is_unmoved and (stop_on(before, @today).has_show() or not may_be_given) {
+    return stop_on(before, @today).purpose
+  }
+
+  if @todays_visit(before)?.place == place { return :firm }
+  fits = has_market(place, @today) and not @is_too_soon_today(before, place)
+  if may_be_given and fits { :suggested } else { :halt }
 }
 
 fn Model.has_begun(self, state: State, booked: Booked) -> Bool {
@@ -373,13 +393,13 @@ fn Model.wash_out(edit self, edit state: State, way: Way, drawn: DrawnReport, id
     }
   }
 
-  if drawn.halt_at is some(place) and place != place_on(before, @today) {
-    purpose = if @todays_visit(state)?.place == place { tour.Purpose.firm } else { :halt }
+  if drawn.halt_at is some(place) {
+    purpose = @purpose_of_halt(before, place)
     expect place_on(state, @today) == place and stop_on(state, @today).purpose == purpose
     return @today + 1
   }
 
-  if drawn.halt_at is none and not @can_reach_todays_stop(before) { return @today }
+  if not @can_reach_todays_stop(before) { return @today }
   @check_todays_stop_kept(before, state)
   @today + 1
 }
@@ -403,6 +423,10 @@ fn Model.set_waiting(edit self, edit state: State, place: Int, days: Int) {
 
 fn Model.act(edit self, edit state: State, action: Action, id: Str) {
   (before, was_confirmed) = (copy state, @confirmed(state))
+  if @is_on_tour(@today) and stop_on(state, @today).purpose is :suggested {
+    @maybe_given.add((@today, place_on(state, @today)))
+  }
+
   var first_open = @today + 1
   match action {
     :book(place, day) => @book(edit state, Booked { id, place, day })
@@ -478,10 +502,10 @@ fn Model.check_stops(self, state: State) {
 
 // Each show has its day's crowd, and the van halts only if no show would fit on that day.
 fn Model.check_crowds(self, state: State) {
-  for day in max(@today + 1, @tour.first)..=@tour.last {
+  for day in max(@today, @tour.first)..=@tour.last {
     stop = stop_on(state, day)
     expect stop.audience == if stop.purpose is :halt { 0 } else { crowd(place_on(state, day), day) }
-    if stop.purpose is not :halt { continue }
+    if stop.purpose is not :halt or day == @today { continue }
     for place in 0..places {
       held = shows_in(state, place) + @visits.filter(it => it.place == place).map(it => it.day)
       fits = has_market(place, day)
@@ -552,4 +576,17 @@ test "and those with many reports on one day" (
   })
 
   run_history([Action.change_tour(6, 3)] + roads + bookings + [:sleep, :sleep] + day)
+}
+
+// Each report may take today's show off or name its village, and something else happens between.
+test "and those in which the crew keeps changing where they are" (
+  rounds: [(Way, Place, Place, Day, Action); 6],
+) {
+  var actions = List.filled_by(6, way => Action.set_road(way, 0, none)) + [:sleep, :sleep]
+  for (way, halt_at, wanted, day, other) in rounds {
+    drawn = DrawnReport { days: 1, already_crossed: true, halt_at }
+    actions.append([:wash_out(way, drawn), :reopen(way), :book(wanted, day), other])
+  }
+
+  run_history(actions)
 }
