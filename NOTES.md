@@ -21,7 +21,8 @@ None.
 7. A confirmed visit is blocked only by a change to a road or a washout report, and only if the van
    can no longer make it along with the confirmed visits that stay, or the crew halts elsewhere on
    its day.
-8. Today's stop changes only by a washout report that puts it out of reach, or names another halt.
+8. Today's stop changes only by a washout report that puts it out of reach, names another halt, or
+   brings back a suggested show that an earlier report took off today.
 9. An accepted request is on the itinerary, and a visit never changes once the van has set out for it.
 10. A show is suggested only on a market or fair day, and gives that day's largest estimate.
 11. Once a road has washed out behind the van, today's route changes only if the crew names a halt.
@@ -56,6 +57,9 @@ None.
   planner's edit that breaks that route gets `needed_today`.
 - A visit that's blocked for today comes back only if today's stop is chosen again, or the crew halts
   in its village, and only if its show wouldn't be too soon.
+- A suggested show that `halt_at` brings back counts toward its waiting period. It's too soon if it's
+  too near a past show or a visit after today, even a blocked one. A later report can still bring it
+  back once nothing is in its way.
 - A road has one washout. A second report replaces its end, and keeps its start unless it gives
   `already_crossed`.
 - A change to a road is accepted even if it blocks visits. A change to the tour that would block one

@@ -60,7 +60,10 @@ Bodies are JSON. A planner may do all that the crew may.
 A washout closes the road from today. Its report may give `through` (the last day that it's closed),
 `halt_at` (where the crew is stuck for the night) and `already_crossed`. Send that last one as true
 if the van got over the road today, or today's stop may be replaced. A second report can correct it.
+If its `halt_at` names a village whose suggested show an earlier report took off today's itinerary,
+that show is back. Today is a halt there instead if the show would now be too soon, or has no crowd.
 A day can be corrected only until midnight in India, after which its stop is taken to have happened.
+
 Where the service can't tell where the van is, a report without `halt_at` gets 409 `halt_needed`.
 That's when the van has crossed a road that isn't on today's route, or has a washout both behind it
 and ahead of it.
@@ -101,8 +104,9 @@ tour, the map, a stop or a visit. A change that touches none of those, such as a
 
 **Checked on every change, by checks that are only tested**
 - Only a change to a road can block a visit.
-- Only a washout report changes today's stop, and only if the crew names another halt or the stop
-  is out of reach. It's proved that a stop that's judged out of reach really is.
+- Only a washout report changes today's stop, and only if the stop is out of reach, or the crew names
+  another halt or a show that was taken off. It's proved that a stop that's judged out of reach
+  really is.
 - With a washout behind the van, today's route changes only if the crew names a halt.
 - Only a planner changes the map or the tour, or proposes a date.
 
@@ -117,8 +121,9 @@ nothing more, is only tested.
 - A request, a move, a proposal, a planner's edit or a washout report is accepted exactly when the
   rules allow it, whatever stops were suggested after today, and gets the right refusal if not. A
   closed road blocks as few confirmed visits as it can, and they come back when NOTES.md says. Unless
-  the crew names a halt, today's route agrees with what they say they've crossed. Generated histories
-  compare all of that with a plain model, on four villages.
+  the crew names a halt, today's route agrees with what they say they've crossed. A show that was
+  taken off comes back when they name its village. Generated histories compare all of that with a
+  plain model, on four villages.
 - Other distributors' visits show no more than rule 6 in NOTES.md allows. Some scenes are played
   twice, with only a rival's visit changed, and every reply is compared. Timing isn't.
 - The van halts only when no show would fit, and draws good crowds. On eight-day tours of up to 20

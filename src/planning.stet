@@ -8,7 +8,7 @@ import ./refusal { Refusal }
 import ./road
 import ./search { Day, Firm, Problem }
 import ./state { State }
-import ./tour { max_days, Stop, Tour }
+import ./tour { max_days, Purpose, Stop, Tour }
 import ./waiting
 
 // Starts a tour, or changes the current one.
@@ -74,22 +74,13 @@ pub fn replan_with_today(edit state: State, today: Date) {
   plan_from(edit state, atlas, tour, today, first, promised)
 }
 
-// Ends today in this village, and plans the rest from there. If today's show or today's blocked
-// visit is there, it goes ahead.
+// Ends today in this village, and plans the rest from there.
 pub fn halt_today(edit state: State, village: Str, today: Date) {
   if not state.villages.has(village) { fail error.not_found("that isn't a known village") }
   tour = state.tour else fail not_on_tour()
   if not tour.includes(today) { fail not_on_tour() }
 
-  planned = state.stops.get(today) else panic("each day of a tour has a stop")
-  purpose = if planned.village == village {
-    planned.purpose
-  } else if waiting.todays_visit(state, today) == village {
-    :firm
-  } else {
-    :halt
-  }
-
+  purpose = purpose_of_halt(state, village, today)
   atlas = Atlas(state, tour)
   from = atlas.number(start_of(state, tour, today))
   stop = atlas.stop(today, from, atlas.number(village), purpose)
@@ -97,6 +88,19 @@ pub fn halt_today(edit state: State, village: Str, today: Date) {
 
   state.stops.put(today, stop)
   plan_from(edit state, atlas, tour, today, calendar.next_day(today), promised_dates(state, today))
+}
+
+// Today's show goes ahead if it's in this village. Otherwise today's blocked visit comes back, or
+// else a suggested show that an earlier report took off.
+fn purpose_of_halt(state: State, id: Str, today: Date) -> Purpose {
+  planned = state.stops.get(today) else panic("each day of a tour has a stop")
+  brings_show_back = state.taken_off.get(id) == today
+    and state.village(id).audience_on(today) > 0
+    and not waiting.is_too_soon_today(state, id, today)
+
+  if planned.village == id and not brings_show_back { return planned.purpose }
+  if waiting.todays_visit(state, today) == id { return :firm }
+  if brings_show_back { :suggested } else { :halt }
 }
 
 pub fn halt_needed() -> error.Error {

@@ -19,6 +19,9 @@ pub type State {
   pub stops: store.Table<Date, Stop> = store.Table(),  // of this tour and all earlier ones
   pub visits: store.Table<Text, Visit, store.InMemory, VisitIndexes> = store.Table(),
   pub proposals: store.Table<Text, Date> = store.Table(),  // a planner's new date, by visit
+
+  // By village, the latest day on which a washout report took its suggested show off that day.
+  pub taken_off: store.Table<Text, Date> = store.Table(),
 }
 
 pub State is store.Tables
@@ -88,7 +91,7 @@ pub State is saved_state.Stored {
     }
 
     // A new table won't compile until it's listed here.
-    State { villages, roads, tour, stops, visits, proposals } = after
+    State { villages, roads, tour, stops, visits, proposals, taken_off } = after
 
     is_planner = access.role_of(tx.role) is :planner
     is_crew = access.role_of(tx.role) is :crew
@@ -158,9 +161,22 @@ pub State is saved_state.Stored {
     is_crews_halt = crew_named_it
       and current?.purpose is some(:halt | :firm)
       and current?.village != planned?.village
+    is_brought_back = crew_named_it
+      and current is some(show)
+      and show.has_show()
+      and before.taken_off.get(show.village) == today
     tx.guard_rule(
       "today's stop gives way only if it's out of reach, or the crew halts elsewhere",
-      keeps_todays_stop or is_crews_halt or reach.is_todays_stop_cut_off(before, after, today),
+      keeps_todays_stop
+        or is_crews_halt
+        or is_brought_back
+        or reach.is_todays_stop_cut_off(before, after, today),
+    )
+    tx.guard_rule(
+      "only today's suggested show is noted as taken off",
+      taken_off.all_changes(before.taken_off, (id, _, date) => {
+        date == today and planned?.village == id and planned?.purpose == :suggested
+      }),
     )
     tx.guard_rule(
       "with a washout behind the van, only the crew changes today's route",

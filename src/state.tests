@@ -265,6 +265,25 @@ test "a washout elsewhere changes today's stop only to the halt that the crew na
   }) == rule
 }
 
+test "the crew's halt is a suggested show only if that was taken off today" {
+  var before = planned()
+  before.stay_in("a", from: 3)
+  rule = "today's stop gives way only if it's out of reach, or the crew halts elsewhere"
+  reports: List<(Int, Text?, Text)> = [(3, "b", ""), (2, "b", rule), (3, none, rule)]
+  for (taken_off_on, halt_at, expected) in reports {
+    before.taken_off.put("b", march(taken_off_on))
+    expect broken_from(before, :crew, state => {
+      state.wash_out(("a", "b"), 4, halt_at)
+      state.stops = planned().stops
+    }) == expected
+  }
+
+  for (id, day) in [("a", 3), ("b", 4)] {
+    expect broken_by(:crew, state => state.taken_off.put(id, march(day)))
+      == "only today's suggested show is noted as taken off"
+  }
+}
+
 test "with a washout behind the van, today's route changes only if the crew names a halt" {
   var before = planned()
   before.roads.put(("a", "c"), Road { minutes: 60 })

@@ -30,6 +30,11 @@ pub fn check(state: State, id: Str, today: Date) {
 // may be, as a blocked visit stops holding its waiting period when its day comes.
 pub fn todays_visit(state: State, today: Date) -> Text? {
   id = (try state.visit_on(today)).village
-  others = fixed_shows(state, today, today).get(id) else return id
-  if others.any(other => state.village(id).is_too_soon(other, today)) { none } else { id }
+  if is_too_soon_today(state, id, today) { none } else { id }
+}
+
+// Returns whether a show in this village today would be too near one of its fixed shows.
+pub fn is_too_soon_today(state: State, id: Str, today: Date) -> Bool {
+  others = fixed_shows(state, today, today).get(id) else return false
+  others.any(other => state.village(id).is_too_soon(other, today))
 }

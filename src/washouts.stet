@@ -34,12 +34,20 @@ pub fn report(edit state: State, ends: (Text, Text), new: Report, report_id: Str
 
   washed_out.washout = Washout { from, through: new.through, report_id, halt_at: new.halt_at }
   state.roads.put(ends, washed_out)
+  planned = state.stops.get(today)
   if new.halt_at is some(village) {
     planning.halt_today(edit state, village, today)
-  } else if new.already_crossed == true and state.stops.get(today)?.takes(ends) == false {
+  } else if new.already_crossed == true and planned?.takes(ends) == false {
     fail planning.halt_needed()  // The van has left its route.
   } else {
     planning.replan_with_today(edit state, today)
+  }
+
+  // The crew may have given that show already, and say so in a later report.
+  if planned is some(show)
+      and show.purpose is :suggested
+      and state.stops.get(today)?.village != show.village {
+    state.taken_off.put(show.village, today)
   }
 }
 
