@@ -749,6 +749,68 @@ test "the crew's halt has no show if none was taken off there today" with scenar
   })
 }
 
+// Ann's visit to b on the 3rd is blocked, and b has another fair on this day.
+fn block_visit(later_fair: Int) -> (TestClient, Text) {
+  (_, ann, crew) = set_up_fairs([(3, 500), (later_fair, 300)])
+  id = booked(ann, "b", 3).text_at("id")
+  report(crew, `{"through":"2027-03-04"}`)
+  expect status_of(crew, id) == "blocked"
+  (crew, id)
+}
+
+test "a missed visit's village gets its show without anyone making a change" with scenarios {
+  with_server(() => {
+    (crew, id) = block_visit(10)
+    (days, is_stopped) = (each(3, 5), each(false, true))
+    if is_stopped { kill() }
+    wait(days * day)
+    if is_stopped { start([]) }
+
+    expect stops(crew) == "a a a a a a a a b* b" and status_of(crew, id) == "missed"
+    expect crew.get("/itinerary?from=2027-03-10").int_at("stops.0.audience") == 300
+  })
+}
+
+test "a blocked visit that comes back still keeps its village's later fair from a show"
+    with scenarios {
+  with_server(() => {
+    (crew, id) = block_visit(10)
+    wait(day)
+    expect crew.delete("/roads/a/b/washout").status() == 200
+    expect status_of(crew, id) == "confirmed"
+    wait(4 * day)
+    expect stops(crew) == "a b! b b b b b b b b" and status_of(crew, id) == "done"
+  })
+}
+
+test "a fair on the day after a missed visit gets its show" with scenarios {
+  with_server(() => {
+    (crew, _) = block_visit(4)
+    report(crew, `{"through":"2027-03-03"}`)
+    wait(3 * day)
+    expect stops(crew) == "a a b* b b b b b b b"
+  })
+}
+
+test "today's visit holds nothing if the van passes it up for a confirmed one" with scenarios {
+  with_server(() => {
+    (planner, ann, crew) = set_up_fairs([(2, 500), (10, 300)], in_a: [(2, 100)])
+    for (id, fair_day) in [("c", 2), ("d", 3)] { _ = put_fairs(planner, id, [(fair_day, 200)]) }
+    for ends in ["a/c", "a/d", "c/d"] { _ = put_road(planner, ends, 120) }
+    id = booked(ann, "b", 2).text_at("id")
+    report(crew, "\{}")
+    expect booked(ann, "d", 3).text_at("status") == "confirmed"
+    expect crew.delete("/roads/a/b/washout").status() == 200
+    wait(day)
+    expect stops(crew).starts_with("c* d! ")
+
+    // Today is chosen again. The van could get to b, but not from there to d by tomorrow.
+    expect crew.put("/roads/a/c/washout", `{"through":"2027-03-02"}`).status() == 200
+    expect stops(crew).starts_with("a* d! ") and status_of(ann, id) == "blocked"
+    expect crew.get("/itinerary?from=2027-03-10").text_at("stops.0.purpose") == "suggested"
+  })
+}
+
 fn book_once(client: TestClient, i: Int) -> Reply {
   book(client.with_header("idempotency-key", "key-{i}"), ["b", "c"][i], 3 + i)
 }
