@@ -27,6 +27,8 @@ None.
 10. A show is suggested only on a market or fair day, and gives that day's largest estimate.
 11. Once a road has washed out behind the van, today's route changes only if the crew names a halt.
 12. No change to the tour's dates takes a visit after today out of the tour, even a blocked one.
+13. The van halts after today only when no show would fit between the stops on either side, even if
+    days have passed without a change.
 
 ## Other rules
 - There's one van. Days are counted in Indian time, by the server's clock, which is trusted. If it's
@@ -39,8 +41,7 @@ None.
   holds.
 - The van drives in the morning of each stop, by the quickest open route, and stays the night.
   Passing through a village isn't a visit. A road is the same in both directions.
-- A firm request needs a market or a fair too. The van halts only on a day when no show would fit
-  between the stops on either side.
+- A firm request needs a market or a fair too.
 - A firm visit stands even if the planner later removes its market.
 - Suggested stops after today can change with any booking or edit.
 - Today's stop is fixed, since the van may be there already. So a request has to be for tomorrow or

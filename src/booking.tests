@@ -500,14 +500,15 @@ fn Model.check_stops(self, state: State) {
   }
 }
 
-// Each show has its day's crowd, and the van halts only if no show would fit on that day.
+// Each show has its day's crowd, and after today the van halts only if no show would fit. A blocked
+// visit is in a show's way only until its own day comes.
 fn Model.check_crowds(self, state: State) {
   for day in max(@today, @tour.first)..=@tour.last {
     stop = stop_on(state, day)
     expect stop.audience == if stop.purpose is :halt { 0 } else { crowd(place_on(state, day), day) }
     if stop.purpose is not :halt or day == @today { continue }
     for place in 0..places {
-      held = shows_in(state, place) + @visits.filter(it => it.place == place).map(it => it.day)
+      held = shows_in(state, place) + @fixed_shows(state, place)
       fits = has_market(place, day)
         and held.all(other => (day - other).abs() > @waiting[place])
         and @can_drive(@start_of(state, day), place, day)
@@ -589,4 +590,12 @@ test "and those in which the crew keeps changing where they are" (
   }
 
   run_history(actions)
+}
+
+// A washout may block the visit, and nothing changes after that. Long waiting periods make halts.
+test "and those in which days pass with a visit blocked" {
+  (place, day, way, days) = (each(1..places), each(2..7), each(0..3), each(0..4))
+  periods = List.filled_by(places, it => Action.set_waiting(it, 3))
+  washout = Action.wash_out(way, DrawnReport { days, already_crossed: none, halt_at: none })
+  run_history(periods + [:book(place, day), washout] + List.filled(8, Action.sleep))
 }

@@ -5,6 +5,7 @@ import server/store
 import ./access
 import ./audit
 import ./calendar
+import ./halts
 import ./promises
 import ./reach
 import ./road { Road, Washout }
@@ -214,5 +215,9 @@ pub State is saved_state.Stored {
       "a visit is blocked only if the van can't make it",
       keeps_firm_stops or reach.blocks_only_unreachable(before, after, today),
     )
+
+    // This one needs an itinerary that has passed the others.
+    if tx.broken_rule is not none { return }
+    tx.guard_rule("the van halts only if no show would fit", halts.are_all_needed(after, today))
   }
 }

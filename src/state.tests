@@ -374,3 +374,31 @@ test "a visit that was saved outside the tour doesn't stand in the way of a chan
   tour = Tour { base: "a", first_day: march(2), last_day: march(each(3, 4)), daily_minutes: 100 }
   expect broken_from(before, :planner, state => planning.set_tour(edit state, tour, march(3))) == ""
 }
+
+test "the van can't halt on a day when a show would fit" {
+  rule = "the van halts only if no show would fit"
+  expect broken_by(:planner, state => state.add_fair_in_a(1)) == rule
+
+  // It's too far from the night before, or too soon after the show on the 2nd.
+  expect broken_by(:planner, state => {
+    state.add_fair_in_a(1)
+    state.roads.put(("b", "c"), Road { minutes: 61 })
+    state.edit_stop(4, stop => stop.minutes = 61)
+  }) == ""
+
+  expect broken_by(:planner, state => {
+    state.add_fair_in_a(1)
+    expect state.villages.update("a", village => village.waiting_days = 3)
+  }) == ""
+}
+
+test "a blocked visit excuses a halt only until its day comes" {
+  for (day, expected) in [(4, ""), (3, "the van halts only if no show would fit")] {
+    var before = planned()
+    before.stay_in("b", from: 4)
+    before.visits.put("v", Visit { ..anns_visit(), date: march(day) })
+    expect broken_from(before, :planner, state => {
+      expect state.villages.update("c", village => village.name = "Chandpur")
+    }) == expected
+  }
+}

@@ -1,0 +1,51 @@
+// Checks for `State.rules` that the van halts after today only where no show would fit between the
+// stops on either side. Of the planning code, it uses only the road search.
+import time { Date }
+import ./atlas { Atlas }
+import ./audit
+import ./calendar
+import ./state { State }
+import ./tour { Tour }
+
+// The itinerary has to have passed the checks in audit.stet.
+pub fn are_all_needed(state: State, today: Date) -> Bool {
+  tour = state.tour else return true
+  (atlas, held) = (Atlas(state, tour), held_dates(state, today))
+  for date in tour.days_from(calendar.next_day(today)) {
+    if state.stops.get(date)?.purpose != :halt { continue }
+    for id in on_the_way(state, atlas, tour, date) {
+      village = atlas.villages[atlas.number(id)]
+      is_held = held.get(id) is some(dates) and dates.any(other => village.is_too_soon(other, date))
+      if not is_held and village.audience_on(date) > 0 { return false }
+    }
+  }
+
+  true
+}
+
+// Returns the dates of each village's shows, and of its visits that are still to come.
+fn held_dates(state: State, today: Date) -> Map<Text, List<Date>> {
+  var held = Map<Text, List<Date>>()
+  for row in state.stops.all() {
+    if row.value().has_show() { held.get_or_insert(row.value().village, []).push(row.key()) }
+  }
+
+  for booked in state.visits.all_by(it => it.date).after(today).values() {
+    held.get_or_insert(booked.village, []).push(booked.date)
+  }
+
+  held
+}
+
+// Returns the villages where this day could end without changing any other day's stop.
+fn on_the_way(state: State, atlas: Atlas, tour: Tour, date: Date) -> List<Text> {
+  from = audit.night_before(state, tour, date) else panic("each day of a tour has a stop")
+  ahead = atlas.minutes_from(Set.of([from]), date).keys()
+  if date == tour.last_day { return ahead }
+
+  // A road is the same in both directions.
+  next_day = calendar.next_day(date)
+  next = state.stops.get(next_day) else panic("each day of a tour has a stop")
+  before_next = atlas.minutes_from(Set.of([copy next.village]), next_day)
+  ahead.filter(id => before_next.has(id))
+}
