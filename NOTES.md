@@ -43,7 +43,9 @@ None.
   Passing through a village isn't a visit. A road is the same in both directions.
 - A firm request needs a market or a fair too.
 - A firm visit stands even if the planner later removes its market.
-- Suggested stops after today can change with any booking or edit.
+- Suggested stops after today can change with any booking or edit, and when a blocked visit's day
+  comes. That's at midnight, or at the next start if the server was stopped. Today's stop stays even
+  then, so a server that's down for all of that day can leave a halt on the day that it comes back.
 - Today's stop is fixed, since the van may be there already. So a request has to be for tomorrow or
   later, today's show counts toward its village's waiting period even if it was only suggested, and
   a visit can't be moved or canceled once the van has set out for it (`begun`).
@@ -68,8 +70,9 @@ None.
   break (`too_soon`).
 - A change that would break rule 12 gets `loses_visit` too. A visit that's already outside the tour,
   in saved data, doesn't stand in its way.
-- A blocked visit holds its date and its waiting period against other requests until its day comes,
-  and never displaces a confirmed one. A missed visit holds nothing, and can still be moved.
+- A blocked visit holds its date and its waiting period against other requests and suggested shows
+  until its day comes, and never displaces a confirmed one. A missed visit holds nothing, and can
+  still be moved.
 - A proposed date has to be possible when it's proposed, but isn't held.
 - A tour has to begin after today, but may be any time ahead. While it's under way its base and
   first day are fixed (`under_way`), and its last day can move. The next tour may start from any

@@ -421,6 +421,17 @@ fn Model.set_waiting(edit self, edit state: State, place: Int, days: Int) {
   if not has_clash { @waiting[place] = days }
 }
 
+// The server's change at midnight has no caller. It leaves the plan alone unless a visit is blocked
+// for the new day.
+fn Model.sleep(edit self, edit state: State) {
+  @today = min(@today + 1, last_day)
+  stops = state.stops.all().to_list()
+  expect @change(edit state, :newcomer, it => planning.catch_up(edit it, march(@today))) == ""
+  if state.is_firm_on(march(@today)) or not @visits.any(booked => booked.day == @today) {
+    expect state.stops.all().to_list() == stops
+  }
+}
+
 fn Model.act(edit self, edit state: State, action: Action, id: Str) {
   (before, was_confirmed) = (copy state, @confirmed(state))
   if @is_on_tour(@today) and stop_on(state, @today).purpose is :suggested {
@@ -443,7 +454,7 @@ fn Model.act(edit self, edit state: State, action: Action, id: Str) {
     :wash_out(way, drawn) => first_open = @wash_out(edit state, way, drawn, id)
     :reopen(way) => @reopen(edit state, way)
     :set_waiting(place, days) => @set_waiting(edit state, place, days)
-    :sleep => @today = min(@today + 1, last_day)
+    :sleep => @sleep(edit state)
   }
 
   if action is not :wash_out(_, _) { @check_todays_stop_kept(before, state) }

@@ -1,9 +1,14 @@
 // Days as the crew counts them.
 import json { Json }
 import time { Date }
+import zone { Zone }
 
 // India keeps this one offset from UTC all year.
 const india_offset = 330m
+
+pub fn india() -> Zone {
+  Zone.from_changes(zone.Offset { seconds: india_offset.seconds(), name: "IST" }, [])
+}
 
 pub fn today(now: Moment) -> Date { time.date(now + india_offset) }
 

@@ -7,28 +7,39 @@ import system
 import server/auth
 import server/config
 import server/http
+import server/jobs
 import server/members
-import server/saved_state
+import server/rules
+import server/saved_state { Tx }
 import ./access { Role }
 import ./api/accounts
 import ./api/itinerary
 import ./api/roads
 import ./api/villages
 import ./api/visits
-import ./state { database }
+import ./calendar
+import ./planning
+import ./state { database, State }
+
+// Planning the tour takes a few seconds on the slowest map.
+const planning_cpu = 30s
 
 fn add_routes(edit router: http.Router<Text>) {
   accounts.add_routes(edit router)
 
-  // These plan the tour again, which takes a few seconds on the slowest map.
-  router.with(http.Options { cpu: 30s }, group => {
+  router.with(http.Options { cpu: planning_cpu }, group => {
     villages.add_routes(edit group)
     roads.add_routes(edit group)
     itinerary.add_routes(edit group)
     visits.add_routes(edit group)
   })
 
+  router.background(() => jobs.daily(database, "catch up", calendar.india(), catch_up))
   router.health("/healthz", () => true)
+}
+
+fn catch_up(edit state: State, edit tx: Tx) {
+  planning.catch_up(edit state, calendar.today(tx.now))
 }
 
 fn sign_in(request: http.SignInRequest) -> auth.SignIn<Text> {
@@ -43,6 +54,7 @@ fn main() {
   http_config = http.Config {
     max_body: 65_536,
     logged_params: ["id", "one", "other"],
+    max_background_slice: planning_cpu,
     staff_role: Role.planner.rank,
   }
 
@@ -55,6 +67,12 @@ fn main() {
       database,
       role: Role.planner.rank,
     )
+
+    // Days may have passed while the server was stopped. A full disk mustn't keep it from starting.
+    database.change(rules.no_caller(), catch_up) catch e {
+      Log.line("couldn't bring the itinerary up to date: {e}")
+    }
+
     cores.each(config.core_count(port), _ => {
       http.serve(
         host,

@@ -5,7 +5,8 @@ import tasks
 import server/access_test { Customer }
 import server/request_search
 import server/scenarios {
-  Reply, TestClient, anonymous, as_user, day, kill, move_clock, start, wait,
+  Reply, TestClient, anonymous, as_user, becomes_true, day, kill, move_clock, set_disk_fault, start,
+  wait,
 }
 import server/two_worlds
 import ./helpers { march }
@@ -768,6 +769,20 @@ test "a missed visit's village gets its show without anyone making a change" wit
 
     expect stops(crew) == "a a a a a a a a b* b" and status_of(crew, id) == "missed"
     expect crew.get("/itinerary?from=2027-03-10").int_at("stops.0.audience") == 300
+  })
+}
+
+test "the server starts on a full disk, and catches up once there's room" with scenarios {
+  with_server(() => {
+    (crew, _) = block_visit(10)
+    kill()
+    wait(3 * day)
+    set_disk_fault(:full)
+    start([])
+    expect stops(crew) == "a a a a a a a a a a"
+
+    set_disk_fault(:ok)
+    expect becomes_true(2m, () => stops(crew) == "a a a a a a a a b* b")
   })
 }
 

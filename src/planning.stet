@@ -1,5 +1,5 @@
 // Keeps the itinerary in step with the rest of the state. Every change that could affect it ends
-// with `replan`, and is refused if that fails.
+// with `replan`, and is refused if that fails. The passing of a day needs `catch_up`.
 import error
 import time { Date }
 import ./atlas { Atlas }
@@ -72,6 +72,18 @@ pub fn replan_with_today(edit state: State, today: Date) {
   if is_cut_off and state.has_washout_behind(today) { fail halt_needed() }
   first = if is_cut_off { today } else { calendar.next_day(today) }
   plan_from(edit state, atlas, tour, today, first, promised)
+
+  // If today's visit was left out, it has held its waiting period for nothing.
+  catch_up(edit state, today)
+}
+
+// A blocked visit stops holding its waiting period when its day comes. If that has happened since
+// the tour was planned, this plans it again, as shows may now fit in that village.
+pub fn catch_up(edit state: State, today: Date) {
+  dates = state.visits.all_by(it => it.date).through(today).map(row => row.value().date)
+  if dates.any(date => date >= (state.planned_from else date) and not state.is_firm_on(date)) {
+    replan(edit state, today)
+  }
 }
 
 // Ends today in this village, and plans the rest from there.
@@ -166,6 +178,7 @@ fn plan_from(
   // The claim isn't proved if the walk is narrowed with `from` instead.
   for date in state.stops.all().keys().filter(date => date >= first) { state.stops.remove(date) }
   for index, date in dates { state.stops.put(date, planned[index]) }
+  state.planned_from = first
 }
 
 spec fn agree_before(one: State, other: State, first: Date) -> Bool {

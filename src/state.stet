@@ -23,6 +23,10 @@ pub type State {
 
   // By village, the latest day on which a washout report took its suggested show off that day.
   pub taken_off: store.Table<Text, Date> = store.Table(),
+
+  // The first day that was open in the latest planning. Visits from then on held their waiting
+  // periods. It's none in data from before this was kept.
+  pub planned_from: Date? = none,
 }
 
 pub State is store.Tables
@@ -82,6 +86,7 @@ fn changes_plan(before: State, after: State) -> Bool {
 
 pub State is saved_state.Stored {
   keeps_members = true
+  keeps_jobs = true
 
   fn rules(before: State, after: State, edit tx: Tx) {
     claim if tx.broken_rule is none and changes_plan(before, after) {
@@ -92,7 +97,7 @@ pub State is saved_state.Stored {
     }
 
     // A new table won't compile until it's listed here.
-    State { villages, roads, tour, stops, visits, proposals, taken_off } = after
+    State { villages, roads, tour, stops, visits, proposals, taken_off, planned_from: _ } = after
 
     is_planner = access.role_of(tx.role) is :planner
     is_crew = access.role_of(tx.role) is :crew

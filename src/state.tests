@@ -402,3 +402,14 @@ test "a blocked visit excuses a halt only until its day comes" {
     }) == expected
   }
 }
+
+test "data from an earlier release catches up with a visit that was missed long ago" {
+  var before = planned()
+  before.stay_in("b", from: 4)
+  before.visits.put("v", Visit { ..anns_visit(), date: march(2) })
+  before.planned_from = none
+  expect broken_from(before, :newcomer, state => {
+    planning.catch_up(edit state, march(3))
+    expect state.stops.get(march(4))?.purpose == :suggested
+  }) == ""
+}
