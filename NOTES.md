@@ -1,7 +1,10 @@
 # Notes
 
 ## Open questions about the spec
-None.
+- **What if the show that a mistaken report took off was a firm visit, and its distributor cancels or
+  moves it before the crew corrects that?** Only a suggested show is remembered, so the crew's
+  `halt_at` then makes a halt, and the village may get another show within its waiting period.
+  Remembering firm shows too would mend that, but would turn a canceled visit into a suggested show.
 
 ## Rules that must always hold
 1. The crew is never sent farther in a day than they may drive, or along a closed road.

@@ -3,7 +3,8 @@
 An HTTP service that books a demonstration van into villages on their market days, and fills the
 dates between firm visits with a tour that the van can drive. A planner enters the map, distributors
 request firm visits, and the crew reads the itinerary and reports washouts. Every change plans the
-rest of the tour again. NOTES.md has the finer rules.
+rest of the tour again, and so does the coming of a blocked visit's day. NOTES.md has an open
+question and the finer rules.
 
 ## Running it
 
@@ -94,10 +95,11 @@ spells out, and goes on keeping the first five as the days go by.
 - Each remaining firm stop is in the village that a distributor asked for on that date.
 - Each remaining show gives its day's largest estimate, and after today none is suggested without a
   crowd.
+- No visit after today that was within the tour's dates is left outside them, even a blocked one.
 - A visit after today leaves the itinerary only if no drivable tour from tonight's stop makes it
   along with the confirmed visits that stay.
 
-The first five checks are also proved to pass every itinerary that keeps their promises. These parts
+The first six checks are also proved to pass every itinerary that keeps their promises. These parts
 are only tested: that the planning code always finds such an itinerary, that the last check doesn't
 refuse a fair change, which day and weekday it is in India, and noticing that a change touched the
 tour, the map, a stop or a visit. A change that touches none of those, such as a login, skips them.
@@ -108,6 +110,7 @@ tour, the map, a stop or a visit. A change that touches none of those, such as a
   another halt or a show that was taken off. It's proved that a stop that's judged out of reach
   really is.
 - With a washout behind the van, today's route changes only if the crew names a halt.
+- The van halts after today only when no show would fit between the stops on either side.
 - Only a planner changes the map or the tour, or proposes a date.
 
 **Proved about what a distributor is sent.** That each route passes on the real caller, and sends
@@ -126,8 +129,9 @@ nothing more, is only tested.
   plain model, on four villages.
 - Other distributors' visits show no more than rule 6 in NOTES.md allows. Some scenes are played
   twice, with only a rival's visit changed, and every reply is compared. Timing isn't.
-- The van halts only when no show would fit, and draws good crowds. On eight-day tours of up to 20
-  villages with no waiting periods, it draws the largest possible crowd. With waiting periods of up
-  to 3 days and up to 12 villages, it drew 99% of that over hundreds of tours, and at least 85% on
-  each. Longer tours and waiting periods haven't been compared.
+- No halt becomes needless as days pass without a change, whether the server was running or stopped.
+- The van draws good crowds. On eight-day tours of up to 20 villages with no waiting periods, it
+  draws the largest possible crowd. With waiting periods of up to 3 days and up to 12 villages, it
+  drew 99% of that over hundreds of tours, and at least 85% on each. Longer tours and waiting periods
+  haven't been compared.
 - Who may read what, requests at the same time, crashes, and the largest sizes.
