@@ -1,17 +1,20 @@
 # Notes
 
 ## Open questions about the spec
-- **What if the show that a mistaken report took off was a firm visit, and its distributor cancels or
-  moves it before the crew corrects that?** Only a suggested show is remembered, so the crew's
-  `halt_at` then makes a halt, and the village may get another show within its waiting period.
-  Remembering firm shows too would mend that, but would turn a canceled visit into a suggested show.
+- **Is it a rest if the crew sets out, meets a washout and turns back?** A report doesn't say how far
+  they drove, so a day that ends in last night's village with no show counts as one, as a corrected
+  `halt_at` needs. They may then work longer than the limit without a real day off. A planner can
+  fix a rest to make up for it.
+- **May today be work past the limit, or on a fixed rest, when a washout has its stop chosen again?**
+  The ticket binds only the days after today. For now it's work only if that lets the van keep more
+  visits or rests, and never for a crowd.
 
 ## Rules that must always hold
 1. The crew is never sent farther in a day than they may drive, or along a closed road.
 2. No village gets a second show within its waiting period.
 3. A firm visit is never moved or canceled by anyone but its distributor.
 4. A firm request is never refused for the sake of a suggested stop after today, and never accepted
-   at the cost of a confirmed visit.
+   at the cost of a confirmed visit or rest.
 5. The van has one stop for each day of the tour, and the days that have passed never change.
 6. A distributor never sees another distributor's visits. These show in only two ways:
    - A refusal says in fixed words that the date is held (`date_taken`), that the village has a show
@@ -22,21 +25,35 @@
    So someone who asks for many dates may work out where and when the van is booked, but never for
    whom.
 7. A confirmed visit is blocked only by a change to a road or a washout report, and only if the van
-   can no longer make it along with the confirmed visits that stay, or the crew halts elsewhere on
-   its day.
+   can no longer make it along with the confirmed visits that stay, the limit on work and a rest on
+   each fixed date, or the crew halts elsewhere on its day.
 8. Today's stop changes only by a washout report that puts it out of reach, names another halt, or
-   brings back a suggested show that an earlier report took off today.
+   brings back a show that an earlier report took off today.
 9. An accepted request is on the itinerary, and a visit never changes once the van has set out for it.
 10. A show is suggested only on a market or fair day, and gives that day's largest estimate.
 11. Once a road has washed out behind the van, today's route changes only if the crew names a halt.
 12. No change to the tour's dates takes a visit after today out of the tour, even a blocked one.
-13. The van halts after today only when no show would fit between the stops on either side, even if
-    days have passed without a change.
+13. The van halts after today only when no show would fit between the stops on either side without
+    breaking the limit on work or a fixed rest, even if days have passed without a change.
+14. After today, the crew is never planned to work past the limit, or on a fixed rest's date.
+15. A rest that the service chose after today never costs a firm visit that moving it would save.
+16. Only a planner fixes or removes a rest. An accepted one is on the itinerary as asked, and is
+    blocked only by a change to a road or a washout report.
 
 ## Other rules
 - There's one van. Days are counted in Indian time, by the server's clock, which is trusted. If it's
   set back by days, the next change plans those days again.
 - A halt isn't a visit, and doesn't count toward waiting periods.
+- Any halt with no driving is a rest, even on a tour with no limit. The drive to the next tour's base
+  isn't counted as work.
+- A `PUT /tour` without `max_work_days` lifts the limit. If the crew has already reached a new limit,
+  tomorrow is a rest, so a confirmed visit tomorrow makes that `loses_visit`.
+- A fixed rest with no village is confirmed wherever it's taken, and its replies have no `village`.
+  Any fixed rest shows as `blocked` on its own day if the crew's `halt_at` makes that a working day.
+- A refused `PUT /rests/:date` leaves the earlier rest for that date as it was. Asking again for a
+  blocked rest gets `unreachable`.
+- A new tour removes the fixed rests of the last one, so deleting one of those gets 404.
+- `date_taken` has the same words for a rest as for a visit, since a distributor can't list rests.
 - A waiting period of 7 means seven whole days between shows, so it rules out next week's market.
 - A visit that's cut off keeps its date and village, leaves the itinerary, and shows as `blocked`. It
   comes back by itself if the van can reach it again.
@@ -52,8 +69,9 @@
 - Today's stop is fixed, since the van may be there already. So a request has to be for tomorrow or
   later, today's show counts toward its village's waiting period even if it was only suggested, and
   a visit can't be moved or canceled once the van has set out for it (`begun`).
-- Today's suggested stop doesn't give way to a request. So it can be why one is `unreachable` or
-  `too_soon`, or why a reopened road doesn't bring a visit back.
+- Today's suggested stop doesn't give way to a request, and nor does today's rest. So either can be
+  why one is `unreachable`, or why a reopened road doesn't bring a visit back, and the show can be
+  why one is `too_soon`.
 - A planner's edit that would put today's stop out of reach is refused (`needed_today`).
 - A washout on today's route leads to a detour if one fits, and otherwise to another stop. Both are
   measured from last night's village, so a crew that has already driven far should give `halt_at`.
@@ -63,9 +81,9 @@
   planner's edit that breaks that route gets `needed_today`.
 - A visit that's blocked for today comes back only if today's stop is chosen again, or the crew halts
   in its village, and only if its show wouldn't be too soon.
-- A suggested show that `halt_at` brings back counts toward its waiting period. It's too soon if it's
-  too near a past show or a visit after today, even a blocked one. A later report can still bring it
-  back once nothing is in its way.
+- A show that `halt_at` brings back counts toward its waiting period. It's too soon if it's too near
+  a past show or a visit after today, even a blocked one. A later report can still bring it back once
+  nothing is in its way. A firm one comes back as `suggested` if its visit was canceled or moved.
 - A road has one washout. A second report replaces its end, and keeps its start unless it gives
   `already_crossed`.
 - A change to a road is accepted even if it blocks visits. A change to the tour that would block one
@@ -74,8 +92,8 @@
 - A change that would break rule 12 gets `loses_visit` too. A visit that's already outside the tour,
   in saved data, doesn't stand in its way.
 - A blocked visit holds its date and its waiting period against other requests and suggested shows
-  until its day comes, and never displaces a confirmed one. A missed visit holds nothing, and can
-  still be moved.
+  until its day comes, and never displaces a confirmed visit or rest. A missed visit holds nothing,
+  and can still be moved.
 - A proposed date has to be possible when it's proposed, but isn't held.
 - A tour has to begin after today, but may be any time ahead. While it's under way its base and
   first day are fixed (`under_way`), and its last day can move. The next tour may start from any
