@@ -51,8 +51,7 @@ data Model {
   waiting: List<Int> = List.filled(places, 2),
   visits: List<Booked> = [],
 
-  // The crew may have given any suggested show that was the stop on its own day. Each is a day and
-  // a place.
+  // The crew may have given any show that was the stop on its own day. Each is a day and a place.
   maybe_given: Set<(Int, Int)> = Set(),
 }
 
@@ -434,7 +433,7 @@ fn Model.sleep(edit self, edit state: State) {
 
 fn Model.act(edit self, edit state: State, action: Action, id: Str) {
   (before, was_confirmed) = (copy state, @confirmed(state))
-  if @is_on_tour(@today) and stop_on(state, @today).purpose is :suggested {
+  if @is_on_tour(@today) and stop_on(state, @today).purpose is not :halt {
     @maybe_given.add((@today, place_on(state, @today)))
   }
 
@@ -601,6 +600,20 @@ test "and those in which the crew keeps changing where they are" (
   }
 
   run_history(actions)
+}
+
+test "and those in which today's visit is canceled or moved between two reports" {
+  (place, wait) = (each(0..2), each(0..4))
+  between = each(Action.cancel(0), :move(0, 4), :move(0, 8), :reopen(0))
+  away = DrawnReport { days: 1, already_crossed: true, halt_at: 1 - place }
+  run_history([
+    :set_waiting(place, wait),
+    :book(place, 2),
+    :sleep,
+    :wash_out(0, away),
+    between,
+    :wash_out(0, DrawnReport { ..away, halt_at: place }),
+  ])
 }
 
 // A washout may block the visit, and nothing changes after that. Long waiting periods make halts.

@@ -750,6 +750,38 @@ test "the crew's halt has no show if none was taken off there today" with scenar
   })
 }
 
+// Roads of a whole day join a to b and b to c, and the tour is from the 2nd to the 6th. Returns the
+// planner, a distributor and the crew.
+fn set_up_five_days() -> (TestClient, TestClient, TestClient) {
+  planner = log_in_planner()
+  for id in ["a", "c"] {
+    expect put_fairs(planner, id, [], waiting_days: 0).status() == 200
+  }
+
+  expect put_fairs(planner, "b", five_fairs, waiting_days: 0).status() == 200
+  for ends in ["a/b", "b/c"] { expect put_road(planner, ends, 60).status() == 200 }
+  expect put_tour(planner, "a", 2, 6, minutes: 60).status() == 200
+  (planner, join_as(planner, "ann", "distributor"), join_as(planner, "raj", "crew"))
+}
+
+const five_fairs: List<(Int, Int)> = [(2, 100), (3, 500), (4, 200), (5, 400), (6, 50)]
+
+test "a firm show that was taken off comes back as suggested once its visit is canceled"
+    with scenarios {
+  with_server(() => {
+    (planner, ann, crew) = set_up_five_days()
+    expect put_fairs(planner, "b", five_fairs, waiting_days: 13).status() == 200
+    id = booked(ann, "b", 2).text_at("id")
+    wait(day)
+    report(crew, "\{}")
+    expect status_of(ann, id) == "blocked" and ann.delete("/visits/{id}").status() == 204
+
+    report(crew, across_in_b)
+    expect stops(crew) == "b* b b b b"
+    expect crew.get("/itinerary").int_at("stops.0.audience") == 100
+  })
+}
+
 // Ann's visit to b on the 3rd is blocked, and b has another fair on this day.
 fn block_visit(later_fair: Int) -> (TestClient, Text) {
   (_, ann, crew) = set_up_fairs([(3, 500), (later_fair, 300)])

@@ -103,7 +103,7 @@ pub fn halt_today(edit state: State, village: Str, today: Date) {
 }
 
 // Today's show goes ahead if it's in this village. Otherwise today's blocked visit comes back, or
-// else a suggested show that an earlier report took off.
+// else a show that an earlier report took off, which is only suggested now that no visit has it.
 fn purpose_of_halt(state: State, id: Str, today: Date) -> Purpose {
   planned = state.stops.get(today) else panic("each day of a tour has a stop")
   brings_show_back = state.taken_off.get(id) == today

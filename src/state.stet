@@ -21,7 +21,7 @@ pub type State {
   pub visits: store.Table<Text, Visit, store.InMemory, VisitIndexes> = store.Table(),
   pub proposals: store.Table<Text, Date> = store.Table(),  // a planner's new date, by visit
 
-  // By village, the latest day on which a washout report took its suggested show off that day.
+  // By village, the latest day on which a washout report took its show off that day.
   pub taken_off: store.Table<Text, Date> = store.Table(),
 
   // The first day that was open in the latest planning. Visits from then on held their waiting
@@ -179,9 +179,9 @@ pub State is saved_state.Stored {
         or reach.is_todays_stop_cut_off(before, after, today),
     )
     tx.guard_rule(
-      "only today's suggested show is noted as taken off",
+      "only today's show is noted as taken off",
       taken_off.all_changes(before.taken_off, (id, _, date) => {
-        date == today and planned?.village == id and planned?.purpose == :suggested
+        date == today and planned?.village == id and planned?.has_show() == true
       }),
     )
     tx.guard_rule(

@@ -280,8 +280,11 @@ test "the crew's halt is a suggested show only if that was taken off today" {
 
   for (id, day) in [("a", 3), ("b", 4)] {
     expect broken_by(:crew, state => state.taken_off.put(id, march(day)))
-      == "only today's suggested show is noted as taken off"
+      == "only today's show is noted as taken off"
   }
+
+  expect broken_from(before, :crew, state => state.taken_off.put("a", march(3)))
+    == "only today's show is noted as taken off"
 }
 
 test "with a washout behind the van, today's route changes only if the crew names a halt" {

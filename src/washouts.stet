@@ -44,9 +44,7 @@ pub fn report(edit state: State, ends: (Text, Text), new: Report, report_id: Str
   }
 
   // The crew may have given that show already, and say so in a later report.
-  if planned is some(show)
-      and show.purpose is :suggested
-      and state.stops.get(today)?.village != show.village {
+  if planned is some(show) and show.has_show() and state.stops.get(today)?.village != show.village {
     state.taken_off.put(show.village, today)
   }
 }
