@@ -70,7 +70,8 @@ Where the service can't tell where the van is, a report without `halt_at` gets 4
 That's when the van has crossed a road that isn't on today's route, or has a washout both behind it
 and ahead of it.
 
-A stop is `firm`, `suggested`, or a `halt` with no show. A visit is `confirmed` or `blocked`, and
+A stop is `firm`, `suggested`, or a `halt` with no show. Its `rest` is true if it's a halt with no
+driving either. A visit is `confirmed` or `blocked`, and
 later `done` or `missed`. A refused request gets 409, and its `error` is `too_late`, `outside_tour`,
 `no_market`, `date_taken`, `too_soon` or `unreachable`. A write that repeats an `idempotency-key`
 header isn't done twice.

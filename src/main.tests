@@ -132,7 +132,7 @@ fn set_up_valley() -> TestClient {
 }
 
 // Returns every stop, with a * after a suggested show and a ! after a firm one.
-fn stops(client: TestClient) -> Text {
+fn stops(client: TestClient, rest_mark: Str = "") -> Text {
   reply = client.get("/itinerary?from=2027-03-01")
   var words = List<Text>()
   for i in 0..reply.int_at("stops.size") {
@@ -143,10 +143,14 @@ fn stops(client: TestClient) -> Text {
         else => ""
       }
     )
+    if reply.json_at("stops.{i}.rest") == "true" { words[i].add(rest_mark) }
   }
 
   words.join(" ")
 }
+
+// The same, with a ~ after a rest.
+fn rota(client: TestClient) -> Text { stops(client, rest_mark: "~") }
 
 fn refusal(reply: Reply) -> Text { "{reply.status()} {reply.text_at("error")}" }
 
@@ -155,7 +159,7 @@ test "the open days are filled with markets, and follow the planner's changes" w
     planner = set_up_valley()
     expect stops(planner) == "a* b* c* c d*"
     expect planner.get("/itinerary").json_at("stops.1")
-      == `{"date":"2027-03-03","village":"b","name":"b","purpose":"suggested","audience":300,"route":["a","b"],"minutes":60}`
+      == `{"date":"2027-03-03","village":"b","name":"b","purpose":"suggested","rest":false,"audience":300,"route":["a","b"],"minutes":60}`
 
     _ = put_village(planner, "b", "friday", 900, 13)
     expect stops(planner) == "a* b c* b* b"
@@ -683,7 +687,7 @@ test "a corrected report brings back the show that the crew gave" with scenarios
     report(crew, across_in_b)
     expect stops(crew) == "b* b b b b b b b b b"
     expect crew.get("/itinerary").json_at("stops.0")
-      == `{"date":"2027-03-02","village":"b","name":"b","purpose":"suggested","audience":500,"route":["a","b"],"minutes":60}`
+      == `{"date":"2027-03-02","village":"b","name":"b","purpose":"suggested","rest":false,"audience":500,"route":["a","b"],"minutes":60}`
   })
 }
 
@@ -779,6 +783,16 @@ test "a firm show that was taken off comes back as suggested once its visit is c
     report(crew, across_in_b)
     expect stops(crew) == "b* b b b b"
     expect crew.get("/itinerary").int_at("stops.0.audience") == 100
+  })
+}
+
+test "a rest is a day with no show and no driving" with scenarios {
+  with_server(() => {
+    (planner, _, crew) = set_up_five_days()
+    expect rota(crew) == "b* b* b* b* b*"
+    expect put_fairs(planner, "b", []).status() == 200
+    expect put_fairs(planner, "c", [(3, 100)]).status() == 200
+    expect rota(crew) == "b c* c~ c~ c~"
   })
 }
 

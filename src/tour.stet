@@ -29,6 +29,9 @@ pub data Stop { village: Text, purpose: Purpose, audience: Int, route: List<Text
 
 pub fn Stop.has_show(self) -> Bool { @purpose is not :halt }
 
+// A rest has no show and no driving. Any other day of a tour is work.
+pub fn Stop.is_rest(self) -> Bool { not @has_show() and @route.size == 1 }
+
 // Returns whether its route has the road with this key.
 pub fn Stop.takes(self, ends: (Text, Text)) -> Bool {
   for hop in 1..@route.size {

@@ -43,6 +43,7 @@ data StopView is Json {
   village: Text,
   name: Text,
   purpose: Text,
+  rest: Bool,
   audience: Int,
   route: List<Text>,
   minutes: Int,
@@ -55,6 +56,7 @@ fn view_stop(state: State, date: Date, stop: Stop) -> StopView {
     village,
     name: state.village(village).name,
     purpose: purpose.name,
+    rest: stop.is_rest(),
     audience,
     route,
     minutes,
