@@ -1,12 +1,12 @@
 // Chooses the van's village for each day. It goes through the days in order, and keeps the best
-// tour so far that ends in each village.
+// tour so far that ends in each village, for each number of days that the crew has then worked.
 //
 // No tour keeps more firm visits than the one that it finds, because the van may halt anywhere, so
 // where it can go next doesn't depend on its earlier shows. The audience is good, but may not be
 // the largest possible, since a show does rule out later ones.
 import time { Date }
 import ./network { Drive, Network, OpenRoads }
-import ./tour { Purpose }
+import ./tour { Purpose, WorkDays }
 import ./village { WaitingDays }
 
 // A promised visit is never given up for the sake of visits that aren't.
@@ -15,8 +15,16 @@ pub data Firm { village: Size, is_promised: Bool }
 // `audiences` has one for each village, which is 0 where no show may be suggested.
 pub data Day { date: Date, audiences: List<Int>, firm: Firm? = none }
 
-// The van is in `start` on the night before the first day.
-pub data Problem { network: Network, waiting_days: List<WaitingDays>, start: Size, days: List<Day> }
+// On the night before the first day, the van is in `start`, and the crew has `worked` that many
+// days in a row.
+pub data Problem {
+  network: Network,
+  waiting_days: List<WaitingDays>,
+  start: Size,
+  days: List<Day>,
+  max_work_days: WorkDays? = none,
+  worked: Size = 0,
+}
 
 pub data Choice { village: Size, purpose: Purpose }
 
@@ -27,101 +35,162 @@ fn Score.gains(self) -> (Int, Int, Int) { (@promised, @unpromised, @audience) }
 // The best score has the lowest rank.
 fn Score.rank(self) -> (Int, Int, Int, Int) { (-@promised, -@unpromised, -@audience, @minutes) }
 
-// The last day of a tour, with the score of all its days. A show may displace the village's
-// previous one, whose day then becomes a halt. That's how a market gives way to a larger fair.
-data Step { from: Size, choice: Choice, displaces: Int?, score: Score }
+// The last day of a tour, which set out `from` a village when the crew had `worked` some days. A
+// show may displace the village's previous one, whose day then becomes a halt. That's how a market
+// gives way to a larger fair. Millions of these are kept, so their fields are small.
+data Step { from: u16, worked: u8, purpose: Purpose, displaces: u16? }
+
+// A step, with the score of all its tour's days.
+data Offer { step: Step, score: Score }
 
 // `last_show` has the day of each village's latest suggested show. It's copied for each village on
 // each day, so its items are small.
 data Trial { score: Score, last_show: List<u16?> }
 
+// These are indexed by the days worked in a row, and then by the village where the day ends.
+type Steps = List<List<Step?>>
+type Offers = List<List<Offer?>>
+type Trials = List<List<Trial?>>
+
+// Days are counted only up to the limit, and not at all without one.
+fn Problem.counted(self, worked: Size) -> Size { min(worked, @max_work_days else 0) }
+
+fn Problem.is_within_limit(self, worked: Int) -> Bool { worked <= (@max_work_days else worked) }
+
 // Returns one choice for each day.
 pub fn best_tour(problem: Problem) -> List<Choice> {
-  village_count = problem.waiting_days.size
-  var trials = List<Trial?>.filled(village_count, none), history = List<List<Step?>>()
-  trials[problem.start] = Trial {
+  (village_count, counts) = (problem.waiting_days.size, (problem.max_work_days else 0) + 1)
+  var trials = List.filled(counts, List<Trial?>.filled(village_count, none))
+  trials[problem.counted(problem.worked)][problem.start] = Trial {
     score: Score {},
     last_show: List<u16?>.filled(village_count, none),
   }
 
+  var history = List<Steps>()
   for index in 0..problem.days.size {
-    steps = problem.best_steps(trials, index)
-    trials = steps.map(step => step.map(found => extend(trials, found, index)))
-    history.push(steps)
+    offers = problem.best_offers(trials, index)
+    trials = offers.map(row => List.filled_by(row.size, village => {
+      row[village].map(offer => extend(trials, offer, village, index))
+    }))
+
+    history.push(offers.map(row => row.map(offer => offer?.step)))
   }
 
-  var choices = trace_back(history, best_first(trials)[0])
+  var choices = trace_back(history, trials)
   problem.fill_halts(edit choices)
   choices
 }
 
-fn trace_back(history: [List<Step?>], end: Size) -> List<Choice> {
-  var choices = List<Choice>(), displaced = Set<Int>(), at = end
+// Returns the days of the best of these tours.
+fn trace_back(history: [Steps], trials: Trials) -> List<Choice> {
+  ends = List.filled_by(trials.size, worked => (worked, best_first(trials[worked]).first()))
+  var (worked, at) = ends
+      .filter_map(((count, village)) => some((count, try village)))
+      .min_by(((count, village)) => trial_at(trials[count], village).score.rank())
+    else panic("the van can always stay where it is")
+
+  var choices = List<Choice>(), displaced = Set<Int>()
   for index, steps in reverse history {
-    step = steps[at] else panic("a tour has a step for each of its days")
-    choices.push(
-      if displaced.has(index) { Choice { village: at, purpose: :halt } } else { step.choice }
-    )
-    if step.displaces is some(earlier) { displaced.add(earlier) }
+    step = steps[worked][at] else panic("a tour has a step for each of its days")
+    choices.push(Choice {
+      village: at,
+      purpose: if displaced.has(index) { :halt } else { step.purpose },
+    })
+
+    if step.displaces is some(earlier) { displaced.add(Int(earlier)) }
+    worked = step.worked
     at = step.from
   }
 
   choices.reversed()
 }
 
-fn extend(trials: [Trial?], step: Step, index: Int) -> Trial {
-  var last_show = copy trial_at(trials, step.from).last_show
-  if step.choice.purpose is :suggested { last_show[step.choice.village] = u16(index) }
-  Trial { score: step.score, last_show }
+fn extend(trials: Trials, offer: Offer, village: Size, index: Int) -> Trial {
+  var last_show = copy trial_at(trials[offer.step.worked], offer.step.from).last_show
+  if offer.step.purpose is :suggested { last_show[village] = u16(index) }
+  Trial { score: offer.score, last_show }
 }
 
 fn trial_at(trials: [Trial?], village: Size) -> read Trial {
   trials[village] else panic("the van only sets out from a village that it has reached")
 }
 
-// Returns the best way to end this day in each village, or none if the van can't be there.
-fn Problem.best_steps(self, trials: [Trial?], index: Int) -> List<Step?> {
+// Returns the best way to end this day in each village with each count of days worked, or none if
+// there's no way that's worth going on with.
+fn Problem.best_offers(self, trials: Trials, index: Int) -> Offers {
   open = @network.on(@days[index].date)
-  var best = List<Step?>.filled(trials.size, none)
-  for drive in drives_to_try(open, trials) {
-    step = @step(trial_at(trials, drive.from), drive, index)
-    if best[drive.to] is some(rival) and rival.score.rank() <= step.score.rank() { continue }
-    best[drive.to] = step
+  var best = trials.map(row => List<Offer?>.filled(row.size, none))
+  for worked, row in trials {
+    // Without a limit, a rest is just another halt.
+    if @max_work_days is not none {
+      for village in 0..row.size {
+        if row[village] is some(trial) {
+          keep_better(edit best[0][village], halt(trial, village, worked))
+        }
+      }
+    }
+
+    if not @is_within_limit(worked + 1) { continue }
+    edit after_work = best[@counted(worked + 1)]
+    for drive in drives_to_try(open, row) {
+      keep_better(edit after_work[drive.to], @work(trial_at(row, drive.from), worked, drive, index))
+    }
   }
 
+  drop_needlessly_tired(edit best)
   best
 }
 
-// Returns what this drive adds to a tour.
-fn Problem.step(self, trial: Trial, drive: Drive, index: Int) -> Step {
+fn keep_better(edit best: Offer?, offer: Offer) {
+  if best is some(rival) and rival.score.rank() <= offer.score.rank() { return }
+  best = offer
+}
+
+// Drops each tour that's no better than one that ends in its village with a fresher crew.
+fn drop_needlessly_tired(edit offers: Offers) {
+  for village in 0..offers[0].size {
+    var fresher: Score? = none
+    for edit row in offers {
+      score = row[village]?.score else continue
+      if fresher is some(rival) and rival.rank() <= score.rank() {
+        row[village] = none
+      } else {
+        fresher = score
+      }
+    }
+  }
+}
+
+// Adds a day on which the van stays where it is, and has no show.
+fn halt(trial: Trial, village: Size, worked: Size) -> Offer {
+  step = Step { from: u16(village), worked: u8(worked), purpose: :halt, displaces: none }
+  Offer { step, score: trial.score }
+}
+
+// Adds this drive to a tour, and a show if that gains anything.
+fn Problem.work(self, trial: Trial, worked: Size, drive: Drive, index: Int) -> Offer {
   village = drive.to
-  var step = Step {
-    from: drive.from,
-    choice: Choice { village, purpose: :halt },
-    displaces: none,
-    score: trial.score,
-  }
-
-  step.score.minutes += drive.minutes
+  var offer = halt(trial, drive.from, worked)
+  offer.score.minutes += drive.minutes
   if @days[index].firm is some(firm) and firm.village == village {
-    step.choice.purpose = :firm
-    if firm.is_promised { step.score.promised += 1 } else { step.score.unpromised += 1 }
-    return step
+    offer.step.purpose = :firm
+    if firm.is_promised { offer.score.promised += 1 } else { offer.score.unpromised += 1 }
+    return offer
   }
 
-  var gain = @days[index].audiences[village], displaces: Int? = none
+  var gain = @days[index].audiences[village], displaces: u16? = none
   if trial.last_show[village] is some(earlier) and @is_too_soon(village, earlier, index) {
     gain -= @days[earlier].audiences[village]
-    displaces = Int(earlier)
+    displaces = earlier
   }
 
   if gain > 0 {
-    step.choice.purpose = :suggested
-    step.displaces = displaces
-    step.score.audience += gain
+    offer.step.purpose = :suggested
+    offer.step.displaces = displaces
+    offer.score.audience += gain
   }
 
-  step
+  offer
 }
 
 fn Problem.is_too_soon(self, village: Size, one: Int, other: Int) -> Bool {
@@ -135,26 +204,65 @@ fn Problem.fill_halts(self, edit choices: List<Choice>) {
     if choice.purpose is :suggested { shows[choice.village].push(index) }
   }
 
-  // A new show moves the van, which may make room for one on the day before.
-  for latest in 0..@days.size {
-    for index in reverse 0..=latest {
-      if choices[index].purpose is not :halt { break }
-      audiences = @days[index].audiences
-      fitting = @on_the_way(choices, index).filter(village => {
-        audiences[village] > 0
-          and not shows[village].any(other => @is_too_soon(village, other, index))
-      })
-
-      village = fitting.max_by(village => audiences[village]) else break
+  var index = 0
+  while index < @days.size {
+    if choices[index].purpose is :halt and @largest_show(choices, shows, index) is some(village) {
       choices[index] = Choice { village, purpose: :suggested }
       shows[village].push(index)
+
+      // A new show moves the van, which may make room for one on the day before. If that saves the
+      // next day's drive, the crew may also have a day to spare before this run of work.
+      index = max(index - (@max_work_days else 1), 0)
+    } else {
+      index += 1
     }
   }
 }
 
+// `shows` has the days of each village's suggested shows.
+fn Problem.largest_show(self, choices: [Choice], shows: [List<Int>], index: Int) -> Size? {
+  worked = @worked_before(choices, index) + 1
+  if not @is_within_limit(worked) { return none }
+  may_work_next =
+    index + 1 == @days.size or @is_within_limit(worked + 1 + @to_work_from(choices, index + 2))
+
+  audiences = @days[index].audiences
+  fitting = @on_the_way(choices, index).filter(village => {
+    audiences[village] > 0
+      and not shows[village].any(other => @is_too_soon(village, other, index))
+      and (may_work_next or choices[index + 1] == Choice { village, purpose: :halt })
+  })
+
+  fitting.max_by(village => audiences[village])
+}
+
+fn Problem.night_before(self, choices: [Choice], index: Int) -> Size {
+  if index == 0 { @start } else { choices[index - 1].village }
+}
+
+fn Problem.is_rest(self, choices: [Choice], index: Int) -> Bool {
+  choices[index] == Choice { village: @night_before(choices, index), purpose: :halt }
+}
+
+// Returns how many working days in a row come just before this one.
+fn Problem.worked_before(self, choices: [Choice], index: Int) -> Int {
+  for earlier in reverse 0..index {
+    if @is_rest(choices, earlier) { return index - earlier - 1 }
+  }
+
+  @worked + index
+}
+
+// Returns how many working days in a row begin with this one.
+fn Problem.to_work_from(self, choices: [Choice], index: Int) -> Int {
+  var end = index
+  while end < choices.size and not @is_rest(choices, end) { end += 1 }
+  end - index
+}
+
 // Returns the villages where this day could end without changing any other day's stop.
 fn Problem.on_the_way(self, choices: [Choice], index: Int) -> List<Size> {
-  ahead = @within_a_day(if index == 0 { @start } else { choices[index - 1].village }, index)
+  ahead = @within_a_day(@night_before(choices, index), index)
   next = choices.get(index + 1) else return ahead
 
   // A road is the same in both directions.

@@ -58,6 +58,20 @@ test "a fair on the way to a firm visit isn't lost to a small market that's near
   expect shown(problem) == "5 suggested, 7 firm"
 }
 
+test "the crew rests on the days that cost the least crowd" {
+  crowds: List<List<Int>> = [[100], [500], [200], [400], [50]]
+  problem = Problem { ..in_line(crowds, 0), max_work_days: 3 }
+  expect shown(problem) == "0 halt, 0 suggested, 0 suggested, 0 suggested, 0 halt"
+  expect shown(Problem { ..problem, worked: 20 }) == shown(problem)
+  expect shown(Problem { ..problem, max_work_days: 2, worked: 1 })
+    == "0 halt, 0 suggested, 0 halt, 0 suggested, 0 suggested"
+}
+
+test "driving is work" {
+  problem = Problem { ..in_line([[0, 0, 0], [0, 0, 900], [0, 0, 5]], 0), max_work_days: 1 }
+  expect shown(problem) == "1 halt, 1 halt, 2 suggested"
+}
+
 const places = 7
 type Place = Size where it < places
 type Small = Int where 0 <= it <= 3
@@ -65,12 +79,19 @@ data DrawnRoad { one: Place, other: Place, length: Small, closed_on: Small }
 data DrawnDay { crowds: [Small; places], firm: (Place, Bool)? }
 type DrawnDays = List<DrawnDay> where it.size <= 5
 
+type Limit = Int where 1 <= it <= 4
+
+fn may_work(problem: Problem, worked: Int) -> Bool {
+  problem.max_work_days is none or worked < (problem.max_work_days else 0)
+}
+
 // The best counts of promised and other firm visits, found by trying every tour.
-fn most_visits(problem: Problem, from: Size, index: Int) -> (Int, Int) {
+fn most_visits(problem: Problem, from: Size, worked: Int, index: Int) -> (Int, Int) {
   day = problem.days.get(index) else return (0, 0)
-  var most = (0, 0)
+  var most = most_visits(problem, from, 0, index + 1)
+  if not may_work(problem, worked) { return most }
   for drive in problem.network.on(day.date).drives_from([from]) {
-    var counts = most_visits(problem, drive.to, index + 1)
+    var counts = most_visits(problem, drive.to, worked + 1, index + 1)
     if day.firm is some(firm) and firm.village == drive.to {
       if firm.is_promised { counts.0 += 1 } else { counts.1 += 1 }
     }
@@ -81,7 +102,13 @@ fn most_visits(problem: Problem, from: Size, index: Int) -> (Int, Int) {
   most
 }
 
-test "no tour keeps more firm visits" (roads: [DrawnRoad; 8], drawn_days: DrawnDays, wait: Small) {
+test "no tour keeps more firm visits" (
+  roads: [DrawnRoad; 8],
+  drawn_days: DrawnDays,
+  wait: Small,
+  limit: Limit,
+  worked: Small,
+) {
   var network = Network(places, 4), days = List<Day>()
   for drawn in roads {
     day = DayOfYear { month: 3, day: drawn.closed_on + 1 }
@@ -103,10 +130,12 @@ test "no tour keeps more firm visits" (roads: [DrawnRoad; 8], drawn_days: DrawnD
     waiting_days: List.filled(places, WaitingDays(wait)),
     start: 0,
     days,
+    max_work_days: each(none, some(WorkDays(limit))),
+    worked,
   }
 
   choices = best_tour(problem)
-  expect choices.size == days.size
+  expect choices.size == days.size and total(problem, choices) is not none
 
   var at: Size = 0, counts = (0, 0)
   for index, choice in choices {
@@ -122,7 +151,7 @@ test "no tour keeps more firm visits" (roads: [DrawnRoad; 8], drawn_days: DrawnD
     }
   }
 
-  expect counts == most_visits(problem, 0, 0)
+  expect counts == most_visits(problem, 0, worked, 0)
 }
 
 // Eight days among villages in a line with some shortcuts. About half of them have a crowd on any
@@ -156,11 +185,18 @@ fn random_problem(seed: u64, count: Size, longest_wait: Small) -> Problem {
   Problem { network, waiting_days, start: 0, days }
 }
 
-// The firm visits and the crowd of a tour, or none if it can't be driven or breaks a waiting
-// period.
+fn with_limit(problem: Problem, limit: Limit, worked: Small = 0) -> Problem {
+  Problem { ..problem, max_work_days: limit, worked }
+}
+
+// The firm visits and the crowd of a tour, or none if it can't be driven, or breaks a waiting
+// period or the limit on work.
 fn total(problem: Problem, choices: [Choice]) -> (Int, Int)? {
-  var at = problem.start, visits = 0, crowd = 0
+  var at = problem.start, worked = problem.worked, visits = 0, crowd = 0
   for index, choice in choices {
+    is_work = choice.village != at or choice.purpose is not :halt
+    if is_work and not may_work(problem, worked) { return none }
+    worked = if is_work { worked + 1 } else { 0 }
     _ = try problem.network.on(problem.days[index].date).route(at, choice.village)
     at = choice.village
     if choice.purpose is :firm { visits += 1 }
@@ -173,18 +209,18 @@ fn total(problem: Problem, choices: [Choice]) -> (Int, Int)? {
   (visits, crowd)
 }
 
-// The best total of any tour. All that matters to a tour's future is where it is, and the shows of
-// its last three days.
+// The best total of any tour. All that matters to a tour's future is where it is, the days worked
+// in a row if there's a limit, and the shows of its last three days.
 fn best_total(problem: Problem) -> (Int, Int) {
-  var best = Map<(Size, List<Int>), (Int, Int)>()
-  best[(problem.start, [-1, -1, -1])] = (0, 0)
+  var best = Map<(Size, Int, List<Int>), (Int, Int)>()
+  best[(problem.start, problem.worked, [-1, -1, -1])] = (0, 0)
   for day in problem.days {
-    var next = Map<(Size, List<Int>), (Int, Int)>()
+    var next = Map<(Size, Int, List<Int>), (Int, Int)>()
     ends = List.filled_by(
       problem.waiting_days.size,
       from => problem.network.on(day.date).drives_from([from]),
     )
-    for (from, recent), (visits, crowd) in best {
+    for (from, worked, recent), (visits, crowd) in best {
       for drive in ends[from] {
         to = drive.to
         var options: List<(Int, (Int, Int))> = [(-1, (visits, crowd))]
@@ -194,7 +230,10 @@ fn best_total(problem: Problem) -> (Int, Int) {
         }
 
         for (show, score) in options {
-          edit kept = next.get_or_insert((to, [recent[1], recent[2], show]), score)
+          is_work = to != from or score != (visits, crowd)
+          if is_work and not may_work(problem, worked) { continue }
+          in_a_row = if is_work and problem.max_work_days is not none { worked + 1 } else { 0 }
+          edit kept = next.get_or_insert((to, in_a_row, [recent[1], recent[2], show]), score)
           if score > kept { kept = score }
         }
       }
@@ -217,12 +256,16 @@ test "with no waiting periods, the crowd is the largest possible" (seed: u64, co
   expect found_total(problem) == best_total(problem)
 }
 
-test "on each of many maps, the crowd is close to the largest possible" {
-  set_time_limit(2m)
-  (count, longest_wait, percent) = each((4, 3, 99), (7, 3, 99), (12, 0, 100), (12, 3, 99))
+test "so it is with a limit on work" (seed: u64, count: Count, limit: Limit, worked: Small) {
+  problem = with_limit(random_problem(seed, count, 0), limit, worked)
+  expect found_total(problem) == best_total(problem)
+}
+
+// Compares 300 tours with the best possible ones, in all and one by one.
+fn expect_good_crowds(percent: Int, problem_for: fn(u64) -> Problem) {
   var drawn = 0, possible = 0
   for seed in 0..300 {
-    problem = random_problem(u64(seed), count, longest_wait)
+    problem = problem_for(u64(seed))
     (found, best) = (found_total(problem), best_total(problem))
     expect found.0 == best.0 and found.1 <= best.1
     expect found.1 * 100 >= best.1 * 85
@@ -231,6 +274,18 @@ test "on each of many maps, the crowd is close to the largest possible" {
   }
 
   expect drawn * 100 >= possible * percent
+}
+
+test "on each of many maps, the crowd is close to the largest possible" {
+  set_time_limit(2m)
+  (count, longest_wait, percent) = each((4, 3, 99), (7, 3, 99), (12, 0, 100), (12, 3, 99))
+  expect_good_crowds(percent, seed => random_problem(seed, count, longest_wait))
+}
+
+test "and close to the largest that a limit on work allows" {
+  set_time_limit(2m)
+  count = each(4, 7, 12)
+  expect_good_crowds(99, seed => with_limit(random_problem(seed, count, 3), Int(seed % 4) + 1))
 }
 
 fn expect_no_idle_halt(problem: Problem) {
@@ -251,4 +306,23 @@ test "the van never halts on a day when a show would fit" (seed: u64, longest_wa
 
 test "filling one halt may make room for a show on the day before" {
   for seed in 0..300 { expect_no_idle_halt(random_problem(u64(seed), 12, 3)) }
+}
+
+test "nor does it with a limit on work" (seed: u64, limit: Limit, worked: Small) {
+  expect_no_idle_halt(with_limit(random_problem(seed, 12, 3), limit, worked))
+}
+
+test "a show that saves the next day's drive may make room for one some days before" {
+  crowds: List<List<Int>> = [[5, 0, 0], [5, 0, 0], [0, 0, 5], [0, 0, 0]]
+  var problem = Problem { ..in_line(crowds, 0), max_work_days: 3 }
+  problem.network.add_road(0, 2, Road { minutes: 60 })
+  var choices: List<Choice> = [
+    Choice { village: 0, purpose: :halt },
+    Choice { village: 0, purpose: :suggested },
+    Choice { village: 1, purpose: :halt },
+    Choice { village: 2, purpose: :halt },
+  ]
+
+  problem.fill_halts(edit choices)
+  expect choices.map(choice => choice.purpose) == [:suggested, :suggested, :suggested, :halt]
 }

@@ -2,6 +2,9 @@
 import time { Date }
 import ./road { Minutes }
 
+// The most days in a row that the crew may work.
+pub type WorkDays = Int where 1 <= it <= 13
+
 // The van sets out from `base` on the first day, and needn't come back to it.
 pub data Tour { base: Text, first_day: Date, last_day: Date, daily_minutes: Minutes }
 
