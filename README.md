@@ -46,7 +46,7 @@ Bodies are JSON. A planner may do all that the crew may.
 | `PUT /people/:name/role` | planner | `role` is `distributor`, `crew`, `planner` or `newcomer` |
 | `PUT /villages/:id` | planner | Adds or replaces a village |
 | `PUT`, `DELETE /roads/:one/:other` | planner | A road, with the seasons in which it's `closed` each year |
-| `PUT /tour` | planner | The van's base, dates and daily driving |
+| `PUT /tour` | planner | The van's base, dates and daily driving, and any `max_work_days` in a row |
 | `GET /villages`, `/tour` | any role | |
 | `POST /visits` | distributor | Requests a firm visit |
 | `GET /visits`, `/visits/:id` | any role | A distributor sees their own. The list takes `from`, `limit` and `cursor` (the last page's `next`) |

@@ -124,6 +124,13 @@ fn has_right_crowd(state: State, date: Date, today: Date) -> Bool {
   stop.audience == estimate and (estimate > 0 or stop.purpose is :firm or date == today)
 }
 
+pub fn keeps_work_limit(state: State, today: Date) -> Bool {
+  claim result == promises.work_limit_kept(state, today)
+
+  limit = state.tour?.max_work_days else return true
+  state.stops.all().keys().all(date => date <= today or state.days_worked(date) <= limit)
+}
+
 pub fn keeps_firm_stops(before: State, after: State, today: Date) -> Bool {
   claim result == promises.firm_stops_kept(before, after, today)
 

@@ -1,5 +1,6 @@
 // Checks for `State.rules` that the van halts after today only where no show would fit between the
-// stops on either side. Of the planning code, it uses only the road search.
+// stops on either side, within the limit on work. Of the planning code, it uses only the road
+// search.
 import time { Date }
 import ./atlas { Atlas }
 import ./audit
@@ -37,8 +38,11 @@ fn held_dates(state: State, today: Date) -> Map<Text, List<Date>> {
   held
 }
 
-// Returns the villages where this day could end without changing any other day's stop.
+// Returns the villages where the crew could work on this day without changing any other day's stop.
 fn on_the_way(state: State, atlas: Atlas, tour: Tour, date: Date) -> List<Text> {
+  worked = state.days_worked(calendar.previous_day(date)) + 1
+  if not tour.allows_work(worked) { return [] }
+
   from = audit.night_before(state, tour, date) else panic("each day of a tour has a stop")
   ahead = atlas.minutes_from(Set.of([from]), date).keys()
   if date == tour.last_day { return ahead }
@@ -47,5 +51,19 @@ fn on_the_way(state: State, atlas: Atlas, tour: Tour, date: Date) -> List<Text> 
   next_day = calendar.next_day(date)
   next = state.stops.get(next_day) else panic("each day of a tour has a stop")
   before_next = atlas.minutes_from(Set.of([copy next.village]), next_day)
-  ahead.filter(id => before_next.has(id))
+  may_work_next = tour.allows_work(worked + 1 + days_to_work(state, calendar.next_day(next_day)))
+  ahead.filter(id => {
+    before_next.has(id) and (may_work_next or (id == next.village and not next.has_show()))
+  })
+}
+
+// Returns how many working days in a row begin with this date.
+fn days_to_work(state: State, from: Date) -> Int {
+  var count = 0
+  for row in state.stops.all().from(from) {
+    if row.value().is_rest() { break }
+    count += 1
+  }
+
+  count
 }

@@ -796,6 +796,85 @@ test "a rest is a day with no show and no driving" with scenarios {
   })
 }
 
+fn put_limit(planner: TestClient, days: Int) -> Reply {
+  dates = json.object().put("first_day", march(2)).put("last_day", march(6))
+  planner.put(
+    "/tour",
+    dates.put("base", "a").put("daily_minutes", 60).put("max_work_days", days).finish(),
+  )
+}
+
+test "with a limit on work, the crew rests where that costs the least crowd" with scenarios {
+  with_server(() => {
+    (planner, ann, crew) = set_up_five_days()
+    for days in [0, 14] { expect put_limit(planner, days).status() == 400 }
+    expect put_limit(planner, 13).status() == 200
+    expect put_limit(planner, 3).int_at("max_work_days") == 3
+    expect ann.get("/tour").int_at("max_work_days") == 3
+    expect rota(crew) == "a~ b* b* b* b~"
+
+    expect not put_tour(planner, "a", 2, 6, minutes: 60).contains("max_work_days")
+    expect rota(crew) == "b* b* b* b* b*"
+  })
+}
+
+test "a rest moves to make way for a firm request, while there's a day for it" with scenarios {
+  with_server(() => {
+    (planner, ann, crew) = set_up_five_days()
+    _ = put_limit(planner, 3)
+    for date in [2, 6] { _ = booked(ann, "b", date) }
+    expect rota(crew) == "b! b* b~ b* b!"
+    _ = booked(ann, "b", 4)
+    expect rota(crew) == "b! b* b! b~ b!"
+    _ = booked(ann, "b", 5)
+    expect rota(crew) == "b! b~ b! b! b!"
+
+    expect refusal(book(ann, "b", 3)) == "409 unreachable"
+    expect refusal(put_limit(planner, 2)) == "409 loses_visit"
+  })
+}
+
+test "a day's drive with no show counts as work" with scenarios {
+  with_server(() => {
+    (planner, ann, crew) = set_up_five_days()
+    _ = put_fairs(planner, "b", [], waiting_days: 0)
+    _ = put_fairs(planner, "c", [(3, 100), (4, 100)], waiting_days: 0)
+    _ = put_limit(planner, 1)
+    expect refusal(book(ann, "c", 3)) == "409 unreachable"
+    _ = booked(ann, "c", 4)
+    expect rota(crew) == "b b~ c! c~ c~"
+  })
+}
+
+test "a new limit counts today and the days gone by" with scenarios {
+  with_server(() => {
+    (planner, ann, crew) = set_up_five_days()
+    id = booked(ann, "b", 5).text_at("id")
+    wait(3 * day)
+    expect refusal(put_limit(planner, each(1, 3))) == "409 loses_visit"
+    expect ann.delete("/visits/{id}").status() == 204
+    expect put_limit(planner, 2).status() == 200
+    expect rota(crew) == "b* b* b* b~ b*"
+  })
+}
+
+test "a crew that drove on its rest day rests tomorrow, even if that blocks a visit"
+    with scenarios {
+  with_server(() => {
+    (planner, ann, crew) = set_up_five_days()
+    _ = put_limit(planner, 1)
+    _ = booked(ann, "b", 2)
+    id = booked(ann, "b", 4).text_at("id")
+    wait(2 * day)
+    expect rota(crew).starts_with("b! b~ b! ")
+
+    report(crew, `{"halt_at":"c"}`)
+    expect rota(crew).starts_with("b! c c~ ") and status_of(ann, id) == "blocked"
+    report(crew, `{"halt_at":"b"}`)
+    expect rota(crew).starts_with("b! b~ b! ") and status_of(ann, id) == "confirmed"
+  })
+}
+
 // Ann's visit to b on the 3rd is blocked, and b has another fair on this day.
 fn block_visit(later_fair: Int) -> (TestClient, Text) {
   (_, ann, crew) = set_up_fairs([(3, 500), (later_fair, 300)])

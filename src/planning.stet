@@ -214,6 +214,7 @@ fn choose_stops(
   for edit day in days {
     if day.date == today {
       day.firm = todays_firm
+      day.is_today = true
     } else if state.visit_on(day.date) is some(visit) {
       day.firm = Firm { village: atlas.number(visit.village), is_promised: promised.has(day.date) }
     }
@@ -224,6 +225,12 @@ fn choose_stops(
     waiting_days: atlas.villages.map(village => village.waiting_days),
     start: at,
     days,
+    max_work_days: tour.max_work_days,
+    worked: if first < tour.first_day {
+      0
+    } else {
+      state.days_worked(calendar.previous_day(first))
+    },
   }
 
   var stops = List<Stop>()

@@ -13,6 +13,7 @@ pub spec fn are_kept(state: State, today: Date) -> Bool {
     and waiting_periods_kept(state, today)
     and firm_stops_were_asked_for(state, today)
     and crowds_are_estimates(state, today)
+    and work_limit_kept(state, today)
 }
 
 pub proof fn kept_by_new_server(today: Date) { claim are_kept(State {}, today) }
@@ -130,6 +131,32 @@ pub spec fn crowd_is_estimate(state: State, date: Date, today: Date) -> Bool {
     and (stop.audience > 0 or stop.purpose is :firm or date == today)
 }
 
+// No day after today makes more working days in a row than the limit, counting today and the days
+// gone by.
+pub spec fn work_limit_kept(state: State, today: Date) -> Bool {
+  limit = state.tour?.max_work_days else return true
+  every date: Date { date <= today or days_in_a_row(state, date) <= limit }
+}
+
+// The working days in a row that end with this date.
+pub spec fn days_in_a_row(state: State, date: Date) -> Int {
+  claim result >= 0
+  decreases date.day_number()
+
+  if not works_on(state, date) { return 0 }
+  day_before = date.plus_days(-1) else return 1
+  1 + days_in_a_row(state, day_before)
+}
+
+pub spec fn works_on(state: State, date: Date) -> Bool {
+  state.stops.row(date) is some(stop) and is_work(stop)
+}
+
+// It has a show, or its route leaves the village where the van spent the night.
+pub spec fn is_work(stop: Stop) -> Bool {
+  stop.purpose is :firm | :suggested or stop.route.size != 1
+}
+
 // Each remaining visit that was on the itinerary still is, unless it no longer has that date.
 pub spec fn firm_stops_kept(before: State, after: State, today: Date) -> Bool {
   every date: Date { date < today or not is_dropped(before, after, date) }
@@ -165,43 +192,63 @@ pub spec fn is_cut_off(before: State, after: State, date: Date) -> Bool {
 }
 
 // From tonight's stop, there's no way to make all of the visits that were kept and also one that
-// was dropped.
+// was dropped, wherever the rests are put.
 pub spec fn only_unreachable_dropped(before: State, after: State, today: Date) -> Bool {
   tour = after.tour else return false
   tomorrow = today.plus_days(1) else return false
   first = max(tomorrow, tour.first_day)
   start = night_before(after, tour, first) else return false
+  eve = first.plus_days(-1) else return false
+  worked = days_in_a_row(after, eve)
   dates = first.through(tour.last_day)
   every plan: List<Stop> {
-    not is_alternative(before, after, tour, dates, start, plan, dates.size)
+    not is_alternative(before, after, tour, dates, start, worked, plan, dates.size)
       or not makes_dropped_visit(before, after, dates, plan, dates.size)
   }
 }
 
-// `plan` has a stop for each date. Its first `days` can be driven, and make the visits that were
-// kept.
+// `plan` has a stop for each date. Its first `days` can be driven by a crew that has already
+// `worked` some days in a row, and make the visits that were kept.
 pub spec fn is_alternative(
   before: State,
   after: State,
   tour: Tour,
   dates: [Date],
   start: Str,
+  worked: Int,
   plan: [Stop],
   days: Int,
 ) -> Bool {
   days <= plan.size == dates.size and every i in 0..days {
     is_days_drive(after, dates[i], place_after(start, plan, i), plan[i], tour.daily_minutes)
+      and (not is_work(plan[i]) or may_work(tour, worked_after(worked, plan, i)))
       and makes_kept_on(before, after, dates[i], plan[i])
   }
 }
 
+pub spec fn may_work(tour: Tour, worked: Int) -> Bool {
+  limit = tour.max_work_days else return true
+  worked < limit
+}
+
+pub spec fn worked_after(worked: Int, plan: [Stop], days: Int) -> Int {
+  claim result >= 0 or worked < 0
+
+  if days <= 0 or days > plan.size { return worked }
+  if is_work(plan[days - 1]) { worked_after(worked, plan, days - 1) + 1 } else { 0 }
+}
+
 pub spec fn makes_kept_on(before: State, after: State, date: Date, stop: Stop) -> Bool {
   is_kept = is_firm(before, date) and is_firm(after, date)
-  not is_kept or before.stops.row(date)?.village == stop.village
+  not is_kept or makes_visit(before, date, stop)
 }
 
 pub spec fn makes_dropped_on(before: State, after: State, date: Date, stop: Stop) -> Bool {
-  is_dropped(before, after, date) and before.stops.row(date)?.village == stop.village
+  is_dropped(before, after, date) and makes_visit(before, date, stop)
+}
+
+pub spec fn makes_visit(before: State, date: Date, stop: Stop) -> Bool {
+  stop.purpose is :firm and before.stops.row(date)?.village == stop.village
 }
 
 pub spec fn makes_dropped_visit(

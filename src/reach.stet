@@ -29,12 +29,15 @@ pub fn blocks_only_unreachable(before: State, after: State, today: Date) -> Bool
   start = audit.night_before(after, tour, first) else return false
   (map, dates) = (RoadMap(after, tour), first.through(tour.last_day))
 
-  var places = Places { possible: Set.of([copy start]), after_dropped: Set() }
+  worked = after.days_worked(calendar.previous_day(first))
+  var places = Places { possible: Map(), after_dropped: Map() }
+  places.possible[start] = worked
   for done, date in dates {
     invariant every plan: List<Stop> {
-      if promises.is_alternative(before, after, tour, dates, start, plan, done) {
+      if promises.is_alternative(before, after, tour, dates, start, worked, plan, done) {
         places.has(
           promises.place_after(start, plan, done),
+          promises.worked_after(worked, plan, done),
           promises.makes_dropped_visit(before, after, dates, plan, done),
         )
       }
@@ -43,17 +46,19 @@ pub fn blocks_only_unreachable(before: State, after: State, today: Date) -> Bool
     spec last_night = places
     places = places.next(before, after, tour, map, date)
     prove every plan: List<Stop> {
-      if promises.is_alternative(before, after, tour, dates, start, plan, done + 1) {
+      if promises.is_alternative(before, after, tour, dates, start, worked, plan, done + 1) {
         places.has(
           promises.place_after(start, plan, done + 1),
+          promises.worked_after(worked, plan, done + 1),
           promises.makes_dropped_visit(before, after, dates, plan, done + 1),
         )
       }
     } by {
       spec from = promises.place_after(start, plan, done)
+      spec in_a_row = promises.worked_after(worked, plan, done)
       spec has_made = promises.makes_dropped_visit(before, after, dates, plan, done)
-      prove promises.is_alternative(before, after, tour, dates, start, plan, done)
-      prove last_night.has(from, has_made)
+      prove promises.is_alternative(before, after, tour, dates, start, worked, plan, done)
+      prove last_night.has(from, in_a_row, has_made)
       prove promises.is_days_drive(after, date, from, plan[done], tour.daily_minutes)
       prove promises.place_after(start, plan, done + 1) == plan[done].village
       prove promises.makes_dropped_visit(before, after, dates, plan, done + 1)
@@ -64,39 +69,90 @@ pub fn blocks_only_unreachable(before: State, after: State, today: Date) -> Bool
   places.after_dropped.is_empty()
 }
 
-// Where the van could spend a night, and where it could if it had made a visit that was dropped.
-data Places { possible: Set<Text>, after_dropped: Set<Text> }
+// Each village where the van could spend a night, with a count of days that's no more than the crew
+// would then have worked in a row.
+type Nights = Map<Text, Size>
 
-spec fn Places.has(self, village: Str, has_made_dropped: Bool) -> Bool {
-  @possible.has(village) and (@after_dropped.has(village) or not has_made_dropped)
+spec fn has_night(nights: Nights, village: Str, worked: Int) -> Bool {
+  nights.get(village) is some(fewest) and fewest <= worked
+}
+
+fn add_night(edit nights: Nights, village: Str, worked: Size) {
+  edit fewest = nights.get_or_insert(village, worked)
+  fewest = min(fewest, worked)
+}
+
+// Where the van could spend a night, and where it could if it had made a visit that was dropped.
+data Places { possible: Nights, after_dropped: Nights }
+
+spec fn Places.has(self, village: Str, worked: Int, has_made_dropped: Bool) -> Bool {
+  has_night(@possible, village, worked)
+    and (has_night(@after_dropped, village, worked) or not has_made_dropped)
 }
 
 fn Places.next(self, before: State, after: State, tour: Tour, map: RoadMap, date: Date) -> Places {
   proved require map.has_roads_of(after)
   claim every stop: Stop {
-    every from in @possible {
-      if promises.is_days_drive(after, date, from, stop, tour.daily_minutes)
-          and promises.makes_kept_on(before, after, date, stop) {
-        result.has(
-          stop.village,
-          @after_dropped.has(from) or promises.makes_dropped_on(before, after, date, stop),
-        )
+    every from: Text {
+      every worked: Int {
+        if has_night(@possible, from, worked)
+            and promises.is_days_drive(after, date, from, stop, tour.daily_minutes)
+            and (not promises.is_work(stop) or promises.may_work(tour, worked))
+            and promises.makes_kept_on(before, after, date, stop) {
+          result.has(
+            stop.village,
+            if promises.is_work(stop) { worked + 1 } else { 0 },
+            has_night(@after_dropped, from, worked)
+              or promises.makes_dropped_on(before, after, date, stop),
+          )
+        }
       }
     }
   }
 
-  var possible = within_a_day(after, tour, map, date, @possible)
-  var after_dropped = within_a_day(after, tour, map, date, @after_dropped)
+  var possible = after_work(after, tour, map, date, @possible)
+  var after_dropped = after_work(after, tour, map, date, @after_dropped)
   if before.stops.get(date) is some(was) and was.purpose is :firm {
     if after.is_firm_on(date) {
-      possible.retain(id => id == was.village)
-      after_dropped.retain(id => id == was.village)
-    } else if audit.is_dropped(before, after, date) and possible.has(was.village) {
-      after_dropped.add(was.village)
+      possible.retain((id, _) => id == was.village)
+      after_dropped.retain((id, _) => id == was.village)
+      return Places { possible, after_dropped }
+    }
+
+    if audit.is_dropped(before, after, date) and possible.get(was.village) is some(worked) {
+      add_night(edit after_dropped, was.village, worked)
     }
   }
 
+  // With no visit to keep, the crew may rest where they are.
+  for id, _ in @possible { possible[id] = 0 }
+  for id, _ in @after_dropped { after_dropped[id] = 0 }
   Places { possible, after_dropped }
+}
+
+// Returns where a working day can end.
+fn after_work(state: State, tour: Tour, map: RoadMap, date: Date, starts: Nights) -> Nights {
+  proved require map.has_roads_of(state)
+  claim every stop: Stop {
+    every from, worked in starts {
+      if promises.may_work(tour, worked)
+          and promises.is_days_drive(state, date, from, stop, tour.daily_minutes) {
+        has_night(result, stop.village, worked + 1)
+      }
+    }
+  }
+
+  var ends = Nights()
+  for worked in Set.of(starts.values()) {
+    if not tour.allows_work(worked + 1) { continue }
+
+    // Each count takes a road search, so without a limit the days aren't counted.
+    counted = if tour.max_work_days is none { 0 } else { worked + 1 }
+    equals = Set.of(starts.keys().filter(id => starts.get(id) == worked))
+    for id in within_a_day(state, tour, map, date, equals) { add_night(edit ends, id, counted) }
+  }
+
+  ends
 }
 
 // The roads are read once, as walking their table for each day of a year takes a third of a second.
@@ -131,7 +187,6 @@ fn within_a_day(
     }
   }
 
-  if starts.is_empty() { return Set() }
   (quickest, limit) = (map.atlas.minutes_from(starts, date), tour.daily_minutes)
   if not starts.all(id => quickest.get(id) == 0) or map.has_shortcut(date, limit, quickest) {
     panic("the road search misses no drive")

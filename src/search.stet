@@ -12,8 +12,9 @@ import ./village { WaitingDays }
 // A promised visit is never given up for the sake of visits that aren't.
 pub data Firm { village: Size, is_promised: Bool }
 
-// `audiences` has one for each village, which is 0 where no show may be suggested.
-pub data Day { date: Date, audiences: List<Int>, firm: Firm? = none }
+// `audiences` has one for each village, which is 0 where no show may be suggested. The limit on
+// work binds only the days after today, so today breaks it for a firm visit, but not for a crowd.
+pub data Day { date: Date, audiences: List<Int>, firm: Firm? = none, is_today: Bool = false }
 
 // On the night before the first day, the van is in `start`, and the crew has `worked` that many
 // days in a row.
@@ -28,12 +29,18 @@ pub data Problem {
 
 pub data Choice { village: Size, purpose: Purpose }
 
-data Score { promised: Int = 0, unpromised: Int = 0, audience: Int = 0, minutes: Int = 0 }
+// `kept` is the sum of the weights below.
+data Score { kept: Int = 0, audience: Int = 0, minutes: Int = 0 }
 
-fn Score.gains(self) -> (Int, Int, Int) { (@promised, @unpromised, @audience) }
+// Each of these outweighs a whole tour's worth of the ones after it.
+const promised_visit = 1 << 30
+const other_visit = 1 << 15
+const overwork_today = -1
+
+fn Score.gains(self) -> (Int, Int) { (@kept, @audience) }
 
 // The best score has the lowest rank.
-fn Score.rank(self) -> (Int, Int, Int, Int) { (-@promised, -@unpromised, -@audience, @minutes) }
+fn Score.rank(self) -> (Int, Int, Int) { (-@kept, -@audience, @minutes) }
 
 // The last day of a tour, which set out `from` a village when the crew had `worked` some days. A
 // show may displace the village's previous one, whose day then becomes a halt. That's how a market
@@ -130,10 +137,13 @@ fn Problem.best_offers(self, trials: Trials, index: Int) -> Offers {
       }
     }
 
-    if not @is_within_limit(worked + 1) { continue }
+    is_due_rest = not @is_within_limit(worked + 1)
+    if is_due_rest and not @days[index].is_today { continue }
     edit after_work = best[@counted(worked + 1)]
     for drive in drives_to_try(open, row) {
-      keep_better(edit after_work[drive.to], @work(trial_at(row, drive.from), worked, drive, index))
+      var offer = @work(trial_at(row, drive.from), worked, drive, index)
+      if is_due_rest { offer.score.kept += overwork_today }
+      keep_better(edit after_work[drive.to], offer)
     }
   }
 
@@ -174,7 +184,7 @@ fn Problem.work(self, trial: Trial, worked: Size, drive: Drive, index: Int) -> O
   offer.score.minutes += drive.minutes
   if @days[index].firm is some(firm) and firm.village == village {
     offer.step.purpose = :firm
-    if firm.is_promised { offer.score.promised += 1 } else { offer.score.unpromised += 1 }
+    offer.score.kept += if firm.is_promised { promised_visit } else { other_visit }
     return offer
   }
 

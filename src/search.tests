@@ -72,6 +72,16 @@ test "driving is work" {
   expect shown(problem) == "1 halt, 1 halt, 2 suggested"
 }
 
+test "today is work past the limit for the sake of a firm visit, but not of a crowd" {
+  crowds = List<List<Int>>.filled(3, [900, 0])
+  var problem = Problem { ..in_line(crowds, 0), max_work_days: 1, worked: 1 }
+  problem.days[0].is_today = true
+  expect shown(problem) == "0 halt, 0 suggested, 0 halt"
+
+  problem.days[0].firm = Firm { village: 1, is_promised: false }
+  expect shown(problem) == "1 firm, 1 halt, 0 suggested"
+}
+
 const places = 7
 type Place = Size where it < places
 type Small = Int where 0 <= it <= 3

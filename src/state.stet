@@ -41,6 +41,22 @@ pub fn State.visit_on(self, date: Date) -> Visit? { (try @visits.find(it => it.d
 // Returns whether the itinerary has the firm visit on this date.
 pub fn State.is_firm_on(self, date: Date) -> Bool { @stops.get(date)?.purpose == :firm }
 
+// Returns how many working days in a row end with this date. A day with no stop is a rest.
+pub fn State.days_worked(self, through: Date) -> Size {
+  claim result == promises.days_in_a_row(self, through)
+
+  var count = 0, date = through
+  while @stops.get(date)?.is_rest() == false {
+    invariant count >= 0
+      and count + promises.days_in_a_row(self, date) == promises.days_in_a_row(self, through)
+
+    count += 1
+    date = calendar.previous_day(date)
+  }
+
+  count
+}
+
 // Returns whether a road has washed out since the van got over it today, and so closes tomorrow.
 pub fn State.has_washout_behind(self, today: Date) -> Bool {
   @roads.all().values().any(way => way.washout is some(washout) and washout.from > today)
@@ -216,6 +232,7 @@ pub State is saved_state.Stored {
       audit.keeps_waiting_periods(after, today),
     )
     tx.guard_rule("each show has its day's crowd", audit.has_right_crowds(after, today))
+    tx.guard_rule("the crew never works past the limit", audit.keeps_work_limit(after, today))
     tx.guard_rule(
       "a visit is blocked only if the van can't make it",
       keeps_firm_stops or reach.blocks_only_unreachable(before, after, today),

@@ -416,3 +416,63 @@ test "data from an earlier release catches up with a visit that was missed long 
     expect state.stops.get(march(4))?.purpose == :suggested
   }) == ""
 }
+
+fn State.set_limit(edit self, days: Int) {
+  if edit @tour is some(current) { current.max_work_days = days }
+}
+
+test "after today, the crew can't be planned to work past the limit" {
+  rule = "the crew never works past the limit"
+  expect broken_by(:planner, state => state.set_limit(3)) == ""
+  expect broken_by(:planner, state => state.set_limit(2)) == rule
+
+  // A drive with no show is work too.
+  expect broken_by(:planner, state => {
+    state.set_limit(3)
+    state.stops.put(march(5), Stop { ..back_in_a, purpose: :halt, audience: 0 })
+  }) == rule
+
+  // Today is past the limit, which can't be helped.
+  expect broken_from(cut_off(), :planner, state => state.set_limit(1)) == ""
+}
+
+test "the limit excuses a halt only if the show would break it" {
+  for (limit, expected) in [(3, ""), (4, "the van halts only if no show would fit")] {
+    expect broken_by(:planner, state => {
+      state.set_limit(limit)
+      state.add_fair_in_a(1)
+    }) == expected
+  }
+}
+
+test "a rest that could be moved doesn't excuse a blocked visit" {
+  // Ann's visit is on the 5th, after a rest in b.
+  var before = planned()
+  before.stay_in("b", from: 4)
+  before.visits.put("v", Visit { ..anns_visit(), date: march(5) })
+  expect before.villages.update("c", village => village.markets = [])
+  before.stops.put(march(5), Stop {
+    village: "c",
+    purpose: :firm,
+    audience: 0,
+    route: ["b", "c"],
+    minutes: 60,
+  })
+
+  // The way round by a takes two days, and the crew has worked for two already.
+  for (limit, expected) in [(3, ""), (4, "a visit is blocked only if the van can't make it")] {
+    before.set_limit(limit)
+    expect broken_from(before, :planner, state => {
+      state.roads.remove(("b", "c"))
+      state.roads.put(("a", "c"), Road { minutes: 120 })
+      state.stay_in("b", from: 4)
+    }) == expected
+  }
+
+  // The crew can rest on the 4th, and then take the road that's still there.
+  before.set_limit(1)
+  expect broken_from(before, :planner, state => {
+    state.roads.put(("b", "c"), Road { minutes: 61 })
+    state.stay_in("b", from: 4)
+  }) == "a visit is blocked only if the van can't make it"
+}

@@ -6,12 +6,21 @@ import ./road { Minutes }
 pub type WorkDays = Int where 1 <= it <= 13
 
 // The van sets out from `base` on the first day, and needn't come back to it.
-pub data Tour { base: Text, first_day: Date, last_day: Date, daily_minutes: Minutes }
+pub data Tour {
+  base: Text,
+  first_day: Date,
+  last_day: Date,
+  daily_minutes: Minutes,
+  max_work_days: WorkDays? = none,
+}
 
 // The most days that can be planned ahead.
 pub const max_days = 366
 
 pub fn Tour.includes(self, date: Date) -> Bool { @first_day <= date <= @last_day }
+
+// Returns whether the crew may work this many days in a row.
+pub fn Tour.allows_work(self, days: Int) -> Bool { days <= (@max_work_days else days) }
 
 pub fn Tour.days_from(self, date: Date) -> List<Date> {
   claim every day in result { day >= date }

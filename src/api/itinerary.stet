@@ -9,7 +9,7 @@ import /src/calendar
 import /src/planning
 import /src/road { Minutes }
 import /src/state { database, State }
-import /src/tour { max_days, Stop, Tour }
+import /src/tour { max_days, Stop, Tour, WorkDays }
 import ./visits { VisitView }
 
 pub fn add_routes(edit router: http.Router<Text>) {
@@ -18,20 +18,26 @@ pub fn add_routes(edit router: http.Router<Text>) {
   router.read("GET /itinerary", show_itinerary)
 }
 
-data TourBody is Json { base: Text, first_day: Date, last_day: Date, daily_minutes: Minutes }
+data TourBody is Json {
+  base: Text,
+  first_day: Date,
+  last_day: Date,
+  daily_minutes: Minutes,
+  max_work_days: WorkDays?,
+}
 
 fn show_tour(_: AnyRole, request: Request) -> TourBody {
-  Tour { base, first_day, last_day, daily_minutes } =
+  Tour { base, first_day, last_day, daily_minutes, max_work_days } =
     database.read(request, state => error.found(state.tour))
-  TourBody { base, first_day, last_day, daily_minutes }
+  TourBody { base, first_day, last_day, daily_minutes, max_work_days }
 }
 
 fn put_tour(planner: Planner, request: Request, body: TourBody) -> Response {
-  TourBody { base, first_day, last_day, daily_minutes } = body
+  TourBody { base, first_day, last_day, daily_minutes, max_work_days } = body
   database.write(request, planner.caller, (state, tx) => {
     planning.set_tour(
       edit state,
-      Tour { base, first_day, last_day, daily_minutes },
+      Tour { base, first_day, last_day, daily_minutes, max_work_days },
       calendar.today(tx.now),
     )
     http.json_of(200, body)
