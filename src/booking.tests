@@ -5,7 +5,7 @@ import ./access { Role }
 import ./calendar { DayOfYear, Season, Weekday }
 import ./helpers { march }
 import ./map_edits
-import ./tour { Stop, Tour }
+import ./tour { Stop, Tour, WorkDays }
 import ./village { Market, Village }
 import ./washouts { Report }
 
@@ -31,6 +31,7 @@ type Action =
   | agree(Small)
   | new_tour(Place, Day, Day)
   | change_tour(Day, Small)
+  | set_limit(Small)  // 0 lifts it.
   | set_road(Way, Small, (Day, Day)?)
   | remove_road(Way)
   | wash_out(Way, DrawnReport)
@@ -39,7 +40,7 @@ type Action =
   | sleep
 
 data Booked { id: Text, place: Int, day: Int, proposed: Int? = none }
-data ModelTour { base: Int, first: Int, last: Int, minutes: Int }
+data ModelTour { base: Int, first: Int, last: Int, minutes: Int, limit: Int? = none }
 
 // A season and a washout are each a first and a last day.
 data ModelRoad { minutes: Int, season: (Int, Int)?, washout: (Int, Int)? }
@@ -107,6 +108,27 @@ fn Model.start_of(self, state: State, day: Int) -> Int {
 
 fn Model.is_on_tour(self, day: Int) -> Bool { @tour.first <= day <= @tour.last }
 
+// The days on which the itinerary has a show or a drive.
+fn work_days(state: State) -> List<Int> {
+  rows = state.stops.all().to_list()
+  working = rows.filter(((_, stop)) => stop.purpose != :halt or stop.minutes > 0)
+  working.map(((date, _)) => Int(date.day))
+}
+
+// How many of these days come in a row just before this one.
+fn run_before(days: [Int], day: Int) -> Int {
+  if days.has(day - 1) { run_before(days, day - 1) + 1 } else { 0 }
+}
+
+fn Model.may_work(self, day: Int, worked: Int) -> Bool {
+  day <= @today or worked < (@tour.limit else last_day)
+}
+
+// Returns whether the crew may work on all of these days.
+fn Model.gives_rests(self, days: [Int]) -> Bool {
+  days.all(day => @may_work(day, run_before(days, day)))
+}
+
 fn Model.has_washout_behind(self) -> Bool {
   @roads.any((_, way) => way.washout is some((first, _)) and first == @today + 1)
 }
@@ -150,15 +172,29 @@ fn Model.confirmed(self, state: State) -> List<Booked> {
 fn Model.most_of(self, state: State, visits: [Booked], from_day: Int) -> Int {
   first = max(from_day, @tour.first)
   if first > @tour.last { return 0 }
-  var best: List<(Int, Int)> = [(@start_of(state, first), 0)]
+
+  // The most so far, by where the van is and how many days in a row the crew has worked.
+  worked_before = if first == @tour.first { 0 } else { run_before(work_days(state), first) }
+  var best = Map.of_pairs([((@start_of(state, first), worked_before), 0)])
   for day in first..=@tour.last {
-    best = [0, 1, 2, 3].filter_map(to => {
-      counts = best.filter(((from, _)) => @can_drive(from, to, day)).map(((_, count)) => count)
-      some((to, (try counts.max()) + visits.count(it => it.day == day and it.place == to)))
-    })
+    var next = Map<(Int, Int), Int>()
+    for (from, worked), count in best {
+      keep_most(edit next, (from, 0), count)
+      for to in 0..places {
+        if not @may_work(day, worked) or not @can_drive(from, to, day) { continue }
+        made = visits.count(it => it.day == day and it.place == to)
+        keep_most(edit next, (to, if @tour.limit is none { 0 } else { worked + 1 }), count + made)
+      }
+    }
+
+    best = next
   }
 
-  best.map(((_, count)) => count).max() else panic("the van can always stay where it is")
+  best.values().max() else panic("the van can always stay where it is")
+}
+
+fn keep_most(edit best: Map<(Int, Int), Int>, night: (Int, Int), count: Int) {
+  if count >= (best.get(night) else count) { best[night] = count }
 }
 
 // Returns whether the van could make all of these visits, from where it is tonight.
@@ -299,6 +335,7 @@ fn Model.set_tour(edit self, edit state: State, new: ModelTour) {
     first_day: march(new.first),
     last_day: march(new.last),
     daily_minutes: new.minutes,
+    max_work_days: new.limit.map(days => WorkDays(days)),
   }
 
   expect @change(edit state, :planner, it => planning.set_tour(edit it, tour, march(@today)))
@@ -447,6 +484,8 @@ fn Model.act(edit self, edit state: State, action: Action, id: Str) {
     :new_tour(base, first, last) => @set_tour(edit state, ModelTour { ..@tour, base, first, last })
     :change_tour(last, extra) =>
       @set_tour(edit state, ModelTour { ..@tour, last, minutes: 3 + extra })
+    :set_limit(days) =>
+      @set_tour(edit state, ModelTour { ..@tour, limit: if days == 0 { none } else { Int(days) } })
     :set_road(way, length, season) =>
       @set_road(edit state, way, length + 2, season.map(days => (Int(days.0), Int(days.1))))
     :remove_road(way) => @remove_road(edit state, way)
@@ -462,6 +501,7 @@ fn Model.act(edit self, edit state: State, action: Action, id: Str) {
   }
 
   @check_stops(state)
+  expect @gives_rests(work_days(state))
   @check_crowds(state)
   @check_visits(state)
 
@@ -473,11 +513,13 @@ fn Model.act(edit self, edit state: State, action: Action, id: Str) {
   expect still_wanted.count(booked => state.is_firm_on(march(booked.day)))
     == @most_of(state, still_wanted, first_open)
 
-  // If today was planned again, its visit is left out only if the van can't make it.
+  // If today was planned again, its visit is left out only if the van can't make it. A day that has
+  // just come was planned before it was today, and so within the limit.
   if first_open == @today and @todays_visit(state) is some(booked) {
     with_todays = @confirmed(state) + [booked]
+    when_planned = Model { ..self, today: if action is :sleep { @today - 1 } else { @today } }
     expect state.is_firm_on(march(@today))
-      == (@most_of(state, with_todays, @today) == with_todays.size)
+      == (when_planned.most_of(state, with_todays, @today) == with_todays.size)
   }
 }
 
@@ -523,9 +565,18 @@ fn Model.check_crowds(self, state: State) {
         and held.all(other => (day - other).abs() > @waiting[place])
         and @can_drive(@start_of(state, day), place, day)
         and (day == @tour.last or @can_drive(place, place_on(state, day + 1), day + 1))
+        and @gives_rests(@work_days_with_show(state, place, day))
       expect not fits
     }
   }
+}
+
+// The show may add a drive to the next day, or save one.
+fn Model.work_days_with_show(self, state: State, place: Int, day: Int) -> List<Int> {
+  others = work_days(state).filter(other => other != day + 1) + [day]
+  works_next = day < @tour.last
+    and (stop_on(state, day + 1).purpose != :halt or place_on(state, day + 1) != place)
+  if works_next { others + [day + 1] } else { others }
 }
 
 // Visits stay as they were booked, and one is blocked only if the van can't make it.
@@ -622,4 +673,38 @@ test "and those in which days pass with a visit blocked" {
   periods = List.filled_by(places, it => Action.set_waiting(it, 3))
   washout = Action.wash_out(way, DrawnReport { days, already_crossed: none, halt_at: none })
   run_history(periods + [:book(place, day), washout] + List.filled(8, Action.sleep))
+}
+
+// Short waiting periods leave the limit as the main thing in a request's way.
+test "and those that start with a busy tour and a limit on work" (
+  limit: Small,
+  wanted: [(Place, Day); 8],
+  actions: [Action; 20],
+) {
+  periods = List.filled_by(places, it => Action.set_waiting(it, 0))
+  bookings = wanted.map(((place, day)) => Action.book(place, day))
+  run_history(periods + [:set_limit(limit)] + bookings + actions.map(it => it))
+}
+
+// Each day's two reports may have the crew drive on a rest day, and then have today chosen again.
+test "and those in which the crew halts where they like, with a limit on work" (
+  limit: Small,
+  wanted: [Place; 8],
+  days: [(Way, Place, Way, Action); 5],
+) {
+  var actions = List.filled_by(6, way => Action.set_road(way, 1, none))
+    + List.filled_by(places, it => Action.set_waiting(it, 0))
+    + [:set_limit(limit)]
+    + List.filled_by(8, i => Action.book(wanted[i], i + 2))
+  for (one, halt_at, other, action) in days {
+    drawn = DrawnReport { days: 0, already_crossed: none, halt_at: none }
+    actions.append([
+      :sleep,
+      :wash_out(one, DrawnReport { ..drawn, halt_at }),
+      :wash_out(other, drawn),
+      action,
+    ])
+  }
+
+  run_history(actions)
 }
