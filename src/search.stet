@@ -1,9 +1,9 @@
 // Chooses the van's village for each day. It goes through the days in order, and keeps the best
 // tour so far that ends in each village, for each number of days that the crew has then worked.
 //
-// No tour keeps more firm visits than the one that it finds, because the van may halt anywhere, so
-// where it can go next doesn't depend on its earlier shows. The audience is good, but may not be
-// the largest possible, since a show does rule out later ones.
+// No tour keeps more firm visits and fixed rests than the one that it finds, because the van may
+// halt anywhere, so where it can go next doesn't depend on its earlier shows. The audience is good,
+// but may not be the largest possible, since a show does rule out later ones.
 import time { Date }
 import ./network { Drive, Network, OpenRoads }
 import ./tour { Purpose, WorkDays }
@@ -12,9 +12,19 @@ import ./village { WaitingDays }
 // A promised visit is never given up for the sake of visits that aren't.
 pub data Firm { village: Size, is_promised: Bool }
 
+// The day is a rest even if the van can't be in `village`, which is none if anywhere will do.
+pub data Rest { village: Size?, is_promised: Bool }
+
 // `audiences` has one for each village, which is 0 where no show may be suggested. The limit on
-// work binds only the days after today, so today breaks it for a firm visit, but not for a crowd.
-pub data Day { date: Date, audiences: List<Int>, firm: Firm? = none, is_today: Bool = false }
+// work and a fixed rest bind only the days after today. So today may be work in spite of them, for
+// the sake of a visit or another rest, but not of a crowd.
+pub data Day {
+  date: Date,
+  audiences: List<Int>,
+  firm: Firm? = none,
+  rest: Rest? = none,
+  is_today: Bool = false,
+}
 
 // On the night before the first day, the van is in `start`, and the crew has `worked` that many
 // days in a row.
@@ -33,8 +43,10 @@ pub data Choice { village: Size, purpose: Purpose }
 data Score { kept: Int = 0, audience: Int = 0, minutes: Int = 0 }
 
 // Each of these outweighs a whole tour's worth of the ones after it.
-const promised_visit = 1 << 30
+const promised_visit = 1 << 45
+const promised_rest = 1 << 30
 const other_visit = 1 << 15
+const other_rest = 2
 const overwork_today = -1
 
 fn Score.gains(self) -> (Int, Int) { (@kept, @audience) }
@@ -125,20 +137,20 @@ fn trial_at(trials: [Trial?], village: Size) -> read Trial {
 // Returns the best way to end this day in each village with each count of days worked, or none if
 // there's no way that's worth going on with.
 fn Problem.best_offers(self, trials: Trials, index: Int) -> Offers {
-  open = @network.on(@days[index].date)
+  day = @days[index]
+  open = @network.on(day.date)
   var best = trials.map(row => List<Offer?>.filled(row.size, none))
   for worked, row in trials {
-    // Without a limit, a rest is just another halt.
-    if @max_work_days is not none {
+    // Otherwise a rest is just another halt.
+    if @max_work_days is not none or day.rest is not none {
       for village in 0..row.size {
-        if row[village] is some(trial) {
-          keep_better(edit best[0][village], halt(trial, village, worked))
-        }
+        trial = row[village] else continue
+        keep_better(edit best[0][village], day.rest_in(village, trial, worked))
       }
     }
 
-    is_due_rest = not @is_within_limit(worked + 1)
-    if is_due_rest and not @days[index].is_today { continue }
+    is_due_rest = day.rest is not none or not @is_within_limit(worked + 1)
+    if is_due_rest and not day.is_today { continue }
     edit after_work = best[@counted(worked + 1)]
     for drive in drives_to_try(open, row) {
       var offer = @work(trial_at(row, drive.from), worked, drive, index)
@@ -175,6 +187,15 @@ fn drop_needlessly_tired(edit offers: Offers) {
 fn halt(trial: Trial, village: Size, worked: Size) -> Offer {
   step = Step { from: u16(village), worked: u8(worked), purpose: :halt, displaces: none }
   Offer { step, score: trial.score }
+}
+
+fn Day.rest_in(self, village: Size, trial: Trial, worked: Size) -> Offer {
+  var offer = halt(trial, village, worked)
+  if @rest is some(fixed) and (fixed.village else village) == village {
+    offer.score.kept += if fixed.is_promised { promised_rest } else { other_rest }
+  }
+
+  offer
 }
 
 // Adds this drive to a tour, and a show if that gains anything.
@@ -232,9 +253,10 @@ fn Problem.fill_halts(self, edit choices: List<Choice>) {
 // `shows` has the days of each village's suggested shows.
 fn Problem.largest_show(self, choices: [Choice], shows: [List<Int>], index: Int) -> Size? {
   worked = @worked_before(choices, index) + 1
-  if not @is_within_limit(worked) { return none }
-  may_work_next =
-    index + 1 == @days.size or @is_within_limit(worked + 1 + @to_work_from(choices, index + 2))
+  if @days[index].rest is not none or not @is_within_limit(worked) { return none }
+  may_work_next = index + 1 == @days.size
+    or (@days[index + 1].rest is none
+      and @is_within_limit(worked + 1 + @to_work_from(choices, index + 2)))
 
   audiences = @days[index].audiences
   fitting = @on_the_way(choices, index).filter(village => {

@@ -82,6 +82,37 @@ test "today is work past the limit for the sake of a firm visit, but not of a cr
   expect shown(problem) == "1 firm, 1 halt, 0 suggested"
 }
 
+test "the van gets to a fixed rest's village by the night before" {
+  var problem = in_line(List<List<Int>>.filled(4, [0, 900]), 0)
+  problem.days[2].rest = Rest { village: 0, is_promised: true }
+  expect shown(problem) == "1 suggested, 0 halt, 0 halt, 1 suggested"
+  problem.days[2].rest = Rest { village: none, is_promised: true }
+  expect shown(problem) == "1 suggested, 1 suggested, 1 halt, 1 suggested"
+}
+
+test "a visit comes before a rest's village, unless only the rest is promised" {
+  var problem = in_line(List<List<Int>>.filled(3, [0, 0, 0]), 0)
+  (has_visit, has_rest) = (each(false, true), each(false, true))
+  problem.days[1].rest = Rest { village: 0, is_promised: has_rest }
+  problem.days[2].firm = Firm { village: 2, is_promised: has_visit }
+  expect shown(problem)
+    == if has_rest and not has_visit { "0 halt, 0 halt, 0 halt" } else { "1 halt, 1 halt, 2 firm" }
+}
+
+test "today is work in spite of a fixed rest for the sake of a firm visit, but not of a crowd" {
+  var problem = in_line(List<List<Int>>.filled(2, [900, 0, 0]), 0)
+  problem.days[0].is_today = true
+  problem.days[0].rest = Rest {
+    village: each(some(Size(0)), some(Size(1)), none),
+    is_promised: false,
+  }
+
+  expect shown(problem) == "0 halt, 0 suggested"
+
+  problem.days[1].firm = Firm { village: 2, is_promised: false }
+  expect shown(problem) == "1 halt, 2 firm"
+}
+
 const places = 7
 type Place = Size where it < places
 type Small = Int where 0 <= it <= 3
@@ -200,12 +231,15 @@ fn with_limit(problem: Problem, limit: Limit, worked: Small = 0) -> Problem {
 }
 
 // The firm visits and the crowd of a tour, or none if it can't be driven, or breaks a waiting
-// period or the limit on work.
+// period, the limit on work or a fixed rest's date.
 fn total(problem: Problem, choices: [Choice]) -> (Int, Int)? {
   var at = problem.start, worked = problem.worked, visits = 0, crowd = 0
   for index, choice in choices {
     is_work = choice.village != at or choice.purpose is not :halt
-    if is_work and not may_work(problem, worked) { return none }
+    if is_work and (problem.days[index].rest is not none or not may_work(problem, worked)) {
+      return none
+    }
+
     worked = if is_work { worked + 1 } else { 0 }
     _ = try problem.network.on(problem.days[index].date).route(at, choice.village)
     at = choice.village
@@ -241,7 +275,7 @@ fn best_total(problem: Problem) -> (Int, Int) {
 
         for (show, score) in options {
           is_work = to != from or score != (visits, crowd)
-          if is_work and not may_work(problem, worked) { continue }
+          if is_work and (day.rest is not none or not may_work(problem, worked)) { continue }
           in_a_row = if is_work and problem.max_work_days is not none { worked + 1 } else { 0 }
           edit kept = next.get_or_insert((to, in_a_row, [recent[1], recent[2], show]), score)
           if score > kept { kept = score }
@@ -268,6 +302,22 @@ test "with no waiting periods, the crowd is the largest possible" (seed: u64, co
 
 test "so it is with a limit on work" (seed: u64, count: Count, limit: Limit, worked: Small) {
   problem = with_limit(random_problem(seed, count, 0), limit, worked)
+  expect found_total(problem) == best_total(problem)
+}
+
+type Eighth = Size where it < 8
+
+fn with_rests(take problem: Problem, days: [Eighth]) -> Problem {
+  for day in days {
+    problem.days[day].rest = Rest { village: none, is_promised: true }
+  }
+
+  problem
+}
+
+test "and with fixed rests" (seed: u64, count: Count, limit: Limit, rests: [Eighth; 2]) {
+  free = with_rests(random_problem(seed, count, 0), rests)
+  problem = each(free, with_limit(free, limit))
   expect found_total(problem) == best_total(problem)
 }
 
@@ -320,6 +370,11 @@ test "filling one halt may make room for a show on the day before" {
 
 test "nor does it with a limit on work" (seed: u64, limit: Limit, worked: Small) {
   expect_no_idle_halt(with_limit(random_problem(seed, 12, 3), limit, worked))
+}
+
+test "nor with fixed rests" (seed: u64, limit: Limit, rests: [Eighth; 2]) {
+  free = with_rests(random_problem(seed, 12, 3), rests)
+  expect_no_idle_halt(each(free, with_limit(free, limit)))
 }
 
 test "a show that saves the next day's drive may make room for one some days before" {
