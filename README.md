@@ -54,6 +54,8 @@ Bodies are JSON. A planner may do all that the crew may.
 | `DELETE /visits/:id` | its distributor | Cancels it |
 | `PUT /visits/:id/proposal` | planner | Proposes another `date`, and moves nothing |
 | `DELETE /visits/:id/proposal` | either of them | Declines or withdraws that |
+| `PUT`, `DELETE /rests/:date` | planner | Fixes a rest, in a `village` or anywhere, or removes it |
+| `GET /rests` | crew | The fixed rests, from today |
 | `GET /itinerary`, `/roads` | crew | The itinerary has up to 367 stops, from today or `from`, each with its route |
 | `PUT /roads/:one/:other/washout` | crew | Closes a road, and plans the rest again |
 | `DELETE /roads/:one/:other/washout` | crew | Reopens it |

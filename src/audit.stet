@@ -131,6 +131,18 @@ pub fn keeps_work_limit(state: State, today: Date) -> Bool {
   state.stops.all().keys().all(date => date <= today or state.days_worked(date) <= limit)
 }
 
+pub fn keeps_rest_dates(state: State, today: Date) -> Bool {
+  claim result == promises.rest_dates_kept(state, today)
+
+  state.rests.all().keys().all(date => date <= today or state.stops.get(date)?.is_rest() != false)
+}
+
+// Returns whether each remaining rest that was confirmed still is, unless it has been removed.
+pub fn keeps_confirmed_rests(before: State, after: State, today: Date) -> Bool {
+  dates = after.rests.all().from(today).keys()
+  dates.all(date => after.rests_as_asked_on(date) or not before.rests_as_asked_on(date))
+}
+
 pub fn keeps_firm_stops(before: State, after: State, today: Date) -> Bool {
   claim result == promises.firm_stops_kept(before, after, today)
 

@@ -9,12 +9,12 @@ import ./village { Village }
 import ./visit { Visit }
 import ./waiting
 
-// Saves a new visit and puts it on the itinerary, without losing any that's already
+// Saves a new visit and puts it on the itinerary, without losing any visit or rest that's already
 // there.
 pub fn book(edit state: State, id: Str, wanted: Visit, today: Date) {
   claim if fails error.Error(failure) { refusal.is_fixed(failure) }
 
-  // A request for a date that's taken learns nothing else about the visit that has it.
+  // A request for a date that's taken learns nothing else about the visit or rest that has it.
   spec by_map =
     refusal_by_map((old state).villages.row(wanted.village), (old state).tour, wanted.date, today)
   claim if is_taken(old state, wanted.date) {
@@ -26,14 +26,13 @@ pub fn book(edit state: State, id: Str, wanted: Visit, today: Date) {
     fail why.error()
   }
 
-  if state.visit_on(wanted.date) is not none { fail Refusal.date_taken.error() }
+  if state.visit_on(wanted.date) is not none or state.rests.has(wanted.date) {
+    fail Refusal.date_taken.error()
+  }
 
   state.visits.insert(id, wanted)
   waiting.check(state, wanted.village, today)
-
-  promised = planning.promised_dates(state, today) + [wanted.date]
-  planning.replan_keeping(edit state, today, promised)
-  if not promised.all(date => state.is_firm_on(date)) { fail Refusal.unreachable.error() }
+  planning.add_promise(edit state, wanted.date, today)
 }
 
 // These refusals come first, and depend only on what every distributor may read.
@@ -45,7 +44,7 @@ fn refusal_by_map(found: Village?, tour: Tour?, date: Date, today: Date) -> Refu
 }
 
 spec fn is_taken(state: State, date: Date) -> Bool {
-  any id: Text { state.visits.row(id)?.date == date }
+  state.rests.row(date) is not none or any id: Text { state.visits.row(id)?.date == date }
 }
 
 // The new date has to pass the same tests as a new request. A missed visit may be moved too.

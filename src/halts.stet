@@ -1,6 +1,6 @@
 // Checks for `State.rules` that the van halts after today only where no show would fit between the
-// stops on either side, within the limit on work. Of the planning code, it uses only the road
-// search.
+// stops on either side, without breaking the limit on work or a fixed rest. Of the planning code,
+// it uses only the road search.
 import time { Date }
 import ./atlas { Atlas }
 import ./audit
@@ -41,7 +41,7 @@ fn held_dates(state: State, today: Date) -> Map<Text, List<Date>> {
 // Returns the villages where the crew could work on this day without changing any other day's stop.
 fn on_the_way(state: State, atlas: Atlas, tour: Tour, date: Date) -> List<Text> {
   worked = state.days_worked(calendar.previous_day(date)) + 1
-  if not tour.allows_work(worked) { return [] }
+  if state.rests.has(date) or not tour.allows_work(worked) { return [] }
 
   from = audit.night_before(state, tour, date) else panic("each day of a tour has a stop")
   ahead = atlas.minutes_from(Set.of([from]), date).keys()
@@ -51,7 +51,8 @@ fn on_the_way(state: State, atlas: Atlas, tour: Tour, date: Date) -> List<Text> 
   next_day = calendar.next_day(date)
   next = state.stops.get(next_day) else panic("each day of a tour has a stop")
   before_next = atlas.minutes_from(Set.of([copy next.village]), next_day)
-  may_work_next = tour.allows_work(worked + 1 + days_to_work(state, calendar.next_day(next_day)))
+  may_work_next = not state.rests.has(next_day)
+    and tour.allows_work(worked + 1 + days_to_work(state, calendar.next_day(next_day)))
   ahead.filter(id => {
     before_next.has(id) and (may_work_next or (id == next.village and not next.has_show()))
   })

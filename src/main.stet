@@ -14,6 +14,7 @@ import server/saved_state { Tx }
 import ./access { Role }
 import ./api/accounts
 import ./api/itinerary
+import ./api/rests
 import ./api/roads
 import ./api/villages
 import ./api/visits
@@ -32,6 +33,7 @@ fn add_routes(edit router: http.Router<Text>) {
     roads.add_routes(edit group)
     itinerary.add_routes(edit group)
     visits.add_routes(edit group)
+    rests.add_routes(edit group)
   })
 
   router.background(() => jobs.daily(database, "catch up", calendar.india(), catch_up))
@@ -53,7 +55,7 @@ fn main() {
   port = settings.port("PORT") else 8080
   http_config = http.Config {
     max_body: 65_536,
-    logged_params: ["id", "one", "other"],
+    logged_params: ["id", "one", "other", "date"],
     max_background_slice: planning_cpu,
     staff_role: Role.planner.rank,
   }

@@ -875,6 +875,96 @@ test "a crew that drove on its rest day rests tomorrow, even if that blocks a vi
   })
 }
 
+fn fix_rest(client: TestClient, date: Int, village: Str? = none) -> Reply {
+  body = if village is some(id) { json.object().put("village", id).finish() } else { "\{}" }
+  client.put("/rests/{march(date)}", body)
+}
+
+fn rest_status(client: TestClient) -> Text { client.get("/rests").text_at("rests.0.status") }
+
+test "a planner fixes a rest, which holds its date and the drive to its village" with scenarios {
+  with_server(() => {
+    (planner, ann, crew) = set_up_five_days()
+    in_a = `{"date":"2027-03-05","village":"a","status":"confirmed"}`
+    fixed = fix_rest(planner, 5, "a")
+    expect fixed.status() == 200 and fixed.body == in_a
+    expect crew.get("/rests").json_at("rests") == "[{in_a}]"
+    expect rota(crew) == "b* b* a a~ b*"
+    expect refusal(book(ann, "b", 5)) == "409 date_taken"
+    expect refusal(book(ann, "b", 4)) == "409 unreachable"
+
+    expect planner.delete("/rests/2027-03-05").status() == 204
+    expect planner.delete("/rests/2027-03-05").status() == 404
+    visit = "/visits/{booked(ann, "b", 4).text_at("id")}"
+    expect refusal(fix_rest(planner, 4)) == "409 date_taken"
+    expect refusal(fix_rest(planner, 5, "a")) == "409 unreachable"
+    expect refusal(fix_rest(planner, 1)) == "409 too_late"
+    expect refusal(fix_rest(planner, 7)) == "409 outside_tour"
+    expect fix_rest(planner, 1, "z").status() == 404
+
+    expect fix_rest(planner, 5).body == `{"date":"2027-03-05","status":"confirmed"}`
+    expect rota(crew) == "b* b* b! b~ b*"
+    expect refusal(put_date(ann, "{visit}/date", 5)) == "409 date_taken"
+    expect refusal(put_date(planner, "{visit}/proposal", 5)) == "409 date_taken"
+    expect fix_rest(crew, 3).status() == 403 and crew.delete("/rests/2027-03-05").status() == 403
+    expect ann.get("/rests").status() == 403
+  })
+}
+
+test "a closed road blocks a rest before a visit, and the rest comes back by itself"
+    with scenarios {
+  with_server(() => {
+    (planner, ann, crew) = set_up_five_days()
+    _ = fix_rest(planner, 5, "a")
+    id = booked(ann, "b", 6).text_at("id")
+    closed = `{"minutes":60,"closed":[{"from":"03-05","through":"03-06"}]}`
+    expect planner.put("/roads/a/b", closed).status() == 200
+    expect status_of(ann, id) == "confirmed" and rest_status(crew) == "blocked"
+    expect rota(crew) == "b* b* b* b~ b!"
+
+    kill()
+    start([])
+    expect put_road(planner, "a/b", 60).status() == 200
+    expect status_of(ann, id) == "confirmed" and rest_status(crew) == "confirmed"
+    expect rota(crew) == "b* b* a a~ b!"
+  })
+}
+
+test "a change to the tour can't block a rest, but removes one that it leaves out" with scenarios {
+  with_server(() => {
+    (planner, _, crew) = set_up_five_days()
+    _ = fix_rest(planner, 3, "b")
+    before = (planner.get("/tour").body, rota(crew))
+    expect refusal(put_tour(planner, "a", 2, 6, minutes: 30)) == "409 loses_rest"
+    expect (planner.get("/tour").body, rota(crew)) == before and rest_status(crew) == "confirmed"
+
+    expect put_tour(planner, "a", 2, 2, minutes: 60).status() == 200
+    expect crew.get("/rests").int_at("rests.size") == 0
+  })
+}
+
+test "a rest can be replaced until its day, when only the crew's halt changes it" with scenarios {
+  with_server(() => {
+    (planner, _, crew) = set_up_five_days()
+    for village in ["a", "b"] { expect fix_rest(planner, 3, village).status() == 200 }
+    expect refusal(fix_rest(planner, 3, "c")) == "409 unreachable"
+    wait(2 * day)
+    expect rota(crew) == "b* b~ b* b* b*" and rest_status(crew) == "confirmed"
+    expect refusal(planner.delete("/rests/2027-03-03")) == "409 too_late"
+
+    report(crew, `{"halt_at":"c"}`)
+    expect rota(crew) == "b* c b* b* b*" and rest_status(crew) == "blocked"
+
+    // They can't get to c after all, and b's fair doesn't take their rest.
+    expect crew.put("/roads/b/c/washout", "\{}").status() == 200
+    expect rota(crew) == "b* b~ b* b* b*" and rest_status(crew) == "confirmed"
+
+    wait(day)
+    expect crew.get("/rests").int_at("rests.size") == 0
+    expect refusal(planner.delete("/rests/2027-03-03")) == "409 too_late"
+  })
+}
+
 // Ann's visit to b on the 3rd is blocked, and b has another fair on this day.
 fn block_visit(later_fair: Int) -> (TestClient, Text) {
   (_, ann, crew) = set_up_fairs([(3, 500), (later_fair, 300)])
@@ -1006,6 +1096,8 @@ fn set_up_customer(name: Str) -> Customer {
   _ = distributor.delete("/visits/{book(distributor, "d", 13).text_at("id")}")
   _ = planner.put("/roads/c/d", `{"minutes":60,"closed":[{"from":"03-20","through":"03-21"}]}`)
   _ = crew.put("/roads/c/d/washout", `{"through":"2027-03-04","halt_at":"a"}`)
+  for rest_day in [25, 26] { _ = fix_rest(planner, rest_day, "b") }
+  _ = planner.delete("/rests/2027-03-26")
 
   spare = enter("/login", name)
   Customer {
@@ -1015,6 +1107,7 @@ fn set_up_customer(name: Str) -> Customer {
       "/people/*",
       "/roads/*",
       "/itinerary",
+      "/rests/*",
       "PUT /villages/:id",
       "PUT /tour",
       "PUT /visits/:id/proposal",

@@ -6,7 +6,7 @@ import ./atlas { Atlas }
 import ./calendar
 import ./refusal { Refusal }
 import ./road
-import ./search { Day, Firm, Problem }
+import ./search { Day, Firm, Problem, Rest }
 import ./state { State }
 import ./tour { max_days, Purpose, Stop, Tour }
 import ./waiting
@@ -34,17 +34,39 @@ pub fn set_tour(edit state: State, new: Tour, today: Date) {
 
   strands_visit = state.would_strand_visit(new, today)
   state.tour = new
+  for date in state.rests.all().keys().filter(date => not new.includes(date)) {
+    state.rests.remove(date)
+  }
+
   promised = promised_dates(state, today)
   replan_keeping(edit state, today, promised)
-  if strands_visit or not promised.all(date => state.is_firm_on(date)) {
+  lost = promised.filter(date => not is_confirmed(state, date))
+  if strands_visit or lost.any(date => not state.rests.has(date)) {
     fail error.conflict("the van couldn't then make all of its firm visits", code: "loses_visit")
+  }
+
+  if not lost.is_empty() {
+    fail error.conflict("the van couldn't then get to all of its fixed rests", code: "loses_rest")
   }
 }
 
-// Returns the dates of the visits after today that are on the itinerary.
-pub fn promised_dates(state: State, today: Date) -> List<Date> {
+// Plans for the new visit or fixed rest on this date. Fails unless that and all the confirmed ones
+// can be kept.
+pub fn add_promise(edit state: State, date: Date, today: Date) {
+  promised = promised_dates(state, today) + [date]
+  replan_keeping(edit state, today, promised)
+  if not promised.all(each => is_confirmed(state, each)) { fail Refusal.unreachable.error() }
+}
+
+// Returns the dates of the visits and fixed rests after today that are on the itinerary. No date
+// has both.
+fn promised_dates(state: State, today: Date) -> List<Date> {
   dates = state.visits.all_by(it => it.date).after(today).map(row => row.value().date)
-  dates.filter(date => state.is_firm_on(date))
+  (dates + state.rests.all().after(today).keys()).filter(date => is_confirmed(state, date))
+}
+
+fn is_confirmed(state: State, date: Date) -> Bool {
+  if state.rests.has(date) { state.rests_as_asked_on(date) } else { state.is_firm_on(date) }
 }
 
 // Plans the days after today again. The van may already be at today's stop, so that stays.
@@ -52,8 +74,8 @@ pub fn replan(edit state: State, today: Date) {
   replan_keeping(edit state, today, promised_dates(state, today))
 }
 
-// The same, but keeps as many as it can of the visits on these dates, before any others.
-pub fn replan_keeping(edit state: State, today: Date, promised: [Date]) {
+// The same, but keeps as many as it can of the visits and rests on these dates, before any others.
+fn replan_keeping(edit state: State, today: Date, promised: [Date]) {
   tour = state.tour else return
   atlas = Atlas(state, tour)
   if tour.includes(today) and not reroute(edit state, atlas, tour, today) {
@@ -212,6 +234,11 @@ fn choose_stops(
 
   var days = open_days(atlas, dates, fixed_shows)
   for edit day in days {
+    if state.rests.get(day.date) is some(fixed) {
+      village = fixed.village.map(id => atlas.number(id))
+      day.rest = Rest { village, is_promised: promised.has(day.date) }
+    }
+
     if day.date == today {
       day.firm = todays_firm
       day.is_today = true

@@ -14,6 +14,7 @@ pub spec fn are_kept(state: State, today: Date) -> Bool {
     and firm_stops_were_asked_for(state, today)
     and crowds_are_estimates(state, today)
     and work_limit_kept(state, today)
+    and rest_dates_kept(state, today)
 }
 
 pub proof fn kept_by_new_server(today: Date) { claim are_kept(State {}, today) }
@@ -138,6 +139,13 @@ pub spec fn work_limit_kept(state: State, today: Date) -> Bool {
   every date: Date { date <= today or days_in_a_row(state, date) <= limit }
 }
 
+// After today, the crew doesn't work on a fixed rest's date, even if that rest is blocked.
+pub spec fn rest_dates_kept(state: State, today: Date) -> Bool {
+  every date: Date {
+    date <= today or state.rests.row(date) is none or not works_on(state, date)
+  }
+}
+
 // The working days in a row that end with this date.
 pub spec fn days_in_a_row(state: State, date: Date) -> Int {
   claim result >= 0
@@ -192,7 +200,7 @@ pub spec fn is_cut_off(before: State, after: State, date: Date) -> Bool {
 }
 
 // From tonight's stop, there's no way to make all of the visits that were kept and also one that
-// was dropped, wherever the rests are put.
+// was dropped, wherever the rests that aren't fixed are put.
 pub spec fn only_unreachable_dropped(before: State, after: State, today: Date) -> Bool {
   tour = after.tour else return false
   tomorrow = today.plus_days(1) else return false
@@ -221,12 +229,13 @@ pub spec fn is_alternative(
 ) -> Bool {
   days <= plan.size == dates.size and every i in 0..days {
     is_days_drive(after, dates[i], place_after(start, plan, i), plan[i], tour.daily_minutes)
-      and (not is_work(plan[i]) or may_work(tour, worked_after(worked, plan, i)))
+      and (not is_work(plan[i]) or may_work(after, tour, dates[i], worked_after(worked, plan, i)))
       and makes_kept_on(before, after, dates[i], plan[i])
   }
 }
 
-pub spec fn may_work(tour: Tour, worked: Int) -> Bool {
+pub spec fn may_work(state: State, tour: Tour, date: Date, worked: Int) -> Bool {
+  if state.rests.row(date) is not none { return false }
   limit = tour.max_work_days else return true
   worked < limit
 }

@@ -97,7 +97,7 @@ fn Places.next(self, before: State, after: State, tour: Tour, map: RoadMap, date
       every worked: Int {
         if has_night(@possible, from, worked)
             and promises.is_days_drive(after, date, from, stop, tour.daily_minutes)
-            and (not promises.is_work(stop) or promises.may_work(tour, worked))
+            and (not promises.is_work(stop) or promises.may_work(after, tour, date, worked))
             and promises.makes_kept_on(before, after, date, stop) {
           result.has(
             stop.village,
@@ -135,7 +135,7 @@ fn after_work(state: State, tour: Tour, map: RoadMap, date: Date, starts: Nights
   proved require map.has_roads_of(state)
   claim every stop: Stop {
     every from, worked in starts {
-      if promises.may_work(tour, worked)
+      if promises.may_work(state, tour, date, worked)
           and promises.is_days_drive(state, date, from, stop, tour.daily_minutes) {
         has_night(result, stop.village, worked + 1)
       }
@@ -143,6 +143,7 @@ fn after_work(state: State, tour: Tour, map: RoadMap, date: Date, starts: Nights
   }
 
   var ends = Nights()
+  if state.rests.has(date) { return ends }
   for worked in Set.of(starts.values()) {
     if not tour.allows_work(worked + 1) { continue }
 

@@ -20,13 +20,13 @@ pub fn Refusal.error(self) -> error.Error {
     :outside_tour => error.conflict("the van isn't on tour on that date", code: "outside_tour")
     :no_market =>
       error.conflict("that village has no market or fair on that date", code: "no_market")
-    :date_taken => error.conflict("another firm visit has that date", code: "date_taken")
+    :date_taken => error.conflict("a firm visit or a rest has that date", code: "date_taken")
     :too_soon => error.conflict(
       "two of that village's shows would be within its waiting period",
       code: "too_soon",
     )
     :unreachable => error.conflict(
-      "the van can't get there on that date and keep its other firm visits",
+      "the van can't get there on that date and keep its other firm visits and its rests",
       code: "unreachable",
     )
     :begun => error.conflict("the van has already set out for that visit", code: "begun")

@@ -9,7 +9,7 @@ import ./halts
 import ./promises
 import ./reach
 import ./road { Road, Washout }
-import ./tour { Stop, Tour }
+import ./tour { FixedRest, Stop, Tour }
 import ./village { Village }
 import ./visit { Visit, VisitIndexes }
 
@@ -19,7 +19,8 @@ pub type State {
   pub tour: Tour? = none,
   pub stops: store.Table<Date, Stop> = store.Table(),  // of this tour and all earlier ones
   pub visits: store.Table<Text, Visit, store.InMemory, VisitIndexes> = store.Table(),
-  pub proposals: store.Table<Text, Date> = store.Table(),  // a planner's new date, by visit
+  pub proposals: store.Table<Text, Date> = store.Table(),   // a planner's new date, by visit
+  pub rests: store.Table<Date, FixedRest> = store.Table(),  // of this tour only
 
   // By village, the latest day on which a washout report took its show off that day.
   pub taken_off: store.Table<Text, Date> = store.Table(),
@@ -40,6 +41,13 @@ pub fn State.visit_on(self, date: Date) -> Visit? { (try @visits.find(it => it.d
 
 // Returns whether the itinerary has the firm visit on this date.
 pub fn State.is_firm_on(self, date: Date) -> Bool { @stops.get(date)?.purpose == :firm }
+
+// Returns whether a rest is fixed for this date, and the itinerary has it as it was asked for.
+pub fn State.rests_as_asked_on(self, date: Date) -> Bool {
+  fixed = @rests.get(date) else return false
+  stop = @stops.get(date) else return false
+  stop.is_rest() and (fixed.village is none or fixed.village == stop.village)
+}
 
 // Returns how many working days in a row end with this date. A day with no stop is a rest.
 pub fn State.days_worked(self, through: Date) -> Size {
@@ -98,6 +106,7 @@ fn changes_plan(before: State, after: State) -> Bool {
     or not after.roads.all_changes(before.roads, (_, _, _) => false)
     or not after.stops.all_changes(before.stops, (_, _, _) => false)
     or not after.visits.all_changes(before.visits, (_, _, _) => false)
+    or not after.rests.all_changes(before.rests, (_, _, _) => false)
 }
 
 pub State is saved_state.Stored {
@@ -113,7 +122,8 @@ pub State is saved_state.Stored {
     }
 
     // A new table won't compile until it's listed here.
-    State { villages, roads, tour, stops, visits, proposals, taken_off, planned_from: _ } = after
+    State { villages, roads, tour, stops, visits, proposals, rests, taken_off, planned_from: _ } =
+      after
 
     is_planner = access.role_of(tx.role) is :planner
     is_crew = access.role_of(tx.role) is :crew
@@ -139,6 +149,10 @@ pub State is saved_state.Stored {
       message: "There can be at most 2,000 roads.",
     )
     tx.guard_rule("only a planner changes the tour", tour == before.tour or is_planner)
+    tx.guard_rule(
+      "only a planner changes fixed rests",
+      rests.all_changes(before.rests, (_, _, _) => is_planner),
+    )
 
     only_own = visits.all_changes(before.visits, (_, was, now) => {
       (was is none or was?.distributor == tx.user_id)
@@ -171,6 +185,14 @@ pub State is saved_state.Stored {
     kept_are_confirmed =
       tx.keeps_rule("a visit is accepted only onto the itinerary, after today", are_confirmed)
     proved require kept_are_confirmed
+
+    tx.guard_rule(
+      "a rest is fixed only onto the itinerary, after today, on a date with no visit",
+      rests.all_changes(before.rests, (date, _, now) => {
+        now is none
+          or (date > today and after.rests_as_asked_on(date) and after.visit_on(date) is none)
+      }),
+    )
 
     (planned, current) = (before.stops.get(today), stops.get(today))
     keeps_todays_stop =
@@ -215,6 +237,11 @@ pub State is saved_state.Stored {
       keeps_firm_stops or (not are_roads_unchanged and tour == before.tour),
     )
     tx.guard_rule(
+      "only a road can block a fixed rest",
+      audit.keeps_confirmed_rests(before, after, today)
+        or (not are_roads_unchanged and tour == before.tour),
+    )
+    tx.guard_rule(
       "no visit after today is left outside the tour",
       not before.would_strand_visit(tour, today),
     )
@@ -233,6 +260,10 @@ pub State is saved_state.Stored {
     )
     tx.guard_rule("each show has its day's crowd", audit.has_right_crowds(after, today))
     tx.guard_rule("the crew never works past the limit", audit.keeps_work_limit(after, today))
+    tx.guard_rule(
+      "the crew never works on a fixed rest's date",
+      audit.keeps_rest_dates(after, today),
+    )
     tx.guard_rule(
       "a visit is blocked only if the van can't make it",
       keeps_firm_stops or reach.blocks_only_unreachable(before, after, today),

@@ -52,3 +52,6 @@ pub fn Stop.takes(self, ends: (Text, Text)) -> Bool {
 
   false
 }
+
+// A rest that a planner asked for, in this village or in any. Planning never edits one.
+pub data FixedRest { village: Text? }
