@@ -5,7 +5,8 @@ import ./access { Role }
 import ./calendar { DayOfYear, Season, Weekday }
 import ./helpers { march }
 import ./map_edits
-import ./tour { Stop, Tour, WorkDays }
+import ./rests
+import ./tour { FixedRest, Stop, Tour, WorkDays }
 import ./village { Market, Village }
 import ./washouts { Report }
 
@@ -32,6 +33,8 @@ type Action =
   | new_tour(Place, Day, Day)
   | change_tour(Day, Small)
   | set_limit(Small)  // 0 lifts it.
+  | fix_rest(Day, Place?)
+  | remove_rest(Day)
   | set_road(Way, Small, (Day, Day)?)
   | remove_road(Way)
   | wash_out(Way, DrawnReport)
@@ -51,6 +54,7 @@ data Model {
   roads: Map<(Int, Int), ModelRoad> = Map(),  // The lower place is first.
   waiting: List<Int> = List.filled(places, 2),
   visits: List<Booked> = [],
+  rests: Map<Int, Int?> = Map(),  // By day, the place that was asked for.
 
   // The crew may have given any show that was the stop on its own day. Each is a day and a place.
   maybe_given: Set<(Int, Int)> = Set(),
@@ -121,7 +125,7 @@ fn run_before(days: [Int], day: Int) -> Int {
 }
 
 fn Model.may_work(self, day: Int, worked: Int) -> Bool {
-  day <= @today or worked < (@tour.limit else last_day)
+  day <= @today or (not @rests.has(day) and worked < (@tour.limit else last_day))
 }
 
 // Returns whether the crew may work on all of these days.
@@ -168,38 +172,59 @@ fn Model.confirmed(self, state: State) -> List<Booked> {
   @visits.filter(booked => booked.day > @today and state.is_firm_on(march(booked.day)))
 }
 
-// Returns how many of these visits the van could make, if it were free from `from_day` on.
-fn Model.most_of(self, state: State, visits: [Booked], from_day: Int) -> Int {
+fn Model.suits_rest(self, day: Int, place: Int) -> Bool {
+  @rests.get(day) is some(asked) and (asked is none or asked == place)
+}
+
+// The days of the confirmed rests after today.
+fn Model.confirmed_rests(self, state: State) -> List<Int> {
+  @rests.keys().filter(day => day > @today and @suits_rest(day, place_on(state, day)))
+}
+
+// Returns how many of these visits the van could make, and then how many of the rests on these
+// days, if it were free from `from_day` on.
+fn Model.most_of(
+  self,
+  state: State,
+  visits: [Booked],
+  rest_days: [Int],
+  from_day: Int,
+) -> (Int, Int) {
   first = max(from_day, @tour.first)
-  if first > @tour.last { return 0 }
+  if first > @tour.last { return (0, 0) }
 
   // The most so far, by where the van is and how many days in a row the crew has worked.
   worked_before = if first == @tour.first { 0 } else { run_before(work_days(state), first) }
-  var best = Map.of_pairs([((@start_of(state, first), worked_before), 0)])
+  var best = Map.of_pairs([((@start_of(state, first), worked_before), (0, 0))])
   for day in first..=@tour.last {
-    var next = Map<(Int, Int), Int>()
-    for (from, worked), count in best {
-      keep_most(edit next, (from, 0), count)
+    var next = Map<(Int, Int), (Int, Int)>()
+    for (from, worked), (count, rested) in best {
+      is_as_asked = rest_days.has(day) and @suits_rest(day, from)
+      keep_most(edit next, (from, 0), (count, if is_as_asked { rested + 1 } else { rested }))
       for to in 0..places {
         if not @may_work(day, worked) or not @can_drive(from, to, day) { continue }
         made = visits.count(it => it.day == day and it.place == to)
-        keep_most(edit next, (to, if @tour.limit is none { 0 } else { worked + 1 }), count + made)
+        keep_most(
+          edit next,
+          (to, if @tour.limit is none { 0 } else { worked + 1 }),
+          (count + made, rested),
+        )
       }
     }
 
     best = next
   }
 
-  best.values().max() else panic("the van can always stay where it is")
+  best.values().sorted().last() else panic("the van can always stay where it is")
 }
 
-fn keep_most(edit best: Map<(Int, Int), Int>, night: (Int, Int), count: Int) {
+fn keep_most(edit best: Map<(Int, Int), (Int, Int)>, night: (Int, Int), count: (Int, Int)) {
   if count >= (best.get(night) else count) { best[night] = count }
 }
 
-// Returns whether the van could make all of these visits, from where it is tonight.
-fn Model.can_make(self, state: State, visits: [Booked]) -> Bool {
-  @most_of(state, visits, @today + 1) == visits.size
+// Returns whether the van could make all of these visits and rests, from where it is tonight.
+fn Model.can_make(self, state: State, visits: [Booked], rest_days: [Int]) -> Bool {
+  @most_of(state, visits, rest_days, @today + 1) == (visits.size, rest_days.size)
 }
 
 // Returns the refusal, or "" if it's accepted. Suggested stops after today play no part in this.
@@ -208,12 +233,19 @@ fn Model.answer(self, state: State, new: Booked) -> Text {
   if new.day <= @today { return "too_late" }
   if not @is_on_tour(new.day) { return "outside_tour" }
   if not has_market(new.place, new.day) { return "no_market" }
-  if others.visits.any(booked => booked.day == new.day) { return "date_taken" }
+  if others.visits.any(booked => booked.day == new.day) or @rests.has(new.day) {
+    return "date_taken"
+  }
+
   if others.fixed_shows(state, new.place).any(day => (day - new.day).abs() <= @waiting[new.place]) {
     return "too_soon"
   }
 
-  if @can_make(state, others.confirmed(state) + [new]) { "" } else { "unreachable" }
+  if @can_make(state, others.confirmed(state) + [new], @confirmed_rests(state)) {
+    ""
+  } else {
+    "unreachable"
+  }
 }
 
 // Returns the visit that's booked for today, unless its show would now be too soon.
@@ -319,13 +351,21 @@ fn Model.answer_to_tour(self, state: State, new: ModelTour) -> Text {
     return "under_way"
   }
 
-  changed = Model { ..self, tour: new }
+  changed = @with_tour(new)
   if not changed.can_reach_todays_stop(state) { return "needed_today" }
   if @visits.any(booked => booked.day > @today and not changed.is_on_tour(booked.day)) {
     return "loses_visit"
   }
 
-  if changed.can_make(state, @confirmed(state)) { "" } else { "loses_visit" }
+  if not changed.can_make(state, @confirmed(state), []) { return "loses_visit" }
+  rest_days = @confirmed_rests(state).filter(day => changed.is_on_tour(day))
+  if changed.can_make(state, @confirmed(state), rest_days) { "" } else { "loses_rest" }
+}
+
+fn Model.with_tour(self, new: ModelTour) -> Model {
+  var changed = Model { ..self, tour: new }
+  changed.rests.retain((day, _) => new.first <= day <= new.last)
+  changed
 }
 
 fn Model.set_tour(edit self, edit state: State, new: ModelTour) {
@@ -340,7 +380,36 @@ fn Model.set_tour(edit self, edit state: State, new: ModelTour) {
 
   expect @change(edit state, :planner, it => planning.set_tour(edit it, tour, march(@today)))
     == expected
-  if expected == "" { @tour = new }
+  if expected == "" { self = @with_tour(new) }
+}
+
+fn Model.answer_to_rest(self, state: State, day: Int, place: Int?) -> Text {
+  if day <= @today { return "too_late" }
+  if not @is_on_tour(day) { return "outside_tour" }
+  if @visits.any(booked => booked.day == day) { return "date_taken" }
+
+  var changed = copy self
+  changed.rests[day] = place
+  rest_days = @confirmed_rests(state).filter(other => other != day) + [day]
+  if changed.can_make(state, @confirmed(state), rest_days) { "" } else { "unreachable" }
+}
+
+// Returns whether it was accepted.
+fn Model.fix_rest(edit self, edit state: State, day: Int, place: Int?) -> Bool {
+  (expected, wanted) = (@answer_to_rest(state, day, place), fixed_in(place))
+  expect @change(edit state, :planner, it => rests.fix(edit it, march(day), wanted, march(@today)))
+    == expected
+  if expected == "" { @rests[day] = place }
+  expected == ""
+}
+
+fn fixed_in(place: Int?) -> FixedRest { FixedRest { village: place.map(it => "{it}") } }
+
+fn Model.remove_rest(edit self, edit state: State, day: Int) {
+  expected = if not @rests.has(day) { "404" } else if day <= @today { "too_late" } else { "" }
+  expect @change(edit state, :planner, it => rests.remove(edit it, march(day), march(@today)))
+    == expected
+  if expected == "" { _ = @rests.swap_remove(day) }
 }
 
 // A planner's edit to a road is refused only if the van couldn't then have got to today's stop.
@@ -474,7 +543,7 @@ fn Model.act(edit self, edit state: State, action: Action, id: Str) {
     @maybe_given.add((@today, place_on(state, @today)))
   }
 
-  var first_open = @today + 1
+  var first_open = @today + 1, promised_rests = @confirmed_rests(state)
   match action {
     :book(place, day) => @book(edit state, Booked { id, place, day })
     :move(index, day) => @move(edit state, index, day)
@@ -486,6 +555,10 @@ fn Model.act(edit self, edit state: State, action: Action, id: Str) {
       @set_tour(edit state, ModelTour { ..@tour, last, minutes: 3 + extra })
     :set_limit(days) =>
       @set_tour(edit state, ModelTour { ..@tour, limit: if days == 0 { none } else { Int(days) } })
+    :fix_rest(day, place) => if @fix_rest(edit state, day, place.map(it => Int(it))) {
+      promised_rests.push_unique(day)
+    }
+    :remove_rest(day) => @remove_rest(edit state, day)
     :set_road(way, length, season) =>
       @set_road(edit state, way, length + 2, season.map(days => (Int(days.0), Int(days.1))))
     :remove_road(way) => @remove_road(edit state, way)
@@ -503,15 +576,20 @@ fn Model.act(edit self, edit state: State, action: Action, id: Str) {
   @check_stops(state)
   expect @gives_rests(work_days(state))
   @check_crowds(state)
-  @check_visits(state)
+  @check_rests(state)
 
-  // As few confirmed visits are blocked as can be.
+  // A rest that has only now come back is no reason for a visit to be blocked.
+  promised_rests.retain(day => day > @today and @rests.has(day))
+  kept_rests = @confirmed_rests(state).filter(day => promised_rests.has(day))
+  @check_visits(state, kept_rests)
+
+  // As few confirmed visits are blocked as can be, and then as few confirmed rests.
   still_wanted = was_confirmed.filter(was => {
     was.day > @today and @visits.any(booked => booked.id == was.id and booked.day == was.day)
   })
 
-  expect still_wanted.count(booked => state.is_firm_on(march(booked.day)))
-    == @most_of(state, still_wanted, first_open)
+  expect (still_wanted.count(booked => state.is_firm_on(march(booked.day))), kept_rests.size)
+    == @most_of(state, still_wanted, promised_rests, first_open)
 
   // If today was planned again, its visit is left out only if the van can't make it. A day that has
   // just come was planned before it was today, and so within the limit.
@@ -519,7 +597,8 @@ fn Model.act(edit self, edit state: State, action: Action, id: Str) {
     with_todays = @confirmed(state) + [booked]
     when_planned = Model { ..self, today: if action is :sleep { @today - 1 } else { @today } }
     expect state.is_firm_on(march(@today))
-      == (when_planned.most_of(state, with_todays, @today) == with_todays.size)
+      == (when_planned.most_of(state, with_todays, kept_rests, @today)
+        == (with_todays.size, kept_rests.size))
   }
 }
 
@@ -580,7 +659,7 @@ fn Model.work_days_with_show(self, state: State, place: Int, day: Int) -> List<I
 }
 
 // Visits stay as they were booked, and one is blocked only if the van can't make it.
-fn Model.check_visits(self, state: State) {
+fn Model.check_visits(self, state: State, rest_days: [Int]) {
   expect state.visits.size() == @visits.size
   expect state.proposals.size() == @visits.count(booked => booked.proposed is not none)
   confirmed = @confirmed(state)
@@ -590,8 +669,20 @@ fn Model.check_visits(self, state: State) {
     if confirmed.has(booked) {
       expect place_on(state, booked.day) == booked.place
     } else if booked.day > @today {
-      expect not @can_make(state, confirmed + [booked])
+      expect not @can_make(state, confirmed + [booked], rest_days)
     }
+  }
+}
+
+// So it is with fixed rests.
+fn Model.check_rests(self, state: State) {
+  expect state.rests.size() == @rests.size
+  confirmed = @confirmed_rests(state)
+  for day, place in @rests {
+    expect state.rests.get(march(day)) == fixed_in(place)
+    if day <= @today { continue }
+    expect state.rests_as_asked_on(march(day)) == confirmed.has(day)
+    expect confirmed.has(day) or not @can_make(state, @confirmed(state), confirmed + [day])
   }
 }
 
@@ -689,12 +780,13 @@ test "and those that start with a busy tour and a limit on work" (
 // Each day's two reports may have the crew drive on a rest day, and then have today chosen again.
 test "and those in which the crew halts where they like, with a limit on work" (
   limit: Small,
+  rest: (Day, Place?),
   wanted: [Place; 8],
   days: [(Way, Place, Way, Action); 5],
 ) {
   var actions = List.filled_by(6, way => Action.set_road(way, 1, none))
     + List.filled_by(places, it => Action.set_waiting(it, 0))
-    + [:set_limit(limit)]
+    + [:set_limit(limit), :fix_rest(rest.0, rest.1)]
     + List.filled_by(8, i => Action.book(wanted[i], i + 2))
   for (one, halt_at, other, action) in days {
     drawn = DrawnReport { days: 0, already_crossed: none, halt_at: none }
@@ -707,4 +799,29 @@ test "and those in which the crew halts where they like, with a limit on work" (
   }
 
   run_history(actions)
+}
+
+// Visits and rests are taken in turn, and then compete as the roads close and open again.
+test "and those with fixed rests" (
+  limit: Small,
+  wanted: [(Place, Day, Place, Day); 4],
+  rounds: [(Way, Day, Small, Action); 5],
+) {
+  var actions = List.filled_by(places, it => Action.set_waiting(it, 0))
+    + [:change_tour(last_day, 1), :set_limit(limit)]
+  for (place, day, rest_place, rest_day) in wanted {
+    actions.append([:fix_rest(rest_day, rest_place), :book(place, day)])
+  }
+
+  for (way, first, days, action) in rounds {
+    closed = (first, Day(min(first + days, last_day)))
+    actions.append([:set_road(way % 3, 1, closed), action, :set_road(way % 3, 1, none)])
+  }
+
+  run_history(actions)
+}
+
+test "and one in which the day comes of a visit that the limit has blocked" {
+  drawn = DrawnReport { days: 0, already_crossed: none, halt_at: 1 }
+  run_history([:set_limit(1), :book(0, 3), :sleep, :wash_out(2, drawn), :sleep])
 }

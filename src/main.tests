@@ -1075,6 +1075,31 @@ test "a request that races with a washout is refused or blocked, and never drive
   })
 }
 
+test "of a request, a fixed rest and a limit that can't all be met at once, two are"
+    with scenarios {
+  with_server(() => {
+    (planner, ann, crew) = set_up_five_days()
+    _ = booked(ann, "b", 2)
+
+    // The rest in c needs a drive on the 4th, which would be a third working day after the visits.
+    replies = simulate(only: [], () => tasks.map_index(3, i => match i {
+      0 => book(ann, "b", 3)
+      1 => fix_rest(planner, 5, "c")
+      else => put_limit(planner, 2)
+    }))
+
+    expect replies.count(reply => reply.status() < 300) == 2
+    for i, code in ["unreachable", "unreachable", "loses_rest"] {
+      expect replies[i].status() < 300 or refusal(replies[i]) == "409 {code}"
+    }
+
+    days = rota(crew).split(' ').list()
+    expect (days[1] == "b!") == (replies[0].status() == 201)
+    expect (days[3] == "c~") == (replies[1].status() == 200)
+    expect planner.get("/tour").contains("max_work_days") == (replies[2].status() == 200)
+  })
+}
+
 fn with_valley(scene: fn()) {
   with_server(() => {
     planner = set_up_valley()

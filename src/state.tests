@@ -6,6 +6,7 @@ import ./calendar { DayOfYear, Season }
 import ./helpers { march }
 import ./map_edits
 import ./planning
+import ./rests
 import ./road { Washout }
 import ./village { Audience, Fair, Market }
 
@@ -475,4 +476,57 @@ test "a rest that could be moved doesn't excuse a blocked visit" {
     state.roads.put(("b", "c"), Road { minutes: 61 })
     state.stay_in("b", from: 4)
   }) == "a visit is blocked only if the van can't make it"
+}
+
+test "only a planner fixes a rest, and only one that's on the itinerary" {
+  in_c = FixedRest { village: "c" }
+  expect broken_by(:planner, state => state.rests.put(march(5), in_c)) == ""
+  expect broken_by(each(Role.distributor, :crew), state => state.rests.put(march(5), in_c))
+    == "only a planner changes fixed rests"
+
+  // The van rests in b on the 4th, when Ann's visit is blocked, and on the 5th.
+  rule = "a rest is fixed only onto the itinerary, after today, on a date with no visit"
+  for (day, village) in [(3, "b"), (4, "b"), (5, "c"), (6, "b")] {
+    expect broken_from(cut_off(), :planner, state => {
+      state.rests.put(march(day), FixedRest { village })
+    }) == rule
+  }
+
+  var resting = planned()
+  resting.stay_in("a", from: 3)
+  expect broken_from(resting, :planner, state => state.rests.put(march(3), FixedRest {
+    village: none,
+  })) == rule
+}
+
+fn with_rest_in_c() -> State {
+  var state = planned()
+  rests.fix(edit state, march(5), FixedRest { village: "c" }, march(3))
+  state
+}
+
+test "only a road blocks a fixed rest, and even then the crew doesn't work on its date" {
+  expect broken_from(with_rest_in_c(), :distributor, state => {
+    state.visits.remove("v")
+    state.stay_in("b", from: 4)
+  }) == "only a road can block a fixed rest"
+
+  expect broken_from(with_rest_in_c(), :crew, state => {
+    state.wash_out(("b", "c"), 4)
+    state.stay_in("b", from: 4)
+  }) == ""
+
+  expect broken_from(with_rest_in_c(), :crew, state => {
+    state.wash_out(("b", "c"), 4)
+    state.stay_in("b", from: 4)
+    state.edit_stop(5, stop => stop = Stop { ..stop, village: "a", route: ["b", "a"], minutes: 60 })
+  }) == "the crew never works on a fixed rest's date"
+}
+
+test "a fixed rest excuses a halt on its day, but not a show in its village on the day before" {
+  expect broken_from(with_rest_in_c(), :planner, state => state.add_fair_in_a(1)) == ""
+  expect broken_from(with_rest_in_c(), :distributor, state => {
+    state.visits.remove("v")
+    state.edit_stop(4, stop => stop = Stop { ..stop, purpose: :halt, audience: 0 })
+  }) == "the van halts only if no show would fit"
 }
