@@ -33,11 +33,16 @@ fn is_quicker(one: Drive, other: Drive) -> Bool { one.minutes < other.minutes }
 pub fn OpenRoads.drives_from(self, starts: [Size]) -> List<Drive> { @drives_in_turn([copy starts]) }
 
 // Returns each group's drives in turn, apart from those that an earlier group makes as quickly. So
-// a village always has a drive from the first group that can reach it.
-pub fn OpenRoads.drives_in_turn(self, groups: [List<Size>]) -> List<Drive> {
+// a village always has a drive from the first group that can reach it. It leaves out the remaining
+// groups once it has `enough` drives.
+pub fn OpenRoads.drives_in_turn(self, groups: [List<Size>], enough: Size? = none) -> List<Drive> {
   var quickest = List.filled(@network.links.size, @network.daily_minutes + 1)
   var drives = List<Drive>()
-  for starts in groups { drives.append(@quicker_drives(starts, edit quickest)) }
+  for starts in groups {
+    drives.append(@quicker_drives(starts, edit quickest))
+    if enough is some(count) and drives.size >= count { break }
+  }
+
   drives
 }
 

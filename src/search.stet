@@ -140,6 +140,7 @@ fn Problem.best_offers(self, trials: Trials, index: Int) -> Offers {
   day = @days[index]
   open = @network.on(day.date)
   var best = trials.map(row => List<Offer?>.filled(row.size, none))
+  var from_leaders = Map<Size, List<Drive>>()
   for worked, row in trials {
     // Otherwise a rest is just another halt.
     if @max_work_days is not none or day.rest is not none {
@@ -152,7 +153,7 @@ fn Problem.best_offers(self, trials: Trials, index: Int) -> Offers {
     is_due_rest = day.rest is not none or not @is_within_limit(worked + 1)
     if is_due_rest and not day.is_today { continue }
     edit after_work = best[@counted(worked + 1)]
-    for drive in drives_to_try(open, row) {
+    for drive in @drives_to_try(open, row, edit from_leaders) {
       var offer = @work(trial_at(row, drive.from), worked, drive, index)
       if is_due_rest { offer.score.kept += overwork_today }
       keep_better(edit after_work[drive.to], offer)
@@ -309,13 +310,37 @@ fn Problem.within_a_day(self, village: Size, index: Int) -> List<Size> {
 // Trying every drive from every village on every day would be too slow. So a tour isn't taken to a
 // village that a better one reaches as quickly, which still tries the best tour that can get there.
 // That one may have had its show there too lately, so the few best tours try every drive.
-fn drives_to_try(open: OpenRoads, trials: [Trial?]) -> List<Drive> {
+// `from_leaders` keeps those for the day, as the same villages lead for most counts of days worked.
+fn Problem.drives_to_try(
+  self,
+  open: OpenRoads,
+  trials: [Trial?],
+  edit from_leaders: Map<Size, List<Drive>>,
+) -> List<Drive> {
   ranked = best_first(trials)
-  leaders = ranked.first_items(4)
-  equals = ranked[leaders.size..].chunks_by(village => trial_at(trials, village).score.gains())
-  leaders.flat_map(village => open.drives_from([village]))
-    + open.drives_in_turn(equals.map(villages => copy villages))
+  (leaders, others) = (ranked.first_items(4), ranked[min(4, ranked.size)..])
+  var drives = List<Drive>()
+  for village in leaders {
+    drives.extend(from_leaders.get_or_insert_by(village, () => open.drives_from([village])))
+  }
+
+  equals = others.chunks_by(village => trial_at(trials, village).score.gains())
+  enough = @max_work_days.map(_ => Size(enough_drives))
+  in_turn = open.drives_in_turn(equals.map(villages => copy villages), enough)
+  drives.extend(in_turn)
+
+  // Tours that were left out may have smaller crowds, but no way to a visit or a rest may be lost.
+  if enough is some(count) and in_turn.size >= count {
+    keeping_as_much = others.chunks_by(village => trial_at(trials, village).score.kept)
+    drives.append(open.drives_in_turn(keeping_as_much.map(villages => copy villages)))
+  }
+
+  drives
 }
+
+// A limit on work multiplies the search by up to 13, so it then stops telling crowds apart after
+// this many drives. That takes a map of over 60 villages.
+const enough_drives = 2_000
 
 // Returns the villages that the van can be in, in the order of their tours' scores.
 fn best_first(trials: [Trial?]) -> List<Size> {

@@ -113,6 +113,22 @@ test "today is work in spite of a fixed rest for the sake of a firm visit, but n
   expect shown(problem) == "1 halt, 2 firm"
 }
 
+test "on a map with too many drives to try, the poorest tour still gets to a firm visit" {
+  // The crowds shrink along a line, and the visit is a whole day's drive beyond its end.
+  var network = Network(101, 100)
+  for village in 1..100 { network.add_road(village - 1, village, Road { minutes: 1 }) }
+  network.add_road(99, 100, Road { minutes: 100 })
+  firm = Firm { village: 100, is_promised: true }
+  days: List<Day> = [
+    Day { date: march(1), audiences: List.filled_by(101, village => 500 - village) },
+    Day { date: march(2), audiences: List.filled(101, 0), firm },
+  ]
+
+  waiting_days = List.filled(101, WaitingDays(0))
+  problem = Problem { network, waiting_days, start: 0, days, max_work_days: 2 }
+  expect shown(problem) == "99 suggested, 100 firm"
+}
+
 const places = 7
 type Place = Size where it < places
 type Small = Int where 0 <= it <= 3

@@ -47,6 +47,13 @@ def call(token, method, path, body=None, expect=200):
     return json.loads(text) if text else None
 
 
+def timings():
+    """Returns the slowest call of each kind since this was last asked."""
+    text = ", ".join(f"{kind} {seconds * 1000:.0f} ms" for kind, seconds in slowest.items())
+    slowest.clear()
+    return text
+
+
 def new_village():
     return {
         "name": "गाँव" * 25,
@@ -61,23 +68,26 @@ def new_road():
     return {"minutes": rng.randint(10, 60), "closed": [{"from": day, "through": day} for day in days]}
 
 
-def check_itinerary(planner, villages, roads, daily_minutes):
+def check_itinerary(planner, villages, roads, daily_minutes, max_work_days=DAYS):
     stops = call(planner, "GET", "/itinerary")["stops"]
     assert [stop["date"] for stop in stops] == [str(date) for date in DATES]
-    at, last_show = "v0", {}
+    at, last_show, worked = "v0", {}, 0
     for index, stop in enumerate(stops):
         route = stop["route"]
         assert route[0] == at and route[-1] == stop["village"]
         taken = [roads[frozenset(ends)] for ends in zip(route, route[1:])]
         assert sum(road["minutes"] for road in taken) == stop["minutes"] <= daily_minutes
         assert all(season["from"] != stop["date"][5:] for road in taken for season in road["closed"])
+        assert stop["rest"] == (stop["purpose"] == "halt" and stop["village"] == at)
+        worked = 0 if stop["rest"] else worked + 1
+        assert worked <= max_work_days
         at = stop["village"]
         if stop["purpose"] != "halt":
             assert at not in last_show or index - last_show[at] > villages[at]["waiting_days"]
             last_show[at] = index
     shows = sum(stop["purpose"] != "halt" for stop in stops)
     print(f"{daily_minutes} minutes a day: {shows} shows, {sum(s['audience'] for s in stops)} people")
-    assert shows >= DAYS * 0.9
+    assert shows >= (DAYS - DAYS // (max_work_days + 1)) * 0.9
     return stops
 
 
@@ -98,6 +108,34 @@ def enter_map(planner):
     return villages, roads
 
 
+def put_tour(planner, daily_minutes, **more):
+    tour = {"base": "v0", "first_day": str(DATES[0]), "last_day": str(DATES[-1])}
+    call(planner, "PUT", "/tour", dict(tour, daily_minutes=daily_minutes, **more))
+
+
+def plan_with_rests(planner, ann, villages, roads, cut_off):
+    """The longest limit gives the search the most tours to keep."""
+    print("with no limit on work:", timings())
+    put_tour(planner, 1440, max_work_days=13)
+    stops = check_itinerary(planner, villages, roads, 1440, 13)
+    dates = [stop["date"] for stop in stops if stop["purpose"] == "suggested"][100:102]
+    for date in dates:
+        assert call(planner, "PUT", f"/rests/{date}", {"village": "v250"})["status"] == "confirmed"
+    call(planner, "DELETE", f"/rests/{dates[0]}", expect=204)
+    assert [rest["date"] for rest in call(planner, "GET", "/rests")["rests"]] == dates[1:]
+
+    show = [stop for stop in stops if stop["purpose"] == "suggested"][200]
+    call(ann, "POST", "/visits", {"village": show["village"], "date": show["date"]}, 201)
+
+    # The blocked visit comes back, and then the server has to check a whole year for a way to it again.
+    assert call(planner, "PUT", f"/roads/v0/{cut_off}", {"minutes": 10})["blocked_visits"] == []
+    assert len(call(planner, "DELETE", f"/roads/v0/{cut_off}")["blocked_visits"]) == 1
+
+    stops = check_itinerary(planner, villages, roads, 1440, 13)
+    assert [(stop["village"], stop["rest"]) for stop in stops if stop["date"] == dates[1]] == [("v250", True)]
+    return stops
+
+
 def cut_off_last_show(planner, ann, villages, roads):
     """Blocks a visit at the end of the tour, so that the server has to check a whole year for a way to it."""
     stops = check_itinerary(planner, villages, roads, 1440)
@@ -107,7 +145,8 @@ def cut_off_last_show(planner, ann, villages, roads):
         blocked = call(planner, "DELETE", "/roads/" + "/".join(ends))["blocked_visits"]
         del roads[ends]
     assert visit["id"] in [each["id"] for each in blocked]
-    return check_itinerary(planner, villages, roads, 1440)
+    check_itinerary(planner, villages, roads, 1440)
+    return last["village"]
 
 
 def plan_slowest_map():
@@ -124,10 +163,20 @@ def plan_slowest_map():
                 for back, minutes in [(1, 2), (2, 4), (3, 7), (4, 9)][:n]:
                     road = roads[frozenset((f"v{n - back}", f"v{n}"))] = {"minutes": minutes, "closed": []}
                     call(planner, "PUT", f"/roads/v{n - back}/v{n}", road)
-            tour = {"base": "v0", "first_day": str(DATES[0]), "last_day": str(DATES[-1]), "daily_minutes": 1440}
-            call(planner, "PUT", "/tour", tour)
+            put_tour(planner, 1440)
             assert all(stop["audience"] == 1000 for stop in check_itinerary(planner, villages, roads, 1440))
-            print(f"the slowest map: {slowest['PUT /tour'] * 1000:.0f} ms")
+            print("the slowest map:", timings())
+
+            # If each day's crowds beat the last, a later rest always costs more. So the search has to keep
+            # a tour for every count of days worked.
+            put_tour(planner, 1440, last_day=str(FIRST))  # This keeps the edits quick.
+            for n in range(VILLAGES):
+                dates = list(enumerate(DATES))[n % 4::4]
+                villages[f"v{n}"]["fairs"] = [{"date": str(date), "audience": 2000 + 600 * day - n} for day, date in dates]
+                call(planner, "PUT", f"/villages/v{n}", villages[f"v{n}"])
+            put_tour(planner, 1440, max_work_days=13)
+            check_itinerary(planner, villages, roads, 1440, 13)
+            print("the slowest map, with a limit on work:", timings())
         finally:
             server.kill()
             server.wait()
@@ -142,8 +191,7 @@ def main():
         villages, roads = enter_map(planner)
 
         for minutes in [60, 240, 1440]:
-            tour = {"base": "v0", "first_day": str(DATES[0]), "last_day": str(DATES[-1])}
-            call(planner, "PUT", "/tour", dict(tour, daily_minutes=minutes))
+            put_tour(planner, minutes)
             stops = check_itinerary(planner, villages, roads, minutes)
 
         # Any suggested stop can be made firm.
@@ -161,7 +209,8 @@ def main():
         stops = check_itinerary(planner, villages, roads, 1440)
         assert sum(stop["purpose"] == "firm" for stop in stops) == len(wanted) - 1
 
-        stops = cut_off_last_show(planner, ann, villages, roads)
+        cut_off = cut_off_last_show(planner, ann, villages, roads)
+        stops = plan_with_rests(planner, ann, villages, roads, cut_off)
 
         # It's all really on the disk.
         server.kill()
@@ -172,7 +221,7 @@ def main():
         assert server.wait(20) == 0
     finally:
         server.kill()
-        print(", ".join(f"{kind} {seconds * 1000:.0f} ms" for kind, seconds in slowest.items()))
+        print(timings())
 
 
 main()
