@@ -149,7 +149,7 @@ pub spec fn rest_dates_kept(state: State, today: Date) -> Bool {
 // The working days in a row that end with this date.
 pub spec fn days_in_a_row(state: State, date: Date) -> Int {
   claim result >= 0
-  decreases date.day_number()
+  decreases date.day_number() + 719_528  // The earliest date is that long before day 0.
 
   if not works_on(state, date) { return 0 }
   day_before = date.plus_days(-1) else return 1
@@ -228,10 +228,30 @@ pub spec fn is_alternative(
   days: Int,
 ) -> Bool {
   days <= plan.size == dates.size and every i in 0..days {
-    is_days_drive(after, dates[i], place_after(start, plan, i), plan[i], tour.daily_minutes)
-      and (not is_work(plan[i]) or may_work(after, tour, dates[i], worked_after(worked, plan, i)))
-      and makes_kept_on(before, after, dates[i], plan[i])
+    is_possible_day(
+      before,
+      after,
+      tour,
+      dates[i],
+      place_after(start, plan, i),
+      worked_after(worked, plan, i),
+      plan[i],
+    )
   }
+}
+
+pub spec fn is_possible_day(
+  before: State,
+  after: State,
+  tour: Tour,
+  date: Date,
+  from: Str,
+  worked: Int,
+  stop: Stop,
+) -> Bool {
+  is_days_drive(after, date, from, stop, tour.daily_minutes)
+    and (not is_work(stop) or may_work(after, tour, date, worked))
+    and makes_kept_on(before, after, date, stop)
 }
 
 pub spec fn may_work(state: State, tour: Tour, date: Date, worked: Int) -> Bool {

@@ -59,10 +59,24 @@ pub fn blocks_only_unreachable(before: State, after: State, today: Date) -> Bool
       spec has_made = promises.makes_dropped_visit(before, after, dates, plan, done)
       prove promises.is_alternative(before, after, tour, dates, start, worked, plan, done)
       prove last_night.has(from, in_a_row, has_made)
-      prove promises.is_days_drive(after, date, from, plan[done], tour.daily_minutes)
+      prove promises.is_possible_day(before, after, tour, date, from, in_a_row, plan[done])
+      spec fewest = last_night.possible.get(from) else 0
+      prove promises.is_possible_day(before, after, tour, date, from, fewest, plan[done])
+      spec fewest_if_made = last_night.after_dropped.get(from) else 0
+      prove not has_made
+        or promises.is_possible_day(before, after, tour, date, from, fewest_if_made, plan[done])
+      prove promises.worked_after(worked, plan, done + 1)
+        == if promises.is_work(plan[done]) { in_a_row + 1 } else { 0 }
       prove promises.place_after(start, plan, done + 1) == plan[done].village
       prove promises.makes_dropped_visit(before, after, dates, plan, done + 1)
         == (has_made or promises.makes_dropped_on(before, after, date, plan[done]))
+    }
+  }
+
+  prove every plan: List<Stop> {
+    if promises.is_alternative(before, after, tour, dates, start, worked, plan, dates.size)
+        and promises.makes_dropped_visit(before, after, dates, plan, dates.size) {
+      places.after_dropped.has(promises.place_after(start, plan, dates.size))
     }
   }
 
@@ -77,9 +91,16 @@ spec fn has_night(nights: Nights, village: Str, worked: Int) -> Bool {
   nights.get(village) is some(fewest) and fewest <= worked
 }
 
-fn add_night(edit nights: Nights, village: Str, worked: Size) {
-  edit fewest = nights.get_or_insert(village, worked)
-  fewest = min(fewest, worked)
+fn add_nights(edit nights: Nights, villages: Set<Text>, worked: Size) {
+  claim every id in villages { has_night(nights, id, worked) }
+  claim every id, fewest in old nights { has_night(nights, id, fewest) }
+
+  for id in villages {
+    invariant every each in villages { _rest.has(each) or has_night(nights, each, worked) }
+    invariant every each, fewest in old nights { has_night(nights, each, fewest) }
+
+    nights[id] = min(worked, nights.get(id) else worked)
+  }
 }
 
 // Where the van could spend a night, and where it could if it had made a visit that was dropped.
@@ -90,22 +111,33 @@ spec fn Places.has(self, village: Str, worked: Int, has_made_dropped: Bool) -> B
     and (has_night(@after_dropped, village, worked) or not has_made_dropped)
 }
 
+// Each day that's possible after one of the `starts` has its night in `ends`.
+spec fn leads_to(
+  before: State,
+  after: State,
+  tour: Tour,
+  date: Date,
+  starts: Nights,
+  ends: Nights,
+) -> Bool {
+  every stop: Stop {
+    every from, worked in starts {
+      if promises.is_possible_day(before, after, tour, date, from, worked, stop) {
+        has_night(ends, stop.village, if promises.is_work(stop) { worked + 1 } else { 0 })
+      }
+    }
+  }
+}
+
 fn Places.next(self, before: State, after: State, tour: Tour, map: RoadMap, date: Date) -> Places {
   proved require map.has_roads_of(after)
+  claim leads_to(before, after, tour, date, @possible, result.possible)
+  claim leads_to(before, after, tour, date, @after_dropped, result.after_dropped)
   claim every stop: Stop {
-    every from: Text {
-      every worked: Int {
-        if has_night(@possible, from, worked)
-            and promises.is_days_drive(after, date, from, stop, tour.daily_minutes)
-            and (not promises.is_work(stop) or promises.may_work(after, tour, date, worked))
-            and promises.makes_kept_on(before, after, date, stop) {
-          result.has(
-            stop.village,
-            if promises.is_work(stop) { worked + 1 } else { 0 },
-            has_night(@after_dropped, from, worked)
-              or promises.makes_dropped_on(before, after, date, stop),
-          )
-        }
+    every from, worked in @possible {
+      if promises.is_possible_day(before, after, tour, date, from, worked, stop)
+          and promises.makes_dropped_on(before, after, date, stop) {
+        has_night(result.after_dropped, stop.village, worked + 1)
       }
     }
   }
@@ -120,13 +152,13 @@ fn Places.next(self, before: State, after: State, tour: Tour, map: RoadMap, date
     }
 
     if audit.is_dropped(before, after, date) and possible.get(was.village) is some(worked) {
-      add_night(edit after_dropped, was.village, worked)
+      add_nights(edit after_dropped, Set.of([copy was.village]), worked)
     }
   }
 
   // With no visit to keep, the crew may rest where they are.
-  for id, _ in @possible { possible[id] = 0 }
-  for id, _ in @after_dropped { after_dropped[id] = 0 }
+  add_nights(edit possible, Set.of(@possible.keys()), 0)
+  add_nights(edit after_dropped, Set.of(@after_dropped.keys()), 0)
   Places { possible, after_dropped }
 }
 
@@ -144,13 +176,24 @@ fn after_work(state: State, tour: Tour, map: RoadMap, date: Date, starts: Nights
 
   var ends = Nights()
   if state.rests.has(date) { return ends }
-  for worked in Set.of(starts.values()) {
+  counts = Set.of(starts.values())
+  for worked in counts {
+    invariant every stop: Stop {
+      every from, count in starts {
+        if not _rest.has(count)
+            and promises.may_work(state, tour, date, count)
+            and promises.is_days_drive(state, date, from, stop, tour.daily_minutes) {
+          has_night(ends, stop.village, count + 1)
+        }
+      }
+    }
+
     if not tour.allows_work(worked + 1) { continue }
 
     // Each count takes a road search, so without a limit the days aren't counted.
     counted = if tour.max_work_days is none { 0 } else { worked + 1 }
     equals = Set.of(starts.keys().filter(id => starts.get(id) == worked))
-    for id in within_a_day(state, tour, map, date, equals) { add_night(edit ends, id, counted) }
+    add_nights(edit ends, within_a_day(state, tour, map, date, equals), counted)
   }
 
   ends
