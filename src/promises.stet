@@ -165,6 +165,39 @@ pub spec fn is_work(stop: Stop) -> Bool {
   stop.purpose is :firm | :suggested or stop.route.size != 1
 }
 
+// As the crew would put it: if we've worked every day from `first` through a day after today,
+// that's no more days than the limit.
+pub proof fn no_stretch_is_too_long(state: State, today: Date, first: Date, last: Date) {
+  require are_kept(state, today), last > today
+  require every date: Date { date < first or date > last or works_on(state, date) }
+
+  claim if state.tour?.max_work_days is some(limit) {
+    last.day_number() - first.day_number() < limit
+  }
+
+  stretch_is_counted(state, first, last)
+}
+
+proof fn stretch_is_counted(state: State, first: Date, last: Date) {
+  require every date: Date { date < first or date > last or works_on(state, date) }
+
+  claim days_in_a_row(state, last) > last.day_number() - first.day_number()
+  decreases max(last.day_number() - first.day_number(), 0)
+
+  if first < last and last.plus_days(-1) is some(day_before) {
+    stretch_is_counted(state, first, day_before)
+  }
+}
+
+// And on a day that's fixed for a rest, we have no crowd and no road, and sleep where we woke.
+pub proof fn fixed_date_is_free(state: State, today: Date, date: Date) {
+  require are_kept(state, today), date > today, state.rests.row(date) is not none
+
+  claim if state.tour is some(tour) and state.stops.row(date) is some(stop) {
+    stop.audience == 0 and stop.minutes == 0 and night_before(state, tour, date) == stop.village
+  }
+}
+
 // Each remaining visit that was on the itinerary still is, unless it no longer has that date.
 pub spec fn firm_stops_kept(before: State, after: State, today: Date) -> Bool {
   every date: Date { date < today or not is_dropped(before, after, date) }
