@@ -65,9 +65,6 @@ pub fn blocks_only_unreachable(before: State, after: State, today: Date) -> Bool
       spec fewest_if_made = last_night.after_dropped.get(from) else 0
       prove not has_made
         or promises.is_possible_day(before, after, tour, date, from, fewest_if_made, plan[done])
-      prove promises.worked_after(worked, plan, done + 1)
-        == if promises.is_work(plan[done]) { in_a_row + 1 } else { 0 }
-      prove promises.place_after(start, plan, done + 1) == plan[done].village
       prove promises.makes_dropped_visit(before, after, dates, plan, done + 1)
         == (has_made or promises.makes_dropped_on(before, after, date, plan[done]))
     }
@@ -95,12 +92,7 @@ fn add_nights(edit nights: Nights, villages: Set<Text>, worked: Size) {
   claim every id in villages { has_night(nights, id, worked) }
   claim every id, fewest in old nights { has_night(nights, id, fewest) }
 
-  for id in villages {
-    invariant every each in villages { _rest.has(each) or has_night(nights, each, worked) }
-    invariant every each, fewest in old nights { has_night(nights, each, fewest) }
-
-    nights[id] = min(worked, nights.get(id) else worked)
-  }
+  for id in villages { nights[id] = min(worked, nights.get(id) else worked) }
 }
 
 // Where the van could spend a night, and where it could if it had made a visit that was dropped.
