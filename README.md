@@ -2,9 +2,9 @@
 
 An HTTP service that books a demonstration van into villages on their market days, and fills the
 dates between firm visits with a tour that the van can drive. A planner enters the map, distributors
-request firm visits, and the crew reads the itinerary and reports washouts. Every change plans the
-rest of the tour again, and so does the coming of a blocked visit's day. NOTES.md has an open
-question and the finer rules.
+request firm visits, and the crew reads the itinerary and reports washouts. The planner can also give
+the crew days of rest. Every change plans the rest of the tour again, and so does the coming of a
+blocked visit's day. NOTES.md has the open questions and the finer rules.
 
 ## Running it
 
@@ -72,15 +72,37 @@ Where the service can't tell where the van is, a report without `halt_at` gets 4
 That's when the van has crossed a road that isn't on today's route, or has a washout both behind it
 and ahead of it.
 
-A stop is `firm`, `suggested`, or a `halt` with no show. Its `rest` is true if it's a halt with no
-driving either. A visit is `confirmed` or `blocked`, and
+A stop is `firm`, `suggested`, or a `halt` with no show. A visit is `confirmed` or `blocked`, and
 later `done` or `missed`. A refused request gets 409, and its `error` is `too_late`, `outside_tour`,
 `no_market`, `date_taken`, `too_soon` or `unreachable`. A write that repeats an `idempotency-key`
 header isn't done twice.
 
 There's room for 500 villages (each with 100 fairs), 2,000 roads (each with 12 seasons) and 366
-days of a tour still to come. At those sizes a change takes under a second, or a few on a map
-that's built to be slow, and other changes wait for it.
+days of a tour still to come. At those sizes a change takes under a second, or a few with a limit on
+work or on a map that's built to be slow, and other changes wait for it.
+
+## Rests
+A rest is a day with no show and no driving, so it's a `halt` whose `rest` is true. Days outside a
+tour count as rests.
+
+With `max_work_days`, from 1 to 13, no day after today is planned as work if that would make more
+working days in a row, counting today and the days gone by. The service puts the rests where they
+cost the least crowd that it can find, and moves those after today to make way for a firm request.
+
+A planner can also fix a rest, with `{}` or with a `village` that the van has to reach by the night
+before. It's `confirmed` if the itinerary has it as asked, and otherwise `blocked`. The refusals, in
+order, are 404 for an unknown village, `too_late`, `outside_tour`, `date_taken` (a visit has the
+date, even a blocked one) and `unreachable`. Once its day has come, it can't be removed (`too_late`).
+- A request, a move or a proposal for its date gets `date_taken`. One of those, or a new fixed rest,
+  gets `unreachable` if no tour could keep it along with the limit, all confirmed visits and rests,
+  and a rest on each fixed date.
+- A change to the tour gets `loses_visit` if it would block a visit, and `loses_rest` if it would
+  block only a rest. Fixed rests that its new dates leave out are removed.
+- When a road closes, the limit and each fixed date still stand after today. The van keeps as many
+  confirmed visits as it can, and then as many confirmed rests. A blocked rest is taken wherever
+  suits the tour. What's blocked comes back when it displaces nothing confirmed, and visits first.
+- `halt_at` is accepted even on a rest day. If the crew has then reached the limit, tomorrow is a
+  rest, even if that blocks a visit.
 
 ## How sure it is
 **Proved for every route**
@@ -91,7 +113,7 @@ that's built to be slow, and other changes wait for it.
 
 **Checked on every change, by checks that are proved.** The planning code isn't proved, so a change
 is saved only if its itinerary passes. Whatever passes keeps these promises, which src/promises.stet
-spells out, and goes on keeping the first five as the days go by.
+spells out, and goes on keeping the first seven as the days go by.
 - Each remaining day of the tour has one stop, and no other day after today has any.
 - Each of those stops has a route from the night before, which fits in the daily limit and uses no
   road in its closed seasons or during its washout.
@@ -99,43 +121,51 @@ spells out, and goes on keeping the first five as the days go by.
 - Each remaining firm stop is in the village that a distributor asked for on that date.
 - Each remaining show gives its day's largest estimate, and after today none is suggested without a
   crowd.
+- No day after today is work if that makes more working days in a row than the limit.
+- After today, a fixed rest's date has no show and no driving, even if the rest is blocked.
 - No visit after today that was within the tour's dates is left outside them, even a blocked one.
 - A visit after today leaves the itinerary only if no drivable tour from tonight's stop makes it
-  along with the confirmed visits that stay.
+  along with the confirmed visits that stay, the limit and a rest on each fixed date. That's so
+  wherever the other rests are put.
 
-The first six checks are also proved to pass every itinerary that keeps their promises. These parts
+The first eight checks are also proved to pass every itinerary that keeps their promises. These parts
 are only tested: that the planning code always finds such an itinerary, that the last check doesn't
 refuse a fair change, which day and weekday it is in India, and noticing that a change touched the
-tour, the map, a stop or a visit. A change that touches none of those, such as a login, skips them.
+tour, the map, a stop, a visit or a fixed rest. A change that touches none of those, such as a login,
+skips them.
 
 **Checked on every change, by checks that are only tested**
-- Only a change to a road can block a visit.
+- Only a change to a road can block a visit or a fixed rest.
+- A rest is fixed only after today, on a date with no visit, and is then on the itinerary as asked.
 - Only a washout report changes today's stop, and only if the stop is out of reach, or the crew names
   another halt or a show that was taken off. It's proved that a stop that's judged out of reach
   really is.
 - With a washout behind the van, today's route changes only if the crew names a halt.
-- The van halts after today only when no show would fit between the stops on either side.
-- Only a planner changes the map or the tour, or proposes a date.
+- The van halts after today only when no show would fit between the stops on either side without
+  breaking the limit or a fixed rest.
+- Only a planner changes the map, the tour or the fixed rests, or proposes a date.
 
 **Proved about what a distributor is sent.** That each route passes on the real caller, and sends
 nothing more, is only tested.
 - A visit that's asked for by its id is their own, and so is each one in their list.
 - When the booking rules refuse a request or a move, it's with one of the fixed messages in
   src/refusal.stet.
-- A new request for a date that's taken gets the same refusal whoever has that date, and wherever.
+- A new request for a date that's taken gets the same refusal whoever has that date, and wherever,
+  and whether it's for a visit or a rest.
 
 **Only tested**
-- A request, a move, a proposal, a planner's edit or a washout report is accepted exactly when the
-  rules allow it, whatever stops were suggested after today, and gets the right refusal if not. A
-  closed road blocks as few confirmed visits as it can, and they come back when NOTES.md says. Unless
-  the crew names a halt, today's route agrees with what they say they've crossed. A show that was
-  taken off comes back when they name its village. Generated histories compare all of that with a
-  plain model, on four villages.
+- A request, a move, a proposal, a fixed rest, a planner's edit or a washout report is accepted
+  exactly when the rules allow it, whatever stops and rests the service chose after today, and gets
+  the right refusal if not. A closed road blocks as few confirmed visits as it can, and then as few
+  confirmed rests, and they come back when they can. Unless the crew names a halt, today's route
+  agrees with what they say they've crossed. A show that was taken off comes back when they name its
+  village. Generated histories compare all of that with a plain model, on four villages, with limits
+  of up to 3 days.
 - Other distributors' visits show no more than rule 6 in NOTES.md allows. Some scenes are played
   twice, with only a rival's visit changed, and every reply is compared. Timing isn't.
 - No halt becomes needless as days pass without a change, whether the server was running or stopped.
 - The van draws good crowds. On eight-day tours of up to 20 villages with no waiting periods, it
   draws the largest possible crowd. With waiting periods of up to 3 days and up to 12 villages, it
-  drew 99% of that over hundreds of tours, and at least 85% on each. Longer tours and waiting periods
-  haven't been compared.
+  drew 99% of that over hundreds of tours, and at least 85% on each. Both hold with limits on work of
+  up to 4 days too. Longer tours, waiting periods and limits haven't been compared.
 - Who may read what, requests at the same time, crashes, and the largest sizes.

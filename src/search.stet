@@ -9,7 +9,7 @@ import ./network { Drive, Network, OpenRoads }
 import ./tour { Purpose, WorkDays }
 import ./village { WaitingDays }
 
-// A promised visit is never given up for the sake of visits that aren't.
+// A promised visit or rest is never given up for the sake of those that aren't.
 pub data Firm { village: Size, is_promised: Bool }
 
 // The day is a rest even if the van can't be in `village`, which is none if anywhere will do.
@@ -142,7 +142,7 @@ fn Problem.best_offers(self, trials: Trials, index: Int) -> Offers {
   var best = trials.map(row => List<Offer?>.filled(row.size, none))
   var from_leaders = Map<Size, List<Drive>>()
   for worked, row in trials {
-    // Otherwise a rest is just another halt.
+    // With no limit and no fixed rest, staying put is just another drive below.
     if @max_work_days is not none or day.rest is not none {
       for village in 0..row.size {
         trial = row[village] else continue
