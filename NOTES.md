@@ -1,13 +1,15 @@
 # Notes
 
 ## Open questions about the spec
-- **Is it a rest if the crew sets out, meets a washout and turns back?** A report doesn't say how far
-  they drove, so a day that ends in last night's village with no show counts as one, as a corrected
-  `halt_at` needs. They may then work longer than the limit without a real day off. A planner can
-  fix a rest to make up for it.
-- **May today be work past the limit, or on a fixed rest, when a washout has its stop chosen again?**
-  The ticket binds only the days after today. For now it's work only if that lets the van keep more
-  visits or rests, and never for a crowd.
+- **Is a village that's added under a removed one's id the same village?** For now it is, since that
+  can't break a waiting period. The old shows count toward its period, and the old blocked visits and
+  rests come back once the van can reach it. So a different village should get an id of its own.
+- **Should a visit to a removed village go on holding its date?** Rule 3 lets nobody else cancel it,
+  so for now it's blocked like any other. Until its distributor cancels it, nobody can book that date,
+  and the tour's dates can't leave it out.
+- **Should deleting the road that washed out behind the van be refused, as removing its village is?**
+  It forgets the washout, so today's route can then change in spite of rule 11. The ticket doesn't
+  name that route, so it's as it was.
 
 ## Rules that must always hold
 1. The crew is never sent farther in a day than they may drive, or along a closed road.
@@ -39,6 +41,9 @@
 15. A rest that the service chose after today never costs a firm visit that moving it would save.
 16. Only a planner fixes or removes a rest. An accepted one is on the itinerary as asked, and is
     blocked only by a change to a road or a washout report.
+17. After today, the van never stops in a removed village or drives through one. No road leads to
+    one, and the base is never one.
+18. A removal that's refused changes nothing.
 
 ## Other rules
 - There's one van. Days are counted in Indian time, by the server's clock, which is trusted. If it's
@@ -98,4 +103,15 @@
 - A tour has to begin after today, but may be any time ahead. While it's under way its base and
   first day are fixed (`under_way`), and its last day can move. The next tour may start from any
   base, and the drive there isn't planned. Waiting periods carry over.
-- Villages can't be removed. One with no markets or fairs gets no suggested shows.
+- A village with no markets or fairs gets no suggested shows.
+- Removing a village is a change to its roads, for rules 7 and 16. Its visits and fixed rests stay, and
+  those still to come are blocked. Moving such a visit, or proposing a date for it, gets 404.
+- A removal gets `needed_today` if the van spent last night in that village or stops there today, even
+  with no driving or on the tour's last day. If the van only passes through, it takes a detour, and the
+  removal gets `needed_today` if none fits. A planner can fix a rest elsewhere to move a parked van.
+- With a washout behind the van, a removal that would change today's route gets `needed_today`, even if
+  that washout would go with the village.
+- The base gets `in_use` even once its tour is over, until the next tour has another.
+- A past stop in a removed village keeps the name that it had then, even if the id is used again.
+- Adding a village under a removed one's id gets `too_soon` if one of its old visits after today would
+  break the new waiting period.

@@ -89,6 +89,12 @@ With `max_work_days`, from 1 to 13, no day after today is planned as work if tha
 working days in a row, counting today and the days gone by. The service puts the rests where they
 cost the least crowd that it can find, and moves those after today to make way for a firm request.
 
+That has two limits.
+- A day with no show that ends in last night's village is a rest, even if the crew set out and turned
+  back. A planner can fix another rest to make up for it.
+- When a washout has today's stop chosen again, today may be work past the limit or on a fixed rest,
+  but only to keep more visits or rests.
+
 A planner can also fix a rest, with `{}` or with a `village` that the van has to reach by the night
 before. It's `confirmed` if the itinerary has it as asked, and otherwise `blocked`. The refusals, in
 order, are 404 for an unknown village, `too_late`, `outside_tour`, `date_taken` (a visit has the
