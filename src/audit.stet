@@ -10,6 +10,21 @@ import ./road
 import ./state { State }
 import ./tour { Stop, Tour }
 
+pub fn is_on_map(state: State, today: Date) -> Bool {
+  claim result == promises.on_the_map(state, today)
+
+  if state.tour is some(tour) and not state.villages.has(tour.base) { return false }
+  state.roads.all().keys().all(ends => state.villages.has(ends.0) and state.villages.has(ends.1))
+    and state.stops.all().keys().all(date => date < today or stops_on_map(state, date))
+}
+
+fn stops_on_map(state: State, date: Date) -> Bool {
+  claim result == promises.stop_is_on_map(state, date)
+
+  stop = state.stops.get(date) else return true
+  state.villages.has(stop.village)
+}
+
 pub fn has_one_stop_a_day(state: State, today: Date) -> Bool {
   claim result == promises.one_stop_a_day(state, today)
 

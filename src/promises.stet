@@ -8,7 +8,8 @@ import ./village
 
 // `State.rules` is proved to refuse a change to the plan that leaves any of these broken.
 pub spec fn are_kept(state: State, today: Date) -> Bool {
-  one_stop_a_day(state, today)
+  on_the_map(state, today)
+    and one_stop_a_day(state, today)
     and drivable(state, today)
     and waiting_periods_kept(state, today)
     and firm_stops_were_asked_for(state, today)
@@ -25,6 +26,22 @@ pub proof fn kept_as_days_pass(state: State, today: Date, later: Date) {
 
   claim are_kept(state, later)
 }
+
+// The base, both ends of each road and each remaining stop are villages that haven't been removed.
+pub spec fn on_the_map(state: State, today: Date) -> Bool {
+  (if state.tour is some(tour) { is_village(state, tour.base) })
+    and (every ends: (Text, Text) {
+      state.roads.row(ends) is none or (is_village(state, ends.0) and is_village(state, ends.1))
+    })
+    and every date: Date { date < today or stop_is_on_map(state, date) }
+}
+
+pub spec fn stop_is_on_map(state: State, date: Date) -> Bool {
+  stop = state.stops.row(date) else return true
+  is_village(state, stop.village)
+}
+
+pub spec fn is_village(state: State, id: Text) -> Bool { state.villages.row(id) is not none }
 
 // Each remaining day of the tour has a stop, and no other day after today has one.
 pub spec fn one_stop_a_day(state: State, today: Date) -> Bool {

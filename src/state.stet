@@ -230,6 +230,13 @@ pub State is saved_state.Stored {
     // The rest read the whole itinerary, which a login has no need to wait for.
     if not changes_plan(before, after) { return }
 
+    // The checks after this one look up the villages that the roads and the stops name.
+    tx.guard_rule(
+      "the base, the roads and the remaining stops are on the map",
+      audit.is_on_map(after, today),
+    )
+    if tx.broken_rule is not none { return }
+
     are_roads_unchanged = roads.all_old_rows(before.roads, _ => false)
     keeps_firm_stops = audit.keeps_firm_stops(before, after, today)
     tx.guard_rule(

@@ -530,3 +530,20 @@ test "a fixed rest excuses a halt on its day, but not a show in its village on t
     state.edit_stop(4, stop => stop = Stop { ..stop, purpose: :halt, audience: 0 })
   }) == "the van halts only if no show would fit"
 }
+
+test "a village can't leave the map while it's the base, has a road or has a stop to come" {
+  rule = "the base, the roads and the remaining stops are on the map"
+
+  // The van spent last night in b, and stays there.
+  var before = cut_off()
+  before.stay_in("b", from: 2)
+  before.visits.remove("v")
+  for ends in [("a", "b"), ("b", "c")] { before.roads.remove(ends) }
+  for (id, expected) in [("a", rule), ("b", rule), ("c", "")] {
+    expect broken_from(before, :planner, state => state.villages.remove(id)) == expected
+  }
+
+  before.roads.put(each(("b", "c"), ("c", "d")), Road { minutes: 60 })
+  before.villages.put("d", Village { name: "d", waiting_days: 0 })
+  expect broken_from(before, :planner, state => state.villages.remove("c")) == rule
+}
