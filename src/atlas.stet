@@ -27,9 +27,10 @@ pub fn Atlas.new(state: State, tour: Tour) -> Atlas {
   atlas
 }
 
-pub fn Atlas.number(self, id: Str) -> Size {
-  @numbers.get(id) else panic("villages are never removed")
-}
+// Returns none if the village has been removed.
+pub fn Atlas.find(self, id: Str) -> Size? { @numbers.get(id) }
+
+pub fn Atlas.number(self, id: Str) -> Size { @find(id) else panic("that village is on the map") }
 
 // Returns a stop that's reached by the quickest route, or none if that's more than a day's drive.
 pub fn Atlas.stop(self, date: Date, from: Size, to: Size, purpose: Purpose) -> Stop? {

@@ -14,6 +14,9 @@ const places = 4
 const last_day = 12  // No tour goes on after this.
 
 type Place = Size where it < places
+
+// Most are unknown, or a history would soon have no map.
+type AnyPlace = Size where it < 3 * places
 type Day = Int where 1 <= it <= last_day
 type Small = Int where 0 <= it <= 3
 
@@ -39,7 +42,8 @@ type Action =
   | remove_road(Way)
   | wash_out(Way, DrawnReport)
   | reopen(Way)
-  | set_waiting(Place, Small)
+  | set_waiting(Place, Small)  // This also adds a village that was removed.
+  | remove_village(AnyPlace)
   | sleep
 
 data Booked { id: Text, place: Int, day: Int, proposed: Int? = none }
@@ -53,6 +57,7 @@ data Model {
   tour: ModelTour,
   roads: Map<(Int, Int), ModelRoad> = Map(),  // The lower place is first.
   waiting: List<Int> = List.filled(places, 2),
+  removed: Set<Int> = Set(),
   visits: List<Booked> = [],
   rests: Map<Int, Int?> = Map(),  // By day, the place that was asked for.
 
@@ -83,6 +88,8 @@ fn ModelRoad.is_open(self, day: Int) -> Bool {
   (first, last) = @season else return true
   if first <= last { day < first or day > last } else { last < day < first }
 }
+
+fn Model.is_known(self, place: Int) -> Bool { place < places and not @removed.has(place) }
 
 fn Model.can_drive(self, from: Int, to: Int, day: Int) -> Bool {
   @can_drive_in(from, to, day, @tour.minutes)
@@ -146,6 +153,7 @@ fn Model.todays_roads(self, state: State) -> List<(Int, Int)> {
 // With a washout behind it, the van has to keep to its route.
 fn Model.can_reach_todays_stop(self, state: State) -> Bool {
   if not @is_on_tour(@today) { return true }
+  if not @is_known(place_on(state, @today)) { return false }
   if not @has_washout_behind() {
     return @can_drive(@start_of(state, @today), place_on(state, @today), @today)
   }
@@ -230,6 +238,7 @@ fn Model.can_make(self, state: State, visits: [Booked], rest_days: [Int]) -> Boo
 // Returns the refusal, or "" if it's accepted. Suggested stops after today play no part in this.
 fn Model.answer(self, state: State, new: Booked) -> Text {
   others = Model { ..self, visits: @visits.filter(booked => booked.id != new.id) }
+  if not @is_known(new.place) { return "404" }
   if new.day <= @today { return "too_late" }
   if not @is_on_tour(new.day) { return "outside_tour" }
   if not has_market(new.place, new.day) { return "no_market" }
@@ -344,6 +353,7 @@ fn Model.cancel(edit self, edit state: State, index: Int) {
 }
 
 fn Model.answer_to_tour(self, state: State, new: ModelTour) -> Text {
+  if not @is_known(new.base) { return "404" }
   if new.first > new.last { return "400" }
   if not @is_on_tour(@today) {
     if new.first <= @today { return "too_late" }
@@ -384,6 +394,7 @@ fn Model.set_tour(edit self, edit state: State, new: ModelTour) {
 }
 
 fn Model.answer_to_rest(self, state: State, day: Int, place: Int?) -> Text {
+  if place is some(asked) and not @is_known(asked) { return "404" }
   if day <= @today { return "too_late" }
   if not @is_on_tour(day) { return "outside_tour" }
   if @visits.any(booked => booked.day == day) { return "date_taken" }
@@ -419,7 +430,11 @@ fn Model.edit_road(
   changed: Model,
   make_edit: fn(edit State) fails error.Error,
 ) {
-  expected = if changed.can_reach_todays_stop(state) { "" } else { "needed_today" }
+  var expected = if changed.can_reach_todays_stop(state) { "" } else { "needed_today" }
+  if changed.roads.any(((one, other), _) => not @is_known(one) or not @is_known(other)) {
+    expected = "404"
+  }
+
   expect @change(edit state, :planner, make_edit) == expected
   if expected == "" { self = changed }
 }
@@ -453,6 +468,27 @@ fn Model.remove_road(edit self, edit state: State, way: Way) {
   )
 }
 
+fn Model.remove_village(edit self, edit state: State, place: Int) {
+  var changed = copy self
+  changed.removed.add(place)
+  changed.roads.retain(((one, other), _) => one != place and other != place)
+  expected = if not @is_known(place) {
+    "404"
+  } else if place == @tour.base {
+    "in_use"
+  } else if not changed.can_reach_todays_stop(state) {
+    "needed_today"
+  } else {
+    ""
+  }
+
+  expect @change(edit state, :planner, it => {
+    map_edits.remove_village(edit it, "{place}", march(@today))
+  }) == expected
+
+  if expected == "" { self = changed }
+}
+
 // Returns the first day that's planned again.
 fn Model.wash_out(edit self, edit state: State, way: Way, drawn: DrawnReport, id: Str) -> Int {
   var changed = copy self
@@ -466,7 +502,9 @@ fn Model.wash_out(edit self, edit state: State, way: Way, drawn: DrawnReport, id
 
   var expected = if last < first { "400" } else { "" }
   if expected == "" and drawn.halt_at is some(place) {
-    if not @is_on_tour(@today) {
+    if not @is_known(place) {
+      expected = "404"
+    } else if not @is_on_tour(@today) {
       expected = "outside_tour"
     } else if not changed.can_drive(@start_of(state, @today), place, @today) {
       expected = "unreachable"
@@ -523,7 +561,9 @@ fn Model.set_waiting(edit self, edit state: State, place: Int, days: Int) {
     map_edits.put_village(edit it, "{place}", new_village(place, days), march(@today))
   }) == if has_clash { "too_soon" } else { "" }
 
-  if not has_clash { @waiting[place] = days }
+  if has_clash { return }
+  @waiting[place] = days
+  _ = @removed.swap_remove(place)
 }
 
 // The server's change at midnight has no caller. It leaves the plan alone unless a visit is blocked
@@ -565,6 +605,7 @@ fn Model.act(edit self, edit state: State, action: Action, id: Str) {
     :wash_out(way, drawn) => first_open = @wash_out(edit state, way, drawn, id)
     :reopen(way) => @reopen(edit state, way)
     :set_waiting(place, days) => @set_waiting(edit state, place, days)
+    :remove_village(place) => @remove_village(edit state, place)
     :sleep => @sleep(edit state)
   }
 
@@ -573,6 +614,7 @@ fn Model.act(edit self, edit state: State, action: Action, id: Str) {
     expect state.stops.get(march(day)) == before.stops.get(march(day))
   }
 
+  @check_map(state)
   @check_stops(state)
   expect @gives_rests(work_days(state))
   @check_crowds(state)
@@ -605,6 +647,17 @@ fn Model.act(edit self, edit state: State, action: Action, id: Str) {
 fn Model.check_todays_stop_kept(self, before: State, after: State) {
   (planned, current) = (before.stops.get(march(@today)), after.stops.get(march(@today)))
   expect planned?.village == current?.village and planned?.purpose == current?.purpose
+}
+
+fn Model.check_map(self, state: State) {
+  for place in 0..places { expect state.villages.has("{place}") == @is_known(place) }
+  for way in 0..6 {
+    expect state.roads.has(key_of(way)) == @roads.has(all_ends[way])
+  }
+
+  for stop in state.stops.all().from(march(@today)).values() {
+    expect stop.route.all(id => @is_known(place_of(id)))
+  }
 }
 
 fn Model.check_stops(self, state: State) {
@@ -824,4 +877,41 @@ test "and those with fixed rests" (
 test "and one in which the day comes of a visit that the limit has blocked" {
   drawn = DrawnReport { days: 0, already_crossed: none, halt_at: 1 }
   run_history([:set_limit(1), :book(0, 3), :sleep, :wash_out(2, drawn), :sleep])
+}
+
+// Each round removes a village that may have visits, rests and past shows. A day passes, on which
+// today's stop may be chosen again, and then the village is added again with all of its roads.
+test "and those in which villages are removed and added again" (
+  limit: Small,
+  wanted: [(Place, Day, Place, Day); 4],
+  rounds: [(Place, Way, DrawnReport, Action, Small); 4],
+) {
+  roads = List.filled_by(6, way => Action.set_road(way, 0, none))
+  var actions = roads + [:set_limit(limit)]
+  for (place, day, rest_place, rest_day) in wanted {
+    actions.append([:book(place, day), :fix_rest(rest_day, rest_place)])
+  }
+
+  for (place, way, drawn, action, days) in rounds {
+    actions.append([:remove_village(place), :sleep, :wash_out(way, drawn), action])
+    actions.append([Action.set_waiting(place, days)] + roads + [:reopen(way)])
+  }
+
+  run_history(actions)
+}
+
+// Removing 3 blocks what's fixed there for the 3rd. On that day the crew halts in 1, and is then
+// turned back, so today is chosen again.
+test "and those in which today is chosen again, with its visit or rest in a removed village" {
+  drawn = DrawnReport { days: 0, already_crossed: none, halt_at: none }
+  run_history([
+    :set_road(5, 0, none),
+    each(Action.book(3, 3), :fix_rest(3, 3)),
+    :remove_village(3),
+    :book(0, 2),
+    :sleep,
+    :sleep,
+    :wash_out(1, DrawnReport { ..drawn, halt_at: 1 }),
+    :wash_out(0, drawn),
+  ])
 }

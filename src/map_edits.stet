@@ -2,6 +2,7 @@
 import error
 import time { Date }
 import ./planning
+import ./refusal { Refusal }
 import ./road { Minutes, Road, Seasons }
 import ./state { State }
 import ./village { Village }
@@ -10,6 +11,21 @@ import ./waiting
 pub fn put_village(edit state: State, id: Str, village: Village, today: Date) {
   state.villages.put(id, village)
   waiting.check(state, id, today)
+  planning.replan(edit state, today)
+}
+
+// Its visits and fixed rests stay, as they do when roads are removed, and so are blocked.
+pub fn remove_village(edit state: State, id: Str, today: Date) {
+  if not state.villages.has(id) { fail Refusal.unknown_village.error() }
+  if state.tour?.base == id {
+    fail error.conflict("that village is the tour's base", code: "in_use")
+  }
+
+  state.villages.remove(id)
+  for ends in state.roads.all().keys().filter(ends => ends.0 == id or ends.1 == id) {
+    state.roads.remove(ends)
+  }
+
   planning.replan(edit state, today)
 }
 

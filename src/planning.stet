@@ -151,13 +151,14 @@ fn not_on_tour() -> error.Error {
 // Finds a route to today's stop on the roads as they now are. Returns false if there's none.
 fn reroute(edit state: State, atlas: Atlas, tour: Tour, today: Date) -> Bool {
   stop = state.stops.get(today) else panic("each day of a tour has a stop")
+  from = atlas.find(start_of(state, tour, today)) else return false
+  to = atlas.find(stop.village) else return false
 
   // Another route would start from last night's village, which the van may not get back to.
   rerouted = if state.has_washout_behind(today) {
     by_same_route(state, tour, today, stop)
   } else {
-    from = atlas.number(start_of(state, tour, today))
-    atlas.stop(today, from, atlas.number(stop.village), stop.purpose)
+    atlas.stop(today, from, to, stop.purpose)
   }
 
   state.stops.put(today, rerouted else return false)
@@ -235,15 +236,17 @@ fn choose_stops(
   var days = open_days(atlas, dates, fixed_shows)
   for edit day in days {
     if state.rests.get(day.date) is some(fixed) {
-      village = fixed.village.map(id => atlas.number(id))
-      day.rest = Rest { village, is_promised: promised.has(day.date) }
+      village = if fixed.village is some(id) { atlas.find(id) } else { none }
+      is_off_map = fixed.village is not none and village is none
+      day.rest = Rest { village, is_promised: promised.has(day.date), is_off_map }
     }
 
     if day.date == today {
       day.firm = todays_firm
       day.is_today = true
-    } else if state.visit_on(day.date) is some(visit) {
-      day.firm = Firm { village: atlas.number(visit.village), is_promised: promised.has(day.date) }
+    } else if state.visit_on(day.date) is some(visit)
+        and atlas.find(visit.village) is some(village) {
+      day.firm = Firm { village, is_promised: promised.has(day.date) }
     }
   }
 
@@ -279,7 +282,7 @@ fn open_days(atlas: Atlas, dates: [Date], fixed_shows: Map<Text, List<Date>>) ->
   })
 
   for id, fixed_dates in fixed_shows {
-    number = atlas.number(id)
+    number = atlas.find(id) else continue
     for edit day in days {
       if fixed_dates.any(fixed => atlas.villages[number].is_too_soon(fixed, day.date)) {
         day.audiences[number] = 0

@@ -12,8 +12,9 @@ import ./village { WaitingDays }
 // A promised visit or rest is never given up for the sake of those that aren't.
 pub data Firm { village: Size, is_promised: Bool }
 
-// The day is a rest even if the van can't be in `village`, which is none if anywhere will do.
-pub data Rest { village: Size?, is_promised: Bool }
+// The day is a rest even if the van can't be in `village`, which is none if anywhere will do. If
+// its village has been removed, it `is_off_map`, and nowhere will.
+pub data Rest { village: Size?, is_promised: Bool, is_off_map: Bool = false }
 
 // `audiences` has one for each village, which is 0 where no show may be suggested. The limit on
 // work and a fixed rest bind only the days after today. So today may be work in spite of them, for
@@ -192,7 +193,7 @@ fn halt(trial: Trial, village: Size, worked: Size) -> Offer {
 
 fn Day.rest_in(self, village: Size, trial: Trial, worked: Size) -> Offer {
   var offer = halt(trial, village, worked)
-  if @rest is some(fixed) and (fixed.village else village) == village {
+  if @rest is some(fixed) and not fixed.is_off_map and (fixed.village else village) == village {
     offer.score.kept += if fixed.is_promised { promised_rest } else { other_rest }
   }
 

@@ -113,6 +113,16 @@ test "today is work in spite of a fixed rest for the sake of a firm visit, but n
   expect shown(problem) == "1 halt, 2 firm"
 }
 
+test "a rest in a removed village can't be kept, so today's gives way to one that can" {
+  var problem = in_line(List<List<Int>>.filled(2, [900, 0]), 0)
+  problem.days[0].is_today = true
+  problem.days[0].rest = Rest { village: none, is_promised: false, is_off_map: true }
+  expect shown(problem) == "0 halt, 0 suggested"
+
+  problem.days[1].rest = Rest { village: 1, is_promised: false }
+  expect shown(problem) == "1 halt, 1 halt"
+}
+
 test "on a map with too many drives to try, the poorest tour still gets to a firm visit" {
   // The crowds shrink along a line, and the visit is a whole day's drive beyond its end.
   var network = Network(101, 100)

@@ -32,9 +32,10 @@ pub type State {
 
 pub State is store.Tables
 
-// Returns a village that another row refers to.
+// Returns a village that's known to be on the map. A visit, a fixed rest or a past stop may name
+// one that has been removed.
 pub fn State.village(self, id: Str) -> Village {
-  @villages.get(id) else panic("villages are never removed")
+  @villages.get(id) else panic("that village is on the map")
 }
 
 pub fn State.visit_on(self, date: Date) -> Visit? { (try @visits.find(it => it.date, date)).1 }

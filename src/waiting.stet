@@ -26,11 +26,12 @@ pub fn check(state: State, id: Str, today: Date) {
   if state.village(id).has_clash(dates, today) { fail Refusal.too_soon.error() }
 }
 
-// Returns the village of the visit that's booked for today, unless its show would be too soon. It
-// may be, as a blocked visit stops holding its waiting period when its day comes.
+// Returns the village of the visit that's booked for today, unless it has been removed or its show
+// would be too soon. It may be, as a blocked visit stops holding its waiting period when its day
+// comes.
 pub fn todays_visit(state: State, today: Date) -> Text? {
   id = (try state.visit_on(today)).village
-  if is_too_soon_today(state, id, today) { none } else { id }
+  if not state.villages.has(id) or is_too_soon_today(state, id, today) { none } else { id }
 }
 
 // Returns whether a show in this village today would be too near one of its fixed shows.
