@@ -612,6 +612,7 @@ fn Model.act(edit self, edit state: State, action: Action, id: Str) {
   if action is not :wash_out(_, _) { @check_todays_stop_kept(before, state) }
   for day in 1..@today {
     expect state.stops.get(march(day)) == before.stops.get(march(day))
+    expect state.name_on(march(day)) == state.stops.get(march(day))?.village
   }
 
   @check_map(state)

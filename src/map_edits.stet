@@ -21,12 +21,23 @@ pub fn remove_village(edit state: State, id: Str, today: Date) {
     fail error.conflict("that village is the tour's base", code: "in_use")
   }
 
+  keep_name_on_past_stops(edit state, id, today)
   state.villages.remove(id)
   for ends in state.roads.all().keys().filter(ends => ends.0 == id or ends.1 == id) {
     state.roads.remove(ends)
   }
 
   planning.replan(edit state, today)
+}
+
+// A stop from before an earlier removal of this id has its name already.
+fn keep_name_on_past_stops(edit state: State, id: Str, today: Date) {
+  name = state.village(id).name
+  for date in state.stops.all().before(today).keys() {
+    if state.stops.get(date)?.village == id and not state.former_names.has((date, id)) {
+      state.former_names.put((date, id), name)
+    }
+  }
 }
 
 // A road that's washed out stays so.

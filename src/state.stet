@@ -25,6 +25,9 @@ pub type State {
   // By village, the latest day on which a washout report took its show off that day.
   pub taken_off: store.Table<Text, Date> = store.Table(),
 
+  // By a past stop's date and village, the name that the village had when it was removed.
+  pub former_names: store.Table<(Date, Text), Text> = store.Table(),
+
   // The first day that was open in the latest planning. Visits from then on held their waiting
   // periods. It's none in data from before this was kept.
   pub planned_from: Date? = none,
@@ -36,6 +39,13 @@ pub State is store.Tables
 // one that has been removed.
 pub fn State.village(self, id: Str) -> Village {
   @villages.get(id) else panic("that village is on the map")
+}
+
+// Returns the name that the itinerary shows for this day's stop.
+pub fn State.name_on(self, date: Date) -> Text? {
+  id = (try @stops.get(date)).village
+  if @former_names.get((date, id)) is some(name) { return name }
+  (try @villages.get(id)).name
 }
 
 pub fn State.visit_on(self, date: Date) -> Visit? { (try @visits.find(it => it.date, date)).1 }
@@ -123,8 +133,18 @@ pub State is saved_state.Stored {
     }
 
     // A new table won't compile until it's listed here.
-    State { villages, roads, tour, stops, visits, proposals, rests, taken_off, planned_from: _ } =
-      after
+    State {
+      villages,
+      roads,
+      tour,
+      stops,
+      visits,
+      proposals,
+      rests,
+      taken_off,
+      former_names,
+      planned_from: _,
+    } = after
 
     is_planner = access.role_of(tx.role) is :planner
     is_crew = access.role_of(tx.role) is :crew
@@ -171,6 +191,18 @@ pub State is saved_state.Stored {
     past_is_fixed = stops.all_changes(before.stops, (date, _, _) => date >= today)
     kept_past_is_fixed = tx.keeps_rule("days that have passed never change", past_is_fixed)
     proved require kept_past_is_fixed
+
+    removes_village = not villages.all_changes(before.villages, (_, _, now) => now is not none)
+    may_lose_names =
+      removes_village or not former_names.all_changes(before.former_names, (_, _, _) => false)
+    tx.guard_rule(
+      "a past stop keeps its name when its village is removed",
+      not may_lose_names
+        or stops.all()
+          .before(today)
+          .keys()
+          .all(date => after.name_on(date) == before.name_on(date)),
+    )
 
     begun_stay =
       visits.all_old_rows(before.visits, was => was.date > today or not before.is_firm_on(was.date))

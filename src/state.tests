@@ -538,6 +538,7 @@ test "a village can't leave the map while it's the base, has a road or has a sto
   var before = cut_off()
   before.stay_in("b", from: 2)
   before.visits.remove("v")
+  before.former_names.put((march(2), "b"), "b")
   for ends in [("a", "b"), ("b", "c")] { before.roads.remove(ends) }
   for (id, expected) in [("a", rule), ("b", rule), ("c", "")] {
     expect broken_from(before, :planner, state => state.villages.remove(id)) == expected
@@ -546,4 +547,25 @@ test "a village can't leave the map while it's the base, has a road or has a sto
   before.roads.put(each(("b", "c"), ("c", "d")), Road { minutes: 60 })
   before.villages.put("d", Village { name: "d", waiting_days: 0 })
   expect broken_from(before, :planner, state => state.villages.remove("c")) == rule
+}
+
+test "a past stop keeps its name when its village is removed" {
+  // The van had a show in a on the 1st, before this tour from b.
+  var before = planned()
+  before.stops.put(march(1), Stop { ..back_in_a, route: ["a"], minutes: 0 })
+  before.stay_in("b", from: 2)
+  before.tour = Tour { base: "b", first_day: march(2), last_day: march(5), daily_minutes: 120 }
+  planning.replan(edit before, march(3))
+
+  rule = "a past stop keeps its name when its village is removed"
+  expect broken_from(before, :planner, state => map_edits.remove_village(edit state, "a", march(3)))
+    == ""
+  expect broken_from(before, :planner, state => {
+    map_edits.remove_village(edit state, "a", march(3))
+    state.former_names.remove((march(1), "a"))
+  }) == rule
+
+  map_edits.remove_village(edit before, "a", march(3))
+  expect broken_from(before, :planner, state => state.former_names.put((march(1), "a"), "x"))
+    == rule
 }

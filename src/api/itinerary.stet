@@ -60,7 +60,7 @@ fn view_stop(state: State, date: Date, stop: Stop) -> StopView {
   StopView {
     date,
     village,
-    name: state.village(village).name,
+    name: state.name_on(date) else panic("a removed village leaves its name on its stops"),
     purpose: purpose.name,
     rest: stop.is_rest(),
     audience,
