@@ -8,12 +8,14 @@ import /src/calendar
 import /src/map_edits
 import /src/state { database }
 import /src/village { Fair, Market, Village, VillageId }
+import ./visits { VisitView }
 
 pub fn add_routes(edit router: http.Router<Text>) {
   router.read("GET /villages", list)
 
   // allow(mass-assignment): the planner sets every field of a village.
   router.write("PUT /villages/:id", put)
+  router.write("DELETE /villages/:id", delete)
 }
 
 data VillageView is Json {
@@ -46,5 +48,16 @@ fn put(planner: Planner, request: Request, id: Str, village: Village) -> Respons
   database.write(request, planner.caller, (state, tx) => {
     map_edits.put_village(edit state, id, village, calendar.today(tx.now))
     http.json_of(200, view(id, village))
+  })
+}
+
+// Like a change to a road, a removal is accepted even if it cuts off firm visits.
+data Removed is Json { blocked_visits: List<VisitView> }
+
+fn delete(planner: Planner, request: Request, id: Str) -> Response {
+  database.write(request, planner.caller, (state, tx) => {
+    today = calendar.today(tx.now)
+    map_edits.remove_village(edit state, id, today)
+    http.json_of(200, Removed { blocked_visits: visits.blocked(state, today) })
   })
 }
