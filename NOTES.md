@@ -109,8 +109,8 @@
 - A removal gets `needed_today` if the van spent last night in that village or stops there today, even
   with no driving or on the tour's last day. If the van only passes through, it takes a detour, and the
   removal gets `needed_today` if none fits. A planner can fix a rest elsewhere to move a parked van.
-- With a washout behind the van, a removal that would change today's route gets `needed_today`, even if
-  that washout would go with the village.
+- A removal also gets `needed_today` if one of the village's roads has washed out behind the van today,
+  since rule 11 needs that washout.
 - The base gets `in_use` even once its tour is over, until the next tour has another.
 - A past stop in a removed village keeps the name that it had then, even if the id is used again.
 - Adding a village under a removed one's id gets `too_soon` if one of its old visits after today would

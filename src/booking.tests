@@ -472,11 +472,15 @@ fn Model.remove_village(edit self, edit state: State, place: Int) {
   var changed = copy self
   changed.removed.add(place)
   changed.roads.retain(((one, other), _) => one != place and other != place)
+  is_behind_van = @is_on_tour(@today) and @roads.any((ends, way) => {
+    not changed.roads.has(ends) and way.washout is some((first, _)) and first == @today + 1
+  })
+
   expected = if not @is_known(place) {
     "404"
   } else if place == @tour.base {
     "in_use"
-  } else if not changed.can_reach_todays_stop(state) {
+  } else if is_behind_van or not changed.can_reach_todays_stop(state) {
     "needed_today"
   } else {
     ""

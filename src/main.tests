@@ -1222,6 +1222,20 @@ test "today's route goes round a removed village, if there's a way" with scenari
   })
 }
 
+test "a removal doesn't send the van back past a washout that's behind it" with scenarios {
+  with_server(() => {
+    planner = set_up_crossing()
+    crossed = each("a/b", "b/c")
+    expect planner.put("/roads/{crossed}/washout", `{"already_crossed":true}`).status() == 200
+    expect refused_removal(planner, "b") == "409 needed_today"
+    expect planner.delete("/villages/e").status() == 200
+    expect todays_route(planner) == `["a","b","c"]`
+
+    wait(day)
+    expect planner.delete("/villages/b").status() == 200
+  })
+}
+
 test "the days in a removed village stay as they were, and count if it's added again"
     with scenarios {
   with_server(() => {

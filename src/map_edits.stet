@@ -24,6 +24,11 @@ pub fn remove_village(edit state: State, id: Str, today: Date) {
   keep_name_on_past_stops(edit state, id, today)
   state.villages.remove(id)
   for ends in state.roads.all().keys().filter(ends => ends.0 == id or ends.1 == id) {
+    // Without that washout, today's route could be planned again from the wrong side of it.
+    if state.stops.has(today) and state.roads.get(ends)?.has_washout_behind(today) == true {
+      fail Refusal.needed_today.error()
+    }
+
     state.roads.remove(ends)
   }
 

@@ -32,6 +32,11 @@ pub fn Road.is_open(self, date: Date) -> Bool {
   not @closed.any(season => season.covers(date))
 }
 
+// Returns whether it has washed out since the van got over it today, and so closes tomorrow.
+pub fn Road.has_washout_behind(self, today: Date) -> Bool {
+  @washout is some(washout) and washout.from > today
+}
+
 // Returns the key of the road between two villages, which is the same from either end.
 pub fn between(one: Str, other: Str) -> (Text, Text) {
   claim (result.0 == one and result.1 == other) or (result.0 == other and result.1 == one)

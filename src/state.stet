@@ -76,9 +76,8 @@ pub fn State.days_worked(self, through: Date) -> Size {
   count
 }
 
-// Returns whether a road has washed out since the van got over it today, and so closes tomorrow.
 pub fn State.has_washout_behind(self, today: Date) -> Bool {
-  @roads.all().values().any(way => way.washout is some(washout) and washout.from > today)
+  @roads.all().values().any(way => way.has_washout_behind(today))
 }
 
 // Returns whether a visit after today, confirmed or not, is on the current tour but not on this
@@ -258,6 +257,12 @@ pub State is saved_state.Stored {
     tx.guard_rule(
       "with a washout behind the van, only the crew changes today's route",
       planned?.route == current?.route or crew_named_it or not after.has_washout_behind(today),
+    )
+    tx.guard_rule(
+      "a washout behind the van doesn't go with its village",
+      not removes_village
+        or planned is none
+        or roads.all_old_rows(before.roads, was => not was.has_washout_behind(today)),
     )
 
     // The rest read the whole itinerary, which a login has no need to wait for.

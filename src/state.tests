@@ -569,3 +569,15 @@ test "a past stop keeps its name when its village is removed" {
   expect broken_from(before, :planner, state => state.former_names.put((march(1), "a"), "x"))
     == rule
 }
+
+test "a washout behind the van doesn't go with its village" {
+  rule = "a washout behind the van doesn't go with its village"
+  for (closed_from, expected) in [(3, ""), (4, rule)] {
+    var before = cut_off()
+    before.wash_out(("b", "c"), closed_from)
+    expect broken_from(before, :planner, state => {
+      state.villages.remove("c")
+      state.roads.remove(("b", "c"))
+    }) == expected
+  }
+}
