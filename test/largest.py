@@ -133,7 +133,6 @@ def plan_with_rests(planner, ann, villages, roads, cut_off):
 
     stops = check_itinerary(planner, villages, roads, 1440, 13)
     assert [(stop["village"], stop["rest"]) for stop in stops if stop["date"] == dates[1]] == [("v250", True)]
-    return stops
 
 
 def cut_off_last_show(planner, ann, villages, roads):
@@ -147,6 +146,22 @@ def cut_off_last_show(planner, ann, villages, roads):
     assert visit["id"] in [each["id"] for each in blocked]
     check_itinerary(planner, villages, roads, 1440)
     return last["village"]
+
+
+def remove_villages(planner, villages, roads):
+    """One has a confirmed visit, and the other has a fixed rest."""
+    firm = [stop for stop in call(planner, "GET", "/itinerary")["stops"] if stop["purpose"] == "firm"]
+    booked = next(stop["village"] for stop in reversed(firm) if stop["village"] not in ("v0", "v250"))
+    for name in [booked, "v250"]:
+        blocked = call(planner, "DELETE", f"/villages/{name}")["blocked_visits"]
+        del villages[name]
+        for ends in [ends for ends in roads if name in ends]:
+            del roads[ends]
+    assert booked in [visit["village"] for visit in blocked]
+    assert [rest["status"] for rest in call(planner, "GET", "/rests")["rests"]] == ["blocked"]
+    assert {village["id"] for village in call(planner, "GET", "/villages")["villages"]} == set(villages)
+    assert all(set(road["between"]) <= set(villages) for road in call(planner, "GET", "/roads")["roads"])
+    return check_itinerary(planner, villages, roads, 1440, 13)
 
 
 def plan_slowest_map():
@@ -210,7 +225,8 @@ def main():
         assert sum(stop["purpose"] == "firm" for stop in stops) == len(wanted) - 1
 
         cut_off = cut_off_last_show(planner, ann, villages, roads)
-        stops = plan_with_rests(planner, ann, villages, roads, cut_off)
+        plan_with_rests(planner, ann, villages, roads, cut_off)
+        stops = remove_villages(planner, villages, roads)
 
         # It's all really on the disk.
         server.kill()
