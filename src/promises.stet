@@ -43,6 +43,15 @@ pub spec fn stop_is_on_map(state: State, date: Date) -> Bool {
 
 pub spec fn is_village(state: State, id: Text) -> Bool { state.villages.row(id) is not none }
 
+// As the crew would put it: after today, we're never sent to a village that's gone, or through one.
+pub proof fn removed_village_is_avoided(state: State, today: Date, date: Date, removed: Text) {
+  require are_kept(state, today), date > today, state.villages.row(removed) is none
+
+  claim if state.stops.row(date) is some(stop) {
+    stop.village != removed and not stop.route.has(removed)
+  }
+}
+
 // Each remaining day of the tour has a stop, and no other day after today has one.
 pub spec fn one_stop_a_day(state: State, today: Date) -> Bool {
   tour = state.tour else return every date: Date { state.stops.row(date) is none }
