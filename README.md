@@ -45,6 +45,7 @@ Bodies are JSON. A planner may do all that the crew may.
 | `POST /join`, `/login`, `/logout` | anyone | `name` (with no @) and `password` give a bearer `token` |
 | `PUT /people/:name/role` | planner | `role` is `distributor`, `crew`, `planner` or `newcomer` |
 | `PUT /villages/:id` | planner | Adds or replaces a village |
+| `DELETE /villages/:id` | planner | Removes it with its roads, and lists the `blocked_visits` |
 | `PUT`, `DELETE /roads/:one/:other` | planner | A road, with the seasons in which it's `closed` each year |
 | `PUT /tour` | planner | The van's base, dates and daily driving, and any `max_work_days` in a row |
 | `GET /villages`, `/tour` | any role | |
@@ -76,6 +77,10 @@ A stop is `firm`, `suggested`, or a `halt` with no show. A visit is `confirmed` 
 later `done` or `missed`. A refused request gets 409, and its `error` is `too_late`, `outside_tour`,
 `no_market`, `date_taken`, `too_soon` or `unreachable`. A write that repeats an `idempotency-key`
 header isn't done twice.
+
+Removing a village frees its id and its place, and is like deleting all of its roads at once. Its
+visits and fixed rests are blocked, and the days that have passed stay as they were. The tour's base
+gets 409 `in_use`, and a village that the van needs today gets 409 `needed_today`.
 
 There's room for 500 villages (each with 100 fairs), 2,000 roads (each with 12 seasons) and 366
 days of a tour still to come. At those sizes a change takes under a second, or a few with a limit on
@@ -119,7 +124,9 @@ date, even a blocked one) and `unreachable`. Once its day has come, it can't be 
 
 **Checked on every change, by checks that are proved.** The planning code isn't proved, so a change
 is saved only if its itinerary passes. Whatever passes keeps these promises, which src/promises.stet
-spells out, and goes on keeping the first seven as the days go by.
+spells out, and goes on keeping the first eight as the days go by.
+- No remaining stop is in a removed village, and after today no route passes through one. No road
+  leads to one, and the base isn't one.
 - Each remaining day of the tour has one stop, and no other day after today has any.
 - Each of those stops has a route from the night before, which fits in the daily limit and uses no
   road in its closed seasons or during its washout.
@@ -134,14 +141,15 @@ spells out, and goes on keeping the first seven as the days go by.
   along with the confirmed visits that stay, the limit and a rest on each fixed date. That's so
   wherever the other rests are put.
 
-The first eight checks are also proved to pass every itinerary that keeps their promises. These parts
+The first nine checks are also proved to pass every itinerary that keeps their promises. These parts
 are only tested: that the planning code always finds such an itinerary, that the last check doesn't
 refuse a fair change, which day and weekday it is in India, and noticing that a change touched the
 tour, the map, a stop, a visit or a fixed rest. A change that touches none of those, such as a login,
 skips them.
 
 **Checked on every change, by checks that are only tested**
-- Only a change to a road can block a visit or a fixed rest.
+- Only a change to a road can block a visit or a fixed rest. Removing a village with roads is one.
+- A removal leaves each past stop its name, and takes away no washout that's behind the van.
 - A rest is fixed only after today, on a date with no visit, and is then on the itinerary as asked.
 - Only a washout report changes today's stop, and only if the stop is out of reach, or the crew names
   another halt or a show that was taken off. It's proved that a stop that's judged out of reach
@@ -160,13 +168,15 @@ nothing more, is only tested.
   and whether it's for a visit or a rest.
 
 **Only tested**
-- A request, a move, a proposal, a fixed rest, a planner's edit or a washout report is accepted
-  exactly when the rules allow it, whatever stops and rests the service chose after today, and gets
-  the right refusal if not. A closed road blocks as few confirmed visits as it can, and then as few
-  confirmed rests, and they come back when they can. Unless the crew names a halt, today's route
-  agrees with what they say they've crossed. A show that was taken off comes back when they name its
-  village. Generated histories compare all of that with a plain model, on four villages, with limits
-  of up to 3 days.
+- A request, a move, a proposal, a fixed rest, a planner's edit or removal, or a washout report is
+  accepted exactly when the rules allow it, whatever stops and rests the service chose after today,
+  and gets the right refusal if not. A closed road or a removal blocks as few confirmed visits as it
+  can, and then as few confirmed rests, and they come back when they can. Unless the crew names a
+  halt, today's route agrees with what they say they've crossed. A show that was taken off comes back
+  when they name its village. Generated histories compare all of that with a plain model, on four
+  villages, with limits of up to 3 days.
+- A removal that's refused changes nothing. The store discards a change that fails, and each kind of
+  refusal is tried, with a restart after it.
 - Other distributors' visits show no more than rule 6 in NOTES.md allows. Some scenes are played
   twice, with only a rival's visit changed, and every reply is compared. Timing isn't.
 - No halt becomes needless as days pass without a change, whether the server was running or stopped.
