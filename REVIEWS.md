@@ -1,0 +1,59 @@
+# Reviews
+
+## 2027-01-07, at ce0d36b
+Two bugs were seen. Day 0 is the day of setting up, and a fair is written as day: crowd.
+
+### Bugs
+**1. The crew is sent on long drives for nothing.** A road of 240 minutes joins the base a to b, and
+both wait 13 days. a has a fair (2: 100), and b has two (1: 100, and 3: 500). The tour is days 1 to
+3, at 240 minutes a day, with no limit on work.
+- Right: a rest in a, the show in a, and the show in b. That draws 600 with 240 minutes of driving.
+  It's what the program plans without b's first fair, or with `max_work_days` of 13.
+- Seen: day 1 is a 240-minute drive to b, for a `halt` with no show. Day 2 drives back to a, and
+  day 3 to b again. That's the same 600 for 720 minutes, and the crew loses a day of rest. No written
+  rule forbids it, but no owner would want an eight-hour round trip that gains nothing.
+- It's common, with a limit on work too. Of 36 random tours of 90 days (30 villages with a weekly
+  market and up to two fairs, waiting 13, 27 or 90 days, and no limit or one of 6), 28 had a drive to
+  a halt that a rest could replace, with every show kept and less driving. The worst had eight.
+
+**2. Deleting a road that has washed out behind the van changes today's route.** NOTES.md already asks
+about this, and it's now been seen. Roads a–b and b–c take 40 minutes, and a–e and e–c take 45. The
+van may drive 100, and today's route is a, b, c. Report a–b with `{"already_crossed":true}`, and then,
+as a planner, send `DELETE /roads/a/b`.
+- Right: today's route stays a, b, c, by rule 11 in NOTES.md. Removing b gets 409 `needed_today` for
+  that reason.
+- Seen: 200, and the route is a, e, c. It starts from a, on the far side of the washout.
+
+### For the owner to decide
+Each of these was seen, and could hurt a user.
+- **Two fairs on one day can cost half the crowd.** Roads of 60 minutes join the base a, v and w, which
+  all wait 3 days. v has fairs (1: 5,000, and 4: 4,950), and w has one (1: 4,900). An eight-day tour at
+  240 minutes gives one show, for 5,000, where w and then v would draw 9,850. On the 36 tours above,
+  the crowd was at least 95% of the best that a slower search found.
+- **Mending a mistyped id forgets the village's shows.** b waits 13 days, and had a show on day 1. It's
+  removed on day 3 and entered again as bb, and gets a show on day 5. The ticket gives this as a use for
+  removal. Should there be a way to change an id?
+- **A visit to a removed village can hold its date for good.** If its distributor has left, others get
+  `date_taken`, ending the tour before it gets `loses_visit`, and the planner gets 403 for canceling
+  it. If another village is given that id, the visit is confirmed there, even with no market.
+- **Taking back a mistaken washout doesn't bring back today's firm visit.** The crew reports today's
+  only road with `{}`, and reopens it at once. The visit stays blocked, today is a rest, and the visit
+  is then `missed`. If they did give the show, they can't say so after midnight, and the village got
+  another three days later, though it waits 13.
+- **A crew that has driven past the daily limit can't say where it is.** A report whose `halt_at` is
+  120 minutes from last night's stop, with a limit of 100, gets 409 `unreachable`, and the washout
+  isn't saved either. Neither README.md nor NOTES.md gives this rule.
+
+### Also tried
+- On the built server: misspelled and repeated fields, odd names, ids, seasons and dates, each role and
+  a stranger on another's visit, another's cursor, repeated idempotency keys, twelve requests at once
+  for one date, a kill and a restart, and a second server on the same data. The only fault was a 500
+  for a tour that ends on 9999-12-31, which no real planner would enter.
+- Three maps of 500 villages and about 2,000 roads, with 366 days, 42 visits and a limit of 13. No
+  change took over 1.5 s. Eight requests at once took up to 10 s in all, and reads didn't wait.
+- About 140,000 random changes, on a copy whose days last half a second, with up to 14 villages, limits
+  of up to 13 and waiting periods of up to 27 days. None got a 500, and no refusal changed anything. A
+  separate search agreed with about 5,400 answers to requests, and found no blocked visit or rest that
+  could have come back. That copy didn't run the midnight job.
+- The cases above in which days pass ran as scenes on the committed code.
+- Not tried: a data file that's cut short, and data from an earlier release.
