@@ -116,47 +116,60 @@ date, even a blocked one) and `unreachable`. Once its day has come, it can't be 
   rest, even if that blocks a visit.
 
 ## How sure it is
+The proofs and checks about visits and the itinerary are about what's saved. That a request is saved
+as it was meant, and that a reply shows what's saved, is only tested. So is which day and weekday it
+is in India. REVIEWS.md has the known bugs.
+
 **Proved for every route**
-- Nobody but its distributor books, moves or cancels a visit.
-- An accepted visit's day is a firm stop after today, and a visit never changes once the van has set
-  out for it.
+- Nobody but its distributor books, moves or cancels a visit. A washout or a change to the map can
+  still block it.
+- When a visit is accepted, its day is after today, and is a firm stop.
+- A visit that's on the itinerary can't be moved or canceled once its day has come. It can be if a
+  washout report takes it off, even if the van had set out.
 - The stop of a day that has passed never changes, by the server's clock.
 
 **Checked on every change, by checks that are proved.** The planning code isn't proved, so a change
-is saved only if its itinerary passes. Whatever passes keeps these promises, which src/promises.stet
-spells out, and goes on keeping the first eight as the days go by.
+is saved only if it passes these checks. src/promises.stet spells them out.
+
+A saved itinerary keeps these promises, and goes on keeping them as the days go by.
 - No remaining stop is in a removed village, and after today no route passes through one. No road
   leads to one, and the base isn't one.
 - Each remaining day of the tour has one stop, and no other day after today has any.
 - Each of those stops has a route from the night before, which fits in the daily limit and uses no
   road in its closed seasons or during its washout.
-- No remaining show is within its village's waiting period of any earlier one, on any tour.
+- No remaining show is within its village's waiting period of any earlier one, on any tour. That
+  counts only the shows on the itinerary under the same id. So it misses one that a washout report
+  took off, or that was given before the village was entered again under a new id.
 - Each remaining firm stop is in the village that a distributor asked for on that date.
 - Each remaining show gives its day's largest estimate, and after today none is suggested without a
   crowd.
 - No day after today is work if that makes more working days in a row than the limit.
 - After today, a fixed rest's date has no show and no driving, even if the rest is blocked.
-- No visit after today that was within the tour's dates is left outside them, even a blocked one.
-- A visit after today leaves the itinerary only if no drivable tour from tonight's stop makes it
-  along with the confirmed visits that stay, the limit and a rest on each fixed date. That's so
-  wherever the other rests are put.
 
-The first nine checks are also proved to pass every itinerary that keeps their promises. These parts
-are only tested: that the planning code always finds such an itinerary, that the last check doesn't
-refuse a fair change, which day and weekday it is in India, and noticing that a change touched the
-tour, the map, a stop, a visit or a fixed rest. A change that touches none of those, such as a login,
-skips them.
+A change also keeps these promises about the visits after today.
+- A change to the tour's dates takes none of them out of the tour, even a blocked one.
+- A confirmed visit is blocked only if the van can't make it. That is, no tour from tonight's stop
+  could keep it along with the confirmed visits that stay, the limit on work and a rest on each fixed
+  date, wherever the other rests were put.
+
+Each check but the last is also proved never to refuse a change that keeps its promise. It's only
+tested that the last one doesn't, and that the planning code always finds an itinerary that passes.
+A change such as a login skips the checks, as it touches no village, road, tour, stop, visit or fixed
+rest. Telling those changes apart is only tested too.
 
 **Checked on every change, by checks that are only tested**
-- Only a change to a road can block a visit or a fixed rest. Removing a village with roads is one.
+- Only a washout report or a change to a road can block a visit or a fixed rest. Removing a village
+  changes its roads.
 - A removal leaves each past stop its name, and takes away no washout that's behind the van.
 - A rest is fixed only after today, on a date with no visit, and is then on the itinerary as asked.
 - Only a washout report changes today's stop, and only if the stop is out of reach, or the crew names
   another halt or a show that was taken off. It's proved that a stop that's judged out of reach
   really is.
-- With a washout behind the van, today's route changes only if the crew names a halt.
+- With a washout behind the van, today's route changes only if the crew names a halt. Deleting that
+  road forgets the washout, so the route can then change.
 - The van halts after today only when no show would fit between the stops on either side without
-  breaking the limit or a fixed rest.
+  breaking the limit or a fixed rest. Nothing checks that the drive to a halt is needed, and some
+  aren't.
 - Only a planner changes the map, the tour or the fixed rests, or proposes a date.
 
 **Proved about what a distributor is sent.** That each route passes on the real caller, and sends
@@ -180,8 +193,9 @@ nothing more, is only tested.
 - Other distributors' visits show no more than rule 6 in NOTES.md allows. Some scenes are played
   twice, with only a rival's visit changed, and every reply is compared. Timing isn't.
 - No halt becomes needless as days pass without a change, whether the server was running or stopped.
-- The van draws good crowds. On eight-day tours of up to 20 villages with no waiting periods, it
-  draws the largest possible crowd. With waiting periods of up to 3 days and up to 12 villages, it
-  drew 99% of that over hundreds of tours, and at least 85% on each. Both hold with limits on work of
-  up to 4 days too. Longer tours, waiting periods and limits haven't been compared.
+- The van draws good crowds on random maps. On eight-day tours of up to 20 villages with no waiting
+  periods, it draws the largest possible crowd. With waiting periods of up to 3 days and up to 12
+  villages, it drew 99% of that over hundreds of tours, and at least 85% on each. Both hold with limits
+  on work of up to 4 days too. No test compares longer tours, waiting periods or limits. The 85% is no
+  promise: REVIEWS.md has a small map on which the van draws about half.
 - Who may read what, requests at the same time, crashes, and the largest sizes.
