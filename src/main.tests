@@ -1073,14 +1073,18 @@ fn all_that_shows(client: TestClient) -> List<Text> {
 }
 
 // Returns the refusal, once it's seen to have changed nothing, even after a restart.
-fn refused_removal(planner: TestClient, id: Str) -> Text {
+fn refused(planner: TestClient, send: fn() -> Reply) -> Text {
   before = all_that_shows(planner)
-  reply = planner.delete("/villages/{id}")
+  reply = send()
   expect all_that_shows(planner) == before
   kill()
   start([])
   expect all_that_shows(planner) == before
   refusal(reply)
+}
+
+fn refused_removal(planner: TestClient, id: Str) -> Text {
+  refused(planner, () => planner.delete("/villages/{id}"))
 }
 
 test "a planner removes a village with its roads, and the tour is planned again" with scenarios {
@@ -1283,6 +1287,80 @@ test "a request and a road that race with a removal leave nothing that leads the
 
 fn book_once(client: TestClient, i: Int) -> Reply {
   book(client.with_header("idempotency-key", "key-{i}"), ["b", "c"][i], 3 + i)
+}
+
+// Enters villages with their fairs, roads with their minutes, and a tour from a that begins on the
+// 2nd. Returns the planner, a distributor and the crew.
+fn set_up_map(
+  fairs: [(Str, List<(Int, Int)>)],
+  ways: [(Str, Int)],
+  last: Int,
+  minutes: Int,
+  waiting_days: Int = 0,
+) -> (TestClient, TestClient, TestClient) {
+  planner = log_in_planner()
+  for (id, listed) in fairs {
+    expect put_fairs(planner, id, listed, waiting_days).status() == 200
+  }
+
+  for (ends, length) in ways { expect put_road(planner, ends, length).status() == 200 }
+  expect put_tour(planner, "a", 2, last, minutes).status() == 200
+  (planner, join_as(planner, "ann", "distributor"), join_as(planner, "raj", "crew"))
+}
+
+// The van sets out from a for c, and the crew halts in b. Returns the planner and the crew.
+fn set_up_stuck_crew() -> (TestClient, TestClient) {
+  (planner, _, crew) = set_up_map(
+    [("a", []), ("b", []), ("c", [(2, 500)]), ("e", [(2, 100)])],
+    [("a/b", 30), ("b/c", 30), ("a/e", 30)],
+    last: 3,
+    minutes: 60,
+  )
+
+  wait(day)
+  expect todays_route(crew) == `["a","b","c"]`
+  expect crew.put("/roads/b/c/washout", `{"halt_at":"b"}`).status() == 200
+  (planner, crew)
+}
+
+test "a later report doesn't overrule the halt that the crew named" with scenarios {
+  with_server(() => {
+    (planner, crew) = set_up_stuck_crew()
+    expect refused(planner, () => planner.put("/roads/a/b/washout", "\{}")) == "409 halt_needed"
+    expect rota(crew) == "b b~"
+
+    report(planner, `{"already_crossed":true}`)
+    expect rota(crew) == "b b~"
+  })
+}
+
+test "a named halt outlasts its washout and a restart, until the crew names another"
+    with scenarios {
+  with_server(() => {
+    (planner, crew) = set_up_stuck_crew()
+    first_road = "/roads/b/c/washout"
+    again = if each(false, true) { crew.put(first_road, "\{}") } else { crew.delete(first_road) }
+    expect again.status() == 200
+    kill()
+    start([])
+    expect refused(planner, () => planner.put("/roads/a/b/washout", "\{}")) == "409 halt_needed"
+    expect planner.put("/roads/a/e/washout", "\{}").status() == 200
+    expect rota(crew) == "b b~"
+
+    report(crew, `{"halt_at":"a"}`)
+    expect rota(crew) == "a~ a~"
+  })
+}
+
+test "a named halt binds no report after midnight" with scenarios {
+  with_server(() => {
+    (planner, crew) = set_up_stuck_crew()
+    expect put_fairs(planner, "e", [(3, 100)]).status() == 200
+    wait(day)
+    expect rota(crew) == "b e*"
+    report(planner, "\{}")
+    expect rota(crew) == "b b~"
+  })
 }
 
 test "whatever fails, an accepted visit is kept and a retry gets the same answer" with scenarios {
