@@ -63,6 +63,8 @@ data Model {
 
   // The crew may have given any show that was the stop on its own day. Each is a day and a place.
   maybe_given: Set<(Int, Int)> = Set(),
+
+  named_halts: Map<Int, Int> = Map(),  // By day, where the crew last said they'd stay.
 }
 
 // Each village lacks a market on one day of the week.
@@ -513,9 +515,12 @@ fn Model.wash_out(edit self, edit state: State, way: Way, drawn: DrawnReport, id
     } else if not changed.can_drive(@start_of(state, @today), place, @today) {
       expected = "unreachable"
     }
-  } else if expected == "" and @is_on_tour(@today) and changed.has_washout_behind() {
+  } else if expected == "" and @is_on_tour(@today) {
     is_off_route = drawn.already_crossed == true and not @todays_roads(state).has(all_ends[way])
-    if is_off_route or not changed.can_reach_todays_stop(state) { expected = "halt_needed" }
+    has_set_out = changed.has_washout_behind() or @named_halts.has(@today)
+    if is_off_route or (has_set_out and not changed.can_reach_todays_stop(state)) {
+      expected = "halt_needed"
+    }
   }
 
   before = copy state
@@ -541,6 +546,7 @@ fn Model.wash_out(edit self, edit state: State, way: Way, drawn: DrawnReport, id
   }
 
   if drawn.halt_at is some(place) {
+    @named_halts[@today] = place
     purpose = @purpose_of_halt(before, place)
     expect place_on(state, @today) == place and stop_on(state, @today).purpose == purpose
     return @today + 1
@@ -614,6 +620,7 @@ fn Model.act(edit self, edit state: State, action: Action, id: Str) {
   }
 
   if action is not :wash_out(_, _) { @check_todays_stop_kept(before, state) }
+  for day, place in @named_halts { expect place_on(state, day) == place }
   for day in 1..@today {
     expect state.stops.get(march(day)) == before.stops.get(march(day))
     expect state.name_on(march(day)) == state.stops.get(march(day))?.village
@@ -835,7 +842,7 @@ test "and those that start with a busy tour and a limit on work" (
   run_history(periods + [:set_limit(limit)] + bookings + actions.map(it => it))
 }
 
-// Each day's two reports may have the crew drive on a rest day, and then have today chosen again.
+// Each day's two reports may have the crew drive on a rest day, and then cut their halt off.
 test "and those in which the crew halts where they like, with a limit on work" (
   limit: Small,
   rest: (Day, Place?),
@@ -854,6 +861,22 @@ test "and those in which the crew halts where they like, with a limit on work" (
       :wash_out(other, drawn),
       action,
     ])
+  }
+
+  run_history(actions)
+}
+
+// A new limit may leave today past it, and then a report may have today chosen again.
+test "and those in which today is chosen again under a new limit" (
+  wanted: [(Place, Day); 4],
+  days: [(Small, Way, Way); 5],
+) {
+  var actions = List.filled_by(6, way => Action.set_road(way, 1, none))
+    + wanted.map(((place, day)) => Action.book(place, day))
+  for (limit, one, other) in days {
+    drawn = DrawnReport { days: 0, already_crossed: none, halt_at: none }
+    actions.append([:set_limit(0), :sleep, :set_limit(limit)])
+    actions.append([:wash_out(one, drawn), :wash_out(other, drawn)])
   }
 
   run_history(actions)
@@ -905,18 +928,20 @@ test "and those in which villages are removed and added again" (
   run_history(actions)
 }
 
-// Removing 3 blocks what's fixed there for the 3rd. On that day the crew halts in 1, and is then
-// turned back, so today is chosen again.
-test "and those in which today is chosen again, with its visit or rest in a removed village" {
+// Removing 3 blocks what's fixed there for the 3rd. On that day the crew names a halt in 1, or sets
+// out for a show in 2, and the road there washes out.
+test "and those in which today's stop is cut off, with its visit or rest in a removed village" {
   drawn = DrawnReport { days: 0, already_crossed: none, halt_at: none }
+  (halt_at, way) = each<(Place?, Way)>((1, 0), (none, 3))
   run_history([
+    :set_road(3, 0, none),
     :set_road(5, 0, none),
     each(Action.book(3, 3), :fix_rest(3, 3)),
     :remove_village(3),
     :book(0, 2),
     :sleep,
     :sleep,
-    :wash_out(1, DrawnReport { ..drawn, halt_at: 1 }),
-    :wash_out(0, drawn),
+    :wash_out(1, DrawnReport { ..drawn, halt_at }),
+    :wash_out(way, drawn),
   ])
 }
