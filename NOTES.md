@@ -29,8 +29,8 @@
 7. A confirmed visit is blocked only by a change to a road or a washout report, and only if the van
    can no longer make it along with the confirmed visits that stay, the limit on work and a rest on
    each fixed date, or the crew halts elsewhere on its day.
-8. Today's stop changes only by a washout report that puts it out of reach, names another halt, or
-   brings back a show that an earlier report took off today.
+8. Today's stop changes only by a washout report that puts it out of reach (but see rule 19), names
+   another halt, or brings back a show that an earlier report took off today.
 9. An accepted request is on the itinerary, and a visit never changes once the van has set out for it.
 10. A show is suggested only on a market or fair day, and gives that day's largest estimate.
 11. Once a road has washed out behind the van, today's route changes only if the crew names a halt.
@@ -44,6 +44,7 @@
 17. After today, the van never stops in a removed village or drives through one. No road leads to
     one, and the base is never one.
 18. A removal that's refused changes nothing.
+19. Once the crew has named today's halt, nothing but another `halt_at` moves it.
 
 ## Other rules
 - There's one van. Days are counted in Indian time, by the server's clock, which is trusted. If it's
@@ -82,6 +83,8 @@
   measured from last night's village, so a crew that has already driven far should give `halt_at`.
   The route that's shown to that halt is the quickest from there, and may not be the one they took.
   Reopening the road doesn't bring today's old stop back.
+- A `halt_at` names today's halt whoever sends it, and even if the van was going there anyway. A later
+  report can still change the route that's shown to it, if a detour fits.
 - With a washout behind the van, today's route stays as it is, even if a quicker one opens. A
   planner's edit that breaks that route gets `needed_today`.
 - A visit that's blocked for today comes back only if today's stop is chosen again, or the crew halts

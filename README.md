@@ -71,7 +71,8 @@ A day can be corrected only until midnight in India, after which its stop is tak
 
 Where the service can't tell where the van is, a report without `halt_at` gets 409 `halt_needed`.
 That's when the van has crossed a road that isn't on today's route, or has a washout both behind it
-and ahead of it.
+and ahead of it, or when the report would put a halt that the crew named today out of reach. A named
+halt stands until midnight, even if its road is reopened or reported again.
 
 A stop is `firm`, `suggested`, or a `halt` with no show. A visit is `confirmed` or `blocked`, and
 later `done` or `missed`. A refused request gets 409, and its `error` is `too_late`, `outside_tour`,
@@ -97,8 +98,8 @@ cost the least crowd that it can find, and moves those after today to make way f
 That has two limits.
 - A day with no show that ends in last night's village is a rest, even if the crew set out and turned
   back. A planner can fix another rest to make up for it.
-- When a washout has today's stop chosen again, today may be work past the limit or on a fixed rest,
-  but only to keep more visits or rests.
+- When a washout has today's stop chosen again, today may be work past a limit that was set today, but
+  only to keep more visits or rests.
 
 A planner can also fix a rest, with `{}` or with a `village` that the van has to reach by the night
 before. It's `confirmed` if the itinerary has it as asked, and otherwise `blocked`. The refusals, in
@@ -165,6 +166,7 @@ rest. Telling those changes apart is only tested too.
 - Only a washout report changes today's stop, and only if the stop is out of reach, or the crew names
   another halt or a show that was taken off. It's proved that a stop that's judged out of reach
   really is.
+- Once the crew has named today's halt, only another `halt_at` moves it.
 - With a washout behind the van, today's route changes only if the crew names a halt. Deleting that
   road forgets the washout, so the route can then change.
 - The van halts after today only when no show would fit between the stops on either side without

@@ -956,7 +956,8 @@ test "a rest can be replaced until its day, when only the crew's halt changes it
     expect rota(crew) == "b* c b* b* b*" and rest_status(crew) == "blocked"
 
     // They can't get to c after all, and b's fair doesn't take their rest.
-    expect crew.put("/roads/b/c/washout", "\{}").status() == 200
+    expect refusal(crew.put("/roads/b/c/washout", "\{}")) == "409 halt_needed"
+    expect crew.put("/roads/b/c/washout", `{"halt_at":"b"}`).status() == 200
     expect rota(crew) == "b* b~ b* b* b*" and rest_status(crew) == "confirmed"
 
     wait(day)

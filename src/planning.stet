@@ -85,13 +85,17 @@ fn replan_keeping(edit state: State, today: Date, promised: [Date]) {
   plan_from(edit state, atlas, tour, today, calendar.next_day(today), promised)
 }
 
-// Like `replan`, but if today's stop is now out of reach, today is planned again too.
+// Like `replan`, but if today's stop is now out of reach, today is planned again too. That starts
+// from last night's village, so it's refused if the crew has said that they've moved on.
 pub fn replan_with_today(edit state: State, today: Date) {
   tour = state.tour else return
   atlas = Atlas(state, tour)
   promised = promised_dates(state, today)
   is_cut_off = tour.includes(today) and not reroute(edit state, atlas, tour, today)
-  if is_cut_off and state.has_washout_behind(today) { fail halt_needed() }
+  if is_cut_off and (state.named_halt_on == today or state.has_washout_behind(today)) {
+    fail halt_needed()
+  }
+
   first = if is_cut_off { today } else { calendar.next_day(today) }
   plan_from(edit state, atlas, tour, today, first, promised)
 
@@ -121,6 +125,7 @@ pub fn halt_today(edit state: State, village: Str, today: Date) {
     else fail error.conflict("that's more than a day from last night's stop", code: "unreachable")
 
   state.stops.put(today, stop)
+  state.named_halt_on = today
   plan_from(edit state, atlas, tour, today, calendar.next_day(today), promised_dates(state, today))
 }
 

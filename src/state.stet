@@ -25,6 +25,9 @@ pub type State {
   // By village, the latest day on which a washout report took its show off that day.
   pub taken_off: store.Table<Text, Date> = store.Table(),
 
+  // The latest day on which the crew named their halt. It outlasts the report that named it.
+  pub named_halt_on: Date? = none,
+
   // By a past stop's date and village, the name that the village had when it was removed.
   pub former_names: store.Table<(Date, Text), Text> = store.Table(),
 
@@ -141,6 +144,7 @@ pub State is saved_state.Stored {
       proposals,
       rests,
       taken_off,
+      named_halt_on,
       former_names,
       planned_from: _,
     } = after
@@ -247,6 +251,15 @@ pub State is saved_state.Stored {
         or is_crews_halt
         or is_brought_back
         or reach.is_todays_stop_cut_off(before, after, today),
+    )
+    tx.guard_rule(
+      "only the crew moves a halt that they've named",
+      keeps_todays_stop or crew_named_it or before.named_halt_on != today,
+    )
+    names_halt = has_new_report(before, after, washout => washout.halt_at is not none)
+    tx.guard_rule(
+      "a halt is noted as named exactly when a report names one",
+      named_halt_on == if names_halt { some(today) } else { before.named_halt_on },
     )
     tx.guard_rule(
       "only today's show is noted as taken off",

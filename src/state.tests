@@ -200,6 +200,7 @@ test "only a planner proposes a date" {
 fn State.wash_out(edit self, ends: (Text, Text), day: Int, halt_at: Text? = none) {
   washout = Washout { from: march(day), through: none, report_id: "r", halt_at }
   expect @roads.update(ends, stored => stored.washout = washout)
+  if halt_at is not none { @named_halt_on = march(3) }
 }
 
 test "only a washout changes today's stop, and only the crew or a planner reports one" {
@@ -264,6 +265,31 @@ test "a washout elsewhere changes today's stop only to the halt that the crew na
     state.wash_out(("a", "b"), 4, halt_at: each(some("b"), none))
     state.edit_stop(3, stop => stop.purpose = :halt)
   }) == rule
+}
+
+test "a halt that the crew named today gives way only to another that they name" {
+  var before = planned()
+  rule = "only the crew moves a halt that they've named"
+  reports: List<(Int, Text?, Text)> = [(3, none, rule), (3, "a", ""), (2, none, "")]
+  for (named_on, halt_at, expected) in reports {
+    before.named_halt_on = march(named_on)
+    expect broken_from(before, :crew, state => {
+      state.wash_out(("a", "b"), 3, halt_at)
+      state.stay_in("a", from: 3)
+    }) == expected
+  }
+}
+
+test "a named halt is noted, and isn't forgotten" {
+  rule = "a halt is noted as named exactly when a report names one"
+  expect broken_by(:crew, state => {
+    state.wash_out(("a", "b"), 4, halt_at: "b")
+    state.named_halt_on = none
+  }) == rule
+
+  var before = planned()
+  before.named_halt_on = march(3)
+  expect broken_from(before, :crew, state => state.named_halt_on = none) == rule
 }
 
 test "the crew's halt is a suggested show only if that was taken off today" {
