@@ -1286,6 +1286,38 @@ test "a request and a road that race with a removal leave nothing that leads the
   })
 }
 
+fn minutes_driven(client: TestClient) -> Int {
+  reply = client.get("/itinerary")
+  List.filled_by(reply.int_at("stops.size"), i => reply.int_at("stops.{i}.minutes")).sum()
+}
+
+test "the van isn't sent to a market that has given way to a fair" with scenarios {
+  with_server(() => {
+    (_, _, crew) = set_up_map(
+      [("a", [(3, 100)]), ("b", [(2, 100), (4, 500)])],
+      [("a/b", 240)],
+      last: 4,
+      minutes: 240,
+      waiting_days: 13,
+    )
+
+    expect rota(crew) == "a~ a* b*" and minutes_driven(crew) == 240
+  })
+}
+
+test "the van still drives to a halt on the way to a show" with scenarios {
+  with_server(() => {
+    (_, _, crew) = set_up_map(
+      [("a", []), ("b", []), ("c", [(3, 500)])],
+      [("a/b", 240), ("b/c", 240)],
+      last: 3,
+      minutes: 240,
+    )
+
+    expect rota(crew) == "b c*"
+  })
+}
+
 fn book_once(client: TestClient, i: Int) -> Reply {
   book(client.with_header("idempotency-key", "key-{i}"), ["b", "c"][i], 3 + i)
 }
