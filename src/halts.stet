@@ -1,6 +1,5 @@
-// Checks for `State.rules` that the van halts after today only where no show would fit between the
-// stops on either side, without breaking the limit on work or a fixed rest. Of the planning code,
-// it uses only the road search.
+// Checks for `State.rules` on the van's halts after today. Of the planning code, they use only the
+// road search. The itinerary has to have passed the checks in audit.stet.
 import time { Date }
 import ./atlas { Atlas }
 import ./audit
@@ -8,7 +7,8 @@ import ./calendar
 import ./state { State }
 import ./tour { Tour }
 
-// The itinerary has to have passed the checks in audit.stet.
+// Returns whether the van halts only where no show would fit between the stops on either side,
+// without breaking the limit on work or a fixed rest.
 pub fn are_all_needed(state: State, today: Date) -> Bool {
   tour = state.tour else return true
   (atlas, held) = (Atlas(state, tour), held_dates(state, today))
@@ -67,4 +67,26 @@ fn days_to_work(state: State, from: Date) -> Int {
   }
 
   count
+}
+
+// Returns whether the van drives to a halt where staying put, for that day and the rests that
+// follow it, would keep every show and confirmed rest with less driving in all.
+pub fn has_needless_drive(state: State, today: Date) -> Bool {
+  tour = state.tour else return false
+  atlas = Atlas(state, tour)
+  tour.days_from(calendar.next_day(today)).any(date => is_needless_drive(state, atlas, date))
+}
+
+fn is_needless_drive(state: State, atlas: Atlas, date: Date) -> Bool {
+  halt = state.stops.get(date) else panic("each day of a tour has a stop")
+  if halt.has_show() or halt.is_rest() { return false }
+  for row in state.stops.all().after(date) {
+    (later, next) = (row.key(), row.value())
+    if state.rests.get(later)?.village == halt.village { return false }
+    if next.is_rest() { continue }
+    direct = atlas.minutes_from(Set.of([copy halt.route[0]]), later).get(next.village)
+    return direct is some(minutes) and minutes < halt.minutes + next.minutes
+  }
+
+  true
 }

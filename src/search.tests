@@ -403,6 +403,55 @@ test "nor with fixed rests" (seed: u64, limit: Limit, rests: [Eighth; 2]) {
   expect_no_idle_halt(each(free, with_limit(free, limit)))
 }
 
+// The minutes of a tour that `total` accepts.
+fn minutes_of(problem: Problem, choices: [Choice]) -> Int {
+  var at = problem.start, minutes = 0
+  for index, choice in choices {
+    route = problem.network.on(problem.days[index].date).route(at, choice.village)
+    minutes += route?.minutes else panic("that tour can be driven")
+    at = choice.village
+  }
+
+  minutes
+}
+
+fn rests_as_asked(problem: Problem, choices: [Choice]) -> List<Bool> {
+  List.filled_by(choices.size, i => problem.days[i].rest?.village == choices[i].village)
+}
+
+// Tries staying put in place of each halt, and of the rests that follow it.
+fn expect_no_needless_drive(problem: Problem) {
+  choices = best_tour(problem)
+  (asked, minutes) = (rests_as_asked(problem, choices), minutes_of(problem, choices))
+  for index, choice in choices {
+    if choice.purpose is not :halt { continue }
+    var staying = copy choices
+    for later in index..choices.size {
+      if choices[later] != choice { break }
+      staying[later].village = if index == 0 { problem.start } else { choices[index - 1].village }
+    }
+
+    if total(problem, staying) is not none and rests_as_asked(problem, staying) == asked {
+      expect minutes_of(problem, staying) >= minutes
+    }
+  }
+}
+
+test "the van never drives to a halt where staying put would lose nothing" {
+  (count, longest_wait) = each((3, 8), (6, 3), (6, 8), (12, 8))
+  for seed in 0..200 {
+    var problem = random_problem(u64(seed), count, 0)
+    problem.waiting_days = List.filled_by(count, i => WaitingDays(longest_wait - i % 3))
+    if seed % 2 == 0 { problem = with_limit(problem, seed / 2 % 4 + 1) }
+    if seed % 3 == 0 {
+      problem.days[seed % 7 + 1].rest = Rest { village: Size(seed / 3 % count), is_promised: true }
+    }
+
+    expect_no_needless_drive(problem)
+    expect_no_idle_halt(problem)
+  }
+}
+
 test "a show that saves the next day's drive may make room for one some days before" {
   crowds: List<List<Int>> = [[5, 0, 0], [5, 0, 0], [0, 0, 5], [0, 0, 0]]
   var problem = Problem { ..in_line(crowds, 0), max_work_days: 3 }

@@ -327,8 +327,12 @@ pub State is saved_state.Stored {
       keeps_firm_stops or reach.blocks_only_unreachable(before, after, today),
     )
 
-    // This one needs an itinerary that has passed the others.
+    // These need an itinerary that has passed the others.
     if tx.broken_rule is not none { return }
     tx.guard_rule("the van halts only if no show would fit", halts.are_all_needed(after, today))
+    tx.guard_rule(
+      "the van drives to a halt only if staying put wouldn't be better",
+      not halts.has_needless_drive(after, today),
+    )
   }
 }

@@ -422,6 +422,50 @@ test "the van can't halt on a day when a show would fit" {
   }) == ""
 }
 
+// Has the van drive to a halt on the 4th. Ann's visit is gone, and no show fits after the 3rd.
+fn State.drive_to_halt(edit self, route: List<Text>) {
+  @visits.remove("v")
+  expect @villages.update("c", village => village.markets = [])
+  @stay_in(route[route.size - 1], from: 4)
+  @edit_stop(4, stop => stop = Stop { ..stop, route, minutes: 60 * (route.size - 1) })
+}
+
+const needless_drive = "the van drives to a halt only if staying put wouldn't be better"
+
+test "the van can't drive to a halt at the end of the tour, unless a rest is fixed there" {
+  fixed: List<(Text?, Text)> = [(none, needless_drive), ("b", needless_drive), ("c", "")]
+  for (village, expected) in fixed {
+    var before = planned()
+    before.visits.remove("v")
+    before.rests.put(march(5), FixedRest { village })
+    expect broken_from(before, :planner, state => state.drive_to_halt(["b", "c"])) == expected
+  }
+}
+
+test "the van can't drive to a halt if the next day's drive would be shorter without it" {
+  var before = planned()
+  before.visits.remove("v")
+  before.add_fair_in_a(1)
+  fifth = DayOfYear { month: 3, day: 5 }
+
+  // Going to a by way of a halt in c takes 120 minutes.
+  direct_roads = [
+    (Road { minutes: 119 }, needless_drive),
+    (Road { minutes: 120 }, ""),
+    (Road { minutes: 119, closed: [Season { from: fifth, through: fifth }] }, ""),
+  ]
+
+  for (direct, expected) in direct_roads {
+    expect broken_from(before, :planner, state => {
+      state.roads.put(("a", "b"), direct)
+      state.edit_stop(3, stop => stop.minutes = direct.minutes)
+      state.roads.put(("a", "c"), Road { minutes: 60 })
+      state.drive_to_halt(["b", "c"])
+      state.stops.put(march(5), Stop { ..back_in_a, route: ["c", "a"], minutes: 60 })
+    }) == expected
+  }
+}
+
 test "a blocked visit excuses a halt only until its day comes" {
   for (day, expected) in [(4, ""), (3, "the van halts only if no show would fit")] {
     var before = planned()
