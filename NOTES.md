@@ -45,6 +45,8 @@
     one, and the base is never one.
 18. A removal that's refused changes nothing.
 19. Once the crew has named today's halt, nothing but another `halt_at` moves it.
+20. After today, the van never drives to a halt if staying put, for that day and any rests that follow
+    it, would keep every show, confirmed rest and rule with less driving in all.
 
 ## Other rules
 - There's one van. Days are counted in Indian time, by the server's clock, which is trusted. If it's
@@ -72,6 +74,8 @@
 - Suggested stops after today can change with any booking or edit, and when a blocked visit's day
   comes. That's at midnight, or at the next start if the server was stopped. Today's stop stays even
   then, so a server that's down for all of that day can leave a halt on the day that it comes back.
+- The van may still drive to a halt where staying put would come to the same driving in all. An
+  itinerary from an earlier release that breaks rule 20 is planned again at the next start.
 - Today's stop is fixed, since the van may be there already. So a request has to be for tomorrow or
   later, today's show counts toward its village's waiting period even if it was only suggested, and
   a visit can't be moved or canceled once the van has set out for it (`begun`).

@@ -170,8 +170,9 @@ rest. Telling those changes apart is only tested too.
 - With a washout behind the van, today's route changes only if the crew names a halt. Deleting that
   road forgets the washout, so the route can then change.
 - The van halts after today only when no show would fit between the stops on either side without
-  breaking the limit or a fixed rest. Nothing checks that the drive to a halt is needed, and some
-  aren't.
+  breaking the limit or a fixed rest.
+- After today, the van never drives to a halt if staying put, for that day and any rests that follow
+  it, would keep every show and confirmed rest with less driving in all.
 - Only a planner changes the map, the tour or the fixed rests, or proposes a date.
 
 **Proved about what a distributor is sent.** That each route passes on the real caller, and sends

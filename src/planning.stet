@@ -4,6 +4,7 @@ import error
 import time { Date }
 import ./atlas { Atlas }
 import ./calendar
+import ./halts
 import ./refusal { Refusal }
 import ./road
 import ./search { Day, Firm, Problem, Rest }
@@ -104,10 +105,12 @@ pub fn replan_with_today(edit state: State, today: Date) {
 }
 
 // A blocked visit stops holding its waiting period when its day comes. If that has happened since
-// the tour was planned, this plans it again, as shows may now fit in that village.
+// the tour was planned, this plans it again, as shows may now fit in that village. It also does if
+// an earlier release planned a needless drive.
 pub fn catch_up(edit state: State, today: Date) {
   dates = state.visits.all_by(it => it.date).through(today).map(row => row.value().date)
-  if dates.any(date => date >= (state.planned_from else date) and not state.is_firm_on(date)) {
+  if dates.any(date => date >= (state.planned_from else date) and not state.is_firm_on(date))
+      or halts.has_needless_drive(state, today) {
     replan(edit state, today)
   }
 }

@@ -98,6 +98,9 @@ pub fn best_tour(problem: Problem) -> List<Choice> {
 
   var choices = trace_back(history, trials)
   problem.fill_halts(edit choices)
+
+  // Either of these may make room for the other. Each adds to the crowd, or saves some driving.
+  while problem.drop_needless_drives(edit choices) { problem.fill_halts(edit choices) }
   choices
 }
 
@@ -268,6 +271,46 @@ fn Problem.largest_show(self, choices: [Choice], shows: [List<Int>], index: Int)
   })
 
   fitting.max_by(village => audiences[village])
+}
+
+// Has the van stay put wherever that saves driving and loses nothing, as it may where a show was
+// displaced. Returns whether there was any such drive.
+fn Problem.drop_needless_drives(self, edit choices: List<Choice>) -> Bool {
+  var has_dropped = false, index = 0
+  while index < @days.size {
+    if @needless_halt_end(choices, index) is some(end) {
+      for day in index..end { choices[day].village = @night_before(choices, index) }
+      has_dropped = true
+
+      // These days now follow the drive before them, which may be needless too.
+      while index > 0 and @is_rest(choices, index) { index -= 1 }
+    } else {
+      index += 1
+    }
+  }
+
+  has_dropped
+}
+
+// If this day's drive to a halt is needless, returns the index after the rests that follow it.
+fn Problem.needless_halt_end(self, choices: [Choice], index: Int) -> Int? {
+  if choices[index].purpose is not :halt or @is_rest(choices, index) { return none }
+  (from, at) = (@night_before(choices, index), choices[index].village)
+  var end = index + 1
+  while end < choices.size and @is_rest(choices, end) {
+    if @days[end].rest?.village == at { return none }
+    end += 1
+  }
+
+  next = choices.get(end) else return end
+  direct = try @network.on(@days[end].date).route(from, next.village)
+  if direct.minutes < @minutes_on(choices, index) + @minutes_on(choices, end) { end } else { none }
+}
+
+fn Problem.minutes_on(self, choices: [Choice], index: Int) -> Int {
+  route =
+    @network.on(@days[index].date).route(@night_before(choices, index), choices[index].village)
+  route?.minutes else panic("the search only takes drives that fit in a day")
 }
 
 fn Problem.night_before(self, choices: [Choice], index: Int) -> Size {

@@ -466,6 +466,15 @@ test "the van can't drive to a halt if the next day's drive would be shorter wit
   }
 }
 
+test "data from an earlier release loses its needless drives at the next start" {
+  var before = planned()
+  before.drive_to_halt(["b", "c"])
+  expect broken_from(before, :newcomer, state => {
+    planning.catch_up(edit state, march(3))
+    expect state.stops.get(march(4))?.route == ["b"]
+  }) == ""
+}
+
 test "a blocked visit excuses a halt only until its day comes" {
   for (day, expected) in [(4, ""), (3, "the van halts only if no show would fit")] {
     var before = planned()
