@@ -276,40 +276,40 @@ fn Problem.largest_show(self, choices: [Choice], shows: [List<Int>], index: Int)
 // Has the van stay put wherever that saves driving and loses nothing, as it may where a show was
 // displaced. Returns whether there was any such drive.
 fn Problem.drop_needless_drives(self, edit choices: List<Choice>) -> Bool {
-  var has_dropped = false, index = 0
-  while index < @days.size {
-    if @needless_halt_end(choices, index) is some(end) {
+  open = @days.map(day => @network.on(day.date))
+  var has_dropped = false
+  for index in 0..@days.size {
+    if @needless_halt_end(open, choices, index) is some(end) {
       for day in index..end { choices[day].village = @night_before(choices, index) }
       has_dropped = true
-
-      // These days now follow the drive before them, which may be needless too.
-      while index > 0 and @is_rest(choices, index) { index -= 1 }
-    } else {
-      index += 1
     }
   }
 
   has_dropped
 }
 
-// If this day's drive to a halt is needless, returns the index after the rests that follow it.
-fn Problem.needless_halt_end(self, choices: [Choice], index: Int) -> Int? {
+// If this day's drive to a halt is needless, returns the day until which the van can stay put. That
+// may be past other halts. `open` has each day's roads.
+fn Problem.needless_halt_end(self, open: [OpenRoads], choices: [Choice], index: Int) -> Int? {
   if choices[index].purpose is not :halt or @is_rest(choices, index) { return none }
-  (from, at) = (@night_before(choices, index), choices[index].village)
-  var end = index + 1
-  while end < choices.size and @is_rest(choices, end) {
-    if @days[end].rest?.village == at { return none }
-    end += 1
+  var driven = @minutes_on(open, choices, index)
+  for end in index + 1..choices.size {
+    if @is_rest(choices, end) {
+      if @days[end].rest?.village == choices[end].village { return none }
+      continue
+    }
+
+    driven += @minutes_on(open, choices, end)
+    direct = open[end].route(@night_before(choices, index), choices[end].village)
+    if direct is some(route) and route.minutes < driven { return end }
+    if choices[end].purpose is not :halt { return none }
   }
 
-  next = choices.get(end) else return end
-  direct = try @network.on(@days[end].date).route(from, next.village)
-  if direct.minutes < @minutes_on(choices, index) + @minutes_on(choices, end) { end } else { none }
+  choices.size
 }
 
-fn Problem.minutes_on(self, choices: [Choice], index: Int) -> Int {
-  route =
-    @network.on(@days[index].date).route(@night_before(choices, index), choices[index].village)
+fn Problem.minutes_on(self, open: [OpenRoads], choices: [Choice], index: Int) -> Int {
+  route = open[index].route(@night_before(choices, index), choices[index].village)
   route?.minutes else panic("the search only takes drives that fit in a day")
 }
 

@@ -419,20 +419,19 @@ fn rests_as_asked(problem: Problem, choices: [Choice]) -> List<Bool> {
   List.filled_by(choices.size, i => problem.days[i].rest?.village == choices[i].village)
 }
 
-// Tries staying put in place of each halt, and of the rests that follow it.
+// Tries staying put in place of each halt and the rests that follow it, and of several in a row.
 fn expect_no_needless_drive(problem: Problem) {
   choices = best_tour(problem)
   (asked, minutes) = (rests_as_asked(problem, choices), minutes_of(problem, choices))
-  for index, choice in choices {
-    if choice.purpose is not :halt { continue }
+  for index in 0..choices.size {
     var staying = copy choices
     for later in index..choices.size {
-      if choices[later] != choice { break }
+      if choices[later].purpose is not :halt { break }
       staying[later].village = if index == 0 { problem.start } else { choices[index - 1].village }
-    }
-
-    if total(problem, staying) is not none and rests_as_asked(problem, staying) == asked {
-      expect minutes_of(problem, staying) >= minutes
+      if choices.get(later + 1) == choices[later] { continue }
+      if total(problem, staying) is not none and rests_as_asked(problem, staying) == asked {
+        expect minutes_of(problem, staying) >= minutes
+      }
     }
   }
 }
@@ -450,6 +449,16 @@ test "the van never drives to a halt where staying put would lose nothing" {
     expect_no_needless_drive(problem)
     expect_no_idle_halt(problem)
   }
+}
+
+test "nor does it go round by several halts, none of which could be left out alone" {
+  var problem = in_line(List<List<Int>>.filled(5, [0, 0, 0, 0, 0]), 0)
+  problem.network.add_road(4, 0, Road { minutes: 60 })
+  var choices = List.filled_by(5, i => Choice { village: (i + 1) % 5, purpose: :halt })
+  choices[4].purpose = :firm
+
+  expect problem.drop_needless_drives(edit choices)
+  expect choices.all(choice => choice.village == 0)
 }
 
 test "a show that saves the next day's drive may make room for one some days before" {
