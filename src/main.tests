@@ -1318,6 +1318,84 @@ test "the van still drives to a halt on the way to a show" with scenarios {
   })
 }
 
+// Without the road from b to c, the van can't be in one of them on the day after the other.
+fn set_up_triangle(
+  in_b: List<(Int, Int)>,
+  in_c: List<(Int, Int)>,
+  last: Int,
+) -> (TestClient, TestClient, TestClient) {
+  ways = [("a/b", 60), ("b/c", 60), ("a/c", 30)]
+  set_up_map([("a", []), ("b", in_b), ("c", in_c)], ways, last, minutes: 60)
+}
+
+test "of two visits that can't both be kept, the one with the larger crowd is" with scenarios {
+  with_server(() => {
+    (in_b, in_c, expected) = each((50_000, 100, "b! b~"), (100, 50_000, "a~ c!"))
+    (planner, ann, crew) = set_up_triangle([(2, in_b)], [(3, in_c)], last: 3)
+    for (village, date) in each([("b", 2), ("c", 3)], [("c", 3), ("b", 2)]) {
+      _ = booked(ann, village, date)
+    }
+
+    changed = match each("washout", "deletion", "slower") {
+      "washout" => crew.put("/roads/b/c/washout", "\{}")
+      "deletion" => planner.delete("/roads/b/c")
+      else => put_road(planner, "b/c", 61)
+    }
+
+    expect changed.int_at("blocked_visits.size") == 1 and rota(crew) == expected
+  })
+}
+
+// This is an open question in NOTES.md. Either way, two visits are kept.
+test "the larger crowd is kept if a day's halt then leads to as many visits" with scenarios {
+  with_server(() => {
+    (_, ann, crew) = set_up_triangle([(2, 50_000)], [(3, 100), (4, 100)], last: 4)
+    for (village, date) in [("b", 2), ("c", 3), ("c", 4)] { _ = booked(ann, village, date) }
+    expect crew.put("/roads/b/c/washout", "\{}").int_at("blocked_visits.size") == 1
+    expect rota(crew) == "b! a c!"
+  })
+}
+
+test "two visits come before one with a larger crowd" with scenarios {
+  with_server(() => {
+    (_, ann, crew) = set_up_triangle([(3, 50_000)], [(2, 100), (4, 100)], last: 4)
+    for (village, date) in [("c", 2), ("b", 3), ("c", 4)] { _ = booked(ann, village, date) }
+    expect crew.put("/roads/b/c/washout", "\{}").int_at("blocked_visits.size") == 1
+    expect rota(crew) == "c! c~ c!"
+  })
+}
+
+test "a confirmed rest comes before a larger crowd" with scenarios {
+  with_server(() => {
+    (planner, ann, crew) = set_up_triangle([(2, 50_000)], [(3, 100)], last: 4)
+    for (village, date) in [("b", 2), ("c", 3)] { _ = booked(ann, village, date) }
+    expect fix_rest(planner, 4, "c").status() == 200
+    expect crew.put("/roads/b/c/washout", "\{}").int_at("blocked_visits.size") == 1
+    expect rota(crew) == "a~ c! c~"
+  })
+}
+
+test "of two blocked visits, the larger crowd comes back, but displaces nothing" with scenarios {
+  with_server(() => {
+    (planner, ann, crew) = set_up_triangle([(2, 50_000)], [(3, 100)], last: 3)
+    for (village, date) in [("b", 2), ("c", 3)] { _ = booked(ann, village, date) }
+    for ends in ["a/c", "b/c", "a/b"] { _ = planner.delete("/roads/{ends}") }
+    expect rota(crew) == "a~ a~"
+
+    // Both become possible at once, by way of e.
+    expect put_fairs(planner, "e", []).status() == 200
+    for (ends, minutes) in [("e/b", 45), ("e/c", 30), ("a/e", 10)] {
+      expect put_road(planner, ends, minutes).status() == 200
+    }
+
+    expect rota(crew) == "b! b~"
+    _ = put_road(planner, "e/b", 51)
+    expect rota(crew) == "a~ c!"
+    _ = put_road(planner, "e/b", 45)
+    expect rota(crew) == "a~ c!"
+  })
+}
+
 fn book_once(client: TestClient, i: Int) -> Reply {
   book(client.with_header("idempotency-key", "key-{i}"), ["b", "c"][i], 3 + i)
 }
