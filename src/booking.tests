@@ -191,33 +191,46 @@ fn Model.confirmed_rests(self, state: State) -> List<Int> {
   @rests.keys().filter(day => day > @today and @suits_rest(day, place_on(state, day)))
 }
 
-// Returns how many of these visits the van could make, and then how many of the rests on these
-// days, if it were free from `from_day` on.
-fn Model.most_of(
-  self,
-  state: State,
-  visits: [Booked],
-  rest_days: [Int],
-  from_day: Int,
-) -> (Int, Int) {
-  first = max(from_day, @tour.first)
-  if first > @tour.last { return (0, 0) }
+// Some visits, and the days of some fixed rests.
+data Wanted { visits: List<Booked>, rest_days: List<Int> }
 
-  // The most so far, by where the van is and how many days in a row the crew has worked.
+// How many visits, how many rests, and the crowd of those visits.
+type Tally = (Int, Int, Int)
+
+fn Wanted.tally(self) -> Tally {
+  (@visits.size, @rest_days.size, @visits.sum(booked => crowd(booked.place, booked.day)))
+}
+
+fn Wanted.plus_rest(self, so_far: Tally, day: Int) -> Tally {
+  (so_far.0, so_far.1 + @rest_days.count(it => it == day), so_far.2)
+}
+
+fn Wanted.plus_show(self, so_far: Tally, day: Int, place: Int) -> Tally {
+  made = @visits.count(it => it.day == day and it.place == place)
+  (so_far.0 + made, so_far.1, so_far.2 + made * crowd(place, day))
+}
+
+// Returns the best that the van could make of what's promised, and then of the others, if it were
+// free from `from_day` on.
+fn Model.best_of(self, state: State, promised: Wanted, others: Wanted, from_day: Int) -> (Tally, Tally) {
+  first = max(from_day, @tour.first)
+  nothing = ((0, 0, 0), (0, 0, 0))
+  if first > @tour.last { return nothing }
+
+  // The best so far, by where the van is and how many days in a row the crew has worked.
   worked_before = if first == @tour.first { 0 } else { run_before(work_days(state), first) }
-  var best = Map.of_pairs([((@start_of(state, first), worked_before), (0, 0))])
+  var best = Map.of_pairs([((@start_of(state, first), worked_before), nothing)])
   for day in first..=@tour.last {
-    var next = Map<(Int, Int), (Int, Int)>()
-    for (from, worked), (count, rested) in best {
-      is_as_asked = rest_days.has(day) and @suits_rest(day, from)
-      keep_most(edit next, (from, 0), (count, if is_as_asked { rested + 1 } else { rested }))
+    var next = Map<(Int, Int), (Tally, Tally)>()
+    for (from, worked), so_far in best {
+      rested = (promised.plus_rest(so_far.0, day), others.plus_rest(so_far.1, day))
+      keep_most(edit next, (from, 0), if @suits_rest(day, from) { rested } else { so_far })
       for to in 0..places {
         if not @may_work(day, worked) or not @can_drive(from, to, day) { continue }
-        made = visits.count(it => it.day == day and it.place == to)
         keep_most(
           edit next,
           (to, if @tour.limit is none { 0 } else { worked + 1 }),
-          (count + made, rested),
+          (promised.plus_show(so_far.0, day, to), others.plus_show(so_far.1, day, to)),
         )
       }
     }
@@ -228,13 +241,26 @@ fn Model.most_of(
   best.values().sorted().last() else panic("the van can always stay where it is")
 }
 
-fn keep_most(edit best: Map<(Int, Int), (Int, Int)>, night: (Int, Int), count: (Int, Int)) {
-  if count >= (best.get(night) else count) { best[night] = count }
+fn keep_most(edit best: Map<(Int, Int), (Tally, Tally)>, night: (Int, Int), made: (Tally, Tally)) {
+  if made >= (best.get(night) else made) { best[night] = made }
+}
+
+fn Model.most_of(self, state: State, wanted: Wanted, from_day: Int) -> Tally {
+  @best_of(state, wanted, Wanted { visits: [], rest_days: [] }, from_day).0
+}
+
+// Returns those that are confirmed.
+fn Model.kept_of(self, state: State, wanted: Wanted) -> Wanted {
+  Wanted {
+    visits: @confirmed(state).filter(booked => wanted.visits.has(booked)),
+    rest_days: @confirmed_rests(state).filter(day => wanted.rest_days.has(day)),
+  }
 }
 
 // Returns whether the van could make all of these visits and rests, from where it is tonight.
 fn Model.can_make(self, state: State, visits: [Booked], rest_days: [Int]) -> Bool {
-  @most_of(state, visits, rest_days, @today + 1) == (visits.size, rest_days.size)
+  wanted = Wanted { visits, rest_days }
+  @most_of(state, wanted, @today + 1) == wanted.tally()
 }
 
 // Returns the refusal, or "" if it's accepted. Suggested stops after today play no part in this.
@@ -588,7 +614,8 @@ fn Model.sleep(edit self, edit state: State) {
 }
 
 fn Model.act(edit self, edit state: State, action: Action, id: Str) {
-  (before, was_confirmed) = (copy state, @confirmed(state))
+  before = copy state
+  was_blocked = @visits.filter(booked => not state.is_firm_on(march(booked.day)))
   if @is_on_tour(@today) and stop_on(state, @today).purpose is not :halt {
     @maybe_given.add((@today, place_on(state, @today)))
   }
@@ -632,27 +659,37 @@ fn Model.act(edit self, edit state: State, action: Action, id: Str) {
   @check_crowds(state)
   @check_rests(state)
 
+  // A visit is promised unless it was blocked, and still has that day.
+  coming = @visits.filter(booked => booked.day > @today)
+  returning = coming.filter(it => was_blocked.any(was => was.id == it.id and was.day == it.day))
+  rest_days = @rests.keys().filter(day => day > @today)
+  promised = Wanted {
+    visits: coming.filter(booked => not returning.has(booked)),
+    rest_days: rest_days.filter(day => promised_rests.has(day)),
+  }
+
+  others = Wanted {
+    visits: returning,
+    rest_days: rest_days.filter(day => not promised_rests.has(day)),
+  }
+
   // A rest that has only now come back is no reason for a visit to be blocked.
-  promised_rests.retain(day => day > @today and @rests.has(day))
-  kept_rests = @confirmed_rests(state).filter(day => promised_rests.has(day))
-  @check_visits(state, kept_rests)
+  kept = @kept_of(state, promised)
+  @check_visits(state, kept.rest_days)
 
-  // As few confirmed visits are blocked as can be, and then as few confirmed rests.
-  still_wanted = was_confirmed.filter(was => {
-    was.day > @today and @visits.any(booked => booked.id == was.id and booked.day == was.day)
-  })
-
-  expect (still_wanted.count(booked => state.is_firm_on(march(booked.day))), kept_rests.size)
-    == @most_of(state, still_wanted, promised_rests, first_open)
+  // As few confirmed visits are blocked as can be, then as few confirmed rests, and then as small a
+  // crowd. After that, the same goes for what stays blocked.
+  expect kept.tally() == @most_of(state, promised, first_open)
+  expect (kept.tally(), @kept_of(state, others).tally())
+    == @best_of(state, promised, others, @today + 1)
 
   // If today was planned again, its visit is left out only if the van can't make it. A day that has
   // just come was planned before it was today, and so within the limit.
   if first_open == @today and @todays_visit(state) is some(booked) {
-    with_todays = @confirmed(state) + [booked]
+    with_todays = Wanted { ..kept, visits: @confirmed(state) + [booked] }
     when_planned = Model { ..self, today: if action is :sleep { @today - 1 } else { @today } }
     expect state.is_firm_on(march(@today))
-      == (when_planned.most_of(state, with_todays, kept_rests, @today)
-        == (with_todays.size, kept_rests.size))
+      == (when_planned.most_of(state, with_todays, @today) == with_todays.tally())
   }
 }
 
@@ -899,6 +936,24 @@ test "and those with fixed rests" (
     actions.append([:set_road(way % 3, 1, closed), action, :set_road(way % 3, 1, none)])
   }
 
+  run_history(actions)
+}
+
+// Any village is a day from any other, so the tour fills with visits. They then compete for the roads
+// that are left. The road from the base is the last to come back, and may bring several with it.
+test "and those in which visits with different crowds compete" (
+  limit: Small,
+  rest: (Day, Place?),
+  wanted: [Place; 8],
+  closed: [Way; 4],
+) {
+  var actions = List.filled_by(6, way => Action.set_road(way, 1, none))
+    + List.filled_by(places, it => Action.set_waiting(it, 0))
+    + [:set_limit(limit), :fix_rest(rest.0, rest.1)]
+    + List.filled_by(8, i => Action.book(wanted[i], i + 2))
+    + closed.map(way => Action.remove_road(way))
+  for way in 0..6 { actions.push(:remove_road(way)) }
+  for way in [2, 1, 0] { actions.push(:set_road(way, 1, none)) }
   run_history(actions)
 }
 

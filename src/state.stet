@@ -4,6 +4,7 @@ import server/saved_state { Tx }
 import server/store
 import ./access
 import ./audit
+import ./blocking
 import ./calendar
 import ./halts
 import ./promises
@@ -333,6 +334,10 @@ pub State is saved_state.Stored {
     tx.guard_rule(
       "the van drives to a halt only if staying put wouldn't be better",
       not halts.has_needless_drive(after, today),
+    )
+    tx.guard_rule(
+      "the van keeps the most visits that it can, then rests, and then the largest crowd",
+      keeps_firm_stops or blocking.keeps_most(before, after, today),
     )
   }
 }

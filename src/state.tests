@@ -351,19 +351,24 @@ test "a road blocks only a visit that it cuts off" {
   }) == rule
 }
 
-test "a visit that the van can reach is blocked if it would then miss another" {
-  var before = planned()
-  expect before.villages.update("a", village => village.markets = [
-    Market { day: :friday, audience: 1 },
-  ])
-  booking.book(edit before, "w", Visit { ..anns_visit(), village: "a", date: march(5) }, march(3))
-  for (minutes, expected) in [(61, ""), (59, "a visit is blocked only if the van can't make it")] {
+test "a visit that the van can reach is blocked if it would then miss one that's no smaller" {
+  changes = [
+    (61, 300, ""),
+    (61, 299, "the van keeps the most visits that it can, then rests, and then the largest crowd"),
+    (59, 300, "a visit is blocked only if the van can't make it"),
+  ]
+
+  for (minutes, audience, expected) in changes {
+    var before = planned()
+    before.add_fair_in_a(audience)
+    booking.book(edit before, "w", Visit { ..anns_visit(), village: "a", date: march(5) }, march(3))
     expect broken_from(before, :planner, state => {
       state.roads.put(("b", "c"), Road { minutes })
       state.stay_in("b", from: 4)
       state.stops.put(march(5), Stop {
-        ..back_in_a,
+        village: "a",
         purpose: :firm,
+        audience,
         route: ["b", "a"],
         minutes: 60,
       })
