@@ -1,6 +1,10 @@
 # Notes
 
 ## Open questions about the spec
+- **Should two small visits beat a large one, even when the large one could stay with one of them?**
+  Case 6 of the ticket on washout faults blocks b (day 1: 50,000) to keep c (days 2 and 3: 100 each).
+  But the van can also go b, a, c, which keeps two visits as well, for 50,100. The case and rule 21
+  can't both hold, so for now the rule wins, and only c's visit on day 2 is blocked.
 - **Is a village that's added under a removed one's id the same village?** For now it is, since that
   can't break a waiting period. The old shows count toward its period, and the old blocked visits and
   rests come back once the van can reach it. So a different village should get an id of its own.
@@ -47,6 +51,8 @@
 19. Once the crew has named today's halt, nothing but another `halt_at` moves it.
 20. After today, the van never drives to a halt if staying put, for that day and any rests that follow
     it, would keep every show, confirmed rest and rule with less driving in all.
+21. No confirmed visit is blocked to keep one with a smaller crowd, where keeping it instead would keep
+    as many confirmed visits and rests.
 
 ## Other rules
 - There's one van. Days are counted in Indian time, by the server's clock, which is trusted. If it's
@@ -101,6 +107,8 @@
 - A change to a road is accepted even if it blocks visits. A change to the tour that would block one
   is refused (`loses_visit`). So is a longer waiting period that a firm visit or today's show would
   break (`too_soon`).
+- A visit's crowd is its day's largest estimate as it now is, so it's 0 if its market was removed. The
+  crowds of the confirmed visits that stay count before any blocked visit that could come back.
 - A change that would break rule 12 gets `loses_visit` too. A visit that's already outside the tour,
   in saved data, doesn't stand in its way.
 - A blocked visit holds its date and its waiting period against other requests and suggested shows

@@ -99,7 +99,7 @@ That has two limits.
 - A day with no show that ends in last night's village is a rest, even if the crew set out and turned
   back. A planner can fix another rest to make up for it.
 - When a washout has today's stop chosen again, today may be work past a limit that was set today, but
-  only to keep more visits or rests.
+  only to keep more visits or rests, or visits with a larger crowd.
 
 A planner can also fix a rest, with `{}` or with a `village` that the van has to reach by the night
 before. It's `confirmed` if the itinerary has it as asked, and otherwise `blocked`. The refusals, in
@@ -111,8 +111,9 @@ date, even a blocked one) and `unreachable`. Once its day has come, it can't be 
 - A change to the tour gets `loses_visit` if it would block a visit, and `loses_rest` if it would
   block only a rest. Fixed rests that its new dates leave out are removed.
 - When a road closes, the limit and each fixed date still stand after today. The van keeps as many
-  confirmed visits as it can, and then as many confirmed rests. A blocked rest is taken wherever
-  suits the tour. What's blocked comes back when it displaces nothing confirmed, and visits first.
+  confirmed visits as it can, then as many confirmed rests, and then the visits whose estimates add up
+  to most. A blocked rest is taken wherever suits the tour. What's blocked comes back, in that same
+  order, when it displaces nothing confirmed.
 - `halt_at` is accepted even on a rest day. If the crew has then reached the limit, tomorrow is a
   rest, even if that blocks a visit.
 
@@ -161,6 +162,8 @@ rest. Telling those changes apart is only tested too.
 **Checked on every change, by checks that are only tested**
 - Only a washout report or a change to a road can block a visit or a fixed rest. Removing a village
   changes its roads.
+- When a visit is blocked, no tour from tonight's stop would keep more confirmed visits after today, or
+  as many and more confirmed rests, or as many of both and a larger crowd at those visits.
 - A removal leaves each past stop its name, and takes away no washout that's behind the van.
 - A rest is fixed only after today, on a date with no visit, and is then on the itinerary as asked.
 - Only a washout report changes today's stop, and only if the stop is out of reach, or the crew names
@@ -187,10 +190,10 @@ nothing more, is only tested.
 - A request, a move, a proposal, a fixed rest, a planner's edit or removal, or a washout report is
   accepted exactly when the rules allow it, whatever stops and rests the service chose after today,
   and gets the right refusal if not. A closed road or a removal blocks as few confirmed visits as it
-  can, and then as few confirmed rests, and they come back when they can. Unless the crew names a
-  halt, today's route agrees with what they say they've crossed. A show that was taken off comes back
-  when they name its village. Generated histories compare all of that with a plain model, on four
-  villages, with limits of up to 3 days.
+  can, then as few confirmed rests, and then as small a crowd. They come back when they can, and the
+  larger crowd first. Unless the crew names a halt, today's route agrees with what they say they've
+  crossed. A show that was taken off comes back when they name its village. Generated histories
+  compare all of that with a plain model, on four villages, with limits of up to 3 days.
 - A removal that's refused changes nothing. The store discards a change that fails, and each kind of
   refusal is tried, with a restart after it.
 - Other distributors' visits show no more than rule 6 in NOTES.md allows. Some scenes are played

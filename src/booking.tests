@@ -212,7 +212,13 @@ fn Wanted.plus_show(self, so_far: Tally, day: Int, place: Int) -> Tally {
 
 // Returns the best that the van could make of what's promised, and then of the others, if it were
 // free from `from_day` on.
-fn Model.best_of(self, state: State, promised: Wanted, others: Wanted, from_day: Int) -> (Tally, Tally) {
+fn Model.best_of(
+  self,
+  state: State,
+  promised: Wanted,
+  others: Wanted,
+  from_day: Int,
+) -> (Tally, Tally) {
   first = max(from_day, @tour.first)
   nothing = ((0, 0, 0), (0, 0, 0))
   if first > @tour.last { return nothing }
@@ -939,8 +945,9 @@ test "and those with fixed rests" (
   run_history(actions)
 }
 
-// Any village is a day from any other, so the tour fills with visits. They then compete for the roads
-// that are left. The road from the base is the last to come back, and may bring several with it.
+// Any village is a day from any other, so the tour fills with visits. They then compete for the
+// roads that are left. The road from the base is the last to come back, and may bring several with
+// it.
 test "and those in which visits with different crowds compete" (
   limit: Small,
   rest: (Day, Place?),

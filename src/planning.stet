@@ -238,7 +238,7 @@ fn choose_stops(
       and waiting.todays_visit(state, today) is some(id)
       and atlas.stop(today, at, atlas.number(id), :firm) is not none {
     fixed_shows.get_or_insert(id, []).push(today)
-    todays_firm = Firm { village: atlas.number(id), is_promised: false }
+    todays_firm = firm_in(atlas, atlas.number(id), today, is_promised: false)
   }
 
   var days = open_days(atlas, dates, fixed_shows)
@@ -254,7 +254,7 @@ fn choose_stops(
       day.is_today = true
     } else if state.visit_on(day.date) is some(visit)
         and atlas.find(visit.village) is some(village) {
-      day.firm = Firm { village, is_promised: promised.has(day.date) }
+      day.firm = firm_in(atlas, village, day.date, is_promised: promised.has(day.date))
     }
   }
 
@@ -280,6 +280,10 @@ fn choose_stops(
   }
 
   stops
+}
+
+fn firm_in(atlas: Atlas, village: Size, date: Date, is_promised: Bool) -> Firm {
+  Firm { village, is_promised, audience: atlas.villages[village].audience_on(date) }
 }
 
 // Returns each day's audiences, without those that are too close to a show that's already fixed.

@@ -1,16 +1,17 @@
 // Chooses the van's village for each day. It goes through the days in order, and keeps the best
 // tour so far that ends in each village, for each number of days that the crew has then worked.
 //
-// No tour keeps more firm visits and fixed rests than the one that it finds, because the van may
-// halt anywhere, so where it can go next doesn't depend on its earlier shows. The audience is good,
-// but may not be the largest possible, since a show does rule out later ones.
+// No tour keeps more firm visits and fixed rests than the one that it finds, or as many with larger
+// crowds at those visits. That's because the van may halt anywhere, so where it can go next doesn't
+// depend on its earlier shows. The audience of the suggested shows is good, but may not be the
+// largest possible, since a show does rule out later ones.
 import time { Date }
 import ./network { Drive, Network, OpenRoads }
 import ./tour { Purpose, WorkDays }
 import ./village { WaitingDays }
 
 // A promised visit or rest is never given up for the sake of those that aren't.
-pub data Firm { village: Size, is_promised: Bool }
+pub data Firm { village: Size, is_promised: Bool, audience: Int = 0 }
 
 // The day is a rest even if the van can't be in `village`, which is none if anywhere will do. If
 // its village has been removed, it `is_off_map`, and nowhere will.
@@ -18,7 +19,7 @@ pub data Rest { village: Size?, is_promised: Bool, is_off_map: Bool = false }
 
 // `audiences` has one for each village, which is 0 where no show may be suggested. The limit on
 // work and a fixed rest bind only the days after today. So today may be work in spite of them, for
-// the sake of a visit or another rest, but not of a crowd.
+// the sake of a visit or another rest, but not of a suggested show.
 pub data Day {
   date: Date,
   audiences: List<Int>,
@@ -40,20 +41,26 @@ pub data Problem {
 
 pub data Choice { village: Size, purpose: Purpose }
 
-// `kept` is the sum of the weights below.
-data Score { kept: Int = 0, audience: Int = 0, minutes: Int = 0 }
+// `promised` and `others` are sums of the weights below, for the visits and rests that are kept.
+// `audience` is that of the suggested shows.
+data Score { promised: Int = 0, others: Int = 0, audience: Int = 0, minutes: Int = 0 }
 
 // Each of these outweighs a whole tour's worth of the ones after it.
-const promised_visit = 1 << 45
-const promised_rest = 1 << 30
-const other_visit = 1 << 15
-const other_rest = 2
+const per_visit = 1 << 50
+const per_rest = 1 << 40
+const per_person_at_visit = 2
 const overwork_today = -1
 
-fn Score.gains(self) -> (Int, Int) { (@kept, @audience) }
+fn Score.keep(edit self, weight: Int, is_promised: Bool) {
+  if is_promised { @promised += weight } else { @others += weight }
+}
+
+fn Score.kept(self) -> (Int, Int) { (@promised, @others) }
+
+fn Score.gains(self) -> (Int, Int, Int) { (@promised, @others, @audience) }
 
 // The best score has the lowest rank.
-fn Score.rank(self) -> (Int, Int, Int) { (-@kept, -@audience, @minutes) }
+fn Score.rank(self) -> (Int, Int, Int, Int) { (-@promised, -@others, -@audience, @minutes) }
 
 // The last day of a tour, which set out `from` a village when the crew had `worked` some days. A
 // show may displace the village's previous one, whose day then becomes a halt. That's how a market
@@ -159,7 +166,7 @@ fn Problem.best_offers(self, trials: Trials, index: Int) -> Offers {
     edit after_work = best[@counted(worked + 1)]
     for drive in @drives_to_try(open, row, edit from_leaders) {
       var offer = @work(trial_at(row, drive.from), worked, drive, index)
-      if is_due_rest { offer.score.kept += overwork_today }
+      if is_due_rest { offer.score.others += overwork_today }
       keep_better(edit after_work[drive.to], offer)
     }
   }
@@ -197,7 +204,7 @@ fn halt(trial: Trial, village: Size, worked: Size) -> Offer {
 fn Day.rest_in(self, village: Size, trial: Trial, worked: Size) -> Offer {
   var offer = halt(trial, village, worked)
   if @rest is some(fixed) and not fixed.is_off_map and (fixed.village else village) == village {
-    offer.score.kept += if fixed.is_promised { promised_rest } else { other_rest }
+    offer.score.keep(per_rest, fixed.is_promised)
   }
 
   offer
@@ -210,7 +217,7 @@ fn Problem.work(self, trial: Trial, worked: Size, drive: Drive, index: Int) -> O
   offer.score.minutes += drive.minutes
   if @days[index].firm is some(firm) and firm.village == village {
     offer.step.purpose = :firm
-    offer.score.kept += if firm.is_promised { promised_visit } else { other_visit }
+    offer.score.keep(per_visit + firm.audience * per_person_at_visit, firm.is_promised)
     return offer
   }
 
@@ -375,7 +382,7 @@ fn Problem.drives_to_try(
 
   // Tours that were left out may have smaller crowds, but no way to a visit or a rest may be lost.
   if enough is some(count) and in_turn.size >= count {
-    keeping_as_much = others.chunks_by(village => trial_at(trials, village).score.kept)
+    keeping_as_much = others.chunks_by(village => trial_at(trials, village).score.kept())
     drives.append(open.drives_in_turn(keeping_as_much.map(villages => copy villages)))
   }
 

@@ -113,6 +113,46 @@ test "today is work in spite of a fixed rest for the sake of a firm visit, but n
   expect shown(problem) == "1 halt, 2 firm"
 }
 
+test "today is work past the limit to keep the larger of two visits" {
+  var problem = Problem { ..in_line(List<List<Int>>.filled(3, [0, 0, 0, 0]), 0), start: 1 }
+  problem.max_work_days = 1
+  problem.worked = 1
+  problem.days[0].is_today = true
+  (is_promised, audience) = (each(false, true), each(100, 101))
+  problem.days[1].firm = Firm { village: 0, is_promised, audience: 100 }
+  problem.days[2].firm = Firm { village: 3, is_promised, audience }
+  expect shown(problem)
+    == if audience == 100 { "1 halt, 0 firm, 0 halt" } else { "2 halt, 2 halt, 3 firm" }
+}
+
+test "a confirmed visit's crowd comes before any that are blocked" {
+  var problem = Problem { ..in_line(List<List<Int>>.filled(3, [0, 0, 0, 0, 0]), 0), start: 1 }
+  problem.days[0].firm = Firm { village: 0, is_promised: true, audience: 2 }
+  problem.days[1].firm = Firm { village: 3, is_promised: true, audience: 1 }
+  problem.days[2].firm = Firm { village: 4, is_promised: false, audience: 100_000_000 }
+  expect shown(problem) == "0 firm, 0 halt, 0 halt"
+}
+
+test "a year of the largest crowds doesn't outweigh one rest" {
+  // The visits alternate between two villages. Once the road closes, the van has to stay in one.
+  var problem = in_line(List<List<Int>>.filled(366, [0, 0]), 0)
+  after_first_day = Season {
+    from: DayOfYear { month: 3, day: 2 },
+    through: DayOfYear { month: 2, day: 29 },
+  }
+
+  problem.network = Network(2, 60)
+  problem.network.add_road(0, 1, Road { minutes: 60, closed: [after_first_day] })
+  for index in 1..365 {
+    audience = if index % 2 == 0 { 100_000_000 } else { 1 }
+    problem.days[index].firm = Firm { village: index % 2, is_promised: true, audience }
+  }
+
+  expect best_tour(problem)[0].village == 0
+  problem.days[365].rest = Rest { village: 1, is_promised: true }
+  expect best_tour(problem)[0].village == 1
+}
+
 test "a rest in a removed village can't be kept, so today's gives way to one that can" {
   var problem = in_line(List<List<Int>>.filled(2, [900, 0]), 0)
   problem.days[0].is_today = true
