@@ -1396,6 +1396,43 @@ test "of two blocked visits, the larger crowd comes back, but displaces nothing"
   })
 }
 
+// It's the 2nd, b is booked for the 6th, and the only road there is washed out through the 3rd.
+// Returns the crew and the visit's id.
+fn set_up_short_washout() -> (TestClient, Text) {
+  (_, ann, crew) = set_up_map([("a", []), ("b", [(6, 500)])], [("a/b", 60)], last: 6, minutes: 60)
+  id = booked(ann, "b", 6).text_at("id")
+  wait(day)
+  report(crew, `{"through":"2027-03-03"}`)
+  expect status_of(crew, id) == "confirmed"
+  (crew, id)
+}
+
+fn first_washout(client: TestClient) -> Text { client.get("/roads").json_at("roads.0.washout") }
+
+test "a second report that says where the crew is keeps the washout's end" with scenarios {
+  with_server(() => {
+    (crew, id) = set_up_short_washout()
+    report(crew, each(`{"halt_at":"a"}`, `{"already_crossed":false}`))
+    expect first_washout(crew) == `{"from":"2027-03-02","through":"2027-03-03"}`
+    expect status_of(crew, id) == "confirmed"
+
+    report(crew, "\{}")
+    expect first_washout(crew) == `{"from":"2027-03-02"}` and status_of(crew, id) == "blocked"
+  })
+}
+
+test "a washout's end is passed on as if it were repeated, until it's over" with scenarios {
+  with_server(() => {
+    (crew, _) = set_up_short_washout()
+    wait(day)
+    expect crew.put("/roads/a/b/washout", across_in_b).status() == 400
+
+    wait(day)
+    report(crew, `{"halt_at":"a"}`)
+    expect first_washout(crew) == `{"from":"2027-03-04"}`
+  })
+}
+
 fn book_once(client: TestClient, i: Int) -> Reply {
   book(client.with_header("idempotency-key", "key-{i}"), ["b", "c"][i], 3 + i)
 }
