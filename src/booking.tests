@@ -12,6 +12,7 @@ import ./washouts { Report }
 
 const places = 4
 const last_day = 12  // No tour goes on after this.
+const no_end = 99    // The last day of a washout whose end isn't known.
 
 type Place = Size where it < places
 
@@ -531,11 +532,16 @@ fn Model.remove_village(edit self, edit state: State, place: Int) {
 fn Model.wash_out(edit self, edit state: State, way: Way, drawn: DrawnReport, id: Str) -> Int {
   var changed = copy self
   edit washed_out = changed.roads.get(all_ends[way]) else return @today + 1
-  var first = @today
-  if washed_out.washout is some((began, ends)) and ends >= @today { first = began }
+  var first = @today, last = if drawn.days is some(days) { @today + days } else { no_end }
+  if washed_out.washout is some((began, ends)) and ends >= @today {
+    first = began
+    if drawn.days is none and (drawn.halt_at is not none or drawn.already_crossed is not none) {
+      last = ends
+    }
+  }
+
   if drawn.already_crossed == true { first = @today + 1 }
   if drawn.already_crossed == false and first > @today { first = @today }
-  last = @today + (drawn.days else 99)
   washed_out.washout = (first, last)
 
   var expected = if last < first { "400" } else { "" }
@@ -708,6 +714,9 @@ fn Model.check_map(self, state: State) {
   for place in 0..places { expect state.villages.has("{place}") == @is_known(place) }
   for way in 0..6 {
     expect state.roads.has(key_of(way)) == @roads.has(all_ends[way])
+    closed =
+      state.roads.get(key_of(way))?.washout.map(it => (it.from, it.through else march(no_end)))
+    expect closed == @roads.get(all_ends[way])?.washout.map(days => (march(days.0), march(days.1)))
   }
 
   for stop in state.stops.all().from(march(@today)).values() {
