@@ -102,8 +102,9 @@
 - A show that `halt_at` brings back counts toward its waiting period. It's too soon if it's too near
   a past show or a visit after today, even a blocked one. A later report can still bring it back once
   nothing is in its way. A firm one comes back as `suggested` if its visit was canceled or moved.
-- A road has one washout. A second report replaces its end, and keeps its start unless it gives
-  `already_crossed`.
+- A road has one washout. A second report keeps its start unless it gives `already_crossed`.
+- An end that a second report keeps is checked as if it had been sent. So if a washout ends today, a
+  report of `already_crossed` true gets 400, unless it gives a later `through`.
 - A change to a road is accepted even if it blocks visits. A change to the tour that would block one
   is refused (`loses_visit`). So is a longer waiting period that a firm visit or today's show would
   break (`too_soon`).

@@ -64,6 +64,8 @@ Bodies are JSON. A planner may do all that the crew may.
 A washout closes the road from today. Its report may give `through` (the last day that it's closed),
 `halt_at` (where the crew is stuck for the night) and `already_crossed`. Send that last one as true
 if the van got over the road today, or today's stop may be replaced. A second report can correct it.
+One that gives `halt_at` or `already_crossed` and no `through` keeps the washout's end, unless that has
+passed, and one of `{}` says that the end isn't known.
 If its `halt_at` names a village whose show an earlier report took off today's itinerary, that show
 is back, as `suggested` if its visit has since been canceled or moved. Today is a halt there instead
 if the show would now be too soon, or would be suggested with no crowd.

@@ -7,7 +7,8 @@ import ./planning
 import ./road { Washout }
 import ./state { State }
 
-// - `through` is the last day that the road is closed. Without it, it's closed until it's reopened.
+// - `through` is the last day that the road is closed. Without it, it's closed until it's reopened,
+//   but a second report that gives either of the others keeps the first one's end.
 // - `already_crossed` says that the van got over it today, so it's only closed from tomorrow.
 //   Without it, a second report keeps what the first one said.
 // - `halt_at` is where the crew will spend the night, if they can't go on.
@@ -16,10 +17,11 @@ pub data Report is Json { through: Date?, already_crossed: Bool?, halt_at: Text?
 pub fn report(edit state: State, ends: (Text, Text), new: Report, report_id: Str, today: Date) {
   var washed_out = error.found(state.roads.get(ends))
 
-  began = if washed_out.washout is some(earlier) and not earlier.is_over(today) {
-    earlier.from
-  } else {
-    today
+  var began = today, through = new.through
+  if washed_out.washout is some(earlier) and not earlier.is_over(today) {
+    began = earlier.from
+    says_where_crew_is = new.halt_at is not none or new.already_crossed is not none
+    if through is none and says_where_crew_is { through = earlier.through }
   }
 
   from = match new.already_crossed {
@@ -28,11 +30,11 @@ pub fn report(edit state: State, ends: (Text, Text), new: Report, report_id: Str
     none => began
   }
 
-  if new.through is some(through) {
-    error.check(through >= from and through >= today, "the washout would already be over")
+  if through is some(last) {
+    error.check(last >= from and last >= today, "the washout would already be over")
   }
 
-  washed_out.washout = Washout { from, through: new.through, report_id, halt_at: new.halt_at }
+  washed_out.washout = Washout { from, through, report_id, halt_at: new.halt_at }
   state.roads.put(ends, washed_out)
   planned = state.stops.get(today)
   if new.halt_at is some(village) {
