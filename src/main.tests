@@ -1433,6 +1433,26 @@ test "a washout's end is passed on as if it were repeated, until it's over" with
   })
 }
 
+test "the road that washed out behind the van can't be deleted until the next day" with scenarios {
+  with_server(() => {
+    (planner, _, crew) = set_up_map(
+      [("a", []), ("b", []), ("c", [(2, 500)]), ("e", [])],
+      [("a/b", 40), ("b/c", 40), ("a/e", 45), ("e/c", 45)],
+      last: 3,
+      minutes: 100,
+    )
+
+    wait(day)
+    report(crew, `{"already_crossed":true}`)
+    expect refused(planner, () => planner.delete("/roads/a/b")) == "409 needed_today"
+    expect todays_route(crew) == `["a","b","c"]` and first_washout(crew) == `{"from":"2027-03-03"}`
+
+    wait(day)
+    expect planner.delete("/roads/a/b").status() == 200
+    expect crew.get("/itinerary?from=2027-03-02").json_at("stops.0.route") == `["a","b","c"]`
+  })
+}
+
 fn book_once(client: TestClient, i: Int) -> Reply {
   book(client.with_header("idempotency-key", "key-{i}"), ["b", "c"][i], 3 + i)
 }
