@@ -458,14 +458,23 @@ fn Model.remove_rest(edit self, edit state: State, day: Int) {
   if expected == "" { _ = @rests.swap_remove(day) }
 }
 
-// A planner's edit to a road is refused only if the van couldn't then have got to today's stop.
+// Returns whether a change to the map leaves the van no way to today's stop, or takes away a road that
+// has washed out behind it.
+fn Model.is_needed_today(self, state: State, changed: Model) -> Bool {
+  is_behind_van = @is_on_tour(@today) and @roads.any((ends, way) => {
+    not changed.roads.has(ends) and way.washout is some((first, _)) and first == @today + 1
+  })
+
+  is_behind_van or not changed.can_reach_todays_stop(state)
+}
+
 fn Model.edit_road(
   edit self,
   edit state: State,
   changed: Model,
   make_edit: fn(edit State) fails error.Error,
 ) {
-  var expected = if changed.can_reach_todays_stop(state) { "" } else { "needed_today" }
+  var expected = if @is_needed_today(state, changed) { "needed_today" } else { "" }
   if changed.roads.any(((one, other), _) => not @is_known(one) or not @is_known(other)) {
     expected = "404"
   }
@@ -507,15 +516,11 @@ fn Model.remove_village(edit self, edit state: State, place: Int) {
   var changed = copy self
   changed.removed.add(place)
   changed.roads.retain(((one, other), _) => one != place and other != place)
-  is_behind_van = @is_on_tour(@today) and @roads.any((ends, way) => {
-    not changed.roads.has(ends) and way.washout is some((first, _)) and first == @today + 1
-  })
-
   expected = if not @is_known(place) {
     "404"
   } else if place == @tour.base {
     "in_use"
-  } else if is_behind_van or not changed.can_reach_todays_stop(state) {
+  } else if @is_needed_today(state, changed) {
     "needed_today"
   } else {
     ""
@@ -846,6 +851,22 @@ test "and those with many reports on one day" (
   })
 
   run_history([Action.change_tour(6, 3)] + roads + bookings + [:sleep, :sleep] + day)
+}
+
+// The van may have crossed either road. A planner then deletes some, on that day and the next.
+test "and those in which roads are deleted after a washout" (
+  crossed: [(Way, Place?); 2],
+  deleted: [Way; 4],
+  is_on_tour: Bool,
+) {
+  var actions = List.filled_by(6, way => Action.set_road(way, 0, none))
+  if is_on_tour { actions.append([:sleep, :sleep]) }
+  for (way, halt_at) in crossed {
+    actions.push(:wash_out(way, DrawnReport { days: none, already_crossed: true, halt_at }))
+  }
+
+  deletions = deleted.map(way => Action.remove_road(way))
+  run_history(actions + deletions + [:sleep] + deletions)
 }
 
 // Each report may take today's show off or name its village, and something else happens between.

@@ -273,10 +273,10 @@ pub State is saved_state.Stored {
       planned?.route == current?.route or crew_named_it or not after.has_washout_behind(today),
     )
     tx.guard_rule(
-      "a washout behind the van doesn't go with its village",
-      not removes_village
-        or planned is none
-        or roads.all_old_rows(before.roads, was => not was.has_washout_behind(today)),
+      "a washout behind the van doesn't go with its road",
+      planned is none or roads.all_changes(before.roads, (_, was, now) => {
+        now is not none or was?.has_washout_behind(today) != true
+      }),
     )
 
     // The rest read the whole itinerary, which a login has no need to wait for.

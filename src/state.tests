@@ -654,13 +654,13 @@ test "a past stop keeps its name when its village is removed" {
     == rule
 }
 
-test "a washout behind the van doesn't go with its village" {
-  rule = "a washout behind the van doesn't go with its village"
+test "a washout behind the van doesn't go with its road or its village" {
+  rule = "a washout behind the van doesn't go with its road"
   for (closed_from, expected) in [(3, ""), (4, rule)] {
     var before = cut_off()
     before.wash_out(("b", "c"), closed_from)
     expect broken_from(before, :planner, state => {
-      state.villages.remove("c")
+      if each(false, true) { state.villages.remove("c") }
       state.roads.remove(("b", "c"))
     }) == expected
   }
