@@ -11,9 +11,6 @@
 - **Should a visit to a removed village go on holding its date?** Rule 3 lets nobody else cancel it,
   so for now it's blocked like any other. Until its distributor cancels it, nobody can book that date,
   and the tour's dates can't leave it out.
-- **Should deleting the road that washed out behind the van be refused, as removing its village is?**
-  It forgets the washout, so today's route can then change in spite of rule 11. The ticket doesn't
-  name that route, so it's as it was.
 
 ## Rules that must always hold
 1. The crew is never sent farther in a day than they may drive, or along a closed road.
@@ -125,8 +122,9 @@
 - A removal gets `needed_today` if the van spent last night in that village or stops there today, even
   with no driving or on the tour's last day. If the van only passes through, it takes a detour, and the
   removal gets `needed_today` if none fits. A planner can fix a rest elsewhere to move a parked van.
-- A removal also gets `needed_today` if one of the village's roads has washed out behind the van today,
-  since rule 11 needs that washout.
+- Deleting a road that has washed out behind the van today gets `needed_today`, and so does removing
+  either of its villages, since rule 11 needs that washout. Reopening the road ends the washout, and
+  today's route is then the quickest again.
 - The base gets `in_use` even once its tour is over, until the next tour has another.
 - A past stop in a removed village keeps the name that it had then, even if the id is used again.
 - Adding a village under a removed one's id gets `too_soon` if one of its old visits after today would

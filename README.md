@@ -83,7 +83,8 @@ header isn't done twice.
 
 Removing a village frees its id and its place, and is like deleting all of its roads at once. Its
 visits and fixed rests are blocked, and the days that have passed stay as they were. The tour's base
-gets 409 `in_use`, and a village that the van needs today gets 409 `needed_today`.
+gets 409 `in_use`, and a village or a road that the van needs today gets 409 `needed_today`. That
+includes a road that has washed out behind it.
 
 There's room for 500 villages (each with 100 fairs), 2,000 roads (each with 12 seasons) and 366
 days of a tour still to come. At those sizes a change takes under a second, or a few with a limit on
@@ -166,14 +167,14 @@ rest. Telling those changes apart is only tested too.
   changes its roads.
 - When a visit is blocked, no tour from tonight's stop would keep more confirmed visits after today, or
   as many and more confirmed rests, or as many of both and a larger crowd at those visits.
-- A removal leaves each past stop its name, and takes away no washout that's behind the van.
+- A removal leaves each past stop its name.
 - A rest is fixed only after today, on a date with no visit, and is then on the itinerary as asked.
 - Only a washout report changes today's stop, and only if the stop is out of reach, or the crew names
   another halt or a show that was taken off. It's proved that a stop that's judged out of reach
   really is.
 - Once the crew has named today's halt, only another `halt_at` moves it.
-- With a washout behind the van, today's route changes only if the crew names a halt. Deleting that
-  road forgets the washout, so the route can then change.
+- With a washout behind the van, today's route changes only if the crew names a halt. That road can't
+  be deleted until the next day, by itself or with a village.
 - The van halts after today only when no show would fit between the stops on either side without
   breaking the limit or a fixed rest.
 - After today, the van never drives to a halt if staying put, for that day and any rests that follow

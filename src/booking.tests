@@ -458,8 +458,8 @@ fn Model.remove_rest(edit self, edit state: State, day: Int) {
   if expected == "" { _ = @rests.swap_remove(day) }
 }
 
-// Returns whether a change to the map leaves the van no way to today's stop, or takes away a road that
-// has washed out behind it.
+// Returns whether a change to the map leaves the van no way to today's stop, or takes away a road
+// that has washed out behind it.
 fn Model.is_needed_today(self, state: State, changed: Model) -> Bool {
   is_behind_van = @is_on_tour(@today) and @roads.any((ends, way) => {
     not changed.roads.has(ends) and way.washout is some((first, _)) and first == @today + 1

@@ -24,12 +24,7 @@ pub fn remove_village(edit state: State, id: Str, today: Date) {
   keep_name_on_past_stops(edit state, id, today)
   state.villages.remove(id)
   for ends in state.roads.all().keys().filter(ends => ends.0 == id or ends.1 == id) {
-    // Without that washout, today's route could be planned again from the wrong side of it.
-    if state.stops.has(today) and state.roads.get(ends)?.has_washout_behind(today) == true {
-      fail Refusal.needed_today.error()
-    }
-
-    state.roads.remove(ends)
+    take_off_map(edit state, ends, today)
   }
 
   planning.replan(edit state, today)
@@ -60,6 +55,15 @@ pub fn put_road(
 
 pub fn remove_road(edit state: State, ends: (Text, Text), today: Date) {
   if not state.roads.has(ends) { fail error.not_found() }
-  state.roads.remove(ends)
+  take_off_map(edit state, ends, today)
   planning.replan(edit state, today)
+}
+
+fn take_off_map(edit state: State, ends: (Text, Text), today: Date) {
+  // Without its washout, today's route could be planned again from the wrong side of this road.
+  if state.stops.has(today) and state.roads.get(ends)?.has_washout_behind(today) == true {
+    fail Refusal.needed_today.error()
+  }
+
+  state.roads.remove(ends)
 }
