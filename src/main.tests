@@ -53,6 +53,20 @@ test "a planner enters a village, and it outlasts a crash" with scenarios {
   })
 }
 
+test "a village's name can't be all white space" with scenarios {
+  with_server(() => {
+    planner = log_in_planner()
+    body = json.object().put("waiting_days", 0)
+    expect planner.put("/villages/a", body.put("name", " Ram pur ").finish()).status() == 200
+
+    blank = each("", "   ", "\t\r\n", "\u{a0}\u{3000}")
+    reply = planner.put("/villages/{each("a", "b")}", body.put("name", blank).finish())
+    expect refusal(reply) == "400 bad_request" and reply.text_at("field") == "name"
+    listed = planner.get("/villages")
+    expect listed.int_at("villages.size") == 1 and listed.text_at("villages.0.name") == " Ram pur "
+  })
+}
+
 fn give_role(planner: TestClient, name: Str, role: Str) -> Reply {
   planner.put("/people/{name}/role", json.object().put("role", role).finish())
 }
