@@ -116,6 +116,8 @@
 - A tour has to begin after today, but may be any time ahead. While it's under way its base and
   first day are fixed (`under_way`), and its last day can move. The next tour may start from any
   base, and the drive there isn't planned. Waiting periods carry over.
+- Zero-width spaces count as white space in a name. A blank name that's already saved stays, but the
+  village can't be edited without giving it another.
 - A village with no markets or fairs gets no suggested shows.
 - Removing a village is a change to its roads, for rules 7 and 16. Its visits and fixed rests stay, and
   those still to come are blocked. Moving such a visit, or proposing a date for it, gets 404.

@@ -44,7 +44,7 @@ Bodies are JSON. A planner may do all that the crew may.
 |-|-|-|
 | `POST /join`, `/login`, `/logout` | anyone | `name` (with no @) and `password` give a bearer `token` |
 | `PUT /people/:name/role` | planner | `role` is `distributor`, `crew`, `planner` or `newcomer` |
-| `PUT /villages/:id` | planner | Adds or replaces a village |
+| `PUT /villages/:id` | planner | Adds or replaces a village. Its `name` can't be all white space |
 | `DELETE /villages/:id` | planner | Removes it with its roads, and lists the `blocked_visits` |
 | `PUT`, `DELETE /roads/:one/:other` | planner | A road, with the seasons in which it's `closed` each year |
 | `PUT /tour` | planner | The van's base, dates and daily driving, and any `max_work_days` in a row |

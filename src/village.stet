@@ -10,7 +10,10 @@ fn is_id(text: Str) -> Bool {
   1 <= text.size <= 40 and text.bytes.all(byte => byte is 'a'..='z' | '0'..='9' | '-')
 }
 
+// A name that an earlier release saved may be all white space, but a new one can't.
 pub type Name = Text where 1 <= it.char_count() <= 100
+pub type NewName = Text where not it.is_blank()
+
 pub type Audience = Int where 1 <= it <= 100_000_000
 
 pub const max_waiting_days = 3_660

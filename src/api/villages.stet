@@ -7,7 +7,7 @@ import /src/access { AnyRole, Planner }
 import /src/calendar
 import /src/map_edits
 import /src/state { database }
-import /src/village { Fair, Market, Village, VillageId }
+import /src/village { Fair, Market, NewName, Village, VillageId }
 import ./visits { VisitView }
 
 pub fn add_routes(edit router: http.Router<Text>) {
@@ -45,6 +45,7 @@ fn put(planner: Planner, request: Request, id: Str, village: Village) -> Respons
     VillageId.of(id),
     "must be 1 to 40 lower-case letters, digits or hyphens",
   )
+  _ = error.check_field("name", NewName.of(village.name), "can't be all white space")
   database.write(request, planner.caller, (state, tx) => {
     map_edits.put_village(edit state, id, village, calendar.today(tx.now))
     http.json_of(200, view(id, village))
