@@ -5,12 +5,6 @@
   Case 6 of the ticket on washout faults blocks b (day 1: 50,000) to keep c (days 2 and 3: 100 each).
   But the van can also go b, a, c, which keeps two visits as well, for 50,100. The case and rule 21
   can't both hold, so for now the rule wins, and only c's visit on day 2 is blocked.
-- **Is a village that's added under a removed one's id the same village?** For now it is, since that
-  can't break a waiting period. The old shows count toward its period, and the old blocked visits and
-  rests come back once the van can reach it. So a different village should get an id of its own.
-- **Should a visit to a removed village go on holding its date?** Rule 3 lets nobody else cancel it,
-  so for now it's blocked like any other. Until its distributor cancels it, nobody can book that date,
-  and the tour's dates can't leave it out.
 
 ## Rules that must always hold
 1. The crew is never sent farther in a day than they may drive, or along a closed road.
@@ -129,5 +123,8 @@
   today's route is then the quickest again.
 - The base gets `in_use` even once its tour is over, until the next tour has another.
 - A past stop in a removed village keeps the name that it had then, even if the id is used again.
+- A village that's added under a removed one's id is the same village. The old shows count toward its
+  waiting period, and the old blocked visits and rests come back once the van can reach it.
+- A visit to a removed village holds its date like any blocked one, until its distributor cancels it.
 - Adding a village under a removed one's id gets `too_soon` if one of its old visits after today would
   break the new waiting period.
