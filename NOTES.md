@@ -85,7 +85,8 @@
   The route that's shown to that halt is the quickest from there, and may not be the one they took.
   Reopening the road doesn't bring today's old stop back.
 - A `halt_at` names today's halt whoever sends it, and even if the van was going there anyway. A later
-  report can still change the route that's shown to it, if a detour fits.
+  report can still change the route that's shown to it, if a detour fits. One that was named under an
+  earlier release counts only if its report still stands, and its washout didn't begin before today.
 - With a washout behind the van, today's route stays as it is, even if a quicker one opens. A
   planner's edit that breaks that route gets `needed_today`.
 - A visit that's blocked for today comes back only if today's stop is chosen again, or the crew halts

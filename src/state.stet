@@ -84,6 +84,15 @@ pub fn State.has_washout_behind(self, today: Date) -> Bool {
   @roads.all().values().any(way => way.has_washout_behind(today))
 }
 
+// Returns whether one of today's washouts names today's stop as the crew's halt. That's the only
+// sign of a named halt in data from an earlier release.
+pub fn State.has_halt_in_washout(self, today: Date) -> Bool {
+  stop = @stops.get(today) else return false
+  @roads.all().values().any(way => {
+    way.washout is some(washout) and washout.from >= today and washout.halt_at == stop.village
+  })
+}
+
 // Returns whether a visit after today, confirmed or not, is on the current tour but not on this
 // one.
 pub fn State.would_strand_visit(self, new: Tour?, today: Date) -> Bool {
@@ -260,7 +269,8 @@ pub State is saved_state.Stored {
     names_halt = has_new_report(before, after, washout => washout.halt_at is not none)
     tx.guard_rule(
       "a halt is noted as named exactly when a report names one",
-      named_halt_on == if names_halt { some(today) } else { before.named_halt_on },
+      named_halt_on == (if names_halt { some(today) } else { before.named_halt_on })
+        or (named_halt_on == today and before.has_halt_in_washout(today)),
     )
     tx.guard_rule(
       "only today's show is noted as taken off",

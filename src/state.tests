@@ -292,6 +292,22 @@ test "a named halt is noted, and isn't forgotten" {
   expect broken_from(before, :crew, state => state.named_halt_on = none) == rule
 }
 
+test "a halt that was named today under an earlier release is noted at the next start" {
+  reports: List<(Int, Text, Date?)> = [(3, "b", march(3)), (2, "b", none), (3, "a", none)]
+  for (closed_from, halt_at, expected) in reports {
+    var before = cut_off()
+    before.wash_out(("b", "c"), closed_from, halt_at)
+    before.named_halt_on = none
+    expect broken_from(before, :newcomer, state => {
+      planning.catch_up(edit state, march(3))
+      expect state.named_halt_on == expected
+    }) == ""
+  }
+
+  expect broken_by(:crew, state => state.named_halt_on = march(3))
+    == "a halt is noted as named exactly when a report names one"
+}
+
 test "the crew's halt is a suggested show only if that was taken off today" {
   var before = planned()
   before.stay_in("a", from: 3)
