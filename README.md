@@ -63,10 +63,11 @@ Bodies are JSON. A planner may do all that the crew may.
 
 A washout closes the road from today. Its report may give `through` (the last day that it's closed),
 `halt_at` (where the crew is stuck for the night) and `already_crossed`. Send that last one as true
-if the van got over the road today, or today's stop may be replaced. A second report can correct it.
-One that gives `halt_at` or `already_crossed` and no `through` keeps the washout's end, unless that has
-passed, and one of `{}` says that the end isn't known.
-If its `halt_at` names a village whose show an earlier report took off today's itinerary, that show
+if the van got over the road today, or today's stop may be replaced.
+
+A second report can correct the first. If it gives `halt_at` or `already_crossed` and no `through`,
+the washout keeps its end, unless that has passed. A report of `{}` says that the end isn't known.
+If `halt_at` names a village whose show an earlier report took off today's itinerary, that show
 is back, as `suggested` if its visit has since been canceled or moved. Today is a halt there instead
 if the show would now be too soon, or would be suggested with no crowd.
 A day can be corrected only until midnight in India, after which its stop is taken to have happened.
@@ -123,7 +124,7 @@ date, even a blocked one) and `unreachable`. Once its day has come, it can't be 
 ## How sure it is
 The proofs and checks about visits and the itinerary are about what's saved. That a request is saved
 as it was meant, and that a reply shows what's saved, is only tested. So is which day and weekday it
-is in India. REVIEWS.md has the known bugs.
+is in India. REVIEWS.md has the cases that reviews have left to the owner.
 
 **Proved for every route**
 - Nobody but its distributor books, moves or cancels a visit. A washout or a change to the map can
@@ -201,6 +202,7 @@ nothing more, is only tested.
   refusal is tried, with a restart after it.
 - Other distributors' visits show no more than rule 6 in NOTES.md allows. Some scenes are played
   twice, with only a rival's visit changed, and every reply is compared. Timing isn't.
+- The van doesn't go round by several halts where staying put through them would save driving.
 - No halt becomes needless as days pass without a change, whether the server was running or stopped.
 - The van draws good crowds on random maps. On eight-day tours of up to 20 villages with no waiting
   periods, it draws the largest possible crowd. With waiting periods of up to 3 days and up to 12

@@ -1,4 +1,6 @@
 # Reviews
+Each review is as it was written. Both bugs have since been fixed, and so have the second review's
+first three cases. The owner has decided that a visit to a removed village does hold its date.
 
 ## 2027-01-07, at ce0d36b
 Two bugs were seen. Day 0 is the day of setting up, and a fair is written as day: crowd.
