@@ -1360,7 +1360,7 @@ test "of two visits that can't both be kept, the one with the larger crowd is" w
   })
 }
 
-// This is an open question in NOTES.md. Either way, two visits are kept.
+// Staying in c would keep two visits as well, so the crowd decides (rule 7 in NOTES.md).
 test "the larger crowd is kept if a day's halt then leads to as many visits" with scenarios {
   with_server(() => {
     (_, ann, crew) = set_up_triangle([(2, 50_000)], [(3, 100), (4, 100)], last: 4)
