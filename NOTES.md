@@ -98,7 +98,6 @@ These are the ones that neither SPEC.md nor README.md gives.
 - A washout on today's route leads to a detour if one fits, and otherwise to another stop. Both are
   measured from last night's village, so a crew that has already driven far should give `halt_at`.
   The route that's shown to that halt is the quickest from there, and may not be the one they took.
-  Reopening the road doesn't bring today's old stop back.
 - A `halt_at` names today's halt whoever sends it, and even if the van was going there anyway. A later
   report can still change the route that's shown to it, if a detour fits.
 - A visit that's blocked for today comes back only if today's stop is chosen again, or the crew halts

@@ -87,10 +87,6 @@ visits and fixed rests are blocked, and the days that have passed stay as they w
 gets 409 `in_use`, and a village or a road that the van needs today gets 409 `needed_today`. That
 includes a road that has washed out behind it.
 
-There's room for 500 villages (each with 100 fairs), 2,000 roads (each with 12 seasons) and 366
-days of a tour still to come. At those sizes a change takes under a second, or a few with a limit on
-work or on a map that's built to be slow, and other changes wait for it.
-
 ## Rests
 A rest is a day with no show and no driving, so it's a `halt` whose `rest` is true. Days outside a
 tour count as rests.
@@ -121,10 +117,27 @@ date, even a blocked one) and `unreachable`. Once its day has come, it can't be 
 - `halt_at` is accepted even on a rest day. If the crew has then reached the limit, tomorrow is a
   rest, even if that blocks a visit.
 
+## Limits
+There's room for 500 villages (each with 100 fairs), 2,000 roads (each with 12 seasons) and 366
+days of a tour still to come. At those sizes a change takes under a second, or a few with a limit on
+work or on a map that's built to be slow, and other changes wait for it.
+
+These limits are known, and are meant to stay.
+- On a small map with two fairs on one day, the search can miss half the crowd.
+- A village that's entered again under a new id forgets its shows, so it may get another too soon.
+- Reopening a road doesn't bring back today's visit, or any other stop that a report took off today.
+- A crew that's resting in a blocked visit's village can't report its show without naming another halt
+  first.
+- `halt_at` must be within a day's drive of last night's stop, or the whole report is refused.
+- A visit stays confirmed, with no warning, when its fair moves.
+- There's one tour at a time. Entering another replaces it, and drops the fixed rests outside its dates.
+- A `cursor` needs the same `from` as its first page, or the list may skip visits.
+- A tour that ends on 9999-12-31 gets 500.
+
 ## How sure it is
 The proofs and checks about visits and the itinerary are about what's saved. That a request is saved
 as it was meant, and that a reply shows what's saved, is only tested. So is which day and weekday it
-is in India. REVIEWS.md has the cases that reviews have left to the owner.
+is in India.
 
 **Proved for every route**
 - Nobody but its distributor books, moves or cancels a visit. A washout or a change to the map can
@@ -208,5 +221,5 @@ nothing more, is only tested.
   periods, it draws the largest possible crowd. With waiting periods of up to 3 days and up to 12
   villages, it drew 99% of that over hundreds of tours, and at least 85% on each. Both hold with limits
   on work of up to 4 days too. No test compares longer tours, waiting periods or limits. The 85% is no
-  promise: REVIEWS.md has a small map on which the van draws about half.
+  guarantee, as the first of the limits above shows.
 - Who may read what, requests at the same time, crashes, and the largest sizes.
