@@ -49,6 +49,7 @@ These are the ones that neither SPEC.md nor README.md gives.
   is the same in both directions.
 - A tour has to begin after today, but may be any time ahead. While it's under way its base and
   first day are fixed (`under_way`), and its last day can move.
+- A change to the tour that would break rule 10 gets `loses_visit`.
 - The next tour may start from any base. The drive there isn't planned, or counted as work.
 - Suggested stops after today can change with any booking or edit, and when a blocked visit's day
   comes. That's at midnight, or at the next start if the server was stopped. Today's stop stays even
@@ -125,4 +126,5 @@ These are the ones that neither SPEC.md nor README.md gives.
 - An itinerary that has a needless drive (rule 11) is planned again at the next start.
 - A halt that was named today counts only if its report still stands, and its washout didn't begin
   before today.
+- A visit that's already outside the tour doesn't stand in the way of a change to the tour.
 - A village's blank name stays, but the village can't be edited without giving it another.
