@@ -1,15 +1,11 @@
-// The stored data, and the rules that every change to it has to pass.
+// The stored data. Every change to it has to pass `State.rules`, at the end of this file.
 import time { Date }
 import server/saved_state { Tx }
 import server/store
-import ./access
-import ./audit
-import ./blocking
 import ./calendar
-import ./halts
 import ./promises
-import ./reach
-import ./road { Road, Washout }
+import ./road { Road }
+import ./rules
 import ./tour { FixedRest, Stop, Tour }
 import ./village { Village }
 import ./visit { Visit, VisitIndexes }
@@ -106,248 +102,67 @@ pub fn State.would_strand_visit(self, new: Tour?, today: Date) -> Bool {
 
 pub const database = saved_state.Database<State>.new()
 
-// The tour is planned inside a change, which these keep short.
-pub const max_villages = 500
-pub const max_roads = 2_000
-
-fn differs_only_in_washout(was: Road?, now: Road?) -> Bool {
-  was is some(earlier)
-    and now is some(later)
-    and later == Road { ..earlier, washout: later.washout }
-}
-
-fn has_new_report(before: State, after: State, matches: fn(Washout) -> Bool) -> Bool {
-  not after.roads.all_changes(before.roads, (_, was, now) => {
-    not (now?.washout is some(washout) and washout != was?.washout and matches(washout))
-  })
-}
-
-// Returns whether anything that the itinerary depends on was added, edited or removed.
-fn changes_plan(before: State, after: State) -> Bool {
-  after.tour != before.tour
-    or not after.villages.all_changes(before.villages, (_, _, _) => false)
-    or not after.roads.all_changes(before.roads, (_, _, _) => false)
-    or not after.stops.all_changes(before.stops, (_, _, _) => false)
-    or not after.visits.all_changes(before.visits, (_, _, _) => false)
-    or not after.rests.all_changes(before.rests, (_, _, _) => false)
-}
-
 pub State is saved_state.Stored {
   keeps_members = true
   keeps_jobs = true
 
   fn rules(before: State, after: State, edit tx: Tx) {
-    claim if tx.broken_rule is none and changes_plan(before, after) {
+    claim if tx.broken_rule is none and rules.changes_plan(before, after) {
       promises.are_kept(after, calendar.today(old tx.now))
         and (promises.firm_stops_kept(before, after, calendar.today(old tx.now))
           or promises.only_unreachable_dropped(before, after, calendar.today(old tx.now)))
         and not promises.strands_visit(before, after.tour, calendar.today(old tx.now))
     }
 
-    // A new table won't compile until it's listed here.
+    // A new field won't compile until it's listed here. Give it its rules in rules.stet first.
     State {
-      villages,
-      roads,
-      tour,
-      stops,
-      visits,
-      proposals,
-      rests,
-      taken_off,
-      named_halt_on,
-      former_names,
+      villages: _,
+      roads: _,
+      tour: _,
+      stops: _,
+      visits: _,
+      proposals: _,
+      rests: _,
+      taken_off: _,
+      named_halt_on: _,
+      former_names: _,
       planned_from: _,
     } = after
 
-    is_planner = access.role_of(tx.role) is :planner
-    is_crew = access.role_of(tx.role) is :crew
-    tx.guard_rule(
-      "only a planner changes villages",
-      villages.all_changes(before.villages, (_, _, _) => is_planner),
-    )
-    tx.guard_rule(
-      "there are at most 500 villages",
-      villages.size() <= max_villages,
-      message: "There can be at most 500 villages.",
-    )
-    tx.guard_rule(
-      "only a planner changes roads, apart from the crew's washouts",
-      roads.all_changes(
-        before.roads,
-        (_, was, now) => is_planner or (is_crew and differs_only_in_washout(was, now)),
-      ),
-    )
-    tx.guard_rule(
-      "there are at most 2,000 roads",
-      roads.size() <= max_roads,
-      message: "There can be at most 2,000 roads.",
-    )
-    tx.guard_rule("only a planner changes the tour", tour == before.tour or is_planner)
-    tx.guard_rule(
-      "only a planner changes fixed rests",
-      rests.all_changes(before.rests, (_, _, _) => is_planner),
-    )
-
-    only_own = visits.all_changes(before.visits, (_, was, now) => {
-      (was is none or was?.distributor == tx.user_id)
-        and (now is none or now?.distributor == tx.user_id)
-    })
-
-    kept_only_own = tx.keeps_rule("only its distributor books, moves or cancels a visit", only_own)
-    proved require kept_only_own
-    tx.guard_rule(
-      "only a planner proposes a date",
-      proposals.all_changes(before.proposals, (_, _, date) => date is none or is_planner),
-    )
-
     today = calendar.today(tx.now)
-    past_is_fixed = stops.all_changes(before.stops, (date, _, _) => date >= today)
-    kept_past_is_fixed = tx.keeps_rule("days that have passed never change", past_is_fixed)
+
+    // These four are also proved of every route.
+    kept_only_own = tx.keeps_rule(
+      "only its distributor books, moves or cancels a visit",
+      rules.changes_only_own_visits(before, after, tx.user_id),
+    )
+    proved require kept_only_own
+
+    kept_past_is_fixed = tx.keeps_rule(
+      "days that have passed never change",
+      rules.keeps_past_stops(before, after, today),
+    )
     proved require kept_past_is_fixed
 
-    removes_village = not villages.all_changes(before.villages, (_, _, now) => now is not none)
-    may_lose_names =
-      removes_village or not former_names.all_changes(before.former_names, (_, _, _) => false)
-    tx.guard_rule(
-      "a past stop keeps its name when its village is removed",
-      not may_lose_names
-        or stops.all()
-          .before(today)
-          .keys()
-          .all(date => after.name_on(date) == before.name_on(date)),
+    kept_begun_stay = tx.keeps_rule(
+      "a visit that the van has set out for never changes",
+      rules.keeps_begun_visits(before, after, today),
     )
-
-    begun_stay =
-      visits.all_old_rows(before.visits, was => was.date > today or not before.is_firm_on(was.date))
-    kept_begun_stay =
-      tx.keeps_rule("a visit that the van has set out for never changes", begun_stay)
     proved require kept_begun_stay
 
-    are_confirmed = visits.all_changes(before.visits, (_, _, now) => {
-      wanted = now else return true
-      wanted.date > today and after.is_firm_on(wanted.date)
-    })
-
-    kept_are_confirmed =
-      tx.keeps_rule("a visit is accepted only onto the itinerary, after today", are_confirmed)
+    kept_are_confirmed = tx.keeps_rule(
+      "a visit is accepted only onto the itinerary, after today",
+      rules.confirms_new_visits(before, after, today),
+    )
     proved require kept_are_confirmed
 
-    tx.guard_rule(
-      "a rest is fixed only onto the itinerary, after today, on a date with no visit",
-      rests.all_changes(before.rests, (date, _, now) => {
-        now is none
-          or (date > today and after.rests_as_asked_on(date) and after.visit_on(date) is none)
-      }),
-    )
+    rules.check_roles(before, after, edit tx)
+    rules.check_sizes(after, edit tx)
+    rules.check_past_names(before, after, today, edit tx)
+    rules.check_new_rests(before, after, today, edit tx)
+    rules.check_today(before, after, today, edit tx)
 
-    (planned, current) = (before.stops.get(today), stops.get(today))
-    keeps_todays_stop =
-      planned?.village == current?.village and planned?.purpose == current?.purpose
-    tx.guard_rule(
-      "only a washout changes today's stop",
-      keeps_todays_stop or has_new_report(before, after, _ => true),
-    )
-    crew_named_it = has_new_report(before, after, washout => washout.halt_at == current?.village)
-    is_crews_halt = crew_named_it
-      and current?.purpose is some(:halt | :firm)
-      and current?.village != planned?.village
-    is_brought_back = crew_named_it
-      and current is some(show)
-      and show.has_show()
-      and before.taken_off.get(show.village) == today
-    tx.guard_rule(
-      "today's stop gives way only if it's out of reach, or the crew halts elsewhere",
-      keeps_todays_stop
-        or is_crews_halt
-        or is_brought_back
-        or reach.is_todays_stop_cut_off(before, after, today),
-    )
-    tx.guard_rule(
-      "only the crew moves a halt that they've named",
-      keeps_todays_stop or crew_named_it or before.named_halt_on != today,
-    )
-    names_halt = has_new_report(before, after, washout => washout.halt_at is not none)
-    tx.guard_rule(
-      "a halt is noted as named exactly when a report names one",
-      named_halt_on == (if names_halt { some(today) } else { before.named_halt_on })
-        or (named_halt_on == today and before.has_halt_in_washout(today)),
-    )
-    tx.guard_rule(
-      "only today's show is noted as taken off",
-      taken_off.all_changes(before.taken_off, (id, _, date) => {
-        date == today and planned?.village == id and planned?.has_show() == true
-      }),
-    )
-    tx.guard_rule(
-      "with a washout behind the van, only the crew changes today's route",
-      planned?.route == current?.route or crew_named_it or not after.has_washout_behind(today),
-    )
-    tx.guard_rule(
-      "a washout behind the van doesn't go with its road",
-      planned is none or roads.all_changes(before.roads, (_, was, now) => {
-        now is not none or was?.has_washout_behind(today) != true
-      }),
-    )
-
-    // The rest read the whole itinerary, which a login has no need to wait for.
-    if not changes_plan(before, after) { return }
-
-    // The checks after this one look up the villages that the roads and the stops name.
-    tx.guard_rule(
-      "the base, the roads and the remaining stops are on the map",
-      audit.is_on_map(after, today),
-    )
-    if tx.broken_rule is not none { return }
-
-    are_roads_unchanged = roads.all_old_rows(before.roads, _ => false)
-    keeps_firm_stops = audit.keeps_firm_stops(before, after, today)
-    tx.guard_rule(
-      "only a road can take a firm visit off the itinerary",
-      keeps_firm_stops or (not are_roads_unchanged and tour == before.tour),
-    )
-    tx.guard_rule(
-      "only a road can block a fixed rest",
-      audit.keeps_confirmed_rests(before, after, today)
-        or (not are_roads_unchanged and tour == before.tour),
-    )
-    tx.guard_rule(
-      "no visit after today is left outside the tour",
-      not before.would_strand_visit(tour, today),
-    )
-    tx.guard_rule(
-      "each firm stop is a visit that was asked for",
-      audit.matches_visits(after, today),
-    )
-    tx.guard_rule("each day of the tour has one stop", audit.has_one_stop_a_day(after, today))
-    tx.guard_rule(
-      "each stop is within a day's drive on open roads",
-      audit.is_drivable(after, today),
-    )
-    tx.guard_rule(
-      "no village has two shows within its waiting period",
-      audit.keeps_waiting_periods(after, today),
-    )
-    tx.guard_rule("each show has its day's crowd", audit.has_right_crowds(after, today))
-    tx.guard_rule("the crew never works past the limit", audit.keeps_work_limit(after, today))
-    tx.guard_rule(
-      "the crew never works on a fixed rest's date",
-      audit.keeps_rest_dates(after, today),
-    )
-    tx.guard_rule(
-      "a visit is blocked only if the van can't make it",
-      keeps_firm_stops or reach.blocks_only_unreachable(before, after, today),
-    )
-
-    // These need an itinerary that has passed the others.
-    if tx.broken_rule is not none { return }
-    tx.guard_rule("the van halts only if no show would fit", halts.are_all_needed(after, today))
-    tx.guard_rule(
-      "the van drives to a halt only if staying put wouldn't be better",
-      not halts.has_needless_drive(after, today),
-    )
-    tx.guard_rule(
-      "the van keeps the most visits that it can, then rests, and then the largest crowd",
-      keeps_firm_stops or blocking.keeps_most(before, after, today),
-    )
+    // A change such as a login has no need to wait for the whole itinerary to be read.
+    if rules.changes_plan(before, after) { rules.check_plan(before, after, today, edit tx) }
   }
 }
