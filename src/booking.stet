@@ -32,7 +32,7 @@ pub fn book(edit state: State, id: Str, wanted: Visit, today: Date) {
 
   state.visits.insert(id, wanted)
   waiting.check(state, wanted.village, today)
-  planning.add_promise(edit state, wanted.date, today)
+  planning.confirm(edit state, wanted.date, today)
 }
 
 // These refusals come first, and depend only on what every distributor may read.

@@ -211,12 +211,12 @@ fn Wanted.plus_show(self, so_far: Tally, day: Int, place: Int) -> Tally {
   (so_far.0 + made, so_far.1, so_far.2 + made * crowd(place, day))
 }
 
-// Returns the best that the van could make of what's promised, and then of the others, if it were
+// Returns the best that the van could make of what's confirmed, and then of the others, if it were
 // free from `from_day` on.
 fn Model.best_of(
   self,
   state: State,
-  promised: Wanted,
+  confirmed: Wanted,
   others: Wanted,
   from_day: Int,
 ) -> (Tally, Tally) {
@@ -230,14 +230,14 @@ fn Model.best_of(
   for day in first..=@tour.last {
     var next = Map<(Int, Int), (Tally, Tally)>()
     for (from, worked), so_far in best {
-      rested = (promised.plus_rest(so_far.0, day), others.plus_rest(so_far.1, day))
+      rested = (confirmed.plus_rest(so_far.0, day), others.plus_rest(so_far.1, day))
       keep_most(edit next, (from, 0), if @suits_rest(day, from) { rested } else { so_far })
       for to in 0..places {
         if not @may_work(day, worked) or not @can_drive(from, to, day) { continue }
         keep_most(
           edit next,
           (to, if @tour.limit is none { 0 } else { worked + 1 }),
-          (promised.plus_show(so_far.0, day, to), others.plus_show(so_far.1, day, to)),
+          (confirmed.plus_show(so_far.0, day, to), others.plus_show(so_far.1, day, to)),
         )
       }
     }
@@ -637,7 +637,7 @@ fn Model.act(edit self, edit state: State, action: Action, id: Str) {
     @maybe_given.add((@today, place_on(state, @today)))
   }
 
-  var first_open = @today + 1, promised_rests = @confirmed_rests(state)
+  var first_open = @today + 1, confirmed_rests = @confirmed_rests(state)
   match action {
     :book(place, day) => @book(edit state, Booked { id, place, day })
     :move(index, day) => @move(edit state, index, day)
@@ -650,7 +650,7 @@ fn Model.act(edit self, edit state: State, action: Action, id: Str) {
     :set_limit(days) =>
       @set_tour(edit state, ModelTour { ..@tour, limit: if days == 0 { none } else { Int(days) } })
     :fix_rest(day, place) => if @fix_rest(edit state, day, place.map(it => Int(it))) {
-      promised_rests.push_unique(day)
+      confirmed_rests.push_unique(day)
     }
     :remove_rest(day) => @remove_rest(edit state, day)
     :set_road(way, length, season) =>
@@ -676,29 +676,29 @@ fn Model.act(edit self, edit state: State, action: Action, id: Str) {
   @check_crowds(state)
   @check_rests(state)
 
-  // A visit is promised unless it was blocked, and still has that day.
+  // A visit counts as confirmed unless it was blocked, and still has that day.
   coming = @visits.filter(booked => booked.day > @today)
   returning = coming.filter(it => was_blocked.any(was => was.id == it.id and was.day == it.day))
   rest_days = @rests.keys().filter(day => day > @today)
-  promised = Wanted {
+  confirmed = Wanted {
     visits: coming.filter(booked => not returning.has(booked)),
-    rest_days: rest_days.filter(day => promised_rests.has(day)),
+    rest_days: rest_days.filter(day => confirmed_rests.has(day)),
   }
 
   others = Wanted {
     visits: returning,
-    rest_days: rest_days.filter(day => not promised_rests.has(day)),
+    rest_days: rest_days.filter(day => not confirmed_rests.has(day)),
   }
 
   // A rest that has only now come back is no reason for a visit to be blocked.
-  kept = @kept_of(state, promised)
+  kept = @kept_of(state, confirmed)
   @check_visits(state, kept.rest_days)
 
   // As few confirmed visits are blocked as can be, then as few confirmed rests, and then as small a
   // crowd. After that, the same goes for what stays blocked.
-  expect kept.tally() == @most_of(state, promised, first_open)
+  expect kept.tally() == @most_of(state, confirmed, first_open)
   expect (kept.tally(), @kept_of(state, others).tally())
-    == @best_of(state, promised, others, @today + 1)
+    == @best_of(state, confirmed, others, @today + 1)
 
   // If today was planned again, its visit is left out only if the van can't make it. A day that has
   // just come was planned before it was today, and so within the limit.

@@ -39,9 +39,9 @@ pub fn set_tour(edit state: State, new: Tour, today: Date) {
     state.rests.remove(date)
   }
 
-  promised = promised_dates(state, today)
-  replan_keeping(edit state, today, promised)
-  lost = promised.filter(date => not is_confirmed(state, date))
+  confirmed = confirmed_dates(state, today)
+  replan_keeping(edit state, today, confirmed)
+  lost = confirmed.filter(date => not is_confirmed(state, date))
   if strands_visit or lost.any(date => not state.rests.has(date)) {
     fail error.conflict("the van couldn't then make all of its firm visits", code: "loses_visit")
   }
@@ -53,15 +53,15 @@ pub fn set_tour(edit state: State, new: Tour, today: Date) {
 
 // Plans for the new visit or fixed rest on this date. Fails unless that and all the confirmed ones
 // can be kept.
-pub fn add_promise(edit state: State, date: Date, today: Date) {
-  promised = promised_dates(state, today) + [date]
-  replan_keeping(edit state, today, promised)
-  if not promised.all(each => is_confirmed(state, each)) { fail Refusal.unreachable.error() }
+pub fn confirm(edit state: State, date: Date, today: Date) {
+  confirmed = confirmed_dates(state, today) + [date]
+  replan_keeping(edit state, today, confirmed)
+  if not confirmed.all(each => is_confirmed(state, each)) { fail Refusal.unreachable.error() }
 }
 
 // Returns the dates of the visits and fixed rests after today that are on the itinerary. No date
 // has both.
-fn promised_dates(state: State, today: Date) -> List<Date> {
+fn confirmed_dates(state: State, today: Date) -> List<Date> {
   dates = state.visits.all_by(it => it.date).after(today).map(row => row.value().date)
   (dates + state.rests.all().after(today).keys()).filter(date => is_confirmed(state, date))
 }
@@ -72,18 +72,18 @@ fn is_confirmed(state: State, date: Date) -> Bool {
 
 // Plans the days after today again. The van may already be at today's stop, so that stays.
 pub fn replan(edit state: State, today: Date) {
-  replan_keeping(edit state, today, promised_dates(state, today))
+  replan_keeping(edit state, today, confirmed_dates(state, today))
 }
 
 // The same, but keeps as many as it can of the visits and rests on these dates, before any others.
-fn replan_keeping(edit state: State, today: Date, promised: [Date]) {
+fn replan_keeping(edit state: State, today: Date, confirmed: [Date]) {
   tour = state.tour else return
   atlas = Atlas(state, tour)
   if tour.includes(today) and not reroute(edit state, atlas, tour, today) {
     fail Refusal.needed_today.error()
   }
 
-  plan_from(edit state, atlas, tour, today, calendar.next_day(today), promised)
+  plan_from(edit state, atlas, tour, today, calendar.next_day(today), confirmed)
 }
 
 // Like `replan`, but if today's stop is now out of reach, today is planned again too. That starts
@@ -91,14 +91,14 @@ fn replan_keeping(edit state: State, today: Date, promised: [Date]) {
 pub fn replan_with_today(edit state: State, today: Date) {
   tour = state.tour else return
   atlas = Atlas(state, tour)
-  promised = promised_dates(state, today)
+  confirmed = confirmed_dates(state, today)
   is_cut_off = tour.includes(today) and not reroute(edit state, atlas, tour, today)
   if is_cut_off and (state.named_halt_on == today or state.has_washout_behind(today)) {
     fail halt_needed()
   }
 
   first = if is_cut_off { today } else { calendar.next_day(today) }
-  plan_from(edit state, atlas, tour, today, first, promised)
+  plan_from(edit state, atlas, tour, today, first, confirmed)
 
   // If today's visit was left out, it has held its waiting period for nothing.
   catch_up(edit state, today)
@@ -133,7 +133,7 @@ pub fn halt_today(edit state: State, village: Str, today: Date) {
 
   state.stops.put(today, stop)
   state.named_halt_on = today
-  plan_from(edit state, atlas, tour, today, calendar.next_day(today), promised_dates(state, today))
+  plan_from(edit state, atlas, tour, today, calendar.next_day(today), confirmed_dates(state, today))
 }
 
 // Today's show goes ahead if it's in this village. Otherwise today's blocked visit comes back, or
@@ -203,12 +203,12 @@ fn plan_from(
   tour: Tour,
   today: Date,
   first: Date,
-  promised: [Date],
+  confirmed: [Date],
 ) {
   claim agree_before(state, old state, first)
 
   dates = tour.days_from(first)
-  planned = choose_stops(state, atlas, tour, today, first, promised)
+  planned = choose_stops(state, atlas, tour, today, first, confirmed)
 
   // The claim isn't proved if the walk is narrowed with `from` instead.
   for date in state.stops.all().keys().filter(date => date >= first) { state.stops.remove(date) }
@@ -229,7 +229,7 @@ fn choose_stops(
   tour: Tour,
   today: Date,
   first: Date,
-  promised: [Date],
+  confirmed: [Date],
 ) -> List<Stop> {
   dates = tour.days_from(first)
   var at = atlas.number(start_of(state, tour, dates.first() else return []))
@@ -242,7 +242,7 @@ fn choose_stops(
       and waiting.todays_visit(state, today) is some(id)
       and atlas.stop(today, at, atlas.number(id), :firm) is not none {
     fixed_shows.get_or_insert(id, []).push(today)
-    todays_firm = firm_in(atlas, atlas.number(id), today, is_promised: false)
+    todays_firm = firm_in(atlas, atlas.number(id), today, is_confirmed: false)
   }
 
   var days = open_days(atlas, dates, fixed_shows)
@@ -250,7 +250,7 @@ fn choose_stops(
     if state.rests.get(day.date) is some(fixed) {
       village = if fixed.village is some(id) { atlas.find(id) } else { none }
       is_off_map = fixed.village is not none and village is none
-      day.rest = Rest { village, is_promised: promised.has(day.date), is_off_map }
+      day.rest = Rest { village, is_confirmed: confirmed.has(day.date), is_off_map }
     }
 
     if day.date == today {
@@ -258,7 +258,7 @@ fn choose_stops(
       day.is_today = true
     } else if state.visit_on(day.date) is some(visit)
         and atlas.find(visit.village) is some(village) {
-      day.firm = firm_in(atlas, village, day.date, is_promised: promised.has(day.date))
+      day.firm = firm_in(atlas, village, day.date, is_confirmed: confirmed.has(day.date))
     }
   }
 
@@ -286,8 +286,8 @@ fn choose_stops(
   stops
 }
 
-fn firm_in(atlas: Atlas, village: Size, date: Date, is_promised: Bool) -> Firm {
-  Firm { village, is_promised, audience: atlas.villages[village].audience_on(date) }
+fn firm_in(atlas: Atlas, village: Size, date: Date, is_confirmed: Bool) -> Firm {
+  Firm { village, is_confirmed, audience: atlas.villages[village].audience_on(date) }
 }
 
 // Returns each day's audiences, without those that are too close to a show that's already fixed.

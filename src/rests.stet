@@ -17,7 +17,7 @@ pub fn fix(edit state: State, date: Date, wanted: FixedRest, today: Date) {
   if state.visit_on(date) is not none { fail Refusal.date_taken.error() }
 
   state.rests.put(date, wanted)
-  planning.add_promise(edit state, date, today)
+  planning.confirm(edit state, date, today)
 }
 
 pub fn remove(edit state: State, date: Date, today: Date) {

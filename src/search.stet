@@ -10,12 +10,12 @@ import ./network { Drive, Network, OpenRoads }
 import ./tour { Purpose, WorkDays }
 import ./village { WaitingDays }
 
-// A promised visit or rest is never given up for the sake of those that aren't.
-pub data Firm { village: Size, is_promised: Bool, audience: Int = 0 }
+// A confirmed visit or rest is never given up for the sake of those that aren't.
+pub data Firm { village: Size, is_confirmed: Bool, audience: Int = 0 }
 
 // The day is a rest even if the van can't be in `village`, which is none if anywhere will do. If
 // its village has been removed, it `is_off_map`, and nowhere will.
-pub data Rest { village: Size?, is_promised: Bool, is_off_map: Bool = false }
+pub data Rest { village: Size?, is_confirmed: Bool, is_off_map: Bool = false }
 
 // `audiences` has one for each village, which is 0 where no show may be suggested. The limit on
 // work and a fixed rest bind only the days after today. So today may be work in spite of them, for
@@ -41,9 +41,9 @@ pub data Problem {
 
 pub data Choice { village: Size, purpose: Purpose }
 
-// `promised` and `others` are sums of the weights below, for the visits and rests that are kept.
+// `confirmed` and `others` are sums of the weights below, for the visits and rests that are kept.
 // `audience` is that of the suggested shows.
-data Score { promised: Int = 0, others: Int = 0, audience: Int = 0, minutes: Int = 0 }
+data Score { confirmed: Int = 0, others: Int = 0, audience: Int = 0, minutes: Int = 0 }
 
 // Each of these outweighs a whole tour's worth of the ones after it.
 const per_visit = 1 << 50
@@ -51,16 +51,16 @@ const per_rest = 1 << 40
 const per_person_at_visit = 2
 const overwork_today = -1
 
-fn Score.keep(edit self, weight: Int, is_promised: Bool) {
-  if is_promised { @promised += weight } else { @others += weight }
+fn Score.keep(edit self, weight: Int, is_confirmed: Bool) {
+  if is_confirmed { @confirmed += weight } else { @others += weight }
 }
 
-fn Score.kept(self) -> (Int, Int) { (@promised, @others) }
+fn Score.kept(self) -> (Int, Int) { (@confirmed, @others) }
 
-fn Score.gains(self) -> (Int, Int, Int) { (@promised, @others, @audience) }
+fn Score.gains(self) -> (Int, Int, Int) { (@confirmed, @others, @audience) }
 
 // The best score has the lowest rank.
-fn Score.rank(self) -> (Int, Int, Int, Int) { (-@promised, -@others, -@audience, @minutes) }
+fn Score.rank(self) -> (Int, Int, Int, Int) { (-@confirmed, -@others, -@audience, @minutes) }
 
 // The last day of a tour, which set out `from` a village when the crew had `worked` some days. A
 // show may displace the village's previous one, whose day then becomes a halt. That's how a market
@@ -204,7 +204,7 @@ fn halt(trial: Trial, village: Size, worked: Size) -> Offer {
 fn Day.rest_in(self, village: Size, trial: Trial, worked: Size) -> Offer {
   var offer = halt(trial, village, worked)
   if @rest is some(fixed) and not fixed.is_off_map and (fixed.village else village) == village {
-    offer.score.keep(per_rest, fixed.is_promised)
+    offer.score.keep(per_rest, fixed.is_confirmed)
   }
 
   offer
@@ -217,7 +217,7 @@ fn Problem.work(self, trial: Trial, worked: Size, drive: Drive, index: Int) -> O
   offer.score.minutes += drive.minutes
   if @days[index].firm is some(firm) and firm.village == village {
     offer.step.purpose = :firm
-    offer.score.keep(per_visit + firm.audience * per_person_at_visit, firm.is_promised)
+    offer.score.keep(per_visit + firm.audience * per_person_at_visit, firm.is_confirmed)
     return offer
   }
 

@@ -37,7 +37,7 @@ test "the day that a market gives up goes to another village" {
 
 test "a firm visit comes before any crowd" {
   var problem = in_line([[900, 0, 0], [900, 0, 0]], 0)
-  problem.days[1].firm = Firm { village: 2, is_promised: false }
+  problem.days[1].firm = Firm { village: 2, is_confirmed: false }
   expect shown(problem) == "1 halt, 2 firm"
 }
 
@@ -48,7 +48,7 @@ test "a fair on the way to a firm visit isn't lost to a small market that's near
   network.add_road(6, 7, Road { minutes: 30 })
 
   // The four larger fairs are too far from the visit.
-  firm = Firm { village: 7, is_promised: true }
+  firm = Firm { village: 7, is_confirmed: true }
   days: List<Day> = [
     Day { date: march(1), audiences: [0, 3_000, 3_000, 3_000, 3_000, 2_900, 10, 0] },
     Day { date: march(2), audiences: List.filled(8, 0), firm },
@@ -78,23 +78,23 @@ test "today is work past the limit for the sake of a firm visit, but not of a cr
   problem.days[0].is_today = true
   expect shown(problem) == "0 halt, 0 suggested, 0 halt"
 
-  problem.days[0].firm = Firm { village: 1, is_promised: false }
+  problem.days[0].firm = Firm { village: 1, is_confirmed: false }
   expect shown(problem) == "1 firm, 1 halt, 0 suggested"
 }
 
 test "the van gets to a fixed rest's village by the night before" {
   var problem = in_line(List<List<Int>>.filled(4, [0, 900]), 0)
-  problem.days[2].rest = Rest { village: 0, is_promised: true }
+  problem.days[2].rest = Rest { village: 0, is_confirmed: true }
   expect shown(problem) == "1 suggested, 0 halt, 0 halt, 1 suggested"
-  problem.days[2].rest = Rest { village: none, is_promised: true }
+  problem.days[2].rest = Rest { village: none, is_confirmed: true }
   expect shown(problem) == "1 suggested, 1 suggested, 1 halt, 1 suggested"
 }
 
-test "a visit comes before a rest's village, unless only the rest is promised" {
+test "a visit comes before a rest's village, unless only the rest is confirmed" {
   var problem = in_line(List<List<Int>>.filled(3, [0, 0, 0]), 0)
   (has_visit, has_rest) = (each(false, true), each(false, true))
-  problem.days[1].rest = Rest { village: 0, is_promised: has_rest }
-  problem.days[2].firm = Firm { village: 2, is_promised: has_visit }
+  problem.days[1].rest = Rest { village: 0, is_confirmed: has_rest }
+  problem.days[2].firm = Firm { village: 2, is_confirmed: has_visit }
   expect shown(problem)
     == if has_rest and not has_visit { "0 halt, 0 halt, 0 halt" } else { "1 halt, 1 halt, 2 firm" }
 }
@@ -104,12 +104,12 @@ test "today is work in spite of a fixed rest for the sake of a firm visit, but n
   problem.days[0].is_today = true
   problem.days[0].rest = Rest {
     village: each(some(Size(0)), some(Size(1)), none),
-    is_promised: false,
+    is_confirmed: false,
   }
 
   expect shown(problem) == "0 halt, 0 suggested"
 
-  problem.days[1].firm = Firm { village: 2, is_promised: false }
+  problem.days[1].firm = Firm { village: 2, is_confirmed: false }
   expect shown(problem) == "1 halt, 2 firm"
 }
 
@@ -118,18 +118,18 @@ test "today is work past the limit to keep the larger of two visits" {
   problem.max_work_days = 1
   problem.worked = 1
   problem.days[0].is_today = true
-  (is_promised, audience) = (each(false, true), each(100, 101))
-  problem.days[1].firm = Firm { village: 0, is_promised, audience: 100 }
-  problem.days[2].firm = Firm { village: 3, is_promised, audience }
+  (is_confirmed, audience) = (each(false, true), each(100, 101))
+  problem.days[1].firm = Firm { village: 0, is_confirmed, audience: 100 }
+  problem.days[2].firm = Firm { village: 3, is_confirmed, audience }
   expect shown(problem)
     == if audience == 100 { "1 halt, 0 firm, 0 halt" } else { "2 halt, 2 halt, 3 firm" }
 }
 
 test "a confirmed visit's crowd comes before any that are blocked" {
   var problem = Problem { ..in_line(List<List<Int>>.filled(3, [0, 0, 0, 0, 0]), 0), start: 1 }
-  problem.days[0].firm = Firm { village: 0, is_promised: true, audience: 2 }
-  problem.days[1].firm = Firm { village: 3, is_promised: true, audience: 1 }
-  problem.days[2].firm = Firm { village: 4, is_promised: false, audience: 100_000_000 }
+  problem.days[0].firm = Firm { village: 0, is_confirmed: true, audience: 2 }
+  problem.days[1].firm = Firm { village: 3, is_confirmed: true, audience: 1 }
+  problem.days[2].firm = Firm { village: 4, is_confirmed: false, audience: 100_000_000 }
   expect shown(problem) == "0 firm, 0 halt, 0 halt"
 }
 
@@ -145,21 +145,21 @@ test "a year of the largest crowds doesn't outweigh one rest" {
   problem.network.add_road(0, 1, Road { minutes: 60, closed: [after_first_day] })
   for index in 1..365 {
     audience = if index % 2 == 0 { 100_000_000 } else { 1 }
-    problem.days[index].firm = Firm { village: index % 2, is_promised: true, audience }
+    problem.days[index].firm = Firm { village: index % 2, is_confirmed: true, audience }
   }
 
   expect best_tour(problem)[0].village == 0
-  problem.days[365].rest = Rest { village: 1, is_promised: true }
+  problem.days[365].rest = Rest { village: 1, is_confirmed: true }
   expect best_tour(problem)[0].village == 1
 }
 
 test "a rest in a removed village can't be kept, so today's gives way to one that can" {
   var problem = in_line(List<List<Int>>.filled(2, [900, 0]), 0)
   problem.days[0].is_today = true
-  problem.days[0].rest = Rest { village: none, is_promised: false, is_off_map: true }
+  problem.days[0].rest = Rest { village: none, is_confirmed: false, is_off_map: true }
   expect shown(problem) == "0 halt, 0 suggested"
 
-  problem.days[1].rest = Rest { village: 1, is_promised: false }
+  problem.days[1].rest = Rest { village: 1, is_confirmed: false }
   expect shown(problem) == "1 halt, 1 halt"
 }
 
@@ -168,7 +168,7 @@ test "on a map with too many drives to try, the poorest tour still gets to a fir
   var network = Network(101, 100)
   for village in 1..100 { network.add_road(village - 1, village, Road { minutes: 1 }) }
   network.add_road(99, 100, Road { minutes: 100 })
-  firm = Firm { village: 100, is_promised: true }
+  firm = Firm { village: 100, is_confirmed: true }
   days: List<Day> = [
     Day { date: march(1), audiences: List.filled_by(101, village => 500 - village) },
     Day { date: march(2), audiences: List.filled(101, 0), firm },
@@ -192,7 +192,7 @@ fn may_work(problem: Problem, worked: Int) -> Bool {
   problem.max_work_days is none or worked < (problem.max_work_days else 0)
 }
 
-// The best counts of promised and other firm visits, found by trying every tour.
+// The best counts of confirmed and other firm visits, found by trying every tour.
 fn most_visits(problem: Problem, from: Size, worked: Int, index: Int) -> (Int, Int) {
   day = problem.days.get(index) else return (0, 0)
   var most = most_visits(problem, from, 0, index + 1)
@@ -200,7 +200,7 @@ fn most_visits(problem: Problem, from: Size, worked: Int, index: Int) -> (Int, I
   for drive in problem.network.on(day.date).drives_from([from]) {
     var counts = most_visits(problem, drive.to, worked + 1, index + 1)
     if day.firm is some(firm) and firm.village == drive.to {
-      if firm.is_promised { counts.0 += 1 } else { counts.1 += 1 }
+      if firm.is_confirmed { counts.0 += 1 } else { counts.1 += 1 }
     }
 
     if counts > most { most = counts }
@@ -224,7 +224,7 @@ test "no tour keeps more firm visits" (
   }
 
   for index, drawn in drawn_days {
-    firm = drawn.firm.map(((village, is_promised)) => Firm { village, is_promised })
+    firm = drawn.firm.map(((village, is_confirmed)) => Firm { village, is_confirmed })
     days.push(Day {
       date: march(index + 1),
       audiences: drawn.crowds.map(crowd => Int(crowd)),
@@ -250,7 +250,7 @@ test "no tour keeps more firm visits" (
     at = choice.village
     if choice.purpose is :firm {
       expect days[index].firm is some(firm) and firm.village == at
-      if days[index].firm?.is_promised == true { counts.0 += 1 } else { counts.1 += 1 }
+      if days[index].firm?.is_confirmed == true { counts.0 += 1 } else { counts.1 += 1 }
     }
 
     if choice.purpose is :suggested {
@@ -280,7 +280,7 @@ fn random_problem(seed: u64, count: Size, longest_wait: Small) -> Problem {
     })
 
     firm = if rng.chance(0.1) {
-      some(Firm { village: rng.below(count), is_promised: true })
+      some(Firm { village: rng.below(count), is_confirmed: true })
     } else {
       none
     }
@@ -375,7 +375,7 @@ type Eighth = Size where it < 8
 
 fn with_rests(take problem: Problem, days: [Eighth]) -> Problem {
   for day in days {
-    problem.days[day].rest = Rest { village: none, is_promised: true }
+    problem.days[day].rest = Rest { village: none, is_confirmed: true }
   }
 
   problem
@@ -483,7 +483,7 @@ test "the van never drives to a halt where staying put would lose nothing" {
     problem.waiting_days = List.filled_by(count, i => WaitingDays(longest_wait - i % 3))
     if seed % 2 == 0 { problem = with_limit(problem, seed / 2 % 4 + 1) }
     if seed % 3 == 0 {
-      problem.days[seed % 7 + 1].rest = Rest { village: Size(seed / 3 % count), is_promised: true }
+      problem.days[seed % 7 + 1].rest = Rest { village: Size(seed / 3 % count), is_confirmed: true }
     }
 
     expect_no_needless_drive(problem)
