@@ -7,6 +7,7 @@ import ./helpers { march }
 import ./map_edits
 import ./rests
 import ./tour { FixedRest, Stop, Tour, WorkDays }
+import ./tour_edits
 import ./village { Market, Village }
 import ./washouts { Report }
 
@@ -423,7 +424,7 @@ fn Model.set_tour(edit self, edit state: State, new: ModelTour) {
     max_work_days: new.limit.map(days => WorkDays(days)),
   }
 
-  expect @change(edit state, :planner, it => planning.set_tour(edit it, tour, march(@today)))
+  expect @change(edit state, :planner, it => tour_edits.set(edit it, tour, march(@today)))
     == expected
   if expected == "" { self = @with_tour(new) }
 }

@@ -9,47 +9,8 @@ import ./refusal { Refusal }
 import ./road
 import ./search { Day, Firm, Problem, Rest }
 import ./state { State }
-import ./tour { max_days, Purpose, Stop, Tour }
+import ./tour { Purpose, Stop, Tour }
 import ./waiting
-
-// Starts a tour, or changes the current one.
-pub fn set_tour(edit state: State, new: Tour, today: Date) {
-  if not state.villages.has(new.base) { fail error.not_found("the base isn't a known village") }
-  error.check(new.first_day <= new.last_day, "the tour can't end before it begins")
-  error.check(
-    min(time.days_between(today, new.last_day), time.days_between(new.first_day, new.last_day) + 1)
-      <= max_days,
-    "at most {max_days} days can be planned ahead",
-  )
-
-  if state.tour is some(current) and current.includes(today) {
-    if new.base != current.base or new.first_day != current.first_day or new.last_day < today {
-      fail error.conflict(
-        "a tour that's under way keeps its start, and lasts through today",
-        code: "under_way",
-      )
-    }
-  } else if new.first_day <= today {
-    fail error.conflict("a tour has to begin after today", code: "too_late")
-  }
-
-  strands_visit = state.would_strand_visit(new, today)
-  state.tour = new
-  for date in state.rests.all().keys().filter(date => not new.includes(date)) {
-    state.rests.remove(date)
-  }
-
-  confirmed = confirmed_dates(state, today)
-  replan_keeping(edit state, today, confirmed)
-  lost = confirmed.filter(date => not is_confirmed(state, date))
-  if strands_visit or lost.any(date => not state.rests.has(date)) {
-    fail error.conflict("the van couldn't then make all of its firm visits", code: "loses_visit")
-  }
-
-  if not lost.is_empty() {
-    fail error.conflict("the van couldn't then get to all of its fixed rests", code: "loses_rest")
-  }
-}
 
 // Plans for the new visit or fixed rest on this date. Fails unless that and all the confirmed ones
 // can be kept.
@@ -57,6 +18,13 @@ pub fn confirm(edit state: State, date: Date, today: Date) {
   confirmed = confirmed_dates(state, today) + [date]
   replan_keeping(edit state, today, confirmed)
   if not confirmed.all(each => is_confirmed(state, each)) { fail Refusal.unreachable.error() }
+}
+
+// Like `replan`, but returns the dates of the visits and fixed rests that it had to block.
+pub fn replan_with_losses(edit state: State, today: Date) -> List<Date> {
+  confirmed = confirmed_dates(state, today)
+  replan_keeping(edit state, today, confirmed)
+  confirmed.filter(date => not is_confirmed(state, date))
 }
 
 // Returns the dates of the visits and fixed rests after today that are on the itinerary. No date

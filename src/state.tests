@@ -8,6 +8,7 @@ import ./map_edits
 import ./planning
 import ./rests
 import ./road { Washout }
+import ./tour_edits
 import ./village { Audience, Fair, Market }
 
 // The van has shows in a on the 2nd, b on the 3rd and c on the 4th, and halts in c on the 5th.
@@ -24,7 +25,7 @@ fn planned() -> State {
 
   for ends in [("a", "b"), ("b", "c")] { state.roads.put(ends, Road { minutes: 60 }) }
   tour = Tour { base: "a", first_day: march(2), last_day: march(5), daily_minutes: 120 }
-  planning.set_tour(edit state, tour, march(1))
+  tour_edits.set(edit state, tour, march(1))
   booking.book(edit state, "v", anns_visit(), march(1))
   state
 }
@@ -423,7 +424,7 @@ test "a visit that was saved outside the tour doesn't stand in the way of a chan
   var before = cut_off()
   before.end_tour_on(3)
   tour = Tour { base: "a", first_day: march(2), last_day: march(each(3, 4)), daily_minutes: 100 }
-  expect broken_from(before, :planner, state => planning.set_tour(edit state, tour, march(3))) == ""
+  expect broken_from(before, :planner, state => tour_edits.set(edit state, tour, march(3))) == ""
 }
 
 test "the van can't halt on a day when a show would fit" {

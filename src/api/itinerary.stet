@@ -6,10 +6,10 @@ import server/http { Request, Response }
 import server/verbs { Verbs }
 import /src/access { AnyRole, Crew, Planner }
 import /src/calendar
-import /src/planning
 import /src/road { Minutes }
 import /src/state { database, State }
 import /src/tour { max_days, Stop, Tour, WorkDays }
+import /src/tour_edits
 import ./visits { VisitView }
 
 pub fn add_routes(edit router: http.Router<Text>) {
@@ -35,7 +35,7 @@ fn show_tour(_: AnyRole, request: Request) -> TourBody {
 fn put_tour(planner: Planner, request: Request, body: TourBody) -> Response {
   TourBody { base, first_day, last_day, daily_minutes, max_work_days } = body
   database.write(request, planner.caller, (state, tx) => {
-    planning.set_tour(
+    tour_edits.set(
       edit state,
       Tour { base, first_day, last_day, daily_minutes, max_work_days },
       calendar.today(tx.now),
