@@ -8,6 +8,7 @@ import ./map_edits
 import ./rests
 import ./tour { FixedRest, Stop, Tour, WorkDays }
 import ./tour_edits
+import ./upgrades
 import ./village { Market, Village }
 import ./washouts { Report }
 
@@ -625,7 +626,11 @@ fn Model.set_waiting(edit self, edit state: State, place: Int, days: Int) {
 fn Model.sleep(edit self, edit state: State) {
   @today = min(@today + 1, last_day)
   stops = state.stops.all().to_list()
-  expect @change(edit state, :newcomer, it => planning.catch_up(edit it, march(@today))) == ""
+  expect @change(edit state, :newcomer, it => {
+    planning.catch_up(edit it, march(@today))
+    upgrades.mend(edit it, march(@today))
+  }) == ""
+
   if state.is_firm_on(march(@today)) or not @visits.any(booked => booked.day == @today) {
     expect state.stops.all().to_list() == stops
   }

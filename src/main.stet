@@ -1,5 +1,5 @@
 // A service that books a demonstration van into villages, and plans its tour. NOTES.md lists the
-// rules that must always hold, and `State.rules` in state.stet enforces them on every change.
+// rules that must always hold, and rules.stet enforces them on every change.
 
 import cores
 import settings
@@ -21,6 +21,7 @@ import ./api/visits
 import ./calendar
 import ./planning
 import ./state { database, State }
+import ./upgrades
 
 // Planning the tour takes a few seconds on the slowest map.
 const planning_cpu = 30s
@@ -36,12 +37,15 @@ fn add_routes(edit router: http.Router<Text>) {
     rests.add_routes(edit group)
   })
 
-  router.background(() => jobs.daily(database, "catch up", calendar.india(), catch_up))
+  router.background(() => jobs.daily(database, "catch up", calendar.india(), bring_up_to_date))
   router.health("/healthz", () => true)
 }
 
-fn catch_up(edit state: State, edit tx: Tx) {
-  planning.catch_up(edit state, calendar.today(tx.now))
+// This runs at each start and at midnight, so an upgrade that couldn't be saved is tried again.
+fn bring_up_to_date(edit state: State, edit tx: Tx) {
+  today = calendar.today(tx.now)
+  planning.catch_up(edit state, today)
+  upgrades.mend(edit state, today)
 }
 
 fn sign_in(request: http.SignInRequest) -> auth.SignIn<Text> {
@@ -71,7 +75,7 @@ fn main() {
     )
 
     // Days may have passed while the server was stopped. A full disk mustn't keep it from starting.
-    database.change(rules.no_caller(), catch_up) catch e {
+    database.change(rules.no_caller(), bring_up_to_date) catch e {
       Log.line("couldn't bring the itinerary up to date: {e}")
     }
 

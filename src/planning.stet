@@ -4,7 +4,6 @@ import error
 import time { Date }
 import ./atlas { Atlas }
 import ./calendar
-import ./halts
 import ./refusal { Refusal }
 import ./road
 import ./search { Day, Firm, Problem, Rest }
@@ -73,16 +72,10 @@ pub fn replan_with_today(edit state: State, today: Date) {
 }
 
 // A blocked visit stops holding its waiting period when its day comes. If that has happened since
-// the tour was planned, this plans it again, as shows may now fit in that village. It also mends
-// data from an earlier release, which didn't note a named halt, and may have a needless drive.
+// the tour was planned, this plans it again, as shows may now fit in that village.
 pub fn catch_up(edit state: State, today: Date) {
-  if state.named_halt_on is none and state.has_halt_in_washout(today) {
-    state.named_halt_on = today
-  }
-
   dates = state.visits.all_by(it => it.date).through(today).map(row => row.value().date)
-  if dates.any(date => date >= (state.planned_from else date) and not state.is_firm_on(date))
-      or halts.has_needless_drive(state, today) {
+  if dates.any(date => date >= (state.planned_from else date) and not state.is_firm_on(date)) {
     replan(edit state, today)
   }
 }

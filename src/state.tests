@@ -9,7 +9,9 @@ import ./planning
 import ./rests
 import ./road { Washout }
 import ./tour_edits
+import ./upgrades
 import ./village { Audience, Fair, Market }
+import ./washouts { Report }
 
 // The van has shows in a on the 2nd, b on the 3rd and c on the 4th, and halts in c on the 5th.
 // The one in c is Ann's firm visit.
@@ -300,13 +302,24 @@ test "a halt that was named today under an earlier release is noted at the next 
     before.wash_out(("b", "c"), closed_from, halt_at)
     before.named_halt_on = none
     expect broken_from(before, :newcomer, state => {
-      planning.catch_up(edit state, march(3))
+      upgrades.mend(edit state, march(3))
       expect state.named_halt_on == expected
     }) == ""
   }
 
   expect broken_by(:crew, state => state.named_halt_on = march(3))
     == "a halt is noted as named exactly when a report names one"
+}
+
+test "a halt that couldn't be noted at the start is noted by the next report" {
+  var before = cut_off()
+  before.wash_out(("b", "c"), 3, halt_at: "b")
+  before.named_halt_on = none
+  across = Report { through: none, already_crossed: true, halt_at: none }
+  expect broken_from(before, :crew, state => {
+    washouts.report(edit state, ("a", "b"), across, "s", march(3))
+    expect state.named_halt_on == march(3)
+  }) == ""
 }
 
 test "the crew's halt is a suggested show only if that was taken off today" {
@@ -492,7 +505,7 @@ test "data from an earlier release loses its needless drives at the next start" 
   var before = planned()
   before.drive_to_halt(["b", "c"])
   expect broken_from(before, :newcomer, state => {
-    planning.catch_up(edit state, march(3))
+    upgrades.mend(edit state, march(3))
     expect state.stops.get(march(4))?.route == ["b"]
   }) == ""
 }

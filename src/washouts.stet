@@ -6,6 +6,7 @@ import ./calendar
 import ./planning
 import ./road { Washout }
 import ./state { State }
+import ./upgrades
 
 // - `through` is the last day that the road is closed. Without it, it's closed until it's reopened,
 //   but a second report that gives either of the others keeps the first one's end.
@@ -43,6 +44,7 @@ pub fn report(edit state: State, ends: (Text, Text), new: Report, report_id: Str
     fail planning.halt_needed()  // The van has left its route.
   } else {
     planning.replan_with_today(edit state, today)
+    upgrades.note_named_halt(edit state, today)  // The disk may have been full at the start.
   }
 
   // The crew may have given that show already, and say so in a later report.
