@@ -48,6 +48,12 @@ pub fn State.name_on(self, date: Date) -> Text? {
   (try @villages.get(id)).name
 }
 
+// Returns the village that the van sets out from on this day of the tour.
+pub fn State.start_of(self, tour: Tour, date: Date) -> Text {
+  if date == tour.first_day { return tour.base }
+  (@stops.get(calendar.previous_day(date)) else panic("each day of a tour has a stop")).village
+}
+
 pub fn State.visit_on(self, date: Date) -> Visit? { (try @visits.find(it => it.date, date)).1 }
 
 // Returns whether the itinerary has the firm visit on this date.
