@@ -8,12 +8,12 @@
 import time { Date }
 import ./atlas { Atlas }
 import ./calendar
+import ./open_days
 import ./refusal { Refusal }
-import ./search { Day, Firm, Problem, Rest }
+import ./search { Problem }
 import ./state { State }
 import ./todays_route
 import ./tour { Stop, Tour }
-import ./waiting
 
 // Plans the days after today again. The van may already be at today's stop, so that stays.
 pub fn replan(edit state: State, today: Date) {
@@ -76,7 +76,7 @@ pub fn plan_from(
   claim agree_before(state, old state, first)
 
   dates = tour.days_from(first)
-  planned = choose_stops(state, atlas, tour, today, first, confirmed)
+  planned = best_stops(atlas, open_days.problem(state, atlas, tour, today, first, confirmed))
 
   // The claim isn't proved if the walk is narrowed with `from` instead.
   for date in state.stops.all().keys().filter(date => date >= first) { state.stops.remove(date) }
@@ -90,89 +90,16 @@ spec fn agree_before(one: State, other: State, first: Date) -> Bool {
   }
 }
 
-// Returns a stop for each day of the tour from `first` on.
-fn choose_stops(
-  state: State,
-  atlas: Atlas,
-  tour: Tour,
-  today: Date,
-  first: Date,
-  confirmed: [Date],
-) -> List<Stop> {
-  dates = tour.days_from(first)
-  var at = atlas.number(state.start_of(tour, dates.first() else return []))
-
-  // If the tour has been put off, the old stops between `first` and its start don't count.
-  var fixed_shows = waiting.fixed_shows(state, today, first), todays_firm: Firm? = none
-
-  // A visit that's out of reach today mustn't keep later shows from its village.
-  if first == today
-      and waiting.todays_visit(state, today) is some(id)
-      and atlas.stop(today, at, atlas.number(id), :firm) is not none {
-    fixed_shows.get_or_insert(id, []).push(today)
-    todays_firm = firm_in(atlas, atlas.number(id), today, is_confirmed: false)
-  }
-
-  var days = open_days(atlas, dates, fixed_shows)
-  for edit day in days {
-    if state.rests.get(day.date) is some(fixed) {
-      village = if fixed.village is some(id) { atlas.find(id) } else { none }
-      is_off_map = fixed.village is not none and village is none
-      day.rest = Rest { village, is_confirmed: confirmed.has(day.date), is_off_map }
-    }
-
-    if day.date == today {
-      day.firm = todays_firm
-      day.is_today = true
-    } else if state.visit_on(day.date) is some(visit)
-        and atlas.find(visit.village) is some(village) {
-      day.firm = firm_in(atlas, village, day.date, is_confirmed: confirmed.has(day.date))
-    }
-  }
-
-  problem = Problem {
-    network: atlas.network,
-    waiting_days: atlas.villages.map(village => village.waiting_days),
-    start: at,
-    days,
-    max_work_days: tour.max_work_days,
-    worked: if first < tour.first_day {
-      0
-    } else {
-      state.days_worked(calendar.previous_day(first))
-    },
-  }
-
-  var stops = List<Stop>()
+// Returns the search's choice for each open day, as a stop with its route.
+fn best_stops(atlas: Atlas, open: Problem?) -> List<Stop> {
+  problem = open else return []
+  var stops = List<Stop>(), at = problem.start
   for index, choice in search.best_tour(problem) {
-    stop = atlas.stop(dates[index], at, choice.village, choice.purpose)
+    stop = atlas.stop(problem.days[index].date, at, choice.village, choice.purpose)
       else panic("the search only takes drives that fit in a day")
     stops.push(stop)
     at = choice.village
   }
 
   stops
-}
-
-fn firm_in(atlas: Atlas, village: Size, date: Date, is_confirmed: Bool) -> Firm {
-  Firm { village, is_confirmed, audience: atlas.villages[village].audience_on(date) }
-}
-
-// Returns each day's audiences, without those that are too close to a show that's already fixed.
-fn open_days(atlas: Atlas, dates: [Date], fixed_shows: Map<Text, List<Date>>) -> List<Day> {
-  var days = dates.map(date => Day {
-    date,
-    audiences: atlas.villages.map(village => village.audience_on(date)),
-  })
-
-  for id, fixed_dates in fixed_shows {
-    number = atlas.find(id) else continue
-    for edit day in days {
-      if fixed_dates.any(fixed => atlas.villages[number].is_too_soon(fixed, day.date)) {
-        day.audiences[number] = 0
-      }
-    }
-  }
-
-  days
 }
