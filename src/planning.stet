@@ -3,7 +3,7 @@
 // - `confirm` is for a new visit or fixed rest, which has to fit.
 // - `replan_with_losses` is for a change to the tour, which mustn't block anything.
 // - `catch_up` is for the coming of a day.
-// - `plan_from` is for a washout report, once washouts.stet has decided what becomes of today.
+// - `replan_from` is for a washout report, once washouts.stet has decided what becomes of today.
 // - `replan` is for any other change.
 import time { Date }
 import ./atlas { Atlas }
@@ -35,6 +35,12 @@ pub fn replan_with_losses(edit state: State, today: Date) -> List<Date> {
   confirmed.filter(date => not is_confirmed(state, date))
 }
 
+// Plans again from `first`, which is today if its stop has been cut off. Otherwise it's tomorrow,
+// and the caller has seen to today's route.
+pub fn replan_from(edit state: State, atlas: Atlas, tour: Tour, today: Date, first: Date) {
+  plan_from(edit state, atlas, tour, today, first, confirmed_dates(state, today))
+}
+
 // A blocked visit stops holding its waiting period when its day comes. If that has happened since
 // the tour was planned, this plans it again, as shows may now fit in that village.
 pub fn catch_up(edit state: State, today: Date) {
@@ -46,7 +52,7 @@ pub fn catch_up(edit state: State, today: Date) {
 
 // Returns the dates of the visits and fixed rests after today that are on the itinerary. No date
 // has both.
-pub fn confirmed_dates(state: State, today: Date) -> List<Date> {
+fn confirmed_dates(state: State, today: Date) -> List<Date> {
   dates = state.visits.all_by(it => it.date).after(today).map(row => row.value().date)
   (dates + state.rests.all().after(today).keys()).filter(date => is_confirmed(state, date))
 }
@@ -64,8 +70,8 @@ fn replan_keeping(edit state: State, today: Date, confirmed: [Date]) {
   plan_from(edit state, atlas, tour, today, calendar.next_day(today), confirmed)
 }
 
-// Replaces the stops from `first` on, which is tomorrow unless today's stop has been cut off.
-pub fn plan_from(
+// Replaces the stops from `first` on.
+fn plan_from(
   edit state: State,
   atlas: Atlas,
   tour: Tour,

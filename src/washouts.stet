@@ -84,7 +84,7 @@ fn carry_on(edit state: State, has_left_route: Bool, today: Date) {
   }
 
   first = if is_cut_off { today } else { calendar.next_day(today) }
-  planning.plan_from(edit state, atlas, tour, today, first, planning.confirmed_dates(state, today))
+  planning.replan_from(edit state, atlas, tour, today, first)
 
   // If today's visit was left out, it has held its waiting period for nothing.
   planning.catch_up(edit state, today)
@@ -109,8 +109,7 @@ fn halt_in(edit state: State, village: Str, today: Date) {
 
   state.stops.put(today, stop)
   state.named_halt_on = today
-  first = calendar.next_day(today)
-  planning.plan_from(edit state, atlas, tour, today, first, planning.confirmed_dates(state, today))
+  planning.replan_from(edit state, atlas, tour, today, calendar.next_day(today))
 }
 
 // Today's show goes ahead if it's in this village. Otherwise today's blocked visit comes back, or
