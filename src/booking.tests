@@ -823,16 +823,19 @@ fn run_history(actions: [Action]) {
   for index, action in actions { model.act(edit state, action, "{index}") }
 }
 
-test "bookings and itineraries agree with a plain model" (actions: [Action; 40]) {
+test "histories of any actions agree with the model" (actions: [Action; 40]) {
   run_history(actions)
 }
 
 // Few requests in a random history are accepted, so these start with as many as fit.
-test "so do those that start with a busy tour" (wanted: [Place; 8], actions: [Action; 20]) {
+test "histories that start with a busy tour agree with the model" (
+  wanted: [Place; 8],
+  actions: [Action; 20],
+) {
   run_history(List.filled_by(8, i => Action.book(wanted[i], i + 2)) + actions.map(it => it))
 }
 
-test "and those that go on to a second tour" (
+test "histories that go on to a second tour agree with the model" (
   base: Place,
   wanted: [Place; 7],
   actions: [Action; 20],
@@ -844,7 +847,7 @@ test "and those that go on to a second tour" (
 
 // Few random actions touch today's route, so these have every road, and stay on one day. A road
 // with no report is reopened.
-test "and those with many reports on one day" (
+test "many washout reports on one day agree with the model" (
   lengths: [Small; 6],
   wanted: [Place; 4],
   reports: [(Way, DrawnReport?); 16],
@@ -860,7 +863,7 @@ test "and those with many reports on one day" (
 }
 
 // The van may have crossed either road. A planner then deletes some, on that day and the next.
-test "and those in which roads are deleted after a washout" (
+test "deleting roads after a washout agrees with the model" (
   crossed: [(Way, Place?); 2],
   deleted: [Way; 4],
   is_on_tour: Bool,
@@ -876,7 +879,7 @@ test "and those in which roads are deleted after a washout" (
 }
 
 // Each report may take today's show off or name its village, and something else happens between.
-test "and those in which the crew keeps changing where they are" (
+test "naming one halt after another agrees with the model" (
   rounds: [(Way, Place, Place, Day, Action); 6],
 ) {
   var actions = List.filled_by(6, way => Action.set_road(way, 0, none)) + [:sleep, :sleep]
@@ -888,7 +891,7 @@ test "and those in which the crew keeps changing where they are" (
   run_history(actions)
 }
 
-test "and those in which today's visit is canceled or moved between two reports" {
+test "canceling or moving today's visit between two reports agrees with the model" {
   (place, wait) = (each(0..2), each(0..4))
   between = each(Action.cancel(0), :move(0, 4), :move(0, 8), :reopen(0))
   away = DrawnReport { days: 1, already_crossed: true, halt_at: 1 - place }
@@ -903,7 +906,7 @@ test "and those in which today's visit is canceled or moved between two reports"
 }
 
 // A washout may block the visit, and nothing changes after that. Long waiting periods make halts.
-test "and those in which days pass with a visit blocked" {
+test "days that pass with a visit blocked agree with the model" {
   (place, day, way, days) = (each(1..places), each(2..7), each(0..3), each(0..4))
   periods = List.filled_by(places, it => Action.set_waiting(it, 3))
   washout = Action.wash_out(way, DrawnReport { days, already_crossed: none, halt_at: none })
@@ -911,7 +914,7 @@ test "and those in which days pass with a visit blocked" {
 }
 
 // Short waiting periods leave the limit as the main thing in a request's way.
-test "and those that start with a busy tour and a limit on work" (
+test "histories that start with a busy tour and a limit on work agree with the model" (
   limit: Small,
   wanted: [(Place, Day); 8],
   actions: [Action; 20],
@@ -922,7 +925,7 @@ test "and those that start with a busy tour and a limit on work" (
 }
 
 // Each day's two reports may have the crew drive on a rest day, and then cut their halt off.
-test "and those in which the crew halts where they like, with a limit on work" (
+test "halts that the crew names under a limit on work agree with the model" (
   limit: Small,
   rest: (Day, Place?),
   wanted: [Place; 8],
@@ -946,7 +949,7 @@ test "and those in which the crew halts where they like, with a limit on work" (
 }
 
 // A new limit may leave today past it, and then a report may have today chosen again.
-test "and those in which today is chosen again under a new limit" (
+test "choosing today again under a new limit on work agrees with the model" (
   wanted: [(Place, Day); 4],
   days: [(Small, Way, Way); 5],
 ) {
@@ -962,7 +965,7 @@ test "and those in which today is chosen again under a new limit" (
 }
 
 // Visits and rests are taken in turn, and then compete as the roads close and open again.
-test "and those with fixed rests" (
+test "fixed rests that compete with visits as roads close agree with the model" (
   limit: Small,
   wanted: [(Place, Day, Place, Day); 4],
   rounds: [(Way, Day, Small, Action); 5],
@@ -984,7 +987,7 @@ test "and those with fixed rests" (
 // Any village is a day from any other, so the tour fills with visits. They then compete for the
 // roads that are left. The road from the base is the last to come back, and may bring several with
 // it.
-test "and those in which visits with different crowds compete" (
+test "visits with different crowds that compete for roads agree with the model" (
   limit: Small,
   rest: (Day, Place?),
   wanted: [Place; 8],
@@ -1000,14 +1003,14 @@ test "and those in which visits with different crowds compete" (
   run_history(actions)
 }
 
-test "and one in which the day comes of a visit that the limit has blocked" {
+test "the day of a visit that the limit on work has blocked agrees with the model" {
   drawn = DrawnReport { days: 0, already_crossed: none, halt_at: 1 }
   run_history([:set_limit(1), :book(0, 3), :sleep, :wash_out(2, drawn), :sleep])
 }
 
 // Each round removes a village that may have visits, rests and past shows. A day passes, on which
 // today's stop may be chosen again, and then the village is added again with all of its roads.
-test "and those in which villages are removed and added again" (
+test "removing villages and adding them again agrees with the model" (
   limit: Small,
   wanted: [(Place, Day, Place, Day); 4],
   rounds: [(Place, Way, DrawnReport, Action, Small); 4],
@@ -1028,7 +1031,7 @@ test "and those in which villages are removed and added again" (
 
 // Removing 3 blocks what's fixed there for the 3rd. On that day the crew names a halt in 1, or sets
 // out for a show in 2, and the road there washes out.
-test "and those in which today's stop is cut off, with its visit or rest in a removed village" {
+test "cutting off a day whose visit or rest is in a removed village agrees with the model" {
   drawn = DrawnReport { days: 0, already_crossed: none, halt_at: none }
   (halt_at, way) = each<(Place?, Way)>((1, 0), (none, 3))
   run_history([

@@ -366,7 +366,12 @@ test "with no waiting periods, the crowd is the largest possible" (seed: u64, co
   expect found_total(problem) == best_total(problem)
 }
 
-test "so it is with a limit on work" (seed: u64, count: Count, limit: Limit, worked: Small) {
+test "with no waiting periods, the crowd is the largest that a limit on work allows" (
+  seed: u64,
+  count: Count,
+  limit: Limit,
+  worked: Small,
+) {
   problem = with_limit(random_problem(seed, count, 0), limit, worked)
   expect found_total(problem) == best_total(problem)
 }
@@ -381,7 +386,12 @@ fn with_rests(take problem: Problem, days: [Eighth]) -> Problem {
   problem
 }
 
-test "and with fixed rests" (seed: u64, count: Count, limit: Limit, rests: [Eighth; 2]) {
+test "with no waiting periods, the crowd is the largest that fixed rests allow" (
+  seed: u64,
+  count: Count,
+  limit: Limit,
+  rests: [Eighth; 2],
+) {
   free = with_rests(random_problem(seed, count, 0), rests)
   problem = each(free, with_limit(free, limit))
   expect found_total(problem) == best_total(problem)
@@ -408,7 +418,7 @@ test "on each of many maps, the crowd is close to the largest possible" {
   expect_good_crowds(percent, seed => random_problem(seed, count, longest_wait))
 }
 
-test "and close to the largest that a limit on work allows" {
+test "on each of many maps, the crowd is close to the largest that a limit on work allows" {
   set_time_limit(2m)
   count = each(4, 7, 12)
   expect_good_crowds(99, seed => with_limit(random_problem(seed, count, 3), Int(seed % 4) + 1))
@@ -434,11 +444,19 @@ test "filling one halt may make room for a show on the day before" {
   for seed in 0..300 { expect_no_idle_halt(random_problem(u64(seed), 12, 3)) }
 }
 
-test "nor does it with a limit on work" (seed: u64, limit: Limit, worked: Small) {
+test "the van never halts on a day when a show would fit within a limit on work" (
+  seed: u64,
+  limit: Limit,
+  worked: Small,
+) {
   expect_no_idle_halt(with_limit(random_problem(seed, 12, 3), limit, worked))
 }
 
-test "nor with fixed rests" (seed: u64, limit: Limit, rests: [Eighth; 2]) {
+test "the van never halts on a day when a show would fit between fixed rests" (
+  seed: u64,
+  limit: Limit,
+  rests: [Eighth; 2],
+) {
   free = with_rests(random_problem(seed, 12, 3), rests)
   expect_no_idle_halt(each(free, with_limit(free, limit)))
 }
@@ -491,7 +509,7 @@ test "the van never drives to a halt where staying put would lose nothing" {
   }
 }
 
-test "nor does it go round by several halts, none of which could be left out alone" {
+test "the van doesn't go round by several halts, none of which could be left out alone" {
   var problem = in_line(List<List<Int>>.filled(5, [0, 0, 0, 0, 0]), 0)
   problem.network.add_road(4, 0, Road { minutes: 60 })
   var choices = List.filled_by(5, i => Choice { village: (i + 1) % 5, purpose: :halt })
