@@ -2,9 +2,9 @@
 import time { Date }
 import ./atlas { Atlas }
 import ./calendar
-import ./search { Day, Firm, Problem, Rest }
+import ./search { Day, Firm, Problem, Rest, RestPlace }
 import ./state { State }
-import ./tour { Tour }
+import ./tour { FixedRest, Tour }
 import ./waiting
 
 // Covers the tour's days from `first` on, and returns none if there are none. `confirmed` has the
@@ -53,9 +53,13 @@ fn visit_on(state: State, atlas: Atlas, date: Date, confirmed: [Date]) -> Firm? 
 
 fn rest_on(state: State, atlas: Atlas, date: Date, confirmed: [Date]) -> Rest? {
   fixed = try state.rests.get(date)
-  village = if fixed.village is some(id) { atlas.find(id) } else { none }
-  is_off_map = fixed.village is not none and village is none
-  Rest { village, is_confirmed: confirmed.has(date), is_off_map }
+  Rest { place: place_of(fixed, atlas), is_confirmed: confirmed.has(date) }
+}
+
+fn place_of(fixed: FixedRest, atlas: Atlas) -> RestPlace {
+  id = fixed.village else return :anywhere
+  village = atlas.find(id) else return :removed_village
+  :village(village)
 }
 
 // Unlike a later visit, today's holds its waiting period only if its show can still be given.

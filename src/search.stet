@@ -18,9 +18,17 @@ import ./village { WaitingDays }
 // A confirmed visit or rest is never given up for the sake of those that aren't.
 pub data Firm { village: Size, is_confirmed: Bool, audience: Int = 0 }
 
-// The day is a rest even if the van can't be in `village`, which is none if anywhere will do. If
-// its village has been removed, it `is_off_map`, and nowhere will.
-pub data Rest { village: Size?, is_confirmed: Bool, is_off_map: Bool = false }
+// The day is a rest wherever the van is, but the rest counts as kept only in its `place`.
+pub data Rest { place: RestPlace, is_confirmed: Bool }
+pub type RestPlace = anywhere | village(Size) | removed_village
+
+fn RestPlace.includes(self, village: Size) -> Bool {
+  match self {
+    :anywhere => true
+    :village(asked) => asked == village
+    :removed_village => false
+  }
+}
 
 // `audiences` has one for each village, which is 0 where no show may be suggested. The limit on
 // work and a fixed rest bind only the days after today. So today may be work in spite of them, for
@@ -50,9 +58,13 @@ pub data Choice { village: Size, purpose: Purpose }
 // `audience` is that of the suggested shows.
 data Score { confirmed: Int = 0, others: Int = 0, audience: Int = 0, minutes: Int = 0 }
 
-// Each of these outweighs a whole tour's worth of the ones after it.
+// Each of these four weights outweighs a whole tour's worth of the ones after it.
 const per_visit = 1 << 50
 const per_rest = 1 << 40
+
+// Working today when a rest is due has to cost less than one person at a visit, so that it's done
+// for any larger crowd there. A person counts 2 to leave room for that cost of 1. It's taken from
+// `others`, which ranks above `audience`, so no suggested show can pay for it.
 const per_person_at_visit = 2
 const overwork_today = -1
 
@@ -205,7 +217,7 @@ fn halt(trial: Trial, village: Size, worked: Size) -> Offer {
 
 fn Day.rest_in(self, village: Size, trial: Trial, worked: Size) -> Offer {
   var offer = halt(trial, village, worked)
-  if @rest is some(fixed) and not fixed.is_off_map and (fixed.village else village) == village {
+  if @rest is some(fixed) and fixed.place.includes(village) {
     offer.score.keep(per_rest, fixed.is_confirmed)
   }
 
@@ -253,7 +265,8 @@ fn Problem.drives_to_try(
   edit from_leaders: Map<Size, List<Drive>>,
 ) -> List<Drive> {
   ranked = best_first(trials)
-  (leaders, others) = (ranked.first_items(4), ranked[min(4, ranked.size)..])
+  leaders = ranked.first_items(leader_count)
+  others = ranked[leaders.size..]
   var drives = List<Drive>()
   for village in leaders {
     drives.extend(from_leaders.get_or_insert_by(village, () => open.drives_from([village])))
@@ -272,6 +285,9 @@ fn Problem.drives_to_try(
 
   drives
 }
+
+// How many of the best tours try every drive. Each costs a road search a day.
+const leader_count = 4
 
 // A limit on work multiplies the search by up to 13, so it then stops telling crowds apart after
 // this many drives. That takes a map of over 60 villages.

@@ -84,16 +84,16 @@ test "today is work past the limit for the sake of a firm visit, but not of a cr
 
 test "the van gets to a fixed rest's village by the night before" {
   var problem = in_line(List<List<Int>>.filled(4, [0, 900]), 0)
-  problem.days[2].rest = Rest { village: 0, is_confirmed: true }
+  problem.days[2].rest = Rest { place: :village(0), is_confirmed: true }
   expect shown(problem) == "1 suggested, 0 halt, 0 halt, 1 suggested"
-  problem.days[2].rest = Rest { village: none, is_confirmed: true }
+  problem.days[2].rest = Rest { place: :anywhere, is_confirmed: true }
   expect shown(problem) == "1 suggested, 1 suggested, 1 halt, 1 suggested"
 }
 
 test "a visit comes before a rest's village, unless only the rest is confirmed" {
   var problem = in_line(List<List<Int>>.filled(3, [0, 0, 0]), 0)
   (has_visit, has_rest) = (each(false, true), each(false, true))
-  problem.days[1].rest = Rest { village: 0, is_confirmed: has_rest }
+  problem.days[1].rest = Rest { place: :village(0), is_confirmed: has_rest }
   problem.days[2].firm = Firm { village: 2, is_confirmed: has_visit }
   expect shown(problem)
     == if has_rest and not has_visit { "0 halt, 0 halt, 0 halt" } else { "1 halt, 1 halt, 2 firm" }
@@ -103,7 +103,7 @@ test "today is work in spite of a fixed rest for the sake of a firm visit, but n
   var problem = in_line(List<List<Int>>.filled(2, [900, 0, 0]), 0)
   problem.days[0].is_today = true
   problem.days[0].rest = Rest {
-    village: each(some(Size(0)), some(Size(1)), none),
+    place: each(RestPlace.village(0), :village(1), :anywhere),
     is_confirmed: false,
   }
 
@@ -149,17 +149,17 @@ test "a year of the largest crowds doesn't outweigh one rest" {
   }
 
   expect best_tour(problem)[0].village == 0
-  problem.days[365].rest = Rest { village: 1, is_confirmed: true }
+  problem.days[365].rest = Rest { place: :village(1), is_confirmed: true }
   expect best_tour(problem)[0].village == 1
 }
 
 test "a rest in a removed village can't be kept, so today's gives way to one that can" {
   var problem = in_line(List<List<Int>>.filled(2, [900, 0]), 0)
   problem.days[0].is_today = true
-  problem.days[0].rest = Rest { village: none, is_confirmed: false, is_off_map: true }
+  problem.days[0].rest = Rest { place: :removed_village, is_confirmed: false }
   expect shown(problem) == "0 halt, 0 suggested"
 
-  problem.days[1].rest = Rest { village: 1, is_confirmed: false }
+  problem.days[1].rest = Rest { place: :village(1), is_confirmed: false }
   expect shown(problem) == "1 halt, 1 halt"
 }
 
@@ -380,7 +380,7 @@ type Eighth = Size where it < 8
 
 fn with_rests(take problem: Problem, days: [Eighth]) -> Problem {
   for day in days {
-    problem.days[day].rest = Rest { village: none, is_confirmed: true }
+    problem.days[day].rest = Rest { place: :anywhere, is_confirmed: true }
   }
 
   problem

@@ -72,7 +72,7 @@ fn Problem.needless_halt_end(self, open: [OpenRoads], choices: [Choice], index: 
   var driven = @minutes_on(open, choices, index)
   for end in index + 1..choices.size {
     if @is_rest(choices, end) {
-      if @days[end].rest?.village == choices[end].village { return none }
+      if @days[end].rest?.place == :village(choices[end].village) { return none }
       continue
     }
 

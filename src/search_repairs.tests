@@ -52,7 +52,7 @@ fn minutes_of(problem: Problem, choices: [Choice]) -> Int {
 }
 
 fn rests_as_asked(problem: Problem, choices: [Choice]) -> List<Bool> {
-  List.filled_by(choices.size, i => problem.days[i].rest?.village == choices[i].village)
+  List.filled_by(choices.size, i => problem.days[i].rest?.place == :village(choices[i].village))
 }
 
 // Tries staying put in place of each halt and the rests that follow it, and of several in a row.
@@ -79,7 +79,10 @@ test "the van never drives to a halt where staying put would lose nothing" {
     problem.waiting_days = List.filled_by(count, i => WaitingDays(longest_wait - i % 3))
     if seed % 2 == 0 { problem = with_limit(problem, seed / 2 % 4 + 1) }
     if seed % 3 == 0 {
-      problem.days[seed % 7 + 1].rest = Rest { village: Size(seed / 3 % count), is_confirmed: true }
+      problem.days[seed % 7 + 1].rest = Rest {
+        place: :village(seed / 3 % count),
+        is_confirmed: true,
+      }
     }
 
     expect_no_needless_drive(problem)
