@@ -8,9 +8,11 @@ import ./tour { Tour }
 
 // Of what was confirmed, the visits that a tour keeps, its rests, and those visits' crowd. They
 // count in that order.
-type Kept = (Int, Int, Int)
+data Kept is Ordered { visits: Int = 0, rests: Int = 0, crowd: Int = 0 }
 
-fn plus(one: Kept, other: Kept) -> Kept { (one.0 + other.0, one.1 + other.1, one.2 + other.2) }
+fn Kept.plus(self, more: Kept) -> Kept {
+  Kept { visits: @visits + more.visits, rests: @rests + more.rests, crowd: @crowd + more.crowd }
+}
 
 // By village, the most that a tour which spends the night there can have kept.
 type Night = List<Kept?>
@@ -25,14 +27,14 @@ pub fn keeps_most(before: State, after: State, today: Date) -> Bool {
   start = (after.stops.get(first) else panic("each day of a tour has a stop")).route[0]
   worked = after.days_worked(calendar.previous_day(first))
 
-  var nights = no_nights(atlas, tour), kept: Kept = (0, 0, 0)
+  var nights = no_nights(atlas, tour), kept = Kept {}
   nights[min(worked, nights.size - 1)][atlas.number(start)] = kept
   for date in dates {
     stakes = stakes_on(before, after, atlas, date)
     nights = next_nights(after, atlas, tour, date, stakes, nights)
     stop = after.stops.get(date) else panic("each day of a tour has a stop")
     if stop.purpose is :firm or after.rests.has(date) {
-      kept = plus(kept, stakes[atlas.number(stop.village)])
+      kept = kept.plus(stakes[atlas.number(stop.village)])
     }
   }
 
@@ -47,14 +49,14 @@ fn no_nights(atlas: Atlas, tour: Tour) -> List<Night> {
 // Returns what the van would keep in each village, by resting there on a fixed rest's date, or by
 // working there on any other.
 fn stakes_on(before: State, after: State, atlas: Atlas, date: Date) -> List<Kept> {
-  var stakes = List<Kept>.filled(atlas.villages.size, (0, 0, 0))
+  var stakes = List<Kept>.filled(atlas.villages.size, Kept {})
   if before.rests_as_asked_on(date) and after.rests.get(date) is some(fixed) {
-    id = fixed.village else return List<Kept>.filled(stakes.size, (0, 1, 0))
-    if atlas.find(id) is some(village) { stakes[village] = (0, 1, 0) }
+    id = fixed.village else return List<Kept>.filled(stakes.size, Kept { rests: 1 })
+    if atlas.find(id) is some(village) { stakes[village] = Kept { rests: 1 } }
   } else if before.is_firm_on(date)
       and after.visit_on(date) is some(visit)
       and atlas.find(visit.village) is some(village) {
-    stakes[village] = (1, 0, atlas.villages[village].audience_on(date))
+    stakes[village] = Kept { visits: 1, crowd: atlas.villages[village].audience_on(date) }
   }
 
   stakes
@@ -77,7 +79,7 @@ fn next_nights(
       so_far = best else continue
       if fresher[village] is some(rival) and rival >= so_far { continue }
       fresher[village] = so_far
-      rested = if is_fixed_rest { plus(so_far, stakes[village]) } else { so_far }
+      rested = if is_fixed_rest { so_far.plus(stakes[village]) } else { so_far }
       raise(edit next[0][village], rested)
       starts.push(village)
     }
@@ -86,7 +88,7 @@ fn next_nights(
     starts.sort_by(village => kept_in(night, village))
     equals = starts.reversed().chunks_by(village => kept_in(night, village))
     for drive in open.drives_in_turn(equals.map(villages => copy villages)) {
-      made = plus(kept_in(night, drive.from), stakes[drive.to])
+      made = kept_in(night, drive.from).plus(stakes[drive.to])
       raise(edit next[min(worked + 1, nights.size - 1)][drive.to], made)
     }
   }
