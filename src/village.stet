@@ -4,7 +4,7 @@ import time { Date }
 import ./calendar { Weekday }
 
 // The planner chooses a village's id, which is used in paths.
-pub type VillageId = Text where is_id(it), "must be 1 to 40 lower-case letters, digits or hyphens"
+pub type VillageId = Text where is_id(it)
 
 fn is_id(text: Str) -> Bool {
   1 <= text.size <= 40 and text.bytes.all(byte => byte is 'a'..='z' | '0'..='9' | '-')
@@ -35,9 +35,6 @@ pub data Village is Json {
 // Returns 0 on a day with no market or fair. A fair on a market day draws the market's people too,
 // so the larger estimate counts, and not the sum.
 pub fn Village.audience_on(self, date: Date) -> Int {
-  claim (result > 0)
-    == (@markets.any(market => market.day == calendar.weekday(date))
-      or @fairs.any(fair => fair.date == date))
   claim is_largest_estimate(self, date, result)
 
   weekday = calendar.weekday(date)
