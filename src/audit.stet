@@ -152,10 +152,12 @@ pub fn keeps_rest_dates(state: State, today: Date) -> Bool {
   state.rests.all().keys().all(date => date <= today or state.stops.get(date)?.is_rest() != false)
 }
 
-// Returns whether each remaining rest that was confirmed still is, unless it has been removed.
 pub fn keeps_confirmed_rests(before: State, after: State, today: Date) -> Bool {
-  dates = after.rests.all().from(today).keys()
-  dates.all(date => after.rests_as_asked_on(date) or not before.rests_as_asked_on(date))
+  claim result == promises.confirmed_rests_kept(before, after, today)
+
+  after.rests.all().keys().all(date => {
+    date < today or after.rests_as_asked_on(date) or not before.rests_as_asked_on(date)
+  })
 }
 
 pub fn keeps_firm_stops(before: State, after: State, today: Date) -> Bool {

@@ -237,6 +237,23 @@ pub spec fn is_dropped(before: State, after: State, date: Date) -> Bool {
 
 pub spec fn is_firm(state: State, date: Date) -> Bool { state.stops.row(date)?.purpose == :firm }
 
+// Each remaining rest that was confirmed still is, unless it has been removed.
+pub spec fn confirmed_rests_kept(before: State, after: State, today: Date) -> Bool {
+  every date: Date {
+    if date >= today and is_confirmed_rest(before, date) {
+      after.rests.row(date) is none or is_confirmed_rest(after, date)
+    }
+  }
+}
+
+// A rest is fixed for this date, and the crew has the day off, in its village if it names one.
+pub spec fn is_confirmed_rest(state: State, date: Date) -> Bool {
+  state.rests.row(date) is some(fixed)
+    and state.stops.row(date) is some(stop)
+    and not is_work(stop)
+    and if fixed.village is some(asked) { stop.village == asked }
+}
+
 // A visit after today was on the tour, and isn't on the new one.
 pub spec fn strands_visit(before: State, new: Tour?, today: Date) -> Bool {
   any id: Text {

@@ -61,6 +61,8 @@ pub fn State.is_firm_on(self, date: Date) -> Bool { @stops.get(date)?.purpose ==
 
 // Returns whether a rest is fixed for this date, and the itinerary has it as it was asked for.
 pub fn State.rests_as_asked_on(self, date: Date) -> Bool {
+  claim result == promises.is_confirmed_rest(self, date)
+
   fixed = @rests.get(date) else return false
   stop = @stops.get(date) else return false
   stop.is_rest() and (fixed.village is none or fixed.village == stop.village)
