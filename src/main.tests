@@ -123,9 +123,18 @@ fn put_road(planner: TestClient, ends: Str, minutes: Int) -> Reply {
 }
 
 // The days are days of March.
-fn put_tour(planner: TestClient, base: Str, first: Int, last: Int, minutes: Int = 100) -> Reply {
-  days = json.object().put("first_day", march(first)).put("last_day", march(last))
-  planner.put("/tour", days.put("base", base).put("daily_minutes", minutes).finish())
+fn put_tour(
+  planner: TestClient,
+  base: Str,
+  first: Int,
+  last: Int,
+  minutes: Int = 100,
+  max_work_days: Int? = none,
+) -> Reply {
+  dates = json.object().put("first_day", march(first)).put("last_day", march(last))
+  var body = dates.put("base", base).put("daily_minutes", minutes)
+  if max_work_days is some(days) { body = body.put("max_work_days", days) }
+  planner.put("/tour", body.finish())
 }
 
 // Four villages in a line, each a day's drive from the next, and a tour from Tuesday to Saturday.
@@ -525,7 +534,7 @@ test "the crew can say that they got across, or where they've had to halt" with 
     wait(day)
     expect crew.put("/roads/c/d/washout", `{"halt_at":"z"}`).status() == 404
     expect refusal(crew.put("/roads/c/d/washout", `{"halt_at":"a"}`)) == "409 unreachable"
-    expect crew.put("/roads/c/d/washout", `{"through":"2027-03-04","halt_at":"b"}`).status() == 200
+    report(crew, "c/d", `{"through":"2027-03-04","halt_at":"b"}`)
     expect stops(crew) == "a* b* b c d*"
   })
 }
@@ -544,7 +553,7 @@ test "today's blocked visit comes back if the van goes to its village after all"
     _ = planner.delete("/roads/a/b/washout")
     expect stops(planner).starts_with("a* e* ") and status_of(ann, id) == "blocked"
 
-    expect planner.put("/roads/a/e/washout", each("\{}", `{"halt_at":"b"}`)).status() == 200
+    report(planner, "a/e", each("\{}", `{"halt_at":"b"}`))
     expect stops(planner) == "a* b! c* c d*"
     expect status_of(ann, id) == "confirmed"
   })
@@ -562,7 +571,7 @@ test "today's blocked visit stays blocked if a later one has taken its waiting p
     _ = planner.delete("/roads/a/b/washout")
     expect book(ann, "b", 10).status() == 201
 
-    expect planner.put("/roads/c/d/washout", `{"halt_at":"b"}`).status() == 200
+    report(planner, "c/d", `{"halt_at":"b"}`)
     expect stops(planner).starts_with("a* b ") and status_of(ann, id) == "blocked"
   })
 }
@@ -589,7 +598,7 @@ fn todays_route(client: TestClient) -> Text { client.get("/itinerary").json_at("
 test "the van isn't sent back over a road that has washed out behind it" with scenarios {
   with_server(() => {
     planner = set_up_crossing()
-    expect planner.put("/roads/a/b/washout", `{"already_crossed":true}`).status() == 200
+    report(planner, "a/b", `{"already_crossed":true}`)
 
     // The way by e is now quicker, but starts on the other side of the washout.
     expect put_road(planner, "a/e", 10).status() == 200
@@ -603,12 +612,12 @@ test "the van isn't sent back over a road that has washed out behind it" with sc
 test "a crew that's caught between two washouts is asked where they'll halt" with scenarios {
   with_server(() => {
     planner = set_up_crossing()
-    expect planner.put("/roads/a/b/washout", `{"already_crossed":true}`).status() == 200
+    report(planner, "a/b", `{"already_crossed":true}`)
     second = planner.put("/roads/b/c/washout", "\{}")
     expect todays_route(planner) == `["a","b","c"]`
     expect refusal(second) == "409 halt_needed"
 
-    expect planner.put("/roads/b/c/washout", `{"halt_at":"b"}`).status() == 200
+    report(planner, "b/c", `{"halt_at":"b"}`)
     expect stops(planner) == "b b"
   })
 }
@@ -625,7 +634,7 @@ test "the crew can correct a report that left the van on the wrong side" with sc
 
     across = crew.put("/roads/a/b/washout", `{"already_crossed":true}`)
     expect across.status() == 409 and refusal(across) == "409 halt_needed"
-    expect crew.put("/roads/a/b/washout", `{"already_crossed":true,"halt_at":"b"}`).status() == 200
+    report(crew, "a/b", `{"already_crossed":true,"halt_at":"b"}`)
     expect stops(crew) == "a* b! c* c d*" and status_of(ann, id) == "confirmed"
   })
 }
@@ -635,13 +644,15 @@ test "the crew can say that they didn't get across after all" with scenarios {
     planner = set_up_valley()
     wait(2 * day)
     _ = planner.put("/roads/a/b/washout", `{"already_crossed":true}`)
-    expect planner.put("/roads/a/b/washout", `{"already_crossed":false}`).status() == 200
+    report(planner, "a/b", `{"already_crossed":false}`)
     expect stops(planner) == "a* a a a a"
   })
 }
 
 // Each fair is a day of March and its audience.
-fn put_fairs(planner: TestClient, id: Str, fairs: [(Int, Int)], waiting_days: Int = 13) -> Reply {
+type Fairs = List<(Int, Int)>
+
+fn put_fairs(planner: TestClient, id: Str, fairs: Fairs, waiting_days: Int = 13) -> Reply {
   listed = fairs.map(((date, audience)) => "\{\"date\":\"{march(date)}\",\"audience\":{audience}}")
   planner.put(
     "/villages/{id}",
@@ -649,18 +660,9 @@ fn put_fairs(planner: TestClient, id: Str, fairs: [(Int, Int)], waiting_days: In
   )
 }
 
-// One road joins the base a to b, and the tour is from the 2nd to the 11th. Returns the planner, a
-// distributor and the crew.
-fn set_up_fairs(
-  in_b: [(Int, Int)],
-  in_a: [(Int, Int)] = [],
-) -> (TestClient, TestClient, TestClient) {
-  planner = log_in_planner()
-  expect put_fairs(planner, "a", in_a).status() == 200
-  expect put_fairs(planner, "b", in_b).status() == 200
-  expect put_road(planner, "a/b", 60).status() == 200
-  expect put_tour(planner, "a", 2, 11, minutes: 120).status() == 200
-  (planner, join_as(planner, "ann", "distributor"), join_as(planner, "raj", "crew"))
+// One road joins a to b, which both wait 13 days, and the tour is from the 2nd to the 11th.
+fn set_up_fairs(in_b: Fairs, in_a: Fairs = []) -> Team {
+  set_up_map([("a", in_a), ("b", in_b)], [("a/b", 60)], last: 11, minutes: 120, waiting_days: 13)
 }
 
 test "the tour's dates can't leave out a blocked visit" with scenarios {
@@ -680,8 +682,9 @@ test "the tour's dates can't leave out a blocked visit" with scenarios {
   })
 }
 
-fn report(crew: TestClient, body: Str) {
-  expect crew.put("/roads/a/b/washout", body).status() == 200
+// Reports a washout, which has to be accepted.
+fn report(client: TestClient, ends: Str, body: Str) {
+  expect client.put("/roads/{ends}/washout", body).status() == 200
 }
 
 const across_in_b = `{"already_crossed":true,"halt_at":"b"}`
@@ -691,14 +694,14 @@ test "a corrected report brings back the show that the crew gave" with scenarios
     (_, _, crew) = set_up_fairs([(2, 500), (5, 300)])
     wait(day)
     expect stops(crew).starts_with("b* ")
-    report(crew, "\{}")
+    report(crew, "a/b", "\{}")
     expect stops(crew).starts_with("a ")
     if each(false, true) {
       kill()
       start([])
     }
 
-    report(crew, across_in_b)
+    report(crew, "a/b", across_in_b)
     expect stops(crew) == "b* b b b b b b b b b"
     expect crew.get("/itinerary").json_at("stops.0")
       == `{"date":"2027-03-02","village":"b","name":"b","purpose":"suggested","rest":false,"audience":500,"route":["a","b"],"minutes":60}`
@@ -709,16 +712,16 @@ test "a show that's brought back frees the village whose show had replaced it" w
   with_server(() => {
     (_, _, crew) = set_up_fairs([(2, 500), (5, 300)], in_a: [(2, 100), (6, 80)])
     wait(day)
-    report(crew, "\{}")
+    report(crew, "a/b", "\{}")
     expect stops(crew).starts_with("a* ")
-    report(crew, across_in_b)
+    report(crew, "a/b", across_in_b)
     expect crew.delete("/roads/a/b/washout").status() == 200
     expect stops(crew) == "b* b b b a* a a a a a"
 
     // That one was taken off by a report too.
-    report(crew, `{"halt_at":"a"}`)
+    report(crew, "a/b", `{"halt_at":"a"}`)
     expect stops(crew) == "a* a a a a a a a a a"
-    report(crew, across_in_b)
+    report(crew, "a/b", across_in_b)
     expect stops(crew) == "b* b b b b b b b b b"
   })
 }
@@ -727,14 +730,14 @@ test "a show isn't brought back while a visit that was booked since is too near"
   with_server(() => {
     (_, ann, crew) = set_up_fairs([(2, 500), (5, 300)])
     wait(day)
-    report(crew, `{"through":"2027-03-03"}`)
+    report(crew, "a/b", `{"through":"2027-03-03"}`)
     id = booked(ann, "b", 5).text_at("id")
     correction = `{"through":"2027-03-03","already_crossed":true,"halt_at":"b"}`
-    report(crew, correction)
+    report(crew, "a/b", correction)
     expect stops(crew) == "b b b b! b b b b b b" and status_of(ann, id) == "confirmed"
 
     expect ann.delete("/visits/{id}").status() == 204
-    report(crew, correction)
+    report(crew, "a/b", correction)
     expect stops(crew) == "b* b b b b b b b b b"
   })
 }
@@ -743,10 +746,10 @@ test "a show that's brought back has the crowd as it now is, and needs one" with
   with_server(() => {
     (planner, _, crew) = set_up_fairs([(2, 500)])
     wait(day)
-    report(crew, "\{}")
+    report(crew, "a/b", "\{}")
     (fair_day, purpose, audience) = each((2, "suggested", 700), (3, "halt", 0))
     expect put_fairs(planner, "b", [(fair_day, 700)]).status() == 200
-    report(crew, across_in_b)
+    report(crew, "a/b", across_in_b)
     shown = crew.get("/itinerary")
     expect shown.text_at("stops.0.village") == "b" and shown.text_at("stops.0.purpose") == purpose
     expect shown.int_at("stops.0.audience") == audience
@@ -757,32 +760,26 @@ test "the crew's halt has no show if none was taken off there today" with scenar
   with_server(() => {
     (_, _, crew) = set_up_fairs([(2, 500), (3, 9), (5, 300)], in_a: [(2, 100), (6, 80)])
     wait(day)
-    report(crew, `{"halt_at":"a"}`)
+    report(crew, "a/b", `{"halt_at":"a"}`)
     expect stops(crew).starts_with("a ")
 
     // The show in b was yesterday's.
     wait(day)
     expect crew.delete("/roads/a/b/washout").status() == 200
-    report(crew, across_in_b)
+    report(crew, "a/b", across_in_b)
     expect stops(crew).starts_with("a b ")
   })
 }
 
-// Roads of a whole day join a to b and b to c, and the tour is from the 2nd to the 6th. Returns the
-// planner, a distributor and the crew.
-fn set_up_five_days() -> (TestClient, TestClient, TestClient) {
-  planner = log_in_planner()
-  for id in ["a", "c"] {
-    expect put_fairs(planner, id, [], waiting_days: 0).status() == 200
-  }
-
-  expect put_fairs(planner, "b", five_fairs, waiting_days: 0).status() == 200
-  for ends in ["a/b", "b/c"] { expect put_road(planner, ends, 60).status() == 200 }
-  expect put_tour(planner, "a", 2, 6, minutes: 60).status() == 200
-  (planner, join_as(planner, "ann", "distributor"), join_as(planner, "raj", "crew"))
+// Roads of a whole day join a to b and b to c.
+fn set_up_line(in_b: Fairs, in_c: Fairs, last: Int) -> Team {
+  set_up_map([("a", []), ("b", in_b), ("c", in_c)], [("a/b", 60), ("b/c", 60)], last, minutes: 60)
 }
 
-const five_fairs: List<(Int, Int)> = [(2, 100), (3, 500), (4, 200), (5, 400), (6, 50)]
+// That line, with a fair in b on each day from the 2nd to the 6th.
+fn set_up_five_days() -> Team { set_up_line(five_fairs, [], last: 6) }
+
+const five_fairs: Fairs = [(2, 100), (3, 500), (4, 200), (5, 400), (6, 50)]
 
 test "a firm show that was taken off comes back as suggested once its visit is canceled"
     with scenarios {
@@ -791,10 +788,10 @@ test "a firm show that was taken off comes back as suggested once its visit is c
     expect put_fairs(planner, "b", five_fairs, waiting_days: 13).status() == 200
     id = booked(ann, "b", 2).text_at("id")
     wait(day)
-    report(crew, "\{}")
+    report(crew, "a/b", "\{}")
     expect status_of(ann, id) == "blocked" and ann.delete("/visits/{id}").status() == 204
 
-    report(crew, across_in_b)
+    report(crew, "a/b", across_in_b)
     expect stops(crew) == "b* b b b b"
     expect crew.get("/itinerary").int_at("stops.0.audience") == 100
   })
@@ -810,12 +807,9 @@ test "a rest is a day with no show and no driving" with scenarios {
   })
 }
 
+// Sets a limit on the tour of `set_up_five_days`.
 fn put_limit(planner: TestClient, days: Int) -> Reply {
-  dates = json.object().put("first_day", march(2)).put("last_day", march(6))
-  planner.put(
-    "/tour",
-    dates.put("base", "a").put("daily_minutes", 60).put("max_work_days", days).finish(),
-  )
+  put_tour(planner, "a", 2, 6, minutes: 60, max_work_days: days)
 }
 
 test "with a limit on work, the crew rests where that costs the least crowd" with scenarios {
@@ -882,9 +876,9 @@ test "a crew that drove on its rest day rests tomorrow, even if that blocks a vi
     wait(2 * day)
     expect rota(crew).starts_with("b! b~ b! ")
 
-    report(crew, `{"halt_at":"c"}`)
+    report(crew, "a/b", `{"halt_at":"c"}`)
     expect rota(crew).starts_with("b! c c~ ") and status_of(ann, id) == "blocked"
-    report(crew, `{"halt_at":"b"}`)
+    report(crew, "a/b", `{"halt_at":"b"}`)
     expect rota(crew).starts_with("b! b~ b! ") and status_of(ann, id) == "confirmed"
   })
 }
@@ -966,12 +960,12 @@ test "a rest can be replaced until its day, when only the crew's halt changes it
     expect rota(crew) == "b* b~ b* b* b*" and rest_status(crew) == "confirmed"
     expect refusal(planner.delete("/rests/2027-03-03")) == "409 too_late"
 
-    report(crew, `{"halt_at":"c"}`)
+    report(crew, "a/b", `{"halt_at":"c"}`)
     expect rota(crew) == "b* c b* b* b*" and rest_status(crew) == "blocked"
 
     // They can't get to c after all, and b's fair doesn't take their rest.
     expect refusal(crew.put("/roads/b/c/washout", "\{}")) == "409 halt_needed"
-    expect crew.put("/roads/b/c/washout", `{"halt_at":"b"}`).status() == 200
+    report(crew, "b/c", `{"halt_at":"b"}`)
     expect rota(crew) == "b* b~ b* b* b*" and rest_status(crew) == "confirmed"
 
     wait(day)
@@ -984,7 +978,7 @@ test "a rest can be replaced until its day, when only the crew's halt changes it
 fn block_visit(later_fair: Int) -> (TestClient, Text) {
   (_, ann, crew) = set_up_fairs([(3, 500), (later_fair, 300)])
   id = booked(ann, "b", 3).text_at("id")
-  report(crew, `{"through":"2027-03-04"}`)
+  report(crew, "a/b", `{"through":"2027-03-04"}`)
   expect status_of(crew, id) == "blocked"
   (crew, id)
 }
@@ -1031,7 +1025,7 @@ test "a blocked visit that comes back still keeps its village's later fair from 
 test "a fair on the day after a missed visit gets its show" with scenarios {
   with_server(() => {
     (crew, _) = block_visit(4)
-    report(crew, `{"through":"2027-03-03"}`)
+    report(crew, "a/b", `{"through":"2027-03-03"}`)
     wait(3 * day)
     expect stops(crew) == "a a b* b b b b b b b"
   })
@@ -1043,32 +1037,26 @@ test "today's visit holds nothing if the van passes it up for a confirmed one" w
     for (id, fair_day) in [("c", 2), ("d", 3)] { _ = put_fairs(planner, id, [(fair_day, 200)]) }
     for ends in ["a/c", "a/d", "c/d"] { _ = put_road(planner, ends, 120) }
     id = booked(ann, "b", 2).text_at("id")
-    report(crew, "\{}")
+    report(crew, "a/b", "\{}")
     expect booked(ann, "d", 3).text_at("status") == "confirmed"
     expect crew.delete("/roads/a/b/washout").status() == 200
     wait(day)
     expect stops(crew).starts_with("c* d! ")
 
     // Today is chosen again. The van could get to b, but not from there to d by tomorrow.
-    expect crew.put("/roads/a/c/washout", `{"through":"2027-03-02"}`).status() == 200
+    report(crew, "a/c", `{"through":"2027-03-02"}`)
     expect stops(crew).starts_with("a* d! ") and status_of(ann, id) == "blocked"
     expect crew.get("/itinerary?from=2027-03-10").text_at("stops.0.purpose") == "suggested"
   })
 }
 
-const fairs_in_c: List<(Int, Int)> = [(3, 500), (4, 500)]
+const fairs_in_c: Fairs = [(3, 500), (4, 500)]
 
-// Roads of a whole day join a to b and b to c, and the tour is from the 2nd to the 4th. Returns the
-// planner, a distributor and the crew.
-fn set_up_three_days() -> (TestClient, TestClient, TestClient) {
-  planner = log_in_planner()
-  expect put_fairs(planner, "a", [], waiting_days: 0).status() == 200
-  expect put_fairs(planner, "b", [(2, 100), (3, 100), (4, 100)], waiting_days: 0).status() == 200
-  expect put_fairs(planner, "c", fairs_in_c, waiting_days: 0).status() == 200
-  for ends in ["a/b", "b/c"] { expect put_road(planner, ends, 60).status() == 200 }
-  expect put_tour(planner, "a", 2, 4, minutes: 60).status() == 200
-  expect rota(planner) == "b* c* c*"
-  (planner, join_as(planner, "ann", "distributor"), join_as(planner, "raj", "crew"))
+// The van has a show in b on the 2nd, and in c on the 3rd and the 4th.
+fn set_up_three_days() -> Team {
+  team = set_up_line([(2, 100), (3, 100), (4, 100)], fairs_in_c, last: 4)
+  expect rota(team.0) == "b* c* c*"
+  team
 }
 
 // Returns the villages and then the roads, as in "a b a-b".
@@ -1157,7 +1145,7 @@ test "only a planner removes a village" with scenarios {
 test "a village that's added again has no roads, and a new road has no washout" with scenarios {
   with_server(() => {
     (planner, _, crew) = set_up_three_days()
-    expect crew.put("/roads/b/c/washout", "\{}").status() == 200
+    report(crew, "b/c", "\{}")
     expect planner.delete("/villages/c").status() == 200
     expect put_fairs(planner, "c", fairs_in_c, waiting_days: 0).status() == 200
     expect map_of(crew) == "a b c a-b" and rota(crew) == "b* b* b*"
@@ -1245,7 +1233,7 @@ test "a removal doesn't send the van back past a washout that's behind it" with 
   with_server(() => {
     planner = set_up_crossing()
     crossed = each("a/b", "b/c")
-    expect planner.put("/roads/{crossed}/washout", `{"already_crossed":true}`).status() == 200
+    report(planner, crossed, `{"already_crossed":true}`)
     expect refused_removal(planner, "b") == "409 needed_today"
     expect planner.delete("/villages/e").status() == 200
     expect todays_route(planner) == `["a","b","c"]`
@@ -1333,11 +1321,7 @@ test "the van still drives to a halt on the way to a show" with scenarios {
 }
 
 // Without the road from b to c, the van can't be in one of them on the day after the other.
-fn set_up_triangle(
-  in_b: List<(Int, Int)>,
-  in_c: List<(Int, Int)>,
-  last: Int,
-) -> (TestClient, TestClient, TestClient) {
+fn set_up_triangle(in_b: Fairs, in_c: Fairs, last: Int) -> Team {
   ways = [("a/b", 60), ("b/c", 60), ("a/c", 30)]
   set_up_map([("a", []), ("b", in_b), ("c", in_c)], ways, last, minutes: 60)
 }
@@ -1416,7 +1400,7 @@ fn set_up_short_washout() -> (TestClient, Text) {
   (_, ann, crew) = set_up_map([("a", []), ("b", [(6, 500)])], [("a/b", 60)], last: 6, minutes: 60)
   id = booked(ann, "b", 6).text_at("id")
   wait(day)
-  report(crew, `{"through":"2027-03-03"}`)
+  report(crew, "a/b", `{"through":"2027-03-03"}`)
   expect status_of(crew, id) == "confirmed"
   (crew, id)
 }
@@ -1426,11 +1410,11 @@ fn first_washout(client: TestClient) -> Text { client.get("/roads").json_at("roa
 test "a second report that says where the crew is keeps the washout's end" with scenarios {
   with_server(() => {
     (crew, id) = set_up_short_washout()
-    report(crew, each(`{"halt_at":"a"}`, `{"already_crossed":false}`))
+    report(crew, "a/b", each(`{"halt_at":"a"}`, `{"already_crossed":false}`))
     expect first_washout(crew) == `{"from":"2027-03-02","through":"2027-03-03"}`
     expect status_of(crew, id) == "confirmed"
 
-    report(crew, "\{}")
+    report(crew, "a/b", "\{}")
     expect first_washout(crew) == `{"from":"2027-03-02"}` and status_of(crew, id) == "blocked"
   })
 }
@@ -1442,7 +1426,7 @@ test "a washout's end is passed on as if it were repeated, until it's over" with
     expect crew.put("/roads/a/b/washout", across_in_b).status() == 400
 
     wait(day)
-    report(crew, `{"halt_at":"a"}`)
+    report(crew, "a/b", `{"halt_at":"a"}`)
     expect first_washout(crew) == `{"from":"2027-03-04"}`
   })
 }
@@ -1457,7 +1441,7 @@ test "the road that washed out behind the van can't be deleted until the next da
     )
 
     wait(day)
-    report(crew, `{"already_crossed":true}`)
+    report(crew, "a/b", `{"already_crossed":true}`)
     expect refused(planner, () => planner.delete("/roads/a/b")) == "409 needed_today"
     expect todays_route(crew) == `["a","b","c"]` and first_washout(crew) == `{"from":"2027-03-03"}`
 
@@ -1471,15 +1455,18 @@ fn book_once(client: TestClient, i: Int) -> Reply {
   book(client.with_header("idempotency-key", "key-{i}"), ["b", "c"][i], 3 + i)
 }
 
+// A planner, the distributor Ann and the crew.
+type Team = (TestClient, TestClient, TestClient)
+
 // Enters villages with their fairs, roads with their minutes, and a tour from a that begins on the
-// 2nd. Returns the planner, a distributor and the crew.
+// 2nd.
 fn set_up_map(
-  fairs: [(Str, List<(Int, Int)>)],
+  fairs: [(Str, Fairs)],
   ways: [(Str, Int)],
   last: Int,
   minutes: Int,
   waiting_days: Int = 0,
-) -> (TestClient, TestClient, TestClient) {
+) -> Team {
   planner = log_in_planner()
   for (id, listed) in fairs {
     expect put_fairs(planner, id, listed, waiting_days).status() == 200
@@ -1501,7 +1488,7 @@ fn set_up_stuck_crew() -> (TestClient, TestClient) {
 
   wait(day)
   expect todays_route(crew) == `["a","b","c"]`
-  expect crew.put("/roads/b/c/washout", `{"halt_at":"b"}`).status() == 200
+  report(crew, "b/c", `{"halt_at":"b"}`)
   (planner, crew)
 }
 
@@ -1511,7 +1498,7 @@ test "a later report doesn't overrule the halt that the crew named" with scenari
     expect refused(planner, () => planner.put("/roads/a/b/washout", "\{}")) == "409 halt_needed"
     expect rota(crew) == "b b~"
 
-    report(planner, `{"already_crossed":true}`)
+    report(planner, "a/b", `{"already_crossed":true}`)
     expect rota(crew) == "b b~"
   })
 }
@@ -1526,10 +1513,10 @@ test "a named halt outlasts its washout and a restart, until the crew names anot
     kill()
     start([])
     expect refused(planner, () => planner.put("/roads/a/b/washout", "\{}")) == "409 halt_needed"
-    expect planner.put("/roads/a/e/washout", "\{}").status() == 200
+    report(planner, "a/e", "\{}")
     expect rota(crew) == "b b~"
 
-    report(crew, `{"halt_at":"a"}`)
+    report(crew, "a/b", `{"halt_at":"a"}`)
     expect rota(crew) == "a~ a~"
   })
 }
@@ -1540,7 +1527,7 @@ test "a named halt binds no report after midnight" with scenarios {
     expect put_fairs(planner, "e", [(3, 100)]).status() == 200
     wait(day)
     expect rota(crew) == "b e*"
-    report(planner, "\{}")
+    report(planner, "a/b", "\{}")
     expect rota(crew) == "b b~"
   })
 }
