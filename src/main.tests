@@ -1,39 +1,20 @@
-// These tests run the real server on a simulated network, disk and clock. Each starts on Monday
-// 2027-03-01, at 14:30 in India.
+// These tests run the real server, with the helpers in scenes/.
 import json
 import tasks
 import server/access_test { Customer }
 import server/request_search
 import server/scenarios {
-  Reply, TestClient, anonymous, as_user, becomes_true, day, kill, move_clock, set_disk_fault, start,
-  wait,
+  anonymous, becomes_true, day, kill, move_clock, Reply, set_disk_fault, start, TestClient, wait,
 }
 import server/two_worlds
-import ./helpers { march }
-
-const planner_settings: List<Text> = ["PLANNER_NAME=meera", "PLANNER_PASSWORD=meera password"]
-
-fn with_server(scene: fn()) { scenarios.run(main, settings: planner_settings, scene) }
-
-fn enter(path: Str, name: Str) -> TestClient {
-  as_user(name).with_login(anonymous().post(path, "name={name}&password={name}+password", :form))
+import ./scenes/client {
+  across_in_b, book, booked, enter, Fairs, first_washout, fix_rest, give_role, join_as,
+  log_in_planner, put_date, put_fairs, put_road, put_tour, put_village, refusal, refused, report,
+  rest_status, rota, status_of, stops, todays_route, with_server,
 }
-
-fn log_in_planner() -> TestClient { enter("/login", "meera") }
-
-// Adds a village whose market is on one day of the week.
-fn put_village(
-  planner: TestClient,
-  id: Str,
-  weekday: Str,
-  audience: Int,
-  waiting_days: Int,
-) -> Reply {
-  market = "\{\"day\":\"{weekday}\",\"audience\":{audience}}"
-  planner.put(
-    "/villages/{id}",
-    "\{\"name\":\"{id}\",\"waiting_days\":{waiting_days},\"markets\":[{market}]}",
-  )
+import ./scenes/maps {
+  fairs_in_c, five_fairs, put_limit, set_up_crossing, set_up_fairs, set_up_five_days, set_up_map,
+  set_up_three_days, set_up_valley, Team,
 }
 
 test "a planner enters a village, and it outlasts a crash" with scenarios {
@@ -65,16 +46,6 @@ test "a village's name can't be all white space" with scenarios {
     listed = planner.get("/villages")
     expect listed.int_at("villages.size") == 1 and listed.text_at("villages.0.name") == " Ram pur "
   })
-}
-
-fn give_role(planner: TestClient, name: Str, role: Str) -> Reply {
-  planner.put("/people/{name}/role", json.object().put("role", role).finish())
-}
-
-fn join_as(planner: TestClient, name: Str, role: Str) -> TestClient {
-  client = enter("/join", name)
-  expect give_role(planner, name, role).status() == 204
-  client
 }
 
 test "a newcomer sees nothing until a planner gives them a role" with scenarios {
@@ -117,65 +88,6 @@ test "a road is the same from either end, and joins two known villages" with sce
     expect planner.delete("/roads/a/b").status() == 404
   })
 }
-
-fn put_road(planner: TestClient, ends: Str, minutes: Int) -> Reply {
-  planner.put("/roads/{ends}", json.object().put("minutes", minutes).finish())
-}
-
-// The days are days of March.
-fn put_tour(
-  planner: TestClient,
-  base: Str,
-  first: Int,
-  last: Int,
-  minutes: Int = 100,
-  max_work_days: Int? = none,
-) -> Reply {
-  dates = json.object().put("first_day", march(first)).put("last_day", march(last))
-  var body = dates.put("base", base).put("daily_minutes", minutes)
-  if max_work_days is some(days) { body = body.put("max_work_days", days) }
-  planner.put("/tour", body.finish())
-}
-
-// Four villages in a line, each a day's drive from the next, and a tour from Tuesday to Saturday.
-fn set_up_valley() -> TestClient {
-  planner = log_in_planner()
-  for (id, weekday) in [
-    ("a", "tuesday"),
-    ("b", "wednesday"),
-    ("c", "thursday"),
-    ("d", "saturday"),
-  ] {
-    expect put_village(planner, id, weekday, 300, 13).status() == 200
-  }
-
-  for ends in ["a/b", "b/c", "c/d"] { expect put_road(planner, ends, 60).status() == 200 }
-  expect put_tour(planner, "a", 2, 6).status() == 200
-  planner
-}
-
-// Returns every stop, with a * after a suggested show and a ! after a firm one.
-fn stops(client: TestClient, rest_mark: Str = "") -> Text {
-  reply = client.get("/itinerary?from=2027-03-01")
-  var words = List<Text>()
-  for i in 0..reply.int_at("stops.size") {
-    words.push(
-      reply.text_at("stops.{i}.village") + match reply.text_at("stops.{i}.purpose") {
-        "suggested" => "*"
-        "firm" => "!"
-        else => ""
-      }
-    )
-    if reply.json_at("stops.{i}.rest") == "true" { words[i].add(rest_mark) }
-  }
-
-  words.join(" ")
-}
-
-// The same, with a ~ after a rest.
-fn rota(client: TestClient) -> Text { stops(client, rest_mark: "~") }
-
-fn refusal(reply: Reply) -> Text { "{reply.status()} {reply.text_at("error")}" }
 
 test "the open days are filled with markets, and follow the planner's changes" with scenarios {
   with_server(() => {
@@ -230,12 +142,6 @@ test "a tour that's put off doesn't wait on the shows that it no longer gives" w
     expect stops(planner) == "a* b* c* c d*"
   })
 }
-
-fn book(client: TestClient, village: Str, date: Int) -> Reply {
-  client.post("/visits", json.object().put("village", village).put("date", march(date)).finish())
-}
-
-fn status_of(client: TestClient, id: Str) -> Text { client.get("/visits/{id}").text_at("status") }
 
 test "suggested stops give way to a firm request" with scenarios {
   with_server(() => {
@@ -335,12 +241,6 @@ fn set_up_rivals() -> (TestClient, TestClient, TestClient) {
   (planner, join_as(planner, "ann", "distributor"), join_as(planner, "bo", "distributor"))
 }
 
-fn booked(client: TestClient, village: Str, date: Int) -> Reply {
-  reply = book(client, village, date)
-  expect reply.status() == 201
-  reply
-}
-
 test "Bo can't tell that Ann has a visit that isn't in his way" with scenarios {
   set_time_limit(5m)
   two_worlds.run(with_server, except: asks_for_a_date, scene: worlds => {
@@ -412,10 +312,6 @@ test "of several requests at once for the same date, one is accepted" with scena
     statuses = simulate(only: [], () => tasks.map_index(3, i => book(clients[i], "c", 4).status()))
     expect statuses.sorted() == [201, 409, 409]
   })
-}
-
-fn put_date(client: TestClient, path: Str, date: Int) -> Reply {
-  client.put(path, json.object().put("date", march(date)).finish())
 }
 
 test "a planner can propose a new date, but only the distributor moves the visit" with scenarios {
@@ -576,25 +472,6 @@ test "today's blocked visit stays blocked if a later one has taken its waiting p
   })
 }
 
-// On Tuesday the van drives from a to c by way of b. There's a slower way round by e.
-fn set_up_crossing() -> TestClient {
-  planner = log_in_planner()
-  for (id, audience) in [("a", 20), ("b", 10), ("c", 300), ("e", 10)] {
-    expect put_village(planner, id, "tuesday", audience, 13).status() == 200
-  }
-
-  for (ends, minutes) in [("a/b", 40), ("b/c", 40), ("a/e", 45), ("e/c", 45)] {
-    expect put_road(planner, ends, minutes).status() == 200
-  }
-
-  expect put_tour(planner, "a", 2, 3).status() == 200
-  wait(day)
-  expect todays_route(planner) == `["a","b","c"]`
-  planner
-}
-
-fn todays_route(client: TestClient) -> Text { client.get("/itinerary").json_at("stops.0.route") }
-
 test "the van isn't sent back over a road that has washed out behind it" with scenarios {
   with_server(() => {
     planner = set_up_crossing()
@@ -649,22 +526,6 @@ test "the crew can say that they didn't get across after all" with scenarios {
   })
 }
 
-// Each fair is a day of March and its audience.
-type Fairs = List<(Int, Int)>
-
-fn put_fairs(planner: TestClient, id: Str, fairs: Fairs, waiting_days: Int = 13) -> Reply {
-  listed = fairs.map(((date, audience)) => "\{\"date\":\"{march(date)}\",\"audience\":{audience}}")
-  planner.put(
-    "/villages/{id}",
-    "\{\"name\":\"{id}\",\"waiting_days\":{waiting_days},\"fairs\":[{listed.join(",")}]}",
-  )
-}
-
-// One road joins a to b, which both wait 13 days, and the tour is from the 2nd to the 11th.
-fn set_up_fairs(in_b: Fairs, in_a: Fairs = []) -> Team {
-  set_up_map([("a", in_a), ("b", in_b)], [("a/b", 60)], last: 11, minutes: 120, waiting_days: 13)
-}
-
 test "the tour's dates can't leave out a blocked visit" with scenarios {
   with_server(() => {
     (planner, ann, crew) = set_up_fairs([(10, 300)])
@@ -681,13 +542,6 @@ test "the tour's dates can't leave out a blocked visit" with scenarios {
     expect put_tour(planner, "a", 2, 9, minutes: 120).status() == 200
   })
 }
-
-// Reports a washout, which has to be accepted.
-fn report(client: TestClient, ends: Str, body: Str) {
-  expect client.put("/roads/{ends}/washout", body).status() == 200
-}
-
-const across_in_b = `{"already_crossed":true,"halt_at":"b"}`
 
 test "a corrected report brings back the show that the crew gave" with scenarios {
   with_server(() => {
@@ -771,16 +625,6 @@ test "the crew's halt has no show if none was taken off there today" with scenar
   })
 }
 
-// Roads of a whole day join a to b and b to c.
-fn set_up_line(in_b: Fairs, in_c: Fairs, last: Int) -> Team {
-  set_up_map([("a", []), ("b", in_b), ("c", in_c)], [("a/b", 60), ("b/c", 60)], last, minutes: 60)
-}
-
-// That line, with a fair in b on each day from the 2nd to the 6th.
-fn set_up_five_days() -> Team { set_up_line(five_fairs, [], last: 6) }
-
-const five_fairs: Fairs = [(2, 100), (3, 500), (4, 200), (5, 400), (6, 50)]
-
 test "a firm show that was taken off comes back as suggested once its visit is canceled"
     with scenarios {
   with_server(() => {
@@ -805,11 +649,6 @@ test "a rest is a day with no show and no driving" with scenarios {
     expect put_fairs(planner, "c", [(3, 100)]).status() == 200
     expect rota(crew) == "b c* c~ c~ c~"
   })
-}
-
-// Sets a limit on the tour of `set_up_five_days`.
-fn put_limit(planner: TestClient, days: Int) -> Reply {
-  put_tour(planner, "a", 2, 6, minutes: 60, max_work_days: days)
 }
 
 test "with a limit on work, the crew rests where that costs the least crowd" with scenarios {
@@ -882,13 +721,6 @@ test "a crew that drove on its rest day rests tomorrow, even if that blocks a vi
     expect rota(crew).starts_with("b! b~ b! ") and status_of(ann, id) == "confirmed"
   })
 }
-
-fn fix_rest(client: TestClient, date: Int, village: Str? = none) -> Reply {
-  body = if village is some(id) { json.object().put("village", id).finish() } else { "\{}" }
-  client.put("/rests/{march(date)}", body)
-}
-
-fn rest_status(client: TestClient) -> Text { client.get("/rests").text_at("rests.0.status") }
 
 test "a planner fixes a rest, which holds its date and the drive to its village" with scenarios {
   with_server(() => {
@@ -1050,15 +882,6 @@ test "today's visit holds nothing if the van passes it up for a confirmed one" w
   })
 }
 
-const fairs_in_c: Fairs = [(3, 500), (4, 500)]
-
-// The van has a show in b on the 2nd, and in c on the 3rd and the 4th.
-fn set_up_three_days() -> Team {
-  team = set_up_line([(2, 100), (3, 100), (4, 100)], fairs_in_c, last: 4)
-  expect rota(team.0) == "b* c* c*"
-  team
-}
-
 // Returns the villages and then the roads, as in "a b a-b".
 fn map_of(client: TestClient) -> Text {
   (places, ways) = (client.get("/villages"), client.get("/roads"))
@@ -1068,22 +891,6 @@ fn map_of(client: TestClient) -> Text {
   })
 
   (ids + ends).join(" ")
-}
-
-fn all_that_shows(client: TestClient) -> List<Text> {
-  paths = ["/villages", "/roads", "/tour", "/itinerary?from=2027-03-01", "/visits", "/rests"]
-  paths.map(path => client.get(path).body)
-}
-
-// Returns the refusal, once it's seen to have changed nothing, even after a restart.
-fn refused(planner: TestClient, send: fn() -> Reply) -> Text {
-  before = all_that_shows(planner)
-  reply = send()
-  expect all_that_shows(planner) == before
-  kill()
-  start([])
-  expect all_that_shows(planner) == before
-  refusal(reply)
 }
 
 fn refused_removal(planner: TestClient, id: Str) -> Text {
@@ -1405,8 +1212,6 @@ fn set_up_short_washout() -> (TestClient, Text) {
   (crew, id)
 }
 
-fn first_washout(client: TestClient) -> Text { client.get("/roads").json_at("roads.0.washout") }
-
 test "a second report that says where the crew is keeps the washout's end" with scenarios {
   with_server(() => {
     (crew, id) = set_up_short_washout()
@@ -1453,28 +1258,6 @@ test "the road that washed out behind the van can't be deleted until the next da
 
 fn book_once(client: TestClient, i: Int) -> Reply {
   book(client.with_header("idempotency-key", "key-{i}"), ["b", "c"][i], 3 + i)
-}
-
-// A planner, the distributor Ann and the crew.
-type Team = (TestClient, TestClient, TestClient)
-
-// Enters villages with their fairs, roads with their minutes, and a tour from a that begins on the
-// 2nd.
-fn set_up_map(
-  fairs: [(Str, Fairs)],
-  ways: [(Str, Int)],
-  last: Int,
-  minutes: Int,
-  waiting_days: Int = 0,
-) -> Team {
-  planner = log_in_planner()
-  for (id, listed) in fairs {
-    expect put_fairs(planner, id, listed, waiting_days).status() == 200
-  }
-
-  for (ends, length) in ways { expect put_road(planner, ends, length).status() == 200 }
-  expect put_tour(planner, "a", 2, last, minutes).status() == 200
-  (planner, join_as(planner, "ann", "distributor"), join_as(planner, "raj", "crew"))
 }
 
 // The van sets out from a for c, and the crew halts in b. Returns the planner and the crew.
