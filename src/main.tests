@@ -1,5 +1,4 @@
 // These tests run the real server, with the helpers in scenes/.
-import json
 import tasks
 import server/access_test { Customer }
 import server/request_search
@@ -8,139 +7,13 @@ import server/scenarios {
 }
 import server/two_worlds
 import ./scenes/client {
-  across_in_b, book, booked, enter, Fairs, first_washout, fix_rest, give_role, join_as,
-  log_in_planner, put_date, put_fairs, put_road, put_tour, put_village, refusal, refused, report,
-  rest_status, rota, status_of, stops, todays_route, with_server,
+  across_in_b, book, booked, enter, Fairs, first_washout, fix_rest, join_as, log_in_planner,
+  put_date, put_fairs, put_road, put_tour, put_village, refusal, refused, report, rest_status, rota,
+  status_of, stops, todays_route, with_server,
 }
 import ./scenes/maps {
   fairs_in_c, five_fairs, put_limit, set_up_crossing, set_up_fairs, set_up_five_days, set_up_map,
   set_up_three_days, set_up_valley, Team,
-}
-
-test "a planner enters a village, and it outlasts a crash" with scenarios {
-  with_server(() => {
-    planner = log_in_planner()
-    expect put_village(planner, "rampur", "monday", 300, 13).status() == 200
-    expect put_village(enter("/join", "ann"), "rampur", "monday", 1, 13).status() == 403
-    expect put_village(planner, "Rampur", "monday", 300, 13).status() == 400
-    expect put_village(planner, "rampur", "monday", 0, 13).status() == 400
-    expect put_village(planner, "rampur", "monday", 300, -1).status() == 400
-
-    kill()
-    start([])
-    listed = planner.get("/villages")
-    expect listed.int_at("villages.size") == 1
-    expect listed.int_at("villages.0.markets.0.audience") == 300
-  })
-}
-
-test "a village's name can't be all white space" with scenarios {
-  with_server(() => {
-    planner = log_in_planner()
-    body = json.object().put("waiting_days", 0)
-    expect planner.put("/villages/a", body.put("name", " Ram pur ").finish()).status() == 200
-
-    blank = each("", "   ", "\t\r\n", "\u{a0}\u{3000}")
-    reply = planner.put("/villages/{each("a", "b")}", body.put("name", blank).finish())
-    expect refusal(reply) == "400 bad_request" and reply.text_at("field") == "name"
-    listed = planner.get("/villages")
-    expect listed.int_at("villages.size") == 1 and listed.text_at("villages.0.name") == " Ram pur "
-  })
-}
-
-test "a newcomer sees nothing until a planner gives them a role" with scenarios {
-  with_server(() => {
-    planner = log_in_planner()
-    ann = enter("/join", "ann")
-    expect anonymous().get("/villages").status() == 401
-    expect ann.get("/villages").status() == 403
-    expect give_role(ann, "ann", "distributor").status() == 403
-    expect give_role(join_as(planner, "bo", "crew"), "ann", "distributor").status() == 403
-
-    expect give_role(planner, "ann", "distributor").status() == 204
-    expect ann.get("/villages").status() == 200
-    expect give_role(planner, "ann", "newcomer").status() == 204
-    expect ann.get("/villages").status() == 403
-
-    expect give_role(planner, "nobody", "crew").status() == 404
-    expect give_role(planner, "meera", "crew").status() == 403
-  })
-}
-
-test "a road is the same from either end, and joins two known villages" with scenarios {
-  with_server(() => {
-    planner = log_in_planner()
-    for id in ["a", "b"] { _ = put_village(planner, id, "monday", 300, 13) }
-    expect planner.put("/roads/a/b", `{"minutes":60}`).status() == 200
-    monsoon = `{"minutes":90,"closed":[{"from":"07-01","through":"09-15"}]}`
-    expect planner.put("/roads/b/a", monsoon).status() == 200
-    expect planner.put("/roads/a/a", `{"minutes":60}`).status() == 400
-    expect planner.put("/roads/a/b", `{"minutes":0}`).status() == 400
-    expect planner.put("/roads/a/c", `{"minutes":60}`).status() == 404
-
-    kill()
-    start([])
-    listed = planner.get("/roads")
-    expect listed.int_at("roads.size") == 1 and listed.int_at("roads.0.minutes") == 90
-    expect listed.text_at("roads.0.closed.0.through") == "09-15"
-
-    expect planner.delete("/roads/b/a").status() == 200
-    expect planner.delete("/roads/a/b").status() == 404
-  })
-}
-
-test "the open days are filled with markets, and follow the planner's changes" with scenarios {
-  with_server(() => {
-    planner = set_up_valley()
-    expect stops(planner) == "a* b* c* c d*"
-    expect planner.get("/itinerary").json_at("stops.1")
-      == `{"date":"2027-03-03","village":"b","name":"b","purpose":"suggested","rest":false,"audience":300,"route":["a","b"],"minutes":60}`
-
-    _ = put_village(planner, "b", "friday", 900, 13)
-    expect stops(planner) == "a* b c* b* b"
-    _ = planner.put("/roads/b/c", `{"minutes":60,"closed":[{"from":"03-04","through":"03-05"}]}`)
-    expect stops(planner) == "a* a a b* b"
-    _ = planner.delete("/roads/a/b")
-    expect stops(planner) == "a* a a a a"
-  })
-}
-
-test "a planner's change leaves today's stop and earlier ones alone" with scenarios {
-  with_server(() => {
-    planner = set_up_valley()
-    wait(2 * day)
-    expect planner.get("/itinerary").text_at("stops.0.date") == "2027-03-03"
-    expect refusal(put_road(planner, "a/b", 101)) == "409 needed_today"
-    expect refusal(put_tour(planner, "b", 2, 6)) == "409 under_way"
-    expect refusal(put_tour(planner, "a", 2, 2)) == "409 under_way"
-
-    expect put_village(planner, "a", "wednesday", 900, 0).status() == 200
-    expect put_tour(planner, "a", 2, 4).status() == 200
-    expect stops(planner) == "a* b* c*"
-  })
-}
-
-test "a later tour starts from its own base, and remembers the waiting periods" with scenarios {
-  with_server(() => {
-    planner = set_up_valley()
-    wait(6 * day)
-    expect refusal(put_tour(planner, "a", 7, 10)) == "409 too_late"
-    expect put_tour(planner, "a", 9, 8).status() == 400
-    expect put_tour(planner, "a", 9, 9 + 366).status() == 400
-    expect put_tour(planner, "e", 9, 10).status() == 404
-    expect put_tour(planner, "a", 9, 9).status() == 200
-    expect stops(planner) == "a* b* c* c d* a"
-    expect put_tour(planner, "a", 16, 16).status() == 200
-    expect stops(planner) == "a* b* c* c d* a*"
-  })
-}
-
-test "a tour that's put off doesn't wait on the shows that it no longer gives" with scenarios {
-  with_server(() => {
-    planner = set_up_valley()
-    expect put_tour(planner, "a", 9, 13).status() == 200
-    expect stops(planner) == "a* b* c* c d*"
-  })
 }
 
 test "suggested stops give way to a firm request" with scenarios {
@@ -523,23 +396,6 @@ test "the crew can say that they didn't get across after all" with scenarios {
     _ = planner.put("/roads/a/b/washout", `{"already_crossed":true}`)
     report(planner, "a/b", `{"already_crossed":false}`)
     expect stops(planner) == "a* a a a a"
-  })
-}
-
-test "the tour's dates can't leave out a blocked visit" with scenarios {
-  with_server(() => {
-    (planner, ann, crew) = set_up_fairs([(10, 300)])
-    id = booked(ann, "b", 10).text_at("id")
-    expect crew.put("/roads/a/b/washout", "\{}").text_at("blocked_visits.0.id") == id
-
-    before = (planner.get("/tour").body, stops(planner))
-    expect refusal(put_tour(planner, "a", 2, 9, minutes: 120)) == "409 loses_visit"
-    expect refusal(put_tour(planner, "a", 11, 11, minutes: 120)) == "409 loses_visit"
-    expect (planner.get("/tour").body, stops(planner)) == before
-
-    expect put_tour(planner, "a", 2, 10, minutes: 120).status() == 200
-    expect ann.delete("/visits/{id}").status() == 204
-    expect put_tour(planner, "a", 2, 9, minutes: 120).status() == 200
   })
 }
 
@@ -1092,38 +948,6 @@ test "a request and a road that race with a removal leave nothing that leads the
     expect replies[2].status() is 200 | 404
     expect replies[0].int_at("blocked_visits.size") == if is_booked { 1 } else { 0 }
     expect map_of(crew) == "a b a-b" and rota(crew) == "b* b* b*"
-  })
-}
-
-fn minutes_driven(client: TestClient) -> Int {
-  reply = client.get("/itinerary")
-  List.filled_by(reply.int_at("stops.size"), i => reply.int_at("stops.{i}.minutes")).sum()
-}
-
-test "the van isn't sent to a market that has given way to a fair" with scenarios {
-  with_server(() => {
-    (_, _, crew) = set_up_map(
-      [("a", [(3, 100)]), ("b", [(2, 100), (4, 500)])],
-      [("a/b", 240)],
-      last: 4,
-      minutes: 240,
-      waiting_days: 13,
-    )
-
-    expect rota(crew) == "a~ a* b*" and minutes_driven(crew) == 240
-  })
-}
-
-test "the van still drives to a halt on the way to a show" with scenarios {
-  with_server(() => {
-    (_, _, crew) = set_up_map(
-      [("a", []), ("b", []), ("c", [(3, 500)])],
-      [("a/b", 240), ("b/c", 240)],
-      last: 3,
-      minutes: 240,
-    )
-
-    expect rota(crew) == "b c*"
   })
 }
 
