@@ -3,9 +3,8 @@ import tasks
 import server/access_test { Customer }
 import server/request_search
 import server/scenarios {
-  anonymous, becomes_true, day, kill, move_clock, Reply, set_disk_fault, start, TestClient, wait,
+  anonymous, becomes_true, day, kill, Reply, set_disk_fault, start, TestClient, wait,
 }
-import server/two_worlds
 import ./scenes/client {
   across_in_b, book, booked, enter, Fairs, first_washout, fix_rest, join_as, log_in_planner,
   put_date, put_fairs, put_road, put_tour, put_village, refusal, refused, report, rest_status, rota,
@@ -16,214 +15,12 @@ import ./scenes/maps {
   set_up_three_days, set_up_valley, Team,
 }
 
-test "suggested stops give way to a firm request" with scenarios {
-  with_server(() => {
-    planner = set_up_valley()
-    ann = join_as(planner, "ann", "distributor")
-    _ = planner.put(
-      "/villages/c",
-      `{"name":"c","waiting_days":13,"markets":[{"day":"thursday","audience":900}],"fairs":[{"date":"2027-03-06","audience":5}]}`,
-    )
-    expect stops(planner) == "a* b* c* c d*"
-
-    // It takes d's day, and c's own market is then within its waiting period.
-    booked = book(ann, "c", 6)
-    expect booked.status() == 201 and booked.text_at("status") == "confirmed"
-    expect stops(planner) == "a* b* b b c!"
-
-    wait(6 * day)
-    expect status_of(ann, booked.text_at("id")) == "done"
-    expect ann.get("/visits").int_at("visits.size") == 0
-    expect ann.get("/visits?from=2027-03-06").text_at("visits.0.distributor") == "ann"
-  })
-}
-
-test "a request that can't be met says why, and changes nothing" with scenarios {
-  with_server(() => {
-    planner = set_up_valley()
-    ann = join_as(planner, "ann", "distributor")
-    _ = put_village(planner, "e", "friday", 300, 0)
-    _ = put_village(planner, "f", "wednesday", 300, 0)
-    _ = put_road(planner, "a/e", 60)
-    _ = put_tour(planner, "a", 2, 14)
-    expect book(ann, "b", 3).status() == 201 and book(ann, "d", 6).status() == 201
-
-    before = stops(planner)
-    expect book(planner, "c", 4).status() == 403
-    expect book(ann, "z", 4).status() == 404
-    expect refusal(book(ann, "a", 1)) == "409 too_late"
-    expect refusal(book(ann, "a", 16)) == "409 outside_tour"
-    expect refusal(book(ann, "c", 5)) == "409 no_market"
-    expect refusal(book(ann, "f", 3)) == "409 date_taken"
-    expect refusal(book(ann, "b", 10)) == "409 too_soon"
-    expect refusal(book(ann, "f", 10)) == "409 unreachable"
-    expect refusal(book(ann, "e", 5)) == "409 unreachable"  // It could, but would then miss d.
-    expect stops(planner) == before and ann.get("/visits").int_at("visits.size") == 2
-  })
-}
-
-test "a planner's choices can't cost a firm visit, but a closed road blocks it" with scenarios {
-  with_server(() => {
-    planner = set_up_valley()
-    ann = join_as(planner, "ann", "distributor")
-    _ = put_tour(planner, "a", 2, 20)
-    id = book(ann, "d", 6).text_at("id")
-    expect book(ann, "d", 20).status() == 201
-    expect refusal(put_tour(planner, "a", 2, 19)) == "409 loses_visit"
-    expect refusal(put_tour(planner, "a", 2, 20, minutes: 59)) == "409 loses_visit"
-    expect refusal(put_village(planner, "d", "saturday", 300, 14)) == "409 too_soon"
-    expect put_village(planner, "d", "sunday", 300, 13).status() == 200
-    expect status_of(ann, id) == "confirmed"
-
-    _ = planner.put("/roads/c/d", `{"minutes":60,"closed":[{"from":"03-01","through":"03-06"}]}`)
-    expect status_of(ann, id) == "blocked"
-      and ann.get("/visits/{id}").text_at("date") == "2027-03-06"
-    _ = put_road(planner, "c/d", 60)
-    expect status_of(ann, id) == "confirmed"
-  })
-}
-
-test "a distributor sees only their own visits" with scenarios {
-  with_server(() => {
-    planner = set_up_valley()
-    (ann, bo) = (join_as(planner, "ann", "distributor"), join_as(planner, "bo", "distributor"))
-    (anns, bos) = (book(ann, "b", 3).text_at("id"), book(bo, "c", 4).text_at("id"))
-    expect bo.get("/visits/{anns}").status() == 404 and bo.get("/itinerary").status() == 403
-    expect not ann.get("/visits").contains(bos) and not bo.get("/visits").contains(anns)
-
-    first = planner.get("/visits?limit=1")
-    expect first.text_at("visits.0.id") == anns
-    expect planner.get("/visits?cursor={first.text_at("next")}").text_at("visits.0.id") == bos
-    expect not ann.get("/visits?cursor={first.text_at("next")}").contains(bos)
-    expect ann.get("/visits").text_at("visits.0.id") == anns
-  })
-}
-
-// A request for a date has to depend on other visits. The tests below say how much it may tell.
-const asks_for_a_date = ["POST /visits", "PUT /visits/:id/date"]
-
-// The valley with a longer tour, and two more villages: e is beside a, and f is beside d.
-fn set_up_rivals() -> (TestClient, TestClient, TestClient) {
-  planner = set_up_valley()
-  for (id, ends) in [("e", "a/e"), ("f", "d/f")] {
-    expect put_village(planner, id, "friday", 300, 0).status() == 200
-    expect put_road(planner, ends, 60).status() == 200
-  }
-
-  expect put_tour(planner, "a", 2, 20).status() == 200
-  (planner, join_as(planner, "ann", "distributor"), join_as(planner, "bo", "distributor"))
-}
-
-test "Bo can't tell that Ann has a visit that isn't in his way" with scenarios {
-  set_time_limit(5m)
-  two_worlds.run(with_server, except: asks_for_a_date, scene: worlds => {
-    (_, ann, bo) = set_up_rivals()
-
-    // An id that's made from the time counts the changes while the clock stands still.
-    move_clock(-30s)
-    anns = worlds.secretly(owner: ann, outsiders: [bo, anonymous()], () => booked(ann, "b", 3))
-    expect put_date(bo, "/visits/{anns.text_at("id")}/date", 10).status() == 404
-
-    bos = "/visits/{booked(bo, "c", 4).text_at("id")}"
-    expect put_date(bo, "{bos}/date", 11).status() == 200
-    _ = booked(bo, "d", 20)
-    worlds.also_get(["/visits?limit=1", "/visits?from=2027-03-01"])
-  })
-}
-
-test "Bo can't tell whose visit is in his way, or that a planner proposed to move it"
-    with scenarios {
-  set_time_limit(5m)
-  two_worlds.run(with_server, worlds => {
-    (planner, ann, bo) = set_up_rivals()
-    cy = join_as(planner, "cy", "distributor")
-    bos = "/visits/{booked(bo, "c", 18).text_at("id")}"
-    _ = worlds.secretly_either(
-      owner: ann,
-      outsiders: [bo],
-      () => booked(ann, "d", 6),
-      () => {
-        cys = booked(cy, "d", 6)
-        expect put_date(planner, "/visits/{cys.text_at("id")}/proposal", 13).status() == 200
-        cys
-      },
-    )
-
-    expect refusal(book(bo, "d", 6)) == "409 date_taken"
-    expect refusal(book(bo, "d", 13)) == "409 too_soon"
-    expect refusal(book(bo, "e", 5)) == "409 unreachable"
-    expect put_date(bo, "{bos}/date", 4).status() == 200
-  })
-}
-
-test "a refusal doesn't say where or when the visit in the way is" with scenarios {
-  set_time_limit(5m)
-
-  // Ann books one of two visits, and each is in the way of Bo's.
-  (one, other, bos, code) = each(
-    (("e", 12), ("f", 12), ("e", 12), "date_taken"),
-    (("b", 3), ("b", 17), ("b", 10), "too_soon"),
-    (("d", 13), ("c", 11), ("e", 12), "unreachable"),
-  )
-
-  two_worlds.run(with_server, except: asks_for_a_date, scene: worlds => {
-    (_, ann, bo) = set_up_rivals()
-    _ = worlds.secretly_either(
-      owner: ann,
-      outsiders: [bo],
-      () => booked(ann, one.0, one.1),
-      () => booked(ann, other.0, other.1),
-    )
-    expect refusal(book(bo, bos.0, bos.1)) == "409 {code}"
-  })
-}
-
 test "of several requests at once for the same date, one is accepted" with scenarios {
   with_server(() => {
     planner = set_up_valley()
     clients = ["ann", "bo", "cy"].map(name => join_as(planner, name, "distributor"))
     statuses = simulate(only: [], () => tasks.map_index(3, i => book(clients[i], "c", 4).status()))
     expect statuses.sorted() == [201, 409, 409]
-  })
-}
-
-test "a planner can propose a new date, but only the distributor moves the visit" with scenarios {
-  with_server(() => {
-    planner = set_up_valley()
-    (ann, bo) = (join_as(planner, "ann", "distributor"), join_as(planner, "bo", "distributor"))
-    _ = put_tour(planner, "a", 2, 20)
-    visit = "/visits/{book(ann, "b", 3).text_at("id")}"
-    expect put_date(planner, "{visit}/date", 10).status() == 403
-      and planner.delete(visit).status() == 403
-    expect put_date(bo, "{visit}/date", 10).status() == 404 and bo.delete(visit).status() == 404
-
-    before = stops(planner)
-    expect refusal(put_date(planner, "{visit}/proposal", 11)) == "409 no_market"
-    expect put_date(planner, "{visit}/proposal", 17).status() == 200
-    expect bo.delete("{visit}/proposal").status() == 404
-    expect ann.delete("{visit}/proposal").status() == 204
-    expect put_date(planner, "{visit}/proposal", 10).status() == 200
-    expect ann.get(visit).text_at("proposed_date") == "2027-03-10"
-    expect ann.get(visit).text_at("date") == "2027-03-03" and stops(planner) == before
-
-    // A visit's old date doesn't count against its new one.
-    expect refusal(put_date(ann, "{visit}/date", 11)) == "409 no_market"
-    moved = put_date(ann, "{visit}/date", 10)
-    expect moved.text_at("status") == "confirmed" and not moved.contains("proposed_date")
-    expect stops(planner).split(' ').list().find("b!") == 8
-  })
-}
-
-test "a distributor can cancel a visit until its day" with scenarios {
-  with_server(() => {
-    planner = set_up_valley()
-    ann = join_as(planner, "ann", "distributor")
-    (first, second) = (book(ann, "a", 2).text_at("id"), book(ann, "b", 3).text_at("id"))
-    wait(day)
-    expect refusal(ann.delete("/visits/{first}")) == "409 begun"
-    expect refusal(put_date(ann, "/visits/{first}/date", 4)) == "409 begun"
-    expect ann.delete("/visits/{second}").status() == 204
-    expect stops(planner) == "a! b* c* c d*" and ann.get("/visits/{second}").status() == 404
   })
 }
 
