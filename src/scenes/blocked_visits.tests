@@ -40,6 +40,20 @@ test "of two visits that can't both be kept, the one with the larger crowd is" w
   })
 }
 
+test "a visit whose fair is taken away stays confirmed, but has no crowd to keep it"
+    with scenarios {
+  with_server(() => {
+    (planner, ann, crew) = set_up_triangle([(2, 50_000)], [(3, 100)], last: 3)
+    (in_b, in_c) = (booked(ann, "b", 2).text_at("id"), booked(ann, "c", 3).text_at("id"))
+    expect put_fairs(planner, "b", [], waiting_days: 0).status() == 200
+    expect status_of(ann, in_b) == "confirmed" and status_of(ann, in_c) == "confirmed"
+    expect crew.get("/itinerary").int_at("stops.0.audience") == 0
+
+    report(crew, "b/c", "\{}")
+    expect status_of(ann, in_b) == "blocked" and status_of(ann, in_c) == "confirmed"
+  })
+}
+
 // Staying in c would keep two visits as well, so the crowd decides (rule 7 in NOTES.md).
 test "the larger crowd is kept if a day's halt then leads to as many visits" with scenarios {
   with_server(() => {

@@ -60,6 +60,11 @@ pub fn set_up_map(
   (planner, join_as(planner, "ann", "distributor"), join_as(planner, "raj", "crew"))
 }
 
+// One road of a whole day joins a to b.
+pub fn set_up_pair(in_b: Fairs, last: Int) -> Team {
+  set_up_map([("a", []), ("b", in_b)], [("a/b", 60)], last, minutes: 60)
+}
+
 // One road joins a to b, which both wait 13 days, and the tour is from the 2nd to the 11th.
 pub fn set_up_fairs(in_b: Fairs, in_a: Fairs = []) -> Team {
   set_up_map([("a", in_a), ("b", in_b)], [("a/b", 60)], last: 11, minutes: 120, waiting_days: 13)

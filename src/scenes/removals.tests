@@ -2,10 +2,10 @@
 import tasks
 import server/scenarios { anonymous, day, kill, start, TestClient, wait }
 import ./client {
-  book, booked, fix_rest, put_date, put_fairs, put_road, put_tour, refusal, refused, report,
+  book, booked, Fairs, fix_rest, put_date, put_fairs, put_road, put_tour, refusal, refused, report,
   rest_status, rota, status_of, todays_route, with_server,
 }
-import ./maps { fairs_in_c, set_up_crossing, set_up_three_days }
+import ./maps { fairs_in_c, set_up_crossing, set_up_pair, set_up_three_days }
 
 // Returns the villages and then the roads, as in "a b a-b".
 fn map_of(client: TestClient) -> Text {
@@ -134,6 +134,23 @@ test "a rest in a removed village is blocked, and comes back with it as a visit 
     expect put_road(planner, "b/c", 60).int_at("blocked_visits.size") == 0
     expect rota(crew) == "b* c! c~" and status_of(ann, id) == "confirmed"
     expect rest_status(crew) == "confirmed"
+  })
+}
+
+test "a village is added again only with a waiting period that its old visits keep" with scenarios {
+  with_server(() => {
+    fairs: Fairs = [(2, 100), (4, 100)]
+    (planner, ann, _) = set_up_pair(fairs, last: 4)
+    ids = [2, 4].map(date => booked(ann, "b", date).text_at("id"))
+    expect planner.delete("/villages/b").status() == 200
+
+    expect refusal(put_fairs(planner, "b", fairs, waiting_days: 2)) == "409 too_soon"
+    expect map_of(planner) == "a"
+    expect put_fairs(planner, "b", fairs, waiting_days: 1).status() == 200
+    for id in ids { expect status_of(ann, id) == "blocked" }
+
+    expect put_road(planner, "a/b", 60).status() == 200
+    for id in ids { expect status_of(ann, id) == "confirmed" }
   })
 }
 

@@ -4,7 +4,7 @@ import ./client {
   book, booked, fix_rest, put_date, put_fairs, put_road, put_tour, refusal, report, rest_status,
   rota, status_of, with_server,
 }
-import ./maps { put_limit, set_up_five_days }
+import ./maps { put_limit, set_up_five_days, set_up_pair }
 
 test "a rest is a day with no show and no driving" with scenarios {
   with_server(() => {
@@ -132,6 +132,23 @@ test "a closed road blocks a rest before a visit, and the rest comes back by its
     expect put_road(planner, "a/b", 60).status() == 200
     expect status_of(ann, id) == "confirmed" and rest_status(crew) == "confirmed"
     expect rota(crew) == "b* b* a a~ b!"
+  })
+}
+
+test "a blocked rest can't be asked for again, but one with no village can replace it"
+    with scenarios {
+  with_server(() => {
+    (planner, _, crew) = set_up_pair([], last: 4)
+    expect fix_rest(planner, 4, "b").status() == 200
+    report(crew, "a/b", "\{}")
+    expect rest_status(crew) == "blocked"
+
+    expect refusal(fix_rest(planner, 4, "b")) == "409 unreachable"
+    expect crew.get("/rests").json_at("rests")
+      == `[{"date":"2027-03-04","village":"b","status":"blocked"}]`
+
+    expect fix_rest(planner, 4).status() == 200
+    expect crew.get("/rests").json_at("rests") == `[{"date":"2027-03-04","status":"confirmed"}]`
   })
 }
 

@@ -1,9 +1,17 @@
 // Scenes in which visits are requested, moved, canceled and listed.
-import server/scenarios { day, wait }
+import server/scenarios { day, Reply, wait }
 import ./client {
-  book, join_as, put_date, put_road, put_tour, put_village, refusal, status_of, stops, with_server,
+  book, booked, join_as, put_date, put_road, put_tour, put_village, refusal, status_of, stops,
+  with_server,
 }
-import ./maps { set_up_valley }
+import ./maps { set_up_pair, set_up_valley }
+
+// Returns each listed visit's date and status.
+fn visits_in(page: Reply) -> List<Text> {
+  List.filled_by(page.int_at("visits.size"), i => {
+    "{page.text_at("visits.{i}.date")} {page.text_at("visits.{i}.status")}"
+  })
+}
 
 test "suggested stops give way to a firm request" with scenarios {
   with_server(() => {
@@ -99,6 +107,21 @@ test "a planner can propose a new date, but only the distributor moves the visit
   })
 }
 
+test "a proposed date isn't held, and the proposal stays when agreeing to it is refused"
+    with scenarios {
+  with_server(() => {
+    (planner, ann, _) = set_up_pair([(2, 100), (4, 100)], last: 4)
+    visit = "/visits/{booked(ann, "b", 2).text_at("id")}"
+    expect put_date(planner, "{visit}/proposal", 4).status() == 200
+    _ = booked(join_as(planner, "bo", "distributor"), "b", 4)
+
+    expect refusal(put_date(ann, "{visit}/date", 4)) == "409 date_taken"
+    shown = ann.get(visit)
+    expect shown.text_at("status") == "confirmed" and shown.text_at("date") == "2027-03-02"
+    expect shown.text_at("proposed_date") == "2027-03-04"
+  })
+}
+
 test "a distributor can cancel a visit until its day" with scenarios {
   with_server(() => {
     planner = set_up_valley()
@@ -109,5 +132,19 @@ test "a distributor can cancel a visit until its day" with scenarios {
     expect refusal(put_date(ann, "/visits/{first}/date", 4)) == "409 begun"
     expect ann.delete("/visits/{second}").status() == 204
     expect stops(planner) == "a! b* c* c d*" and ann.get("/visits/{second}").status() == 404
+  })
+}
+
+test "a distributor pages through past visits by repeating `from` with the cursor" with scenarios {
+  with_server(() => {
+    (_, ann, _) = set_up_pair([(2, 100), (3, 100), (4, 100), (5, 100)], last: 5)
+    for date in 2..=5 { _ = booked(ann, "b", date) }
+    wait(4 * day)
+
+    path = "/visits?from=2027-03-02&limit=2"
+    first = ann.get(path)
+    expect visits_in(first) == ["2027-03-02 done", "2027-03-03 done"]
+    second = ann.get("{path}&cursor={first.text_at("next")}")
+    expect visits_in(second) == ["2027-03-04 done", "2027-03-05 confirmed"]
   })
 }

@@ -199,6 +199,23 @@ test "the crew can say that they got across, or where they've had to halt" with 
   })
 }
 
+test "a report is refused whole if its halt is more than a day's drive away" with scenarios {
+  with_server(() => {
+    (_, _, crew) = set_up_map(
+      [("a", []), ("b", []), ("c", [(2, 500)]), ("d", [])],
+      [("a/b", 30), ("b/c", 30), ("b/d", 31)],
+      last: 3,
+      minutes: 60,
+    )
+
+    wait(day)
+    expect refused(crew, () => crew.put("/roads/b/c/washout", `{"halt_at":"d"}`))
+      == "409 unreachable"
+    expect not crew.get("/roads").contains("washout")
+    expect stops(crew).starts_with("c* ") and todays_route(crew) == `["a","b","c"]`
+  })
+}
+
 test "a later report doesn't overrule the halt that the crew named" with scenarios {
   with_server(() => {
     (planner, crew) = set_up_stuck_crew()
@@ -207,6 +224,25 @@ test "a later report doesn't overrule the halt that the crew named" with scenari
 
     report(planner, "a/b", `{"already_crossed":true}`)
     expect rota(crew) == "b b~"
+  })
+}
+
+test "a later report takes a detour to the halt that the crew named, while there is one"
+    with scenarios {
+  with_server(() => {
+    (_, _, crew) = set_up_map(
+      [("a", []), ("b", []), ("c", [(2, 500)]), ("e", [])],
+      [("a/b", 30), ("b/c", 30), ("a/e", 25), ("e/b", 25)],
+      last: 3,
+      minutes: 60,
+    )
+
+    wait(day)
+    report(crew, "b/c", `{"halt_at":"b"}`)
+    report(crew, "a/b", "\{}")
+    expect rota(crew) == "b b~" and todays_route(crew) == `["a","e","b"]`
+    expect crew.get("/itinerary").int_at("stops.0.minutes") == 50
+    expect refusal(crew.put("/roads/e/b/washout", "\{}")) == "409 halt_needed"
   })
 }
 
