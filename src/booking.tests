@@ -535,12 +535,10 @@ fn Model.remove_village(edit self, edit state: State, place: Int) {
   if expected == "" { self = changed }
 }
 
-// Returns the first day that's planned again.
-fn Model.wash_out(edit self, edit state: State, way: Way, drawn: DrawnReport, id: Str) -> Int {
-  var changed = copy self
-  edit washed_out = changed.roads.get(all_ends[way]) else return @today + 1
+// Returns the first and last day of a road's washout after this report.
+fn Model.washout_after(self, current: (Int, Int)?, drawn: DrawnReport) -> (Int, Int) {
   var first = @today, last = if drawn.days is some(days) { @today + days } else { no_end }
-  if washed_out.washout is some((began, ends)) and ends >= @today {
+  if current is some((began, ends)) and ends >= @today {
     first = began
     if drawn.days is none and (drawn.halt_at is not none or drawn.already_crossed is not none) {
       last = ends
@@ -549,40 +547,49 @@ fn Model.wash_out(edit self, edit state: State, way: Way, drawn: DrawnReport, id
 
   if drawn.already_crossed == true { first = @today + 1 }
   if drawn.already_crossed == false and first > @today { first = @today }
-  washed_out.washout = (first, last)
+  (first, last)
+}
 
-  var expected = if last < first { "400" } else { "" }
-  if expected == "" and drawn.halt_at is some(place) {
-    if not @is_known(place) {
-      expected = "404"
-    } else if not @is_on_tour(@today) {
-      expected = "outside_tour"
-    } else if not changed.can_drive(@start_of(state, @today), place, @today) {
-      expected = "unreachable"
-    }
-  } else if expected == "" and @is_on_tour(@today) {
-    is_off_route = drawn.already_crossed == true and not @todays_roads(state).has(all_ends[way])
-    has_set_out = changed.has_washout_behind() or @named_halts.has(@today)
-    if is_off_route or (has_set_out and not changed.can_reach_todays_stop(state)) {
-      expected = "halt_needed"
-    }
+// This model has to have the report's washout already.
+fn Model.answer_to_report(self, state: State, way: Way, drawn: DrawnReport) -> Text {
+  if @roads.get(all_ends[way])?.washout is some((first, last)) and last < first { return "400" }
+  if drawn.halt_at is some(place) {
+    if not @is_known(place) { return "404" }
+    if not @is_on_tour(@today) { return "outside_tour" }
+    return if @can_drive(@start_of(state, @today), place, @today) { "" } else { "unreachable" }
   }
 
-  before = copy state
+  if not @is_on_tour(@today) { return "" }
+  is_off_route = drawn.already_crossed == true and not @todays_roads(state).has(all_ends[way])
+  has_set_out = @has_washout_behind() or @named_halts.has(@today)
+  is_lost = is_off_route or (has_set_out and not @can_reach_todays_stop(state))
+  if is_lost { "halt_needed" } else { "" }
+}
+
+// Returns whether it was accepted.
+fn Model.wash_out(edit self, edit state: State, way: Way, drawn: DrawnReport, id: Str) -> Bool {
+  var changed = copy self
+  edit washed_out = changed.roads.get(all_ends[way]) else return false
+  washed_out.washout = @washout_after(washed_out.washout, drawn)
+  expected = changed.answer_to_report(state, way, drawn)
+
   report = Report {
-    through: drawn.days.map(_ => march(last)),
+    through: drawn.days.map(days => march(@today + days)),
     already_crossed: drawn.already_crossed,
     halt_at: drawn.halt_at.map(place => "{place}"),
   }
 
-  expect @change(
-    edit state,
-    :crew,
-    it => washouts.report(edit it, key_of(way), report, id, march(@today)),
-  ) == expected
-  if expected != "" { return @today + 1 }
-  self = changed
+  expect @change(edit state, :crew, it => {
+    washouts.report(edit it, key_of(way), report, id, march(@today))
+  }) == expected
 
+  if expected != "" { return false }
+  self = changed
+  if drawn.halt_at is some(place) { @named_halts[@today] = place }
+  true
+}
+
+fn Model.check_report(self, before: State, state: State, way: Way, drawn: DrawnReport) {
   // Today's route agrees with what the crew said, unless they're across and have named a halt.
   if @is_on_tour(@today) and drawn.already_crossed is some(is_across) {
     if not is_across or drawn.halt_at is none {
@@ -591,15 +598,11 @@ fn Model.wash_out(edit self, edit state: State, way: Way, drawn: DrawnReport, id
   }
 
   if drawn.halt_at is some(place) {
-    @named_halts[@today] = place
     purpose = @purpose_of_halt(before, place)
     expect place_on(state, @today) == place and stop_on(state, @today).purpose == purpose
-    return @today + 1
+  } else if @can_reach_todays_stop(before) {
+    @check_todays_stop_kept(before, state)
   }
-
-  if not @can_reach_todays_stop(before) { return @today }
-  @check_todays_stop_kept(before, state)
-  @today + 1
 }
 
 fn Model.reopen(edit self, edit state: State, way: Way) {
@@ -636,14 +639,15 @@ fn Model.sleep(edit self, edit state: State) {
   }
 }
 
-fn Model.act(edit self, edit state: State, action: Action, id: Str) {
-  before = copy state
-  was_blocked = @visits.filter(booked => not state.is_firm_on(march(booked.day)))
+// What the checks need to know of an action. The first two were accepted.
+type Outcome = fixed_rest(Int) | reported(Way, DrawnReport) | other
+
+// Takes an action in both the service and the model, and expects the model's answer to it.
+fn Model.act(edit self, edit state: State, action: Action, id: Str) -> Outcome {
   if @is_on_tour(@today) and stop_on(state, @today).purpose is not :halt {
     @maybe_given.add((@today, place_on(state, @today)))
   }
 
-  var first_open = @today + 1, confirmed_rests = @confirmed_rests(state)
   match action {
     :book(place, day) => @book(edit state, Booked { id, place, day })
     :move(index, day) => @move(edit state, index, day)
@@ -656,45 +660,54 @@ fn Model.act(edit self, edit state: State, action: Action, id: Str) {
     :set_limit(days) =>
       @set_tour(edit state, ModelTour { ..@tour, limit: if days == 0 { none } else { Int(days) } })
     :fix_rest(day, place) => if @fix_rest(edit state, day, place.map(it => Int(it))) {
-      confirmed_rests.push_unique(day)
+      return :fixed_rest(day)
     }
     :remove_rest(day) => @remove_rest(edit state, day)
     :set_road(way, length, season) =>
       @set_road(edit state, way, length + 2, season.map(days => (Int(days.0), Int(days.1))))
     :remove_road(way) => @remove_road(edit state, way)
-    :wash_out(way, drawn) => first_open = @wash_out(edit state, way, drawn, id)
+    :wash_out(way, drawn) => if @wash_out(edit state, way, drawn, id) {
+      return :reported(way, drawn)
+    }
     :reopen(way) => @reopen(edit state, way)
     :set_waiting(place, days) => @set_waiting(edit state, place, days)
     :remove_village(place) => @remove_village(edit state, place)
     :sleep => @sleep(edit state)
   }
 
-  if action is not :wash_out(_, _) { @check_todays_stop_kept(before, state) }
+  :other
+}
+
+// An action's outcome, with the model and the service as they were before it.
+data Step { was: Model, before: State, outcome: Outcome }
+
+fn check_step(model: Model, state: State, step: Step) {
+  if step.outcome is :reported(way, drawn) {
+    model.check_report(step.before, state, way, drawn)
+  } else {
+    model.check_todays_stop_kept(step.before, state)
+  }
+
+  model.check_past(step.before, state)
+  model.check_map(state)
+  model.check_stops(state)
+  expect model.gives_rests(work_days(state))
+  model.check_crowds(state)
+  model.check_rests(state)
+  model.check_what_was_kept(state, step)
+}
+
+fn Model.check_past(self, before: State, state: State) {
   for day, place in @named_halts { expect place_on(state, day) == place }
   for day in 1..@today {
     expect state.stops.get(march(day)) == before.stops.get(march(day))
     expect state.name_on(march(day)) == state.stops.get(march(day))?.village
   }
+}
 
-  @check_map(state)
-  @check_stops(state)
-  expect @gives_rests(work_days(state))
-  @check_crowds(state)
-  @check_rests(state)
-
-  // A visit counts as confirmed unless it was blocked, and still has that day.
-  coming = @visits.filter(booked => booked.day > @today)
-  returning = coming.filter(it => was_blocked.any(was => was.id == it.id and was.day == it.day))
-  rest_days = @rests.keys().filter(day => day > @today)
-  confirmed = Wanted {
-    visits: coming.filter(booked => not returning.has(booked)),
-    rest_days: rest_days.filter(day => confirmed_rests.has(day)),
-  }
-
-  others = Wanted {
-    visits: returning,
-    rest_days: rest_days.filter(day => not confirmed_rests.has(day)),
-  }
+fn Model.check_what_was_kept(self, state: State, step: Step) {
+  (confirmed, others) = @confirmed_and_others(step)
+  first_open = @first_open_day(step)
 
   // A rest that has only now come back is no reason for a visit to be blocked.
   kept = @kept_of(state, confirmed)
@@ -710,10 +723,42 @@ fn Model.act(edit self, edit state: State, action: Action, id: Str) {
   // just come was planned before it was today, and so within the limit.
   if first_open == @today and @todays_visit(state) is some(booked) {
     with_todays = Wanted { ..kept, visits: @confirmed(state) + [booked] }
-    when_planned = Model { ..self, today: if action is :sleep { @today - 1 } else { @today } }
+    when_planned = Model { ..self, today: step.was.today }
     expect state.is_firm_on(march(@today))
       == (when_planned.most_of(state, with_todays, @today) == with_todays.tally())
   }
+}
+
+// Splits the visits and rests after today into those that the step had to keep if it could, and
+// those that were blocked before it. A blocked visit that has been moved is one of the first.
+fn Model.confirmed_and_others(self, step: Step) -> (Wanted, Wanted) {
+  was_blocked = step.was.visits.filter(booked => not step.before.is_firm_on(march(booked.day)))
+  coming = @visits.filter(booked => booked.day > @today)
+  returning = coming.filter(it => was_blocked.any(was => was.id == it.id and was.day == it.day))
+
+  var confirmed_rests = step.was.confirmed_rests(step.before)
+  if step.outcome is :fixed_rest(day) { confirmed_rests.push_unique(day) }
+  rest_days = @rests.keys().filter(day => day > @today)
+
+  confirmed = Wanted {
+    visits: coming.filter(booked => not returning.has(booked)),
+    rest_days: rest_days.filter(day => confirmed_rests.has(day)),
+  }
+
+  others = Wanted {
+    visits: returning,
+    rest_days: rest_days.filter(day => not confirmed_rests.has(day)),
+  }
+
+  (confirmed, others)
+}
+
+// Returns the first day that the step was free to plan again.
+fn Model.first_open_day(self, step: Step) -> Int {
+  is_cut_off = step.outcome is :reported(_, drawn)
+    and drawn.halt_at is none
+    and not @can_reach_todays_stop(step.before)
+  if is_cut_off { @today } else { step.was.today + 1 }
 }
 
 fn Model.check_todays_stop_kept(self, before: State, after: State) {
@@ -820,7 +865,11 @@ fn run_history(actions: [Action]) {
   for place in 0..places { state.villages.put("{place}", new_village(place, 2)) }
   model.set_tour(edit state, tour)
   for way in 0..3 { model.set_road(edit state, way, 3, none) }
-  for index, action in actions { model.act(edit state, action, "{index}") }
+  for index, action in actions {
+    (was, before) = (copy model, copy state)
+    outcome = model.act(edit state, action, "{index}")
+    check_step(model, state, Step { was, before, outcome })
+  }
 }
 
 test "histories of any actions agree with the model" (actions: [Action; 40]) {
