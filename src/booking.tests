@@ -25,7 +25,8 @@ type Small = Int where 0 <= it <= 3
 
 // The first three are the roads that a history starts with.
 const all_ends = [(0, 1), (1, 2), (2, 3), (0, 2), (1, 3), (0, 3)]
-type Way = Size where it < 6
+const ways = all_ends.size
+type Way = Size where it < ways
 
 // `days` is how many more days the road is closed after today.
 data DrawnReport { days: Small?, already_crossed: Bool?, halt_at: Place? }
@@ -768,7 +769,7 @@ fn Model.check_todays_stop_kept(self, before: State, after: State) {
 
 fn Model.check_map(self, state: State) {
   for place in 0..places { expect state.villages.has("{place}") == @is_known(place) }
-  for way in 0..6 {
+  for way in 0..ways {
     expect state.roads.has(key_of(way)) == @roads.has(all_ends[way])
     closed =
       state.roads.get(key_of(way))?.washout.map(it => (it.from, it.through else march(no_end)))
@@ -872,6 +873,34 @@ fn run_history(actions: [Action]) {
   }
 }
 
+// Joins each village to each other one.
+fn every_road(length: Small) -> List<Action> {
+  List.filled_by(ways, way => Action.set_road(way, length, none))
+}
+
+fn every_waiting_period(days: Small) -> List<Action> {
+  List.filled_by(places, place => Action.set_waiting(place, days))
+}
+
+fn requests(wanted: [(Place, Day)]) -> List<Action> {
+  wanted.map(((place, day)) => Action.book(place, day))
+}
+
+// Asks for these places on one day after another.
+fn daily_requests(wanted: [Place], first_day: Day) -> List<Action> {
+  List.filled_by(wanted.size, i => Action.book(wanted[i], first_day + i))
+}
+
+// Any village is a day from any other, and none has to wait, so the tour fills with visits.
+fn full_tour(limit: Small, rest: (Day, Place?), wanted: [Place]) -> List<Action> {
+  every_road(length: 1)
+    + every_waiting_period(days: 0)
+    + [:set_limit(limit), :fix_rest(rest.0, rest.1)]
+    + daily_requests(wanted, first_day: 2)
+}
+
+const closed_today = DrawnReport { days: 0, already_crossed: none, halt_at: none }
+
 test "histories of any actions agree with the model" (actions: [Action; 40]) {
   run_history(actions)
 }
@@ -881,7 +910,7 @@ test "histories that start with a busy tour agree with the model" (
   wanted: [Place; 8],
   actions: [Action; 20],
 ) {
-  run_history(List.filled_by(8, i => Action.book(wanted[i], i + 2)) + actions.map(it => it))
+  run_history(daily_requests(wanted, first_day: 2) + actions.map(it => it))
 }
 
 test "histories that go on to a second tour agree with the model" (
@@ -890,19 +919,19 @@ test "histories that go on to a second tour agree with the model" (
   actions: [Action; 20],
 ) {
   first_tour: List<Action> = [:change_tour(3, 1), :book(1, 2), :sleep, :sleep, :sleep]
-  bookings = List.filled_by(7, i => Action.book(wanted[i], i + 5))
+  bookings = daily_requests(wanted, first_day: 5)
   run_history(first_tour + [:new_tour(base, 5, last_day)] + bookings + actions.map(it => it))
 }
 
 // Few random actions touch today's route, so these have every road, and stay on one day. A road
 // with no report is reopened.
 test "many washout reports on one day agree with the model" (
-  lengths: [Small; 6],
+  lengths: [Small; ways],
   wanted: [Place; 4],
   reports: [(Way, DrawnReport?); 16],
 ) {
-  roads = List.filled_by(6, way => Action.set_road(way, lengths[way], none))
-  bookings = List.filled_by(4, i => Action.book(wanted[i], i + 3))
+  roads = List.filled_by(ways, way => Action.set_road(way, lengths[way], none))
+  bookings = daily_requests(wanted, first_day: 3)
   day = List.filled_by(16, i => match reports[i] {
     (way, some(drawn)) => Action.wash_out(way, drawn)
     (way, none) => :reopen(way)
@@ -917,7 +946,7 @@ test "deleting roads after a washout agrees with the model" (
   deleted: [Way; 4],
   is_on_tour: Bool,
 ) {
-  var actions = List.filled_by(6, way => Action.set_road(way, 0, none))
+  var actions = every_road(length: 0)
   if is_on_tour { actions.append([:sleep, :sleep]) }
   for (way, halt_at) in crossed {
     actions.push(:wash_out(way, DrawnReport { days: none, already_crossed: true, halt_at }))
@@ -931,7 +960,7 @@ test "deleting roads after a washout agrees with the model" (
 test "naming one halt after another agrees with the model" (
   rounds: [(Way, Place, Place, Day, Action); 6],
 ) {
-  var actions = List.filled_by(6, way => Action.set_road(way, 0, none)) + [:sleep, :sleep]
+  var actions = every_road(length: 0) + [:sleep, :sleep]
   for (way, halt_at, wanted, day, other) in rounds {
     drawn = DrawnReport { days: 1, already_crossed: true, halt_at }
     actions.append([:wash_out(way, drawn), :reopen(way), :book(wanted, day), other])
@@ -957,7 +986,7 @@ test "canceling or moving today's visit between two reports agrees with the mode
 // A washout may block the visit, and nothing changes after that. Long waiting periods make halts.
 test "days that pass with a visit blocked agree with the model" {
   (place, day, way, days) = (each(1..places), each(2..7), each(0..3), each(0..4))
-  periods = List.filled_by(places, it => Action.set_waiting(it, 3))
+  periods = every_waiting_period(days: 3)
   washout = Action.wash_out(way, DrawnReport { days, already_crossed: none, halt_at: none })
   run_history(periods + [:book(place, day), washout] + List.filled(8, Action.sleep))
 }
@@ -968,8 +997,8 @@ test "histories that start with a busy tour and a limit on work agree with the m
   wanted: [(Place, Day); 8],
   actions: [Action; 20],
 ) {
-  periods = List.filled_by(places, it => Action.set_waiting(it, 0))
-  bookings = wanted.map(((place, day)) => Action.book(place, day))
+  periods = every_waiting_period(days: 0)
+  bookings = requests(wanted)
   run_history(periods + [:set_limit(limit)] + bookings + actions.map(it => it))
 }
 
@@ -980,16 +1009,12 @@ test "halts that the crew names under a limit on work agree with the model" (
   wanted: [Place; 8],
   days: [(Way, Place, Way, Action); 5],
 ) {
-  var actions = List.filled_by(6, way => Action.set_road(way, 1, none))
-    + List.filled_by(places, it => Action.set_waiting(it, 0))
-    + [:set_limit(limit), :fix_rest(rest.0, rest.1)]
-    + List.filled_by(8, i => Action.book(wanted[i], i + 2))
+  var actions = full_tour(limit, rest, wanted)
   for (one, halt_at, other, action) in days {
-    drawn = DrawnReport { days: 0, already_crossed: none, halt_at: none }
     actions.append([
       :sleep,
-      :wash_out(one, DrawnReport { ..drawn, halt_at }),
-      :wash_out(other, drawn),
+      :wash_out(one, DrawnReport { ..closed_today, halt_at }),
+      :wash_out(other, closed_today),
       action,
     ])
   }
@@ -1002,12 +1027,10 @@ test "choosing today again under a new limit on work agrees with the model" (
   wanted: [(Place, Day); 4],
   days: [(Small, Way, Way); 5],
 ) {
-  var actions = List.filled_by(6, way => Action.set_road(way, 1, none))
-    + wanted.map(((place, day)) => Action.book(place, day))
+  var actions = every_road(length: 1) + requests(wanted)
   for (limit, one, other) in days {
-    drawn = DrawnReport { days: 0, already_crossed: none, halt_at: none }
     actions.append([:set_limit(0), :sleep, :set_limit(limit)])
-    actions.append([:wash_out(one, drawn), :wash_out(other, drawn)])
+    actions.append([:wash_out(one, closed_today), :wash_out(other, closed_today)])
   }
 
   run_history(actions)
@@ -1019,8 +1042,7 @@ test "fixed rests that compete with visits as roads close agree with the model" 
   wanted: [(Place, Day, Place, Day); 4],
   rounds: [(Way, Day, Small, Action); 5],
 ) {
-  var actions = List.filled_by(places, it => Action.set_waiting(it, 0))
-    + [:change_tour(last_day, 1), :set_limit(limit)]
+  var actions = every_waiting_period(days: 0) + [:change_tour(last_day, 1), :set_limit(limit)]
   for (place, day, rest_place, rest_day) in wanted {
     actions.append([:fix_rest(rest_day, rest_place), :book(place, day)])
   }
@@ -1033,27 +1055,22 @@ test "fixed rests that compete with visits as roads close agree with the model" 
   run_history(actions)
 }
 
-// Any village is a day from any other, so the tour fills with visits. They then compete for the
-// roads that are left. The road from the base is the last to come back, and may bring several with
-// it.
+// The visits compete for the roads that are left. The road from the base is the last to come back,
+// and may bring several with it.
 test "visits with different crowds that compete for roads agree with the model" (
   limit: Small,
   rest: (Day, Place?),
   wanted: [Place; 8],
   closed: [Way; 4],
 ) {
-  var actions = List.filled_by(6, way => Action.set_road(way, 1, none))
-    + List.filled_by(places, it => Action.set_waiting(it, 0))
-    + [:set_limit(limit), :fix_rest(rest.0, rest.1)]
-    + List.filled_by(8, i => Action.book(wanted[i], i + 2))
-    + closed.map(way => Action.remove_road(way))
-  for way in 0..6 { actions.push(:remove_road(way)) }
+  var actions = full_tour(limit, rest, wanted) + closed.map(way => Action.remove_road(way))
+  for way in 0..ways { actions.push(:remove_road(way)) }
   for way in [2, 1, 0] { actions.push(:set_road(way, 1, none)) }
   run_history(actions)
 }
 
 test "the day of a visit that the limit on work has blocked agrees with the model" {
-  drawn = DrawnReport { days: 0, already_crossed: none, halt_at: 1 }
+  drawn = DrawnReport { ..closed_today, halt_at: 1 }
   run_history([:set_limit(1), :book(0, 3), :sleep, :wash_out(2, drawn), :sleep])
 }
 
@@ -1064,7 +1081,7 @@ test "removing villages and adding them again agrees with the model" (
   wanted: [(Place, Day, Place, Day); 4],
   rounds: [(Place, Way, DrawnReport, Action, Small); 4],
 ) {
-  roads = List.filled_by(6, way => Action.set_road(way, 0, none))
+  roads = every_road(length: 0)
   var actions = roads + [:set_limit(limit)]
   for (place, day, rest_place, rest_day) in wanted {
     actions.append([:book(place, day), :fix_rest(rest_day, rest_place)])
@@ -1081,7 +1098,6 @@ test "removing villages and adding them again agrees with the model" (
 // Removing 3 blocks what's fixed there for the 3rd. On that day the crew names a halt in 1, or sets
 // out for a show in 2, and the road there washes out.
 test "cutting off a day whose visit or rest is in a removed village agrees with the model" {
-  drawn = DrawnReport { days: 0, already_crossed: none, halt_at: none }
   (halt_at, way) = each<(Place?, Way)>((1, 0), (none, 3))
   run_history([
     :set_road(3, 0, none),
@@ -1091,7 +1107,7 @@ test "cutting off a day whose visit or rest is in a removed village agrees with 
     :book(0, 2),
     :sleep,
     :sleep,
-    :wash_out(1, DrawnReport { ..drawn, halt_at }),
-    :wash_out(way, drawn),
+    :wash_out(1, DrawnReport { ..closed_today, halt_at }),
+    :wash_out(way, closed_today),
   ])
 }
