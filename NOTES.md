@@ -68,8 +68,6 @@ These are the ones that neither SPEC.md nor README.md gives.
   holds.
 - A proposed date has to be possible when it's proposed, but isn't held.
 - A change to a road is accepted even if it blocks visits.
-- A visit that's cut off keeps its date and village, leaves the itinerary, and shows as `blocked`. It
-  comes back by itself if the van can reach it again.
 - A blocked visit holds its date and its waiting period against other requests and suggested shows
   until its day comes, even if its village has been removed. A missed visit holds nothing, and can
   still be moved.

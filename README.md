@@ -1,38 +1,72 @@
 # Market Day Roadshow
 
-An HTTP service that books a demonstration van into villages on their market days, and fills the
-dates between firm visits with a tour that the van can drive. A planner enters the map, distributors
-request firm visits, and the crew reads the itinerary and reports washouts. The planner can also give
-the crew days of rest. Every change plans the rest of the tour again, and so does the coming of a
-blocked visit's day. NOTES.md has the open questions and the finer rules.
+A soap maker sends one demonstration van round Indian villages, where the crowd depends on weekly
+markets and occasional fairs. This HTTP service takes bookings for the van and plans its tour, with
+one stop for each day. Three kinds of people use it.
+
+- A **planner** enters the villages, their expected crowds, the roads and the dates of the tour, and
+  can give the crew days of rest.
+- A **distributor** asks for a *firm visit*, which is a show in one village on one date. The service
+  accepts it if the van can get there, and fills the other days with *suggested* shows.
+- The **crew** reads the itinerary, and reports a *washout* when a road becomes impassable.
+
+After each change, the service plans the rest of the tour again. It keeps each day's drive within a
+limit, and leaves each village its *waiting period* between two shows. Days are counted in Indian time.
 
 ## Running it
+Build the server and start it:
 
     stet build
     PLANNER_NAME=meera PLANNER_PASSWORD='a long password' tmp/main
 
-That creates the first planner, listens on 127.0.0.1:8080 (`HOST`, `PORT`), and keeps its data in
-data/ (`DATA`). Others join by themselves, and see nothing until a planner gives them a role. In
-another shell, with GNU `date`:
+That creates the first planner. The server listens on 127.0.0.1:8080 and keeps its data in data/, which
+you can change with `HOST`, `PORT` and `DATA`. Other people join by themselves, and see nothing until
+a planner gives them a role.
+
+This example books a visit and plans a tour of three days around it. Run it in another shell, against
+a server that has no data yet. It needs bash, curl 7.82 or later, and GNU `date` and `sed`.
 
 ```sh
 token() { curl -s 127.0.0.1:8080/$1 --json "{\"name\":\"$2\",\"password\":\"a long password\"}" | sed 's/.*"token":"\([^"]*\)".*/\1/'; }
 call() { curl -s -H "Authorization: Bearer $1" -X $2 127.0.0.1:8080$3 ${4:+--json} ${4:+"$4"}; echo; }
 day() { TZ=Asia/Kolkata date -d "+$1 days" +%F; }
 
+# The planner gives Ann and Raj their roles, and enters the map and the tour.
 planner=$(token login meera); ann=$(token join ann); raj=$(token join raj)
-call $planner PUT /people/ann/role '{"role":"distributor"}'
-call $planner PUT /people/raj/role '{"role":"crew"}'
+{
+  call $planner PUT /people/ann/role '{"role":"distributor"}'
+  call $planner PUT /people/raj/role '{"role":"crew"}'
+  call $planner PUT /villages/rampur '{"name":"Rampur","waiting_days":13,"fairs":[{"date":"'$(day 1)'","audience":300}]}'
+  call $planner PUT /villages/sonpur '{"name":"Sonpur","waiting_days":27,"fairs":[{"date":"'$(day 2)'","audience":5000}]}'
+  call $planner PUT /roads/rampur/sonpur '{"minutes":90}'
+  call $planner PUT /tour '{"base":"rampur","first_day":"'$(day 1)'","last_day":"'$(day 3)'","daily_minutes":240}'
+} > /dev/null
 
-call $planner PUT /villages/rampur '{"name":"Rampur","waiting_days":13,"markets":[{"day":"monday","audience":300}]}'
-call $planner PUT /villages/sonpur '{"name":"Sonpur","waiting_days":27,"fairs":[{"date":"'$(day 3)'","audience":5000}]}'
-call $planner PUT /roads/rampur/sonpur '{"minutes":90,"closed":[{"from":"07-01","through":"09-15"}]}'
-call $planner PUT /tour '{"base":"rampur","first_day":"'$(day 1)'","last_day":"'$(day 7)'","daily_minutes":240}'
-
-call $ann POST /visits '{"village":"sonpur","date":"'$(day 3)'"}'  # refused in the monsoon
-call $raj GET /itinerary
-call $raj PUT /roads/rampur/sonpur/washout '{}'                    # Ann's visit is now blocked
+echo "Ann books Sonpur's fair:"
+call $ann POST /visits '{"village":"sonpur","date":"'$(day 2)'"}'
+echo "Raj reads the itinerary:"
+call $raj GET /itinerary | sed 's/{"date"/\n  &/g'
+echo "Raj reports a washout, which blocks Ann's visit:"
+call $raj PUT /roads/rampur/sonpur/washout '{}' | sed 's/{"id"/\n  &/g'
 ```
+
+It prints this, apart from the dates and the visit's id:
+
+```text
+Ann books Sonpur's fair:
+{"id":"70eb6c9c5e6629c896b2d89267d2e4ae","distributor":"ann","village":"sonpur","date":"2027-01-10","status":"confirmed"}
+Raj reads the itinerary:
+{"today":"2027-01-08","stops":[
+  {"date":"2027-01-09","village":"rampur","name":"Rampur","purpose":"suggested","rest":false,"audience":300,"route":["rampur"],"minutes":0},
+  {"date":"2027-01-10","village":"sonpur","name":"Sonpur","purpose":"firm","rest":false,"audience":5000,"route":["rampur","sonpur"],"minutes":90},
+  {"date":"2027-01-11","village":"sonpur","name":"Sonpur","purpose":"halt","rest":true,"audience":0,"route":["sonpur"],"minutes":0}],"blocked_visits":[]}
+Raj reports a washout, which blocks Ann's visit:
+{"road":{"between":["rampur","sonpur"],"minutes":90,"closed":[],"washout":{"from":"2027-01-08"}},"blocked_visits":[
+  {"id":"70eb6c9c5e6629c896b2d89267d2e4ae","distributor":"ann","village":"sonpur","date":"2027-01-10","status":"blocked"}]}
+```
+
+A village can also have weekly markets, such as `"markets":[{"day":"monday","audience":300}]`. A road
+can close for a season each year, as with `"closed":[{"from":"07-01","through":"09-15"}]`.
 
 **A planner's role can't be taken away, and no password can be changed or reset.** So choose planners
 with care, and guard their passwords. Anyone else can be shut out by making them a `newcomer`.
@@ -48,7 +82,7 @@ Bodies are JSON. A planner may do all that the crew may.
 | `DELETE /villages/:id` | planner | Removes it with its roads, and lists the `blocked_visits` |
 | `PUT`, `DELETE /roads/:one/:other` | planner | A road, with the seasons in which it's `closed` each year |
 | `PUT /tour` | planner | The van's base, dates and daily driving, and any `max_work_days` in a row |
-| `GET /villages`, `/tour` | any role | |
+| `GET /villages`, `/tour` | any role | Shows the villages, or the tour |
 | `POST /visits` | distributor | Requests a firm visit |
 | `GET /visits`, `/visits/:id` | any role | A distributor sees their own. The list takes `from`, `limit` and `cursor` (the last page's `next`) |
 | `PUT /visits/:id/date` | its distributor | Moves it to `date`, which is also how to agree to a proposal |
@@ -61,6 +95,20 @@ Bodies are JSON. A planner may do all that the crew may.
 | `PUT /roads/:one/:other/washout` | crew | Closes a road, and plans the rest again |
 | `DELETE /roads/:one/:other/washout` | crew | Reopens it |
 
+A write that repeats an `idempotency-key` header isn't done twice.
+
+## Stops and visits
+A stop is `firm` if a distributor booked it, `suggested` if the service chose its show, and a `halt`
+if it has no show.
+
+A visit is `confirmed` while it's on the itinerary. If a road cuts it off, it keeps its date and its
+village but is `blocked`, and it comes back by itself if the van can reach it again. Once its day has
+passed, it's `done` or `missed`.
+
+A refused request gets 409, and its `error` is `too_late`, `outside_tour`, `no_market`, `date_taken`,
+`too_soon` or `unreachable`.
+
+## Washouts
 A washout closes the road from today. Its report may give `through` (the last day that it's closed),
 `halt_at` (where the crew is stuck for the night) and `already_crossed`. Send that last one as true
 if the van got over the road today, or today's stop may be replaced.
@@ -77,11 +125,7 @@ That's when the van has crossed a road that isn't on today's route, or has a was
 and ahead of it, or when the report would put a halt that the crew named today out of reach. A named
 halt stands until midnight, even if its road is reopened or reported again.
 
-A stop is `firm`, `suggested`, or a `halt` with no show. A visit is `confirmed` or `blocked`, and
-later `done` or `missed`. A refused request gets 409, and its `error` is `too_late`, `outside_tour`,
-`no_market`, `date_taken`, `too_soon` or `unreachable`. A write that repeats an `idempotency-key`
-header isn't done twice.
-
+## Removing a village
 Removing a village frees its id and its place, and is like deleting all of its roads at once. Its
 visits and fixed rests are blocked, and the days that have passed stay as they were. The tour's base
 gets 409 `in_use`, and a village or a road that the van needs today gets 409 `needed_today`. That
@@ -134,7 +178,23 @@ These limits are known, and are meant to stay.
 - A `cursor` needs the same `from` as its first page, or the list may skip visits.
 - A tour that ends on 9999-12-31 gets 500.
 
-## How sure it is
+## Finding your way in the code
+SPEC.md is the owner's brief. NOTES.md has the rules that must always hold, and the finer ones that
+this page leaves out. A change passes through the code in this order.
+
+1. A route in src/api/ reads the request.
+2. A module such as src/booking.stet, src/tour_edits.stet or src/washouts.stet accepts or refuses it,
+   and edits the data that src/state.stet declares.
+3. src/planning.stet plans the days ahead, using the search in src/search.stet.
+4. src/rules.stet checks the result, which is saved only if it passes.
+
+The tests in src/scenes/ play short stories against the real server. Those in src/model/ compare
+generated histories with a plain model, and the scripts in test/ run the largest sizes. Run
+`stet test --scripts` for the tests, and `stet prove` for the proofs.
+
+## What is proved and what is only tested
+What's proved holds for every input, and what's tested holds for the cases that were tried.
+
 The proofs and checks about visits and the itinerary are about what's saved. That a request is saved
 as it was meant, and that a reply shows what's saved, is only tested. So is which day and weekday it
 is in India.
@@ -178,7 +238,7 @@ rest. Telling those changes apart is only tested too.
 
 **Checked on every change, by checks that are only tested**
 - Only a washout report or a change to a road can block a visit or a fixed rest. Removing a village
-  changes its roads.
+  changes its roads. It's proved that the check notices each visit or rest that a change blocks.
 - When a visit is blocked, no tour from tonight's stop would keep more confirmed visits after today, or
   as many and more confirmed rests, or as many of both and a larger crowd at those visits.
 - A removal leaves each past stop its name.
