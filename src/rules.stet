@@ -14,6 +14,8 @@ import ./reach
 import ./road { Road, Washout }
 import ./state { State }
 
+// The first four return whether they hold, so that `State.rules` can have them proved of each
+// route.
 pub inline fn changes_only_own_visits(before: State, after: State, user_id: Str) -> Bool {
   after.visits.all_changes(before.visits, (_, was, now) => {
     (was is none or was?.distributor == user_id) and (now is none or now?.distributor == user_id)

@@ -1,6 +1,5 @@
 // These use the maps and the helpers in search.tests.
-
-import ./road
+import ./road { Road }
 
 fn expect_no_idle_halt(problem: Problem) {
   choices = best_tour(problem)
@@ -92,7 +91,7 @@ test "the van never drives to a halt where staying put would lose nothing" {
 
 test "the van doesn't go round by several halts, none of which could be left out alone" {
   var problem = in_line(List<List<Int>>.filled(5, [0, 0, 0, 0, 0]), 0)
-  problem.network.add_road(4, 0, road.Road { minutes: 60 })
+  problem.network.add_road(4, 0, Road { minutes: 60 })
   var choices = List.filled_by(5, i => Choice { village: (i + 1) % 5, purpose: :halt })
   choices[4].purpose = :firm
 
@@ -103,7 +102,7 @@ test "the van doesn't go round by several halts, none of which could be left out
 test "a show that saves the next day's drive may make room for one some days before" {
   crowds: List<List<Int>> = [[5, 0, 0], [5, 0, 0], [0, 0, 5], [0, 0, 0]]
   var problem = Problem { ..in_line(crowds, 0), max_work_days: 3 }
-  problem.network.add_road(0, 2, road.Road { minutes: 60 })
+  problem.network.add_road(0, 2, Road { minutes: 60 })
   var choices: List<Choice> = [
     Choice { village: 0, purpose: :halt },
     Choice { village: 0, purpose: :suggested },

@@ -6,13 +6,14 @@ import ./client {
   put_village, refusal, refused, report, rota, status_of, stops, todays_route, with_server,
 }
 import ./maps {
-  five_fairs, set_up_crossing, set_up_fairs, set_up_five_days, set_up_map, set_up_valley,
+  five_fairs, set_up_crossing, set_up_fairs, set_up_five_days, set_up_map, set_up_pair,
+  set_up_valley,
 }
 
 // It's the 2nd, b is booked for the 6th, and the only road there is washed out through the 3rd.
 // Returns the crew and the visit's id.
 fn set_up_short_washout() -> (TestClient, Text) {
-  (_, ann, crew) = set_up_map([("a", []), ("b", [(6, 500)])], [("a/b", 60)], last: 6, minutes: 60)
+  (_, ann, crew) = set_up_pair([(6, 500)], last: 6)
   id = booked(ann, "b", 6).text_at("id")
   wait(day)
   report(crew, "a/b", `{"through":"2027-03-03"}`)
